@@ -1,0 +1,126 @@
+// The votes that have been counted, those that could still come, and whether a lead can be caught.
+// Nothing here is an estimate. A party is known by its position in the race's list of parties.
+
+// A number of votes or voters in one precinct.
+pub type Votes = Int where 0 <= it <= 10_000_000
+
+pub data Precinct {
+  kind: Text,  // Its type, such as "rural".
+  registered: Votes,
+  votes: List<Votes>,  // Each party's, in the latest return. They're all 0 until there is one.
+  is_complete: Bool,
+} where votes.sum() <= registered
+
+pub fn Precinct.counted(self) -> Int { @votes.sum() }
+
+// The most votes that could still come from this precinct.
+pub fn Precinct.outstanding(self) -> Int {
+  if @is_complete { 0 } else { @registered - @counted() }
+}
+
+pub data Tally { votes: List<Int>, outstanding: Int }
+
+pub fn tally(precincts: [Precinct], party_count: Size) -> Tally {
+  require every precinct in precincts { precinct.votes.size == party_count }
+  claim result.votes.size == party_count
+  claim every party in 0..party_count {
+    result.votes[party] == precincts.sum(precinct => precinct.votes[party])
+  }
+
+  claim result.outstanding == precincts.sum(precinct => {
+    if precinct.is_complete { 0 } else { precinct.registered - precinct.votes.sum() }
+  })
+
+  Tally {
+    votes: List.filled_by(party_count, party => precincts.sum(precinct => precinct.votes[party])),
+    outstanding: precincts.sum(precinct => precinct.outstanding()),
+  }
+}
+
+spec fn leads_by_more_than(votes: [Int], party: Int, margin: Int) -> Bool {
+  0 <= party < votes.size
+    and every rival in 0..votes.size { rival == party or votes[party] - votes[rival] > margin }
+}
+
+// Returns the party that's ahead of every other by more than `margin` votes.
+pub fn leader_by_more_than(votes: [Int], margin: Int) -> Int? {
+  require margin >= 0
+  claim if result is some(party) { leads_by_more_than(votes, party, margin) }
+  claim every party in 0..votes.size {
+    if leads_by_more_than(votes, party, margin) { result == party }
+  }
+
+  first = try votes.find_max_by(total => total)
+  for rival, total in votes {
+    if rival != first and votes[first] - total <= margin { return none }
+  }
+
+  first
+}
+
+// Returns the party whose lead is unbeatable. If the outstanding votes could tie it, it isn't.
+pub fn Tally.unbeatable_party(self) -> Int? {
+  claim if result is some(party) { leads_by_more_than(@votes, party, @outstanding) }
+  claim every party in 0..@votes.size {
+    if leads_by_more_than(@votes, party, @outstanding) { result == party }
+  }
+
+  leader_by_more_than(@votes, @outstanding)
+}
+
+// Counting only adds votes, and a complete precinct has none to add.
+spec fn can_become(now: Precinct, later: Precinct) -> Bool {
+  later.registered == now.registered
+    and later.votes.size == now.votes.size
+    and (every party in 0..now.votes.size { later.votes[party] >= now.votes[party] })
+    and if now.is_complete { later.votes == now.votes }
+}
+
+// A party that's labeled unbeatable never loses or ties, however the rest of the count goes.
+pub proof fn unbeatable_party_wins(
+  now: [Precinct],
+  later: [Precinct],
+  party_count: Size,
+  winner: Size,
+  rival: Size,
+) {
+  require now.size == later.size, every at in 0..now.size { can_become(now[at], later[at]) }
+  require every precinct in now { precinct.votes.size == party_count }
+  require every precinct in later { precinct.votes.size == party_count }
+  require winner < party_count, rival < party_count, winner != rival
+  claim if tally(now, party_count).unbeatable_party() == winner {
+    later.sum(precinct => precinct.votes[winner]) > later.sum(precinct => precinct.votes[rival])
+  }
+
+  gain_is_bounded(now, later, party_count, winner)
+  gain_is_bounded(now, later, party_count, rival)
+}
+
+proof fn gain_is_bounded(now: [Precinct], later: [Precinct], party_count: Size, party: Size) {
+  require now.size == later.size, every at in 0..now.size { can_become(now[at], later[at]) }
+  require every precinct in now { precinct.votes.size == party_count }
+  require every precinct in later { precinct.votes.size == party_count }
+  require party < party_count
+
+  spec gain =
+    later.sum(precinct => precinct.votes[party]) - now.sum(precinct => precinct.votes[party])
+  claim 0 <= gain <= now.sum(precinct => {
+    if precinct.is_complete { 0 } else { precinct.registered - precinct.votes.sum() }
+  })
+
+  if now.size > 0 {
+    last = now.size - 1
+    gain_is_bounded(now[..last], later[..last], party_count, party)
+    one_gain_is_within_all(now[last].votes, later[last].votes, party)
+  }
+}
+
+proof fn one_gain_is_within_all(now: [Votes], later: [Votes], party: Size) {
+  require now.size == later.size, every at in 0..now.size { later[at] >= now[at] }
+  claim later.sum() >= now.sum()
+  claim if party < now.size { later[party] - now[party] <= later.sum() - now.sum() }
+
+  if now.size > 0 {
+    one_gain_is_within_all(now[..now.size - 1], later[..now.size - 1], party)
+  }
+}
