@@ -1,12 +1,14 @@
 // Who is calling, and which tables they may reach. A statement can only take a table from one of
 // these functions, so a handler can't reach one that its caller has no right to.
 
+import error
 import json { Json }
 import keys
 import sql { Row }
 import server/auth
-import server/http { Staff }
+import server/http { SignedIn, Staff }
 import server/tables
+import server/verbs { NoDatabase }
 
 // ## Callers
 
@@ -37,6 +39,16 @@ pub fn sign_in(request: http.SignInRequest, admin_token: keys.Key) -> auth.SignI
   })
 }
 
+pub check Researcher {}
+
+pub Researcher is verbs.Caller<Text> {
+  checks = ["researcher"]
+  fn admit(take by: SignedIn<Text>, _given: (), edit _tx: NoDatabase) -> Researcher {
+    if by.role != Int(Role.researcher) { fail error.forbidden("only a researcher may do that") }
+    Researcher {}
+  }
+}
+
 // ## Tables
 
 pub type Accounts {}
@@ -48,4 +60,19 @@ Accounts is tables.OfMember {
 
 pub fn accounts(admin: Staff<Text>) -> sql.Writable<Accounts, sql.Everyone> {
   Accounts.whole().for_staff(admin)
+}
+
+pub type Races {}
+Races is tables.Shared { name = "race" }
+
+pub fn races() -> sql.Rows<Races> { Races.rows().read_only() }
+pub fn races_to_load(_: Researcher) -> sql.Writable<Races, sql.Everyone> { Races.rows() }
+
+pub type Precincts {}
+Precincts is tables.Shared { name = "precinct" }
+
+pub fn precincts() -> sql.Rows<Precincts> { Precincts.rows().read_only() }
+
+pub fn precincts_to_load(_: Researcher) -> sql.Writable<Precincts, sql.Everyone> {
+  Precincts.rows()
 }

@@ -22,5 +22,20 @@ pub Migrations is db.Schema {
         insert into account (name, role) values ('admin', 'admin')
         """,
     ),
+    db.step(
+      "create_race",
+      """
+        create table race (
+          id bigserial primary key,
+          name text not null,
+          parties text[] not null);
+        create table precinct (
+          race_id bigint not null references race,
+          code text not null,
+          kind text not null,
+          registered bigint not null check (registered >= 0),
+          primary key (race_id, code))
+        """,
+    ),
   ]
 }
