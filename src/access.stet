@@ -6,6 +6,7 @@ import json { Json }
 import keys
 import sql { Row }
 import server/auth
+import server/db { Tx }
 import server/http { SignedIn, Staff }
 import server/tables
 import server/verbs { NoDatabase }
@@ -49,6 +50,34 @@ pub Researcher is verbs.Caller<Text> {
   }
 }
 
+pub check Clerk { pub readonly account_id: Int }
+
+pub Clerk is verbs.Caller<Text> {
+  checks = ["clerk"]
+  fn admit(take by: SignedIn<Text>, _given: (), edit _tx: NoDatabase) -> Clerk {
+    if by.role != Int(Role.clerk) { fail error.forbidden("only a clerk may do that") }
+    Clerk { account_id: account_id(by) }
+  }
+}
+
+// Anyone who works on the count: a clerk, a researcher or an editor.
+pub check OffAir {}
+
+pub OffAir is verbs.Caller<Text> {
+  checks = ["not presenter", "not admin"]
+  fn admit(take by: SignedIn<Text>, _given: (), edit _tx: NoDatabase) -> OffAir {
+    if not [Role.clerk, Role.researcher, Role.editor].any(role => Int(role) == by.role) {
+      fail error.forbidden("only a clerk, a researcher or an editor may do that")
+    }
+
+    OffAir {}
+  }
+}
+
+fn account_id(caller: SignedIn<Text>) -> Int {
+  caller.id.to_int() else panic("sign_in gives each caller their account's number")
+}
+
 // ## Tables
 
 pub type Accounts {}
@@ -68,6 +97,15 @@ Races is tables.Shared { name = "race" }
 pub fn races() -> sql.Rows<Races> { Races.rows().read_only() }
 pub fn races_to_load(_: Researcher) -> sql.Writable<Races, sql.Everyone> { Races.rows() }
 
+// Every change to a race that exists holds its lock, so they take turns across all copies of the
+// server. What a handler reads after it has the lock is still true when it commits.
+pub check RaceLock {}
+
+pub fn lock_race(edit tx: Tx, id: Int) -> RaceLock {
+  _ = error.found(tx.one<Int>("select id from {Races.rows()} where id = {id} for no key update"))
+  RaceLock {}
+}
+
 pub type Precincts {}
 Precincts is tables.Shared { name = "precinct" }
 
@@ -75,4 +113,20 @@ pub fn precincts() -> sql.Rows<Precincts> { Precincts.rows().read_only() }
 
 pub fn precincts_to_load(_: Researcher) -> sql.Writable<Precincts, sql.Everyone> {
   Precincts.rows()
+}
+
+pub type Returns {}
+Returns is tables.Shared { name = "current_return" }
+
+pub fn returns_to_enter(_: Clerk, _: RaceLock) -> sql.Writable<Returns, sql.Everyone> {
+  Returns.rows()
+}
+
+pub type ReturnLog {}
+ReturnLog is tables.Shared { name = "return_log" }
+
+pub fn return_log() -> sql.Rows<ReturnLog> { ReturnLog.rows().read_only() }
+
+pub fn return_log_to_add_to(_: Clerk, _: RaceLock) -> sql.Writable<ReturnLog, sql.Everyone> {
+  ReturnLog.rows()
 }

@@ -1,5 +1,6 @@
 // The tables. Every statement in the program is checked against them.
 import server/db
+import server/db_rules
 import server/idempotency_sql
 
 pub type Migrations {}
@@ -35,6 +36,38 @@ pub Migrations is db.Schema {
           kind text not null,
           registered bigint not null check (registered >= 0),
           primary key (race_id, code))
+        """,
+    ),
+    db.step(
+      "create_return",
+      """
+        create table current_return (
+          race_id bigint not null,
+          code text not null,
+          revision bigint not null,
+          votes bigint[] not null check (0 <= all (votes)),
+          is_complete boolean not null,
+          primary key (race_id, code),
+          foreign key (race_id, code) references precinct);
+        create table return_log (
+          race_id bigint not null,
+          code text not null,
+          revision bigint not null,
+          votes bigint[] not null,
+          is_complete boolean not null,
+          entered_by bigint not null references account,
+          entered_at timestamptz not null default now(),
+          primary key (race_id, code, revision),
+          foreign key (race_id, code) references precinct)
+        """,
+    ),
+    db_rules.always(
+      "votes_within_register",
+      "current_return",
+      """
+        (select sum(vote) from unnest(current_return.votes) vote) <= (
+          select registered from precinct
+          where precinct.race_id = current_return.race_id and precinct.code = current_return.code)
         """,
     ),
   ]

@@ -1,8 +1,9 @@
 // These tests run the real server beside an empty database, on a simulated network and clock.
 import json
 import keys { FakeKeys }
+import tasks
 import server/db { Schema }
-import server/scenarios { TestClient, anonymous, as_user }
+import server/scenarios { Reply, TestClient, anonymous, as_user }
 import server/test_db
 
 with scenarios
@@ -81,5 +82,109 @@ test "a setup that contradicts itself is refused, with the field at fault" {
     }
 
     expect researcher.get("/races").int_at("items.size") == 0
+  })
+}
+
+// ## Returns
+
+data Newsroom {
+  researcher: TestClient,
+  clerk: TestClient,
+  editor: TestClient,
+  presenter: TestClient,
+}
+
+// Lakeshire is race 1.
+fn open_newsroom() -> Newsroom {
+  researcher = hire(:researcher)
+  expect researcher.post("/races", lakeshire).int_at("id") == 1
+  Newsroom { researcher, clerk: hire(:clerk), editor: hire(:editor), presenter: hire(:presenter) }
+}
+
+fn enter(
+  clerk: TestClient,
+  code: Str,
+  amber: Int,
+  blue: Int,
+  replaces: Int = 0,
+  is_complete: Bool = true,
+) -> Reply {
+  body = json
+    .object()
+    .object("votes", json.object().put("Amber", amber).put("Blue", blue))
+    .put("is_complete", is_complete)
+    .put("replaces", replaces)
+  clerk.put("/races/1/precincts/{code}/return", body.finish())
+}
+
+fn stored_votes() -> List<List<Text?>> {
+  test_db.rows("select code, votes from current_return order by code")
+}
+
+test "a correction replaces the return, and the log keeps both" {
+  with_server(() => {
+    room = open_newsroom()
+    expect enter(room.clerk, "R1", 17, 30).int_at("revision") == 1
+    expect enter(room.clerk, "R1", 71, 30, replaces: 1).int_at("revision") == 2
+    expect stored_votes() == [["R1", `{71,30}`]]
+
+    log = room.editor.get("/races/1/precincts/R1/returns")
+    expect log.json_at("items.0.votes") == `{"Amber":71,"Blue":30}`
+    expect log.json_at("items.1.votes") == `{"Amber":17,"Blue":30}`
+    expect log.int_at("items.0.entered_by") == 3
+  })
+}
+
+test "a repeat changes nothing, and a late one can't undo a correction" {
+  with_server(() => {
+    clerk = open_newsroom().clerk
+    expect enter(clerk, "R1", 17, 30).int_at("revision") == 1
+    expect enter(clerk, "R1", 17, 30).int_at("revision") == 1
+    expect enter(clerk, "R1", 71, 30, replaces: 1).int_at("revision") == 2
+    expect enter(clerk, "R1", 17, 30).text_at("code") == "stale"
+    expect enter(clerk, "R1", 17, 30, replaces: 3).text_at("code") == "stale"
+    expect stored_votes() == [["R1", `{71,30}`]]
+  })
+}
+
+test "when clerks enter one precinct at once, only one of their returns is saved" {
+  with_server(() => {
+    clerks = [open_newsroom().clerk, hire(:clerk), hire(:clerk)]
+    for replaces in 0..2 {
+      statuses = tasks.map_index(3, at => enter(clerks[at], "R1", at, replaces, replaces).status())
+      expect statuses.sorted() == [200, 409, 409]
+      expect stored_votes() == [["R1", "\{{statuses.find(200) else -1},{replaces}}"]]
+    }
+  })
+}
+
+test "a return that can't be right is refused" {
+  with_server(() => {
+    clerk = open_newsroom().clerk
+    expect enter(clerk, "R1", 101, 100).status() == 422
+    expect enter(clerk, "R1", -1, 100).status() == 400
+    expect enter(clerk, "R9", 1, 1).status() == 404
+    for (body, status) in [
+      (`{"votes": {"Amber": 1}, "is_complete": true}`, 422),
+      (`{"votes": {"Amber": 1, "Blue": 1, "Bleu": 1}, "is_complete": true}`, 422),
+      (`{"votes": {"Amber": 1, "Blue": 1, "Blue": 2}, "is_complete": true}`, 400),
+      (`{"votes": {"Amber": 1, "Blue": 1}}`, 400),
+    ] {
+      expect clerk.put("/races/1/precincts/R1/return", body).status() == status
+    }
+
+    expect stored_votes().is_empty()
+    expect enter(clerk, "R1", 100, 100).status() == 200
+  })
+}
+
+test "the database itself refuses more votes than voters" {
+  with_server(() => {
+    expect enter(open_newsroom().clerk, "R1", 100, 100).status() == 200
+    with db.Pool = db.new_pool(), Db = test_db.of_scene() {
+      expect db.execute("update current_return set votes = array[101, 100]") fails _
+      expect db.execute("update precinct set registered = 199") fails _
+      _ = db.execute("update precinct set registered = 201")
+    }
   })
 }

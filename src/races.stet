@@ -8,6 +8,7 @@ import server/owned
 import server/row
 import server/verbs { Verbs }
 import ./access { Researcher }
+import ./count { Votes }
 import ./setup { ListedPrecinct, Name, Setup }
 
 // For routes that read or write all of a race's precincts.
@@ -27,6 +28,15 @@ pub Race is Json
 pub Race is Row
 
 pub fn find(edit tx: Tx, id: Int) -> Race { error.found(tx.find<Race>(access.races(), id)) }
+
+// Votes are stored in the order of the parties, and sent by name.
+pub fn by_party(parties: [Name], votes: [Votes]) -> Map<Name, Votes> {
+  require votes.size == parties.size
+
+  var named = Map<Name, Votes>()
+  for party, name in parties { named[name] = votes[party] }
+  named
+}
 
 fn list_races(_: SignedIn<Text>, paging: owned.Wanted<100>) -> Page<Race> {
   db.page<Race>(access.races(), "id", paging.page())

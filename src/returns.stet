@@ -1,0 +1,124 @@
+// Clerks enter each precinct's return, and correct it. A precinct has one current return, which is
+// all that's ever counted. Every revision is also kept in a log.
+import error
+import json { Json }
+import sql { Row }
+import server/db { Page, Tx }
+import server/http
+import server/owned
+import server/verbs { Verbs }
+import ./access { Clerk, OffAir }
+import ./count { Votes }
+import ./races
+import ./setup { ListedPrecinct, Name }
+
+pub fn add_routes(edit router: http.Router<Text>) {
+  router.change("PUT /races/:id/precincts/:code/return", enter)
+  router.query("GET /races/:id/precincts/:code/returns", list_revisions)
+}
+
+data Entry is Json {
+  votes: Map<Name, Votes>,  // The precinct's totals so far, and not what's been added to them.
+  is_complete: Bool,
+  replaces: Size = 0,  // The revision that the clerk is correcting, or 0 for a first return.
+}
+
+data Current is Row { revision: Int, votes: List<Votes>, is_complete: Bool }
+data Entered is Json { revision: Int }
+
+fn enter(clerk: Clerk, edit tx: Tx, id: Int, code: Str, entry: Entry) -> Entered {
+  lock = access.lock_race(edit tx, id)
+  precinct = find_precinct(edit tx, id, code)
+  votes = in_party_order(entry.votes, races.find(edit tx, id).parties)
+  if votes.sum() > precinct.registered {
+    fail setup.invalid("votes", "add up to more than the {precinct.registered} registered voters")
+  }
+
+  returns = access.returns_to_enter(clerk, lock)
+  current = tx.one<Current>("select * from {returns} where race_id = {id} and code = {code}")
+
+  // A retry, or a second clerk with the same sheet, has nothing to correct.
+  if current is some(same) and same.votes == votes and same.is_complete == entry.is_complete {
+    return Entered { revision: same.revision }
+  }
+
+  // Otherwise a request that was delayed could undo a correction.
+  latest = current?.revision else 0
+  if entry.replaces != latest {
+    fail error.conflict("to correct this precinct, `replaces` must be {latest}", code: "stale")
+  }
+
+  revision = latest + 1
+  tx.execute("""
+    insert into {returns} (race_id, code, revision, votes, is_complete)
+    values ({id}, {code}, {revision}, {votes}::bigint[], {entry.is_complete})
+    on conflict (race_id, code) do update
+    set revision = excluded.revision, votes = excluded.votes, is_complete = excluded.is_complete
+    """)
+
+  tx.execute("""
+    insert into {access.return_log_to_add_to(clerk, lock)}
+      (race_id, code, revision, votes, is_complete, entered_by)
+    values ({id}, {code}, {revision}, {votes}::bigint[], {entry.is_complete}, {clerk.account_id})
+    """)
+
+  Entered { revision }
+}
+
+// A party that's left out isn't taken to have no votes, since the clerk may have skipped a line.
+fn in_party_order(votes: Map<Name, Votes>, parties: [Name]) -> List<Votes> {
+  for name, _ in votes {
+    if not parties.has(name) {
+      fail setup.invalid("votes.{name}", "isn't standing in this race")
+    }
+  }
+
+  parties.map(name => votes.get(name) else fail setup.invalid("votes.{name}", "is missing"))
+}
+
+fn find_precinct(edit tx: Tx, id: Int, code: Str) -> ListedPrecinct {
+  error.found(
+    tx.one<ListedPrecinct>(
+      "select * from {access.precincts()} where race_id = {id} and code = {code}"
+    )
+  )
+}
+
+data Logged is Row {
+  revision: Int,
+  votes: List<Votes>,
+  is_complete: Bool,
+  entered_by: Int,
+  entered_at: Moment,
+}
+
+data Revision is Json {
+  revision: Int,
+  votes: Map<Name, Votes>,
+  is_complete: Bool,
+  entered_by: Int,
+  entered_at: Moment,
+}
+
+// The current return comes first.
+fn list_revisions(
+  _: OffAir,
+  edit tx: Tx,
+  id: Int,
+  code: Str,
+  paging: owned.Wanted<100>,
+) -> Page<Revision> {
+  race = races.find(edit tx, id)
+  _ = find_precinct(edit tx, id, code)
+  rows = access.return_log().where("race_id = {id} and code = {code}")
+  page = tx.page<Logged>(rows, "revision desc", paging.page())
+  items = page.items.map(logged => Revision {
+    revision: logged.revision,
+    votes: races.by_party(race.parties, logged.votes),
+    is_complete: logged.is_complete,
+    entered_by: logged.entered_by,
+    entered_at: logged.entered_at,
+  })
+
+  Page { items, next: page.next }
+}
