@@ -118,6 +118,8 @@ pub fn precincts_to_load(_: Researcher) -> sql.Writable<Precincts, sql.Everyone>
 pub type Returns {}
 Returns is tables.Shared { name = "current_return" }
 
+pub fn returns() -> sql.Rows<Returns> { Returns.rows().read_only() }
+
 pub fn returns_to_enter(_: Clerk, _: RaceLock) -> sql.Writable<Returns, sql.Everyone> {
   Returns.rows()
 }

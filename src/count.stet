@@ -37,6 +37,16 @@ pub fn tally(precincts: [Precinct], party_count: Size) -> Tally {
   }
 }
 
+pub type Percent = Decimal(2)
+
+// Returns `votes` as a percentage of `total`, or none if there are no votes to have a share of.
+pub fn share(votes: Int, total: Int) -> Percent? {
+  require 0 <= votes <= total
+
+  if total == 0 { return none }
+  Percent.units(votes.mul_div(10_000, total, :half_even) else panic("a share is at most 100%"))
+}
+
 spec fn leads_by_more_than(votes: [Int], party: Int, margin: Int) -> Bool {
   0 <= party < votes.size
     and every rival in 0..votes.size { rival == party or votes[party] - votes[rival] > margin }

@@ -26,3 +26,6 @@ test "a tie has no winner, even when the count is over" {
   expect tally([complete([0, 0])], 2).unbeatable_party() is none
   expect tally([], 2).unbeatable_party() is none
 }
+
+expect share(2, 3) == 66.67
+expect share(0, 0) is none

@@ -12,6 +12,7 @@ import server/http
 import ./access { Role }
 import ./accounts
 import ./database
+import ./board
 import ./returns
 import ./races
 
@@ -19,6 +20,7 @@ fn add_routes(edit router: http.Router<Text>) {
   accounts.add_routes(edit router)
   races.add_routes(edit router)
   returns.add_routes(edit router)
+  board.add_routes(edit router)
   router.health("/healthz", () => true)
 }
 

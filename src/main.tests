@@ -188,3 +188,52 @@ test "the database itself refuses more votes than voters" {
     }
   })
 }
+
+// ## The count
+
+test "the board counts each precinct's latest return, once" {
+  with_server(() => {
+    room = open_newsroom()
+    expect room.presenter.get("/races/1/board").json_at("counted.0")
+      == `{"party":"Amber","votes":0,"share":null}`
+
+    _ = enter(room.clerk, "R1", 17, 30)
+    _ = enter(room.clerk, "R1", 70, 30, replaces: 1)
+    _ = enter(room.clerk, "U1", 10, 20, is_complete: false)
+    _ = enter(room.clerk, "U1", 30, 70, replaces: 1, is_complete: false)
+    board = room.presenter.get("/races/1/board")
+    expect board.json_at("counted")
+      == `[{"party":"Amber","votes":100,"share":50.00},{"party":"Blue","votes":100,"share":50.00}]`
+    expect board.int_at("precincts") == 5 and board.int_at("precincts_complete") == 1
+  })
+}
+
+test "one race's returns aren't counted in another" {
+  with_server(() => {
+    room = open_newsroom()
+    expect room.researcher.post("/races", lakeshire).int_at("id") == 2
+    _ = enter(room.clerk, "R1", 70, 30)
+    expect room.presenter.get("/races/1/board").int_at("counted.0.votes") == 70
+    expect room.presenter.get("/races/2/board").int_at("counted.0.votes") == 0
+  })
+}
+
+test "a return is counted once, even if its reply is lost and it's sent again" {
+  with_server(() => {
+    room = open_newsroom()
+    _ = simulate(only: [:lost_reply], () => enter(room.clerk, "R1", 70, 30))
+    expect enter(room.clerk, "R1", 70, 30).int_at("revision") == 1
+    expect room.presenter.get("/races/1/board").int_at("counted.0.votes") == 70
+  })
+}
+
+test "clerks see which precincts are still to come" {
+  with_server(() => {
+    clerk = open_newsroom().clerk
+    _ = enter(clerk, "R1", 70, 30)
+    first = clerk.get("/races/1/precincts?limit=2")
+    expect first.int_at("items.0.revision") == 1 and first.int_at("items.0.votes.Blue") == 30
+    expect first.int_at("items.1.revision") == 0 and first.json_at("items.1.votes") == "null"
+    expect clerk.get("/races/1/precincts?after={first.text_at("next")}").int_at("items.size") == 3
+  })
+}

@@ -8,13 +8,76 @@ import server/http
 import server/owned
 import server/verbs { Verbs }
 import ./access { Clerk, OffAir }
-import ./count { Votes }
-import ./races
+import ./count { Precinct, Votes }
+import ./races { Race }
 import ./setup { ListedPrecinct, Name }
 
 pub fn add_routes(edit router: http.Router<Text>) {
+  router.query("GET /races/:id/precincts", list_precincts)
   router.change("PUT /races/:id/precincts/:code/return", enter)
   router.query("GET /races/:id/precincts/:code/returns", list_revisions)
+}
+
+// A precinct with its current return. The revision is 0 if it has none.
+data Reported is Row {
+  listed: ListedPrecinct,
+  revision: Int,
+  votes: List<Votes>?,
+  is_complete: Bool,
+}
+
+fn reported(race: Race) -> sql.Rows<Reported> {
+  """
+    select precinct.code, kind, registered, votes,
+      coalesce(revision, 0) as revision, coalesce(is_complete, false) as is_complete
+    from {access.precincts()} left join {access.returns()}
+      on current_return.race_id = precinct.race_id and current_return.code = precinct.code
+    where precinct.race_id = {race.id}
+    """
+}
+
+// Every precinct of the race, once each, as its count now stands.
+pub fn precincts(edit tx: Tx, race: Race) -> List<Precinct> {
+  tx.all<Reported>("select * from {reported(race)} found").map(found => Precinct {
+    kind: found.listed.kind,
+    registered: found.listed.registered,
+    votes: found.votes else List.filled(race.parties.size, 0),
+    is_complete: found.is_complete,
+  })
+}
+
+data PrecinctView {
+  code: Text,
+  kind: Text,
+  registered: Int,
+  revision: Int,
+  votes: Map<Name, Votes>?,
+  is_complete: Bool,
+}
+
+PrecinctView is Json {
+  kind as "type"
+  writes_null = true
+}
+
+fn list_precincts(
+  _: OffAir,
+  edit tx: Tx,
+  id: Int,
+  paging: owned.Wanted<1000>,
+) -> Page<PrecinctView> {
+  race = races.find(edit tx, id)
+  page = tx.page<Reported>(reported(race), "code", paging.page())
+  items = page.items.map(found => PrecinctView {
+    code: found.listed.code,
+    kind: found.listed.kind,
+    registered: found.listed.registered,
+    revision: found.revision,
+    votes: found.votes.map(votes => races.by_party(race.parties, votes)),
+    is_complete: found.is_complete,
+  })
+
+  Page { items, next: page.next }
 }
 
 data Entry is Json {

@@ -1,0 +1,37 @@
+// What presenters see, and so all that may go on air.
+import json { Json }
+import server/db { Tx }
+import server/http { SignedIn }
+import server/verbs { Verbs }
+import ./count { Percent }
+import ./races
+import ./returns
+
+pub fn add_routes(edit router: http.Router<Text>) {
+  router.with(races.whole_race, group => group.query("GET /races/:id/board", show_board))
+}
+
+pub data PartyVotes { party: Text, votes: Int, share: Percent? }
+pub PartyVotes is Json { writes_null = true }
+
+// Each party's votes and share, in the order of the race's parties.
+pub fn party_votes(parties: [Text], votes: [Int]) -> List<PartyVotes> {
+  total = votes.sum()
+  List.filled_by(parties.size, at => {
+    PartyVotes { party: parties[at], votes: votes[at], share: count.share(votes[at], total) }
+  })
+}
+
+data Board { name: Text, precincts: Int, precincts_complete: Int, counted: List<PartyVotes> }
+Board is Json { writes_null = true }
+
+fn show_board(_: SignedIn<Text>, edit tx: Tx, id: Int) -> Board {
+  race = races.find(edit tx, id)
+  precincts = returns.precincts(edit tx, race)
+  Board {
+    name: race.name,
+    precincts: precincts.size,
+    precincts_complete: precincts.count(precinct => precinct.is_complete),
+    counted: party_votes(race.parties, count.tally(precincts, race.parties.size).votes),
+  }
+}
