@@ -1,0 +1,98 @@
+// Divides a race into areas, each of which is the same ground in both elections. An area is either
+// one precinct that hasn't changed, or all of the precincts in one boundary change.
+import json { Json }
+
+// Together, the old precincts in `from` cover exactly the ground of the new ones in `to`. One side
+// is empty for ground that has joined or left the race.
+pub data Change { from: List<Text>, to: List<Text> }
+pub Change is Json
+
+pub type AreaId = changed(position: Int) | unchanged(code: Text)
+
+// `change` is the position of the boundary change that lists the precinct, if any does.
+pub fn area_id(code: Str, change: Int?) -> AreaId {
+  if change is some(position) { :changed(position) } else { :unchanged(copy code) }
+}
+
+pub type Election = previous | current
+
+pub type Problem =
+  | empty_change(change: Int)
+  | unknown_precinct(election: Election, change: Int, at: Int)
+  | listed_twice(election: Election, change: Int, at: Int)
+  | unaccounted_for(election: Election, at: Int)
+
+// For each election, the position of the change that lists each precinct that has changed.
+pub data Changed { previous: Map<Text, Int>, current: Map<Text, Int> }
+
+// Fails unless the changes account for every precinct that isn't in both elections. A code that a
+// change lists on one side only no longer means the same ground, so it has to be listed on the
+// other side too, in some change, if it's still in use.
+pub fn place(previous: [Text], current: [Text], changes: [Change]) -> Changed {
+  // A precinct belongs to a change exactly if that change lists it.
+  claim if succeeds {
+    is_index(result.previous, changes.map(change => change.from))
+  }
+
+  claim if succeeds { is_index(result.current, changes.map(change => change.to)) }
+
+  // Any other is in both elections, and unchanged in both.
+  claim if succeeds {
+    every code in previous {
+      result.previous.has(code) or (current.has(code) and not result.current.has(code))
+    }
+  }
+
+  claim if succeeds {
+    every code in current {
+      result.current.has(code) or (previous.has(code) and not result.previous.has(code))
+    }
+  }
+
+  if changes.find_where(change => change.from.is_empty() and change.to.is_empty()) is some(at) {
+    fail Problem.empty_change(at)
+  }
+
+  (old_codes, new_codes) = (Set.of(previous), Set.of(current))
+  from = positions(:previous, changes.map(change => change.from), old_codes)
+  to = positions(:current, changes.map(change => change.to), new_codes)
+  for at, code in previous {
+    if not from.has(code) and (to.has(code) or not new_codes.has(code)) {
+      fail Problem.unaccounted_for(:previous, at)
+    }
+  }
+
+  for at, code in current {
+    if not to.has(code) and (from.has(code) or not old_codes.has(code)) {
+      fail Problem.unaccounted_for(:current, at)
+    }
+  }
+
+  Changed { previous: from, current: to }
+}
+
+spec fn is_index(index: Map<Text, Int>, lists: [List<Text>]) -> Bool {
+  (every change in 0..lists.size {
+    every code in lists[change] { index.get(code) == change }
+  }) and every code, change in index { 0 <= change < lists.size and lists[change].has(code) }
+}
+
+// Returns the position of the one list that has each code.
+fn positions(election: Election, lists: [List<Text>], known: Set<Text>) -> Map<Text, Int> {
+  claim if succeeds { is_index(result, lists) }
+
+  var found = Map<Text, Int>()
+  for change, codes in lists {
+    invariant is_index(found, lists[..change])
+
+    for at, code in codes {
+      invariant is_index(found, lists[..change] + [codes[..at]])
+
+      if not known.has(code) { fail Problem.unknown_precinct(election, change, at) }
+      if found.has(code) { fail Problem.listed_twice(election, change, at) }
+      found[code] = change
+    }
+  }
+
+  found
+}
