@@ -115,6 +115,13 @@ pub fn precincts_to_load(_: Researcher) -> sql.Writable<Precincts, sql.Everyone>
   Precincts.rows()
 }
 
+pub type PreviousResults {}
+PreviousResults is tables.Shared { name = "previous_result" }
+
+pub fn previous_results_to_load(_: Researcher) -> sql.Writable<PreviousResults, sql.Everyone> {
+  PreviousResults.rows()
+}
+
 pub type Returns {}
 Returns is tables.Shared { name = "current_return" }
 

@@ -70,5 +70,18 @@ pub Migrations is db.Schema {
           where precinct.race_id = current_return.race_id and precinct.code = current_return.code)
         """,
     ),
+    db.step(
+      "create_previous_result",
+      """
+        alter table race add column former_parties text[] not null default '\{}';
+        alter table precinct add column boundary_change bigint;
+        create table previous_result (
+          race_id bigint not null references race,
+          code text not null,
+          votes bigint[] not null check (0 <= all (votes)),
+          boundary_change bigint,
+          primary key (race_id, code))
+        """,
+    ),
   ]
 }

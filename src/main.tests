@@ -43,7 +43,8 @@ test "only the admin hands out tokens, and a new token ends the last one" {
 
 // ## Loading a race
 
-// Amber does well in the country, and Blue in the city, which has most of the voters.
+// Amber does well in the country, and Blue in the city, which has most of the voters. U2 has
+// been split in two, and Green no longer stands.
 const lakeshire: Str = """
   \{"name": "Lakeshire", "parties": ["Amber", "Blue"],
    "precincts": [
@@ -51,7 +52,14 @@ const lakeshire: Str = """
      \{"code": "R2", "type": "rural", "registered": 200},
      \{"code": "U1", "type": "urban", "registered": 1000},
      \{"code": "U2a", "type": "urban", "registered": 500},
-     \{"code": "U2b", "type": "urban", "registered": 500}]}
+     \{"code": "U2b", "type": "urban", "registered": 500}],
+   "former_parties": ["Green"],
+   "previous_results": [
+     \{"code": "R1", "votes": \{"Amber": 75, "Blue": 25}},
+     \{"code": "R2", "votes": \{"Amber": 65, "Blue": 35}},
+     \{"code": "U1", "votes": \{"Amber": 150, "Blue": 350}},
+     \{"code": "U2", "votes": \{"Amber": 200, "Blue": 250, "Green": 50}}],
+   "boundary_changes": [\{"from": ["U2"], "to": ["U2a", "U2b"]}]}
   """
 
 test "a researcher loads a race, and reads it back" {
@@ -63,6 +71,8 @@ test "a researcher loads a race, and reads it back" {
 
     setup = researcher.get("/races/1/setup")
     expect setup.json_at("precincts.2") == `{"code":"U1","type":"urban","registered":1000}`
+    expect setup.json_at("previous_results.3.votes") == `{"Amber":200,"Blue":250,"Green":50}`
+    expect setup.json_at("boundary_changes") == `[{"from":["U2"],"to":["U2a","U2b"]}]`
     expect researcher.get("/races/2/setup").status() == 404
   })
 }
@@ -76,6 +86,13 @@ test "a setup that contradicts itself is refused, with the field at fault" {
       (`"R2", "type"`, `"R1", "type"`, 422, "precincts[1]"),
       (`"R2", "type"`, `"R/2", "type"`, 400, "precincts[1].code"),
       (`"registered": 1000`, `"registered": -1`, 400, "precincts[2].registered"),
+      (`["Green"]`, `["Green", "Blue"]`, 422, "former_parties[1]"),
+      (`["Green"]`, `[]`, 422, "previous_results[3].votes.Green"),
+      (`"R2", "votes"`, `"R1", "votes"`, 422, "previous_results[1]"),
+      (`"R2", "votes"`, `"R3", "votes"`, 422, "previous_results[1]"),
+      (`["U2a", "U2b"]`, `["U2a"]`, 422, "precincts[4]"),
+      (`["U2a", "U2b"]`, `["U2a", "U2c"]`, 422, "boundary_changes[0].to[1]"),
+      (`["U2"]`, `["U2", "U2"]`, 422, "boundary_changes[0].from[1]"),
     ] {
       reply = researcher.post("/races", lakeshire.replace(right, wrong))
       expect reply.status() == status and reply.text_at("field") == field

@@ -1,4 +1,4 @@
-// Researchers load a race: its parties, and its precincts with their registered voters.
+// Researchers load a race: its parties, registered voters, previous results and boundary changes.
 import error
 import json { Json }
 import sql { Row }
@@ -8,8 +8,9 @@ import server/owned
 import server/row
 import server/verbs { Verbs }
 import ./access { Researcher }
+import ./boundaries { Change, Changed }
 import ./count { Votes }
-import ./setup { ListedPrecinct, Name, Setup }
+import ./setup { Code, ListedPrecinct, Name, PreviousResult, Setup }
 
 // For routes that read or write all of a race's precincts.
 pub const whole_race = http.Options { cpu: 10s }
@@ -23,9 +24,11 @@ pub fn add_routes(edit router: http.Router<Text>) {
   router.with(whole_race, group => group.query("GET /races/:id/setup", show_setup))
 }
 
-pub data Race { id: Int, name: Name, parties: List<Name> }
-pub Race is Json
+pub data Race { id: Int, name: Name, parties: List<Name>, former_parties: List<Name> }
 pub Race is Row
+
+// The parties of both elections. Those that are standing now come first.
+pub fn Race.all_parties(self) -> List<Name> { @parties + @former_parties }
 
 pub fn find(edit tx: Tx, id: Int) -> Race { error.found(tx.find<Race>(access.races(), id)) }
 
@@ -38,30 +41,86 @@ pub fn by_party(parties: [Name], votes: [Votes]) -> Map<Name, Votes> {
   named
 }
 
-fn list_races(_: SignedIn<Text>, paging: owned.Wanted<100>) -> Page<Race> {
-  db.page<Race>(access.races(), "id", paging.page())
+data Listed is Json, Row { id: Int, name: Text, parties: List<Text> }
+
+fn list_races(_: SignedIn<Text>, paging: owned.Wanted<100>) -> Page<Listed> {
+  db.page<Listed>(access.races(), "id", paging.page())
 }
 
 data Added is Json, Row { id: Int }
-data PrecinctRow is Row { race_id: Int, listed: ListedPrecinct }
 
 fn add_race(researcher: Researcher, edit tx: Tx, new: Setup) -> Created<Added> {
-  new.validate()
+  changed = new.validate()
   added = row.required(tx.execute_one<Added>("""
-    insert into {access.races_to_load(researcher)} (name, parties)
-    values ({new.name}, {new.parties}::text[]) returning *
+    insert into {access.races_to_load(researcher)} (name, parties, former_parties)
+    values ({new.name}, {new.parties}::text[], {new.former_parties}::text[]) returning *
     """))
 
-  rows = new.precincts.map(listed => PrecinctRow { race_id: added.id, listed })
-  _ = tx.insert_all(access.precincts_to_load(researcher), rows)
+  save_ground(researcher, edit tx, added.id, new, changed)
   Created(added)
 }
 
-fn show_setup(_: Researcher, edit tx: Tx, id: Int) -> Setup {
+data PrecinctRow is Row { race_id: Int, listed: ListedPrecinct, boundary_change: Int? }
+
+// The votes are in the order of `Race.all_parties`.
+data PreviousRow is Row { race_id: Int, code: Code, votes: List<Votes>, boundary_change: Int? }
+
+fn save_ground(researcher: Researcher, edit tx: Tx, race_id: Int, new: Setup, changed: Changed) {
+  precincts = new.precincts.map(listed => {
+    PrecinctRow { race_id, listed, boundary_change: changed.current.get(listed.code) }
+  })
+
+  _ = tx.insert_all(access.precincts_to_load(researcher), precincts)
+
+  all_parties = new.parties + new.former_parties
+  previous = new.previous_results.map(found => PreviousRow {
+    race_id,
+    code: found.code,
+    votes: all_parties.map(name => found.votes.get(name) else 0),
+    boundary_change: changed.previous.get(found.code),
+  })
+
+  _ = tx.insert_all(access.previous_results_to_load(researcher), previous)
+}
+
+fn show_setup(researcher: Researcher, edit tx: Tx, id: Int) -> Setup {
   race = find(edit tx, id)
-  precincts = tx.all<ListedPrecinct>(
-    "select code, kind, registered from {access.precincts()} where race_id = {id} order by code"
+  precincts =
+    tx.all<PrecinctRow>("select * from {access.precincts()} where race_id = {id} order by code")
+  previous = tx.all<PreviousRow>(
+    "select * from {access.previous_results_to_load(researcher)} where race_id = {id} order by code"
   )
 
-  Setup { name: race.name, parties: race.parties, precincts }
+  all_parties = race.all_parties()
+  previous_results = previous.map(found => {
+    var votes = by_party(all_parties, found.votes)
+    votes.retain((_, total) => total > 0)
+    PreviousResult { code: found.code, votes }
+  })
+
+  Setup {
+    name: race.name,
+    parties: race.parties,
+    former_parties: race.former_parties,
+    precincts: precincts.map(precinct => precinct.listed),
+    previous_results,
+    boundary_changes: boundary_changes(previous, precincts),
+  }
+}
+
+fn boundary_changes(previous: [PreviousRow], precincts: [PrecinctRow]) -> List<Change> {
+  var changes = List<Change>()
+  for found in previous {
+    at = found.boundary_change else continue
+    changes.grow_to(at + 1, Change { from: [], to: [] })
+    changes[at].from.push(found.code)
+  }
+
+  for precinct in precincts {
+    at = precinct.boundary_change else continue
+    changes.grow_to(at + 1, Change { from: [], to: [] })
+    changes[at].to.push(precinct.listed.code)
+  }
+
+  changes
 }

@@ -2,6 +2,7 @@
 import error
 import json { Json }
 import sql { Row }
+import ./boundaries { Change, Changed, Election, Problem }
 import ./count { Votes }
 
 pub type Name = Text where 1 <= it.char_count() <= 100
@@ -19,7 +20,18 @@ pub data ListedPrecinct { code: Code, kind: Name, registered: Votes }
 pub ListedPrecinct is Json { kind as "type" }
 pub ListedPrecinct is Row
 
-pub data Setup { name: Name, parties: List<Name>, precincts: List<ListedPrecinct> }
+// A party that's left out had no votes there.
+pub data PreviousResult { code: Code, votes: Map<Name, Votes> }
+pub PreviousResult is Json
+
+pub data Setup {
+  name: Name,
+  parties: List<Name>,
+  former_parties: List<Name> = [],  // These stood last time, and aren't standing now.
+  precincts: List<ListedPrecinct>,
+  previous_results: List<PreviousResult>,
+  boundary_changes: List<Change> = [],
+}
 
 pub Setup is Json
 
@@ -28,7 +40,18 @@ pub fn invalid(field: Str, reason: error.Sentence) -> error.Error {
   error.with_field(error.new(422, reason), field)
 }
 
-pub fn Setup.validate(self) {
+// Checks the whole setup, and returns which precincts are in which boundary change.
+pub fn Setup.validate(self) -> Changed {
+  @check_sizes()
+  @check_parties()
+  previous = @previous_results.map(found => found.code)
+  current = @precincts.map(precinct => precinct.code)
+  refuse_repeats("previous_results", previous)
+  refuse_repeats("precincts", current)
+  boundaries.place(previous, current, @boundary_changes) catch problem { fail explain(problem) }
+}
+
+fn Setup.check_sizes(self) {
   if not (2 <= @parties.size <= max_parties) {
     fail invalid("parties", "must list 2 to {max_parties} parties")
   }
@@ -41,8 +64,30 @@ pub fn Setup.validate(self) {
     fail invalid("precincts", "must have at most {max_kinds} types")
   }
 
+  if @former_parties.size > max_parties {
+    fail invalid("former_parties", "must list at most {max_parties} parties")
+  }
+
+  if @previous_results.size > max_precincts {
+    fail invalid("previous_results", "must list at most {max_precincts} precincts")
+  }
+}
+
+fn Setup.check_parties(self) {
   refuse_repeats("parties", @parties)
-  refuse_repeats("precincts", @precincts.map(precinct => precinct.code))
+  refuse_repeats("former_parties", @former_parties)
+  if @former_parties.find_where(name => @parties.has(name)) is some(at) {
+    fail invalid("former_parties[{at}]", "is still standing")
+  }
+
+  known = Set.of(@parties + @former_parties)
+  for at, previous in @previous_results {
+    for name, _ in previous.votes {
+      if not known.has(name) {
+        fail invalid("previous_results[{at}].votes.{name}", "isn't in parties or former_parties")
+      }
+    }
+  }
 }
 
 fn refuse_repeats(field: Str, names: [Text]) {
@@ -50,5 +95,33 @@ fn refuse_repeats(field: Str, names: [Text]) {
   for at, name in names {
     if seen.has(name) { fail invalid("{field}[{at}]", "is listed twice") }
     seen.add(name)
+  }
+}
+
+table list_field(election: Election) -> Str {
+  :previous => "previous_results"
+  :current  => "precincts"
+}
+
+table change_field(election: Election) -> Str {
+  :previous => "from"
+  :current  => "to"
+}
+
+fn explain(problem: Problem) -> error.Error {
+  match problem {
+    :empty_change(change) => invalid("boundary_changes[{change}]", "lists no precincts")
+    :unknown_precinct(election, change, at) => invalid(
+      "boundary_changes[{change}].{change_field(election)}[{at}]",
+      "isn't a precinct of the {election} election",
+    )
+    :listed_twice(election, change, at) => invalid(
+      "boundary_changes[{change}].{change_field(election)}[{at}]",
+      "is listed twice, and changes that share a precinct must be given as one",
+    )
+    :unaccounted_for(election, at) => invalid(
+      "{list_field(election)}[{at}]",
+      "has no unchanged match in the other election, so a boundary change must list it",
+    )
   }
 }
