@@ -1,10 +1,12 @@
 // The votes that have been counted, those that could still come, and whether a lead can be caught.
 // Nothing here is an estimate. A party is known by its position in the race's list of parties.
+import ./boundaries { AreaId }
 
 // A number of votes or voters in one precinct.
 pub type Votes = Int where 0 <= it <= 10_000_000
 
 pub data Precinct {
+  area: AreaId,
   kind: Text,  // Its type, such as "rural".
   registered: Votes,
   votes: List<Votes>,  // Each party's, in the latest return. They're all 0 until there is one.

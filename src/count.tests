@@ -1,9 +1,9 @@
 fn complete(votes: List<Votes>) -> Precinct {
-  Precinct { kind: "rural", registered: 1000, votes, is_complete: true }
+  Precinct { area: :unchanged("R"), kind: "rural", registered: 1000, votes, is_complete: true }
 }
 
 fn still_counting(registered: Votes, votes: List<Votes>) -> Precinct {
-  Precinct { kind: "urban", registered, votes, is_complete: false }
+  Precinct { area: :unchanged("U"), kind: "urban", registered, votes, is_complete: false }
 }
 
 test "every voter who isn't counted is outstanding, until the precinct is complete" {

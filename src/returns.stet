@@ -8,6 +8,7 @@ import server/http
 import server/owned
 import server/verbs { Verbs }
 import ./access { Clerk, OffAir }
+import ./boundaries
 import ./count { Precinct, Votes }
 import ./races { Race }
 import ./setup { ListedPrecinct, Name }
@@ -21,6 +22,7 @@ pub fn add_routes(edit router: http.Router<Text>) {
 // A precinct with its current return. The revision is 0 if it has none.
 data Reported is Row {
   listed: ListedPrecinct,
+  boundary_change: Int?,
   revision: Int,
   votes: List<Votes>?,
   is_complete: Bool,
@@ -28,7 +30,7 @@ data Reported is Row {
 
 fn reported(race: Race) -> sql.Rows<Reported> {
   """
-    select precinct.code, kind, registered, votes,
+    select precinct.code, kind, registered, boundary_change, votes,
       coalesce(revision, 0) as revision, coalesce(is_complete, false) as is_complete
     from {access.precincts()} left join {access.returns()}
       on current_return.race_id = precinct.race_id and current_return.code = precinct.code
@@ -39,6 +41,7 @@ fn reported(race: Race) -> sql.Rows<Reported> {
 // Every precinct of the race, once each, as its count now stands.
 pub fn precincts(edit tx: Tx, race: Race) -> List<Precinct> {
   tx.all<Reported>("select * from {reported(race)} found").map(found => Precinct {
+    area: boundaries.area_id(found.listed.code, found.boundary_change),
     kind: found.listed.kind,
     registered: found.listed.registered,
     votes: found.votes else List.filled(race.parties.size, 0),

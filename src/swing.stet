@@ -1,0 +1,136 @@
+// Compares the count with the previous election, on the same ground. An area is compared whole or
+// not at all, so old votes are never shared out by a guess.
+import ./boundaries { AreaId }
+import ./count { Percent, Precinct, Votes }
+
+// The votes of the parties that are standing now come first, and then those of former parties.
+pub data PreviousPrecinct { area: AreaId, votes: List<Votes> }
+
+pub type Area {
+  pub readonly id: AreaId,
+  pub readonly previous: List<PreviousPrecinct>,
+  pub readonly precincts: List<Precinct>,
+}
+
+// Returns each area that has a precinct in this election.
+pub fn areas(previous: [PreviousPrecinct], precincts: [Precinct]) -> List<Area> {
+  // An area has all of its own precincts from both elections, and no others.
+  claim every area in result {
+    area.previous == previous.filter(earlier => earlier.area == area.id)
+      and area.precincts == precincts.filter(precinct => precinct.area == area.id)
+  }
+
+  claim every precinct in precincts { result.any(area => area.id == precinct.area) }
+
+  previous_by_area = previous.group_by(earlier => earlier.area)
+  precincts.group_by(precinct => precinct.area).map((id, members) => {
+    Area { id, previous: previous_by_area.get(id) else [], precincts: members }
+  })
+}
+
+// A partial count would be only some of the area's voters. And with no votes in one of the
+// elections, as on ground that's new to the race, there's nothing to compare.
+pub fn Area.is_matched(self) -> Bool {
+  claim result
+    == ((every precinct in @precincts { precinct.is_complete })
+      and (any precinct in @precincts { precinct.votes.sum() > 0 })
+      and any earlier in @previous { earlier.votes.sum() > 0 })
+
+  @precincts.all(precinct => precinct.is_complete)
+    and @precincts.any(precinct => precinct.counted() > 0)
+    and @previous.any(earlier => earlier.votes.sum() > 0)
+}
+
+// Returns none if its precincts are of several types.
+pub fn Area.kind(self) -> Text? {
+  first = try @precincts.first()
+  if @precincts.all(precinct => precinct.kind == first.kind) { copy first.kind } else { none }
+}
+
+// How many parties are standing, and how many there are with the former ones.
+pub data Field { standing: Size, all: Size } where standing <= all
+
+fn Area.has_votes_for(self, field: Field) -> Bool {
+  @precincts.all(precinct => precinct.votes.size == field.standing)
+    and @previous.all(earlier => earlier.votes.size == field.all)
+}
+
+// The totals of some matched areas, in both elections.
+pub data Comparison { precincts: Int, registered: Int, votes: List<Int>, previous_votes: List<Int> }
+
+// Adds up those of `candidates` that are matched. Returns none if there aren't any.
+pub fn compare(candidates: [Area], field: Field) -> Comparison? {
+  require every area in candidates { area.has_votes_for(field) }
+  claim (result is none) == candidates.all(area => not area.is_matched())
+
+  // Both elections' totals are of the same areas.
+  spec same_ground = candidates.filter(area => area.is_matched())
+  claim if result is some(compared) {
+    compared.votes.size == field.standing and every party in 0..field.standing {
+      compared.votes[party] == total_now(same_ground, party)
+    }
+  }
+
+  claim if result is some(compared) {
+    compared.previous_votes.size == field.all and every party in 0..field.all {
+      compared.previous_votes[party] == total_before(same_ground, party)
+    }
+  }
+
+  matched = candidates.filter(area => area.is_matched())
+  if matched.is_empty() { return none }
+  Comparison {
+    precincts: matched.sum(area => area.precincts.size),
+    registered: matched.sum(area => area.precincts.sum(precinct => precinct.registered)),
+    votes: List.filled_by(field.standing, party => votes_in(matched, party)),
+    previous_votes: List.filled_by(field.all, party => previous_votes_in(matched, party)),
+  }
+}
+
+fn votes_in(ground: [Area], party: Size) -> Int {
+  claim result == total_now(ground, party)
+
+  var total = 0
+  for area in ground { total += area.precincts.sum(now => now.votes[party]) }
+  total
+}
+
+pub fn previous_votes_in(ground: [Area], party: Size) -> Int {
+  claim result == total_before(ground, party)
+
+  var total = 0
+  for area in ground { total += area.previous.sum(earlier => earlier.votes[party]) }
+  total
+}
+
+spec fn total_now(ground: [Area], party: Int) -> Int {
+  ground.sum(area => area.precincts.sum(now => now.votes.get(party) else 0))
+}
+
+spec fn total_before(ground: [Area], party: Int) -> Int {
+  ground.sum(area => area.previous.sum(earlier => earlier.votes.get(party) else 0))
+}
+
+// Compares each type's areas. An area of mixed types is left out, as its old votes have no one
+// type.
+pub fn compare_by_kind(candidates: [Area], field: Field) -> Map<Text, Comparison> {
+  var by_kind = Map<Text, Comparison>()
+  for found, members in candidates.group_by(area => area.kind()) {
+    if found is some(kind) and compare(members, field) is some(compared) {
+      by_kind[kind] = compared
+    }
+  }
+
+  by_kind
+}
+
+pub data Swing { previous_share: Percent, share: Percent, points: Percent }
+
+// The shares are rounded first, so that the figures add up when they're read out.
+pub fn Comparison.swing(self, party: Size) -> Swing {
+  votes = if party < @votes.size { @votes[party] } else { 0 }  // A former party has none.
+  share = count.share(votes, @votes.sum()) else panic("a matched area has votes")
+  previous_share = count.share(@previous_votes[party], @previous_votes.sum())
+    else panic("a matched area had votes")
+  Swing { previous_share, share, points: share - previous_share }
+}
