@@ -60,6 +60,16 @@ pub Clerk is verbs.Caller<Text> {
   }
 }
 
+pub check Editor { pub readonly account_id: Int }
+
+pub Editor is verbs.Caller<Text> {
+  checks = ["editor"]
+  fn admit(take by: SignedIn<Text>, _given: (), edit _tx: NoDatabase) -> Editor {
+    if by.role != Int(Role.editor) { fail error.forbidden("only an editor may do that") }
+    Editor { account_id: account_id(by) }
+  }
+}
+
 // Anyone who works on the count: a clerk, a researcher or an editor.
 pub check OffAir {}
 
@@ -117,6 +127,11 @@ pub fn precincts_to_load(_: Researcher) -> sql.Writable<Precincts, sql.Everyone>
 
 pub type PreviousResults {}
 PreviousResults is tables.Shared { name = "previous_result" }
+
+// Swing and projections need these, so a presenter's route can't work either out.
+pub fn previous_results(_: Editor) -> sql.Rows<PreviousResults> {
+  PreviousResults.rows().read_only()
+}
 
 pub fn previous_results_to_load(_: Researcher) -> sql.Writable<PreviousResults, sql.Everyone> {
   PreviousResults.rows()

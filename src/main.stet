@@ -12,6 +12,7 @@ import server/http
 import ./access { Role }
 import ./accounts
 import ./database
+import ./desk
 import ./board
 import ./returns
 import ./races
@@ -21,6 +22,7 @@ fn add_routes(edit router: http.Router<Text>) {
   races.add_routes(edit router)
   returns.add_routes(edit router)
   board.add_routes(edit router)
+  desk.add_routes(edit router)
   router.health("/healthz", () => true)
 }
 

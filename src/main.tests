@@ -254,3 +254,55 @@ test "clerks see which precincts are still to come" {
     expect clerk.get("/races/1/precincts?after={first.text_at("next")}").int_at("items.size") == 3
   })
 }
+
+// ## The desk
+
+test "the desk's swing waits for both halves of a split precinct" {
+  with_server(() => {
+    room = open_newsroom()
+    _ = enter(room.clerk, "U2a", 50, 200)
+    expect room.editor.get("/races/1/desk").json_at("swing") == "null"
+
+    _ = enter(room.clerk, "U2b", 175, 75)
+    desk = room.editor.get("/races/1/desk")
+    expect desk.int_at("swing.matched_precincts") == 2
+    expect desk.json_at("swing.parties.0")
+      == `{"party":"Amber","previous_share":40.00,"share":45.00,"points":5.00}`
+    expect desk.json_at("swing.parties.2")
+      == `{"party":"Green","previous_share":10.00,"share":0.00,"points":-10.00}`
+  })
+}
+
+// Blue leads by 401, and only the 400 rural voters are left.
+fn count_the_city(clerk: TestClient) {
+  expect enter(clerk, "U1", 100, 401).status() == 200
+  expect enter(clerk, "U2a", 100, 150).status() == 200
+  expect enter(clerk, "U2b", 100, 150).status() == 200
+}
+
+test "a lead is unbeatable by one vote, until a correction takes that away" {
+  with_server(() => {
+    room = open_newsroom()
+    expect room.editor.get("/races/1/desk").json_at("lead") == "null"
+
+    count_the_city(room.clerk)
+    desk = room.editor.get("/races/1/desk")
+    expect desk.int_at("max_outstanding") == 400
+    expect desk.json_at("lead") == `{"party":"Blue","margin":401,"is_unbeatable":true}`
+
+    _ = enter(room.clerk, "U1", 100, 400, replaces: 1)
+    expect room.editor.get("/races/1/desk").json_at("lead")
+      == `{"party":"Blue","margin":400,"is_unbeatable":false}`
+  })
+}
+
+test "a precinct that's reopened is outstanding again" {
+  with_server(() => {
+    room = open_newsroom()
+    count_the_city(room.clerk)
+    _ = enter(room.clerk, "U2a", 100, 150, replaces: 1, is_complete: false)
+    desk = room.editor.get("/races/1/desk")
+    expect desk.int_at("max_outstanding") == 650 and desk.json_at("lead.is_unbeatable") == "false"
+    expect desk.int_at("swing.matched_precincts") == 1
+  })
+}

@@ -7,10 +7,11 @@ import server/http { Created, SignedIn }
 import server/owned
 import server/row
 import server/verbs { Verbs }
-import ./access { Researcher }
+import ./access { Editor, Researcher }
 import ./boundaries { Change, Changed }
 import ./count { Votes }
 import ./setup { Code, ListedPrecinct, Name, PreviousResult, Setup }
+import ./swing { Field, PreviousPrecinct }
 
 // For routes that read or write all of a race's precincts.
 pub const whole_race = http.Options { cpu: 10s }
@@ -29,6 +30,10 @@ pub Race is Row
 
 // The parties of both elections. Those that are standing now come first.
 pub fn Race.all_parties(self) -> List<Name> { @parties + @former_parties }
+
+pub fn Race.field(self) -> Field {
+  Field { standing: @parties.size, all: @parties.size + @former_parties.size }
+}
 
 pub fn find(edit tx: Tx, id: Int) -> Race { error.found(tx.find<Race>(access.races(), id)) }
 
@@ -81,6 +86,15 @@ fn save_ground(researcher: Researcher, edit tx: Tx, race_id: Int, new: Setup, ch
   })
 
   _ = tx.insert_all(access.previous_results_to_load(researcher), previous)
+}
+
+pub fn previous_precincts(editor: Editor, edit tx: Tx, race: Race) -> List<PreviousPrecinct> {
+  rows =
+    tx.all<PreviousRow>("select * from {access.previous_results(editor)} where race_id = {race.id}")
+  rows.map(found => PreviousPrecinct {
+    area: boundaries.area_id(found.code, found.boundary_change),
+    votes: found.votes,
+  })
 }
 
 fn show_setup(researcher: Researcher, edit tx: Tx, id: Int) -> Setup {
