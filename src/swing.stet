@@ -47,6 +47,10 @@ pub fn Area.kind(self) -> Text? {
   if @precincts.all(precinct => precinct.kind == first.kind) { copy first.kind } else { none }
 }
 
+pub fn Area.previous_votes(self, party: Size) -> Int {
+  @previous.sum(earlier => earlier.votes[party])
+}
+
 // How many parties are standing, and how many there are with the former ones.
 pub data Field { standing: Size, all: Size } where standing <= all
 
@@ -95,7 +99,7 @@ fn votes_in(ground: [Area], party: Size) -> Int {
   total
 }
 
-pub fn previous_votes_in(ground: [Area], party: Size) -> Int {
+fn previous_votes_in(ground: [Area], party: Size) -> Int {
   claim result == total_before(ground, party)
 
   var total = 0

@@ -1,0 +1,107 @@
+// Estimates the uncounted vote, one type of precinct at a time. Each precinct is expected to vote
+// as its area did last time, moved by the swing of its type, and to turn out as its type has so
+// far.
+import ./count { Precinct }
+import ./swing { Area, Comparison, Field }
+
+// Shares are kept in millionths, so that every copy of the server gives the same figures.
+const whole = 1_000_000
+
+pub data KindEstimate {
+  kind: Text,
+  registered: Int,
+  outstanding: Int,      // The most votes that could still come.
+  matched: Comparison?,  // If it's none, the estimate goes by the swing of all types together.
+  votes: List<Int>,      // How many each party is expected to gain.
+}
+
+// Returns an estimate for each type, by name, or none until an area can be compared.
+pub fn estimate(areas: [Area], field: Field) -> List<KindEstimate>? {
+  overall = try swing.compare(areas, field)
+  var by_kind = swing.compare_by_kind(areas, field)
+  var estimates = List<KindEstimate>()
+  for kind, members in with_history(areas, field).group_by(member => member.precinct.kind) {
+    matched = by_kind.swap_remove(kind)
+    estimates.push(KindEstimate {
+      kind,
+      registered: members.sum(member => member.precinct.registered),
+      outstanding: members.sum(member => member.precinct.outstanding()),
+      matched,
+      votes: estimate_votes(members, matched else overall),
+    })
+  }
+
+  estimates.sorted_by(each_kind => each_kind.kind)
+}
+
+// The counted votes and the estimates together.
+pub fn projected_votes(counted: [Int], estimates: [KindEstimate]) -> List<Int> {
+  List.filled_by(counted.size, party => counted[party] + estimates.sum(found => found.votes[party]))
+}
+
+// A precinct, with the standing parties' shares of its area last time. New ground has none.
+data Member { precinct: Precinct, previous_shares: List<Int>? }
+
+fn with_history(areas: [Area], field: Field) -> List<Member> {
+  areas.flat_map(area => {
+    previous_votes = List.filled_by(field.all, party => area.previous_votes(party))
+    previous_shares = shares(previous_votes).map(all => copy all[..field.standing])
+    area.precincts.map(precinct => Member { precinct, previous_shares })
+  })
+}
+
+// Returns none if there are no votes.
+fn shares(votes: [Int]) -> List<Int>? {
+  total = votes.sum()
+  if total == 0 { return none }
+  votes.map(part => part.mul_div(whole, total, :floor) else panic("a share is at most the whole"))
+}
+
+type WholeVotes = Decimal(0)
+
+// Estimates what each party has still to gain in these precincts, going by `sample`.
+fn estimate_votes(members: [Member], sample: Comparison) -> List<Int> {
+  claim every gain in result { gain >= 0 }
+  claim result.sum() <= members.sum(member => member.precinct.outstanding())
+
+  now = shares(sample.votes) else panic("a matched area has votes")
+  before = shares(sample.previous_votes) else panic("a matched area had votes")
+  sample_votes = sample.votes.sum()
+
+  // Votes are rounded once, at the end, so that small precincts' rounding doesn't pile up.
+  var total = 0, weights = List.filled(now.size, 0)
+  for at, member in members {
+    invariant 0 <= total <= members[..at].sum(done => done.precinct.outstanding())
+
+    to_come = votes_to_come(member.precinct, sample_votes, sample.registered)
+    if to_come == 0 { continue }
+    total += to_come
+    for party, share in expected_shares(member.previous_shares, before, now) {
+      weights[party] += to_come * share
+    }
+  }
+
+  if total == 0 { return List.filled(now.size, 0) }
+  split = WholeVotes.units(total).split_by_weights(weights) else panic("some party has a share")
+  split.map(gain => gain.units)
+}
+
+// How many more votes the precinct has if its turnout is that of the sample.
+fn votes_to_come(precinct: Precinct, sample_votes: Int, sample_registered: Int) -> Int {
+  require 0 < sample_votes <= sample_registered
+  claim 0 <= result <= precinct.outstanding()
+
+  if precinct.is_complete { return 0 }
+  expected = precinct.registered.mul_div(sample_votes, sample_registered, :half_even)
+    else panic("turnout is at most 100%")
+  max(expected - precinct.counted(), 0)
+}
+
+// Moves an area's old shares by the sample's swing. No party can fall below nothing, and former
+// parties leave a gap, so the shares are then scaled to make a whole. With no old shares to go by,
+// or none that are left, the area is expected to vote as the sample has.
+fn expected_shares(previous: List<Int>?, before: [Int], now: [Int]) -> List<Int> {
+  start = previous else return copy now
+  moved = List.filled_by(now.size, party => max(start[party] + now[party] - before[party], 0))
+  shares(moved) else copy now
+}

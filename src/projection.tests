@@ -1,0 +1,64 @@
+import ./samples { complete, counting, earlier }
+import ./swing { PreviousPrecinct }
+
+const two_parties = Field { standing: 2, all: 2 }
+
+// Each type's estimate, in the order of their names.
+fn gains(
+  previous: [PreviousPrecinct],
+  precincts: [Precinct],
+  field: Field = two_parties,
+) -> List<List<Int>>? {
+  estimate(swing.areas(previous, precincts), field).map(found => found.map(kind => kind.votes))
+}
+
+test "nothing is projected until some ground can be compared" {
+  expect gains([earlier(1, [50, 50])], [counting(1, "rural", 200, [60, 10])]) is none
+}
+
+test "each type moves by its own swing, and turns out at its own rate" {
+  previous = [
+    earlier(1, [70, 30]),
+    earlier(2, [60, 40]),
+    earlier(3, [30, 70]),
+    earlier(4, [40, 60]),
+  ]
+  precincts = [
+    complete(1, "rural", 125, [80, 20]),  // Up 10 points, on a turnout of 80%.
+    counting(2, "rural", 250, [0, 0]),
+    complete(3, "urban", 200, [25, 75]),  // Down 5 points, on a turnout of 50%.
+    counting(4, "urban", 2000, [0, 0]),
+  ]
+
+  expect gains(previous, precincts) == [[140, 60], [350, 650]]
+}
+
+test "a type with nothing matched borrows the overall swing, but starts from its own old result" {
+  previous = [earlier(1, [70, 30]), earlier(2, [300, 700])]
+  precincts = [complete(1, "rural", 200, [75, 25]), counting(2, "urban", 2000, [0, 0])]
+  expect gains(previous, precincts) == [[0, 0], [350, 650]]
+}
+
+test "only the rest of a partial count is estimated" {
+  (previous, sample) =
+    ([earlier(1, [50, 50]), earlier(2, [50, 50])], complete(1, "urban", 200, [50, 50]))
+  expect gains(previous, [sample, counting(2, "urban", 200, [60, 0])]) == [[20, 20]]
+  expect gains(previous, [sample, counting(2, "urban", 200, [60, 60])]) == [[0, 0]]
+}
+
+test "new ground is expected to vote as its type has" {
+  precincts = [complete(1, "urban", 100, [80, 20]), counting(2, "urban", 50, [0, 0])]
+  expect gains([earlier(1, [50, 50])], precincts) == [[40, 10]]
+}
+
+test "a swing can't take a party below nothing" {
+  precincts = [complete(1, "urban", 100, [20, 80]), counting(2, "urban", 100, [0, 0])]
+  expect gains([earlier(1, [50, 50]), earlier(2, [10, 90])], precincts) == [[0, 100]]
+}
+
+test "a former party's votes go to those that are standing" {
+  field = Field { standing: 2, all: 3 }
+  precincts = [complete(1, "urban", 100, [75, 25]), counting(2, "urban", 100, [0, 0])]
+  expect gains([earlier(1, [75, 25, 0]), earlier(2, [10, 40, 50])], precincts, field) == [[20, 80]]
+  expect gains([earlier(1, [75, 25, 0]), earlier(2, [0, 0, 100])], precincts, field) == [[75, 25]]
+}
