@@ -49,7 +49,7 @@ pub fn share(votes: Int, total: Int) -> Percent? {
   Percent.units(votes.mul_div(10_000, total, :half_even) else panic("a share is at most 100%"))
 }
 
-spec fn leads_by_more_than(votes: [Int], party: Int, margin: Int) -> Bool {
+pub spec fn leads_by_more_than(votes: [Int], party: Int, margin: Int) -> Bool {
   0 <= party < votes.size
     and every rival in 0..votes.size { rival == party or votes[party] - votes[rival] > margin }
 }

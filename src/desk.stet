@@ -1,11 +1,13 @@
-// What editors see: the count, the swing and whether the lead is secure.
+// What editors see: the count, the swing, the projection and whether the lead is secure.
 import json { Json }
 import server/db { Tx }
 import server/http
 import server/verbs { Verbs }
 import ./access { Editor }
 import ./board { PartyVotes }
-import ./count { Percent }
+import ./count { Percent, Tally }
+import ./outlook { Basis, Outlook }
+import ./projection { KindEstimate }
 import ./races { Race }
 import ./returns
 import ./swing { Comparison }
@@ -22,6 +24,8 @@ data Desk {
   max_outstanding: Int,
   lead: Lead?,
   swing: SwingView?,
+  projection: Projection?,
+  proposed_call: ProposedCall?,
 }
 
 Desk is Json { writes_null = true }
@@ -30,24 +34,48 @@ data Lead { party: Text, margin: Int, is_unbeatable: Bool }
 data SwingView { matched_precincts: Int, parties: List<PartySwing> }
 data PartySwing { party: Text, previous_share: Percent, share: Percent, points: Percent }
 
+data Projection { totals: List<PartyVotes>, by_type: List<KindView> }
+
+data KindView {
+  kind: Text,
+  max_outstanding: Int,
+  is_well_sampled: Bool,
+  swing: SwingView?,
+  to_come: List<PartyVotes>,
+}
+
+KindView is Json {
+  kind as "type"
+  writes_null = true
+}
+
+data ProposedCall { party: Text, basis: Basis }
+
 fn show_desk(editor: Editor, edit tx: Tx, id: Int) -> Desk {
   race = races.find(edit tx, id)
-  precincts = returns.precincts(edit tx, race)
-  tally = count.tally(precincts, race.parties.size)
-  areas = swing.areas(races.previous_precincts(editor, edit tx, race), precincts)
+  found = assess(editor, edit tx, race)
   Desk {
     name: race.name,
-    precincts: precincts.size,
-    precincts_complete: precincts.count(precinct => precinct.is_complete),
-    counted: board.party_votes(race.parties, tally.votes),
-    max_outstanding: tally.outstanding,
-    lead: lead(race, tally),
-    swing: swing.compare(areas, race.field()).map(compared => swing_view(race, compared)),
+    precincts: found.precincts,
+    precincts_complete: found.precincts_complete,
+    counted: board.party_votes(race.parties, found.tally.votes),
+    max_outstanding: found.tally.outstanding,
+    lead: lead(race, found.tally),
+    swing: found.swing.map(compared => swing_view(race, compared)),
+    projection: found.estimates.map(estimates => projection_view(race, found.tally, estimates)),
+    proposed_call: found.proposal.map(proposal => {
+      ProposedCall { party: race.parties[proposal.party], basis: proposal.basis }
+    }),
   }
 }
 
+fn assess(editor: Editor, edit tx: Tx, race: Race) -> Outlook {
+  previous = races.previous_precincts(editor, edit tx, race)
+  outlook.assess(previous, returns.precincts(edit tx, race), race.field())
+}
+
 // Returns none if first place is tied.
-fn lead(race: Race, tally: count.Tally) -> Lead? {
+fn lead(race: Race, tally: Tally) -> Lead? {
   party = try count.leader_by_more_than(tally.votes, 0)
   Lead {
     party: race.parties[party],
@@ -64,4 +92,17 @@ fn swing_view(race: Race, compared: Comparison) -> SwingView {
   })
 
   SwingView { matched_precincts: compared.precincts, parties }
+}
+
+fn projection_view(race: Race, tally: Tally, estimates: [KindEstimate]) -> Projection {
+  Projection {
+    totals: board.party_votes(race.parties, projection.projected_votes(tally.votes, estimates)),
+    by_type: estimates.map(estimate => KindView {
+      kind: estimate.kind,
+      max_outstanding: estimate.outstanding,
+      is_well_sampled: outlook.is_well_sampled(estimate),
+      swing: estimate.matched.map(compared => swing_view(race, compared)),
+      to_come: board.party_votes(race.parties, estimate.votes),
+    }),
+  }
 }

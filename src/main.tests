@@ -306,3 +306,24 @@ test "a precinct that's reopened is outstanding again" {
     expect desk.int_at("swing.matched_precincts") == 1
   })
 }
+
+test "the projection sees past an early rural lead" {
+  with_server(() => {
+    room = open_newsroom()
+    expect room.editor.get("/races/1/desk").json_at("projection") == "null"
+
+    _ = enter(room.clerk, "R1", 70, 30)
+    early = room.editor.get("/races/1/desk")
+    expect early.text_at("lead.party") == "Amber" and early.json_at("proposed_call") == "null"
+    expect early.int_at("projection.totals.0.votes") == 449
+    expect early.int_at("projection.totals.1.votes") == 751
+    expect early.json_at("projection.by_type.1.swing") == "null"
+
+    _ = enter(room.clerk, "U1", 160, 340)
+    later = room.editor.get("/races/1/desk")
+    expect later.json_at("projection.by_type.0.swing.parties.0.points") == "-5.00"
+    expect later.json_at("projection.by_type.1.swing.parties.0.points") == "2.00"
+    expect later.json_at("lead.is_unbeatable") == "false"
+    expect later.json_at("proposed_call") == `{"party":"Blue","basis":"projection"}`
+  })
+}

@@ -1,0 +1,98 @@
+import ./count { Votes }
+import ./samples { complete, counting, earlier }
+
+const two_parties = Field { standing: 2, all: 2 }
+
+// Every area was split evenly last time.
+fn proposed(precincts: [Precinct]) -> Proposal? {
+  assess(List.filled_by(4, area => earlier(area, [50, 50])), precincts, two_parties).proposal
+}
+
+test "a rural landslide isn't called while a city that could reverse it is unheard from" {
+  rural = complete(0, "rural", 100, [100, 0])
+  expect proposed([rural, counting(1, "urban", 100, [0, 0])]) is none
+  expect proposed([rural, counting(1, "rural", 100, [0, 0])])
+    == Proposal { party: 0, basis: :projection }
+  expect proposed([rural, counting(1, "urban", 99, [0, 0])]) == Proposal { party: 0, basis: :count }
+}
+
+test "a type's estimate is trusted once a tenth of its voters are matched" {
+  sample = complete(0, "urban", 100, [90, 10])
+  expect proposed([sample, counting(1, "urban", 900, [0, 0])]) is not none
+  expect proposed([sample, counting(1, "urban", 901, [0, 0])]) is none
+}
+
+test "a projected lead has to exceed a tenth of the outstanding voters" {
+  rest = counting(1, "urban", 200, [0, 0])
+  expect proposed([complete(0, "urban", 200, [105, 95]), rest]) is none
+  expect proposed([complete(0, "urban", 200, [106, 94]), rest]) is not none
+}
+
+test "a finished tie is never called" {
+  expect proposed([complete(0, "urban", 100, [50, 50])]) is none
+}
+
+// Few values, so that precincts often share an area and counts are often close.
+type Few = Int where 0 <= it <= 3
+type Small = Int where 0 <= it <= 40
+data Drawn { area: Few, is_rural: Bool, votes: [Small; 3], uncounted: Small, is_complete: Bool }
+
+fn Drawn.precinct(self) -> Precinct {
+  votes = List.filled_by(3, party => Votes(@votes[party]))
+  kind: Text = if @is_rural { "rural" } else { "urban" }
+  Precinct {
+    area: :changed(@area),
+    kind,
+    registered: votes.sum() + @uncounted,
+    votes,
+    is_complete: @is_complete,
+  }
+}
+
+fn assess_drawn(history: [(Few, [Small; 4])], drawn: [Drawn]) -> Outlook {
+  previous =
+    history.map(((area, votes)) => earlier(area, List.filled_by(4, party => Votes(votes[party]))))
+  assess(previous, drawn.map(one => one.precinct()), Field { standing: 3, all: 4 })
+}
+
+test "a projection only adds votes that could still come" (
+  history: List<(Few, [Small; 4])>,
+  drawn: List<Drawn>,
+) {
+  found = assess_drawn(history, drawn)
+  projected = projection.projected_votes(found.tally.votes, found.estimates else return)
+  for party in 0..3 {
+    expect projected[party] >= drawn.sum(one => one.votes[party])
+  }
+
+  most = drawn.sum(one => one.votes.sum() + if one.is_complete { 0 } else { one.uncounted })
+  expect projected.sum() <= most
+}
+
+test "a proposed party can still win, and leads the projection" (
+  history: List<(Few, [Small; 4])>,
+  drawn: List<Drawn>,
+) {
+  found = assess_drawn(history, drawn)
+  party = found.proposal?.party else return
+  counted = found.tally.votes
+  projected = projection.projected_votes(counted, found.estimates else [])
+  for rival in 0..3 {
+    if rival == party { continue }
+    expect counted[party] + found.tally.outstanding > counted[rival]
+    expect projected[party] > projected[rival]
+  }
+}
+
+// Each area is counted as it was last time, or not at all, however its precincts are drawn now.
+test "if nobody changes their vote there's no swing, whichever precincts report" (
+  drawn: List<Drawn>,
+) {
+  previous = drawn.map(one => earlier(one.area, one.precinct().votes))
+  precincts = drawn.map(one => {
+    if one.is_complete { one.precinct() } else { Precinct { ..one.precinct(), votes: [0, 0, 0] } }
+  })
+
+  compared = assess(previous, precincts, Field { standing: 3, all: 3 }).swing else return
+  for party in 0..3 { expect compared.swing(party).points == 0 }
+}
