@@ -154,3 +154,13 @@ pub fn return_log() -> sql.Rows<ReturnLog> { ReturnLog.rows().read_only() }
 pub fn return_log_to_add_to(_: Clerk, _: RaceLock) -> sql.Writable<ReturnLog, sql.Everyone> {
   ReturnLog.rows()
 }
+
+pub type Calls {}
+Calls is tables.Shared { name = "race_call" }
+
+pub fn standing_calls() -> sql.Rows<Calls> {
+  Calls.rows().read_only().where("retracted_at is null")
+}
+
+pub fn all_calls(_: Editor) -> sql.Rows<Calls> { Calls.rows().read_only() }
+pub fn calls_to_decide(_: Editor, _: RaceLock) -> sql.Writable<Calls, sql.Everyone> { Calls.rows() }

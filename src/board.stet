@@ -3,6 +3,7 @@ import json { Json }
 import server/db { Tx }
 import server/http { SignedIn }
 import server/verbs { Verbs }
+import ./calls
 import ./count { Percent }
 import ./races
 import ./returns
@@ -22,7 +23,17 @@ pub fn party_votes(parties: [Text], votes: [Int]) -> List<PartyVotes> {
   })
 }
 
-data Board { name: Text, precincts: Int, precincts_complete: Int, counted: List<PartyVotes> }
+// The basis is left out, since it would tell of the projection.
+data Call { party: Text, approved_at: Moment }
+
+data Board {
+  name: Text,
+  precincts: Int,
+  precincts_complete: Int,
+  counted: List<PartyVotes>,
+  call: Call?,
+}
+
 Board is Json { writes_null = true }
 
 fn show_board(_: SignedIn<Text>, edit tx: Tx, id: Int) -> Board {
@@ -33,5 +44,7 @@ fn show_board(_: SignedIn<Text>, edit tx: Tx, id: Int) -> Board {
     precincts: precincts.size,
     precincts_complete: precincts.count(precinct => precinct.is_complete),
     counted: party_votes(race.parties, count.tally(precincts, race.parties.size).votes),
+    call: calls.standing(edit tx, id)
+      .map(call => Call { party: call.party, approved_at: call.approved_at }),
   }
 }

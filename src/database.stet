@@ -83,5 +83,22 @@ pub Migrations is db.Schema {
           primary key (race_id, code))
         """,
     ),
+    db.step(
+      "create_race_call",
+      """
+        create table race_call (
+          id bigserial primary key,
+          race_id bigint not null references race,
+          party text not null,
+          basis text not null,
+          approved_by bigint not null references account,
+          approved_at timestamptz not null default now(),
+          retracted_by bigint references account,
+          retracted_at timestamptz,
+          check ((retracted_by is null) = (retracted_at is null)));
+        create index race_call_by_race on race_call (race_id, id);
+        create unique index one_standing_call on race_call (race_id) where retracted_at is null
+        """,
+    ),
   ]
 }

@@ -5,6 +5,7 @@ import server/http
 import server/verbs { Verbs }
 import ./access { Editor }
 import ./board { PartyVotes }
+import ./calls { StandingCall }
 import ./count { Percent, Tally }
 import ./outlook { Basis, Outlook }
 import ./projection { KindEstimate }
@@ -26,6 +27,7 @@ data Desk {
   swing: SwingView?,
   projection: Projection?,
   proposed_call: ProposedCall?,
+  call: CallView?,
 }
 
 Desk is Json { writes_null = true }
@@ -51,6 +53,9 @@ KindView is Json {
 
 data ProposedCall { party: Text, basis: Basis }
 
+// It needs review if the desk wouldn't propose it now.
+data CallView { id: Int, party: Text, basis: Basis, approved_at: Moment, needs_review: Bool }
+
 fn show_desk(editor: Editor, edit tx: Tx, id: Int) -> Desk {
   race = races.find(edit tx, id)
   found = assess(editor, edit tx, race)
@@ -66,10 +71,11 @@ fn show_desk(editor: Editor, edit tx: Tx, id: Int) -> Desk {
     proposed_call: found.proposal.map(proposal => {
       ProposedCall { party: race.parties[proposal.party], basis: proposal.basis }
     }),
+    call: calls.standing(edit tx, id).map(call => call_view(race, found, call)),
   }
 }
 
-fn assess(editor: Editor, edit tx: Tx, race: Race) -> Outlook {
+pub fn assess(editor: Editor, edit tx: Tx, race: Race) -> Outlook {
   previous = races.previous_precincts(editor, edit tx, race)
   outlook.assess(previous, returns.precincts(edit tx, race), race.field())
 }
@@ -104,5 +110,16 @@ fn projection_view(race: Race, tally: Tally, estimates: [KindEstimate]) -> Proje
       swing: estimate.matched.map(compared => swing_view(race, compared)),
       to_come: board.party_votes(race.parties, estimate.votes),
     }),
+  }
+}
+
+fn call_view(race: Race, found: Outlook, call: StandingCall) -> CallView {
+  party = race.parties.find(call.party) else panic("a call is for a party in the race")
+  CallView {
+    id: call.id,
+    party: call.party,
+    basis: call.basis,
+    approved_at: call.approved_at,
+    needs_review: not found.supports(party, call.basis),
   }
 }

@@ -12,6 +12,7 @@ import server/http
 import ./access { Role }
 import ./accounts
 import ./database
+import ./calls
 import ./desk
 import ./board
 import ./returns
@@ -23,6 +24,7 @@ fn add_routes(edit router: http.Router<Text>) {
   returns.add_routes(edit router)
   board.add_routes(edit router)
   desk.add_routes(edit router)
+  calls.add_routes(edit router)
   router.health("/healthz", () => true)
 }
 

@@ -1,4 +1,5 @@
 // These tests run the real server beside an empty database, on a simulated network and clock.
+import error
 import json
 import keys { FakeKeys }
 import tasks
@@ -325,5 +326,74 @@ test "the projection sees past an early rural lead" {
     expect later.json_at("projection.by_type.1.swing.parties.0.points") == "2.00"
     expect later.json_at("lead.is_unbeatable") == "false"
     expect later.json_at("proposed_call") == `{"party":"Blue","basis":"projection"}`
+  })
+}
+
+// ## Calls
+
+fn approve(editor: TestClient, party: Str, basis: Str) -> Reply {
+  editor.post("/races/1/calls", json.object().text("party", party).text("basis", basis).finish())
+}
+
+test "a call is on the board only from its approval until its retraction" {
+  with_server(() => {
+    room = open_newsroom()
+    count_the_city(room.clerk)
+    expect room.presenter.get("/races/1/board").json_at("call") == "null"
+
+    id = approve(room.editor, "Blue", "count").int_at("id")
+    expect room.presenter.get("/races/1/board").text_at("call.party") == "Blue"
+    expect room.editor.delete("/races/1/calls/{id}").status() == 204
+    expect room.presenter.get("/races/1/board").json_at("call") == "null"
+
+    expect approve(room.editor, "Blue", "projection").status() == 201
+    expect room.editor.delete("/races/1/calls/{id}").status() == 404
+    expect room.presenter.get("/races/1/board").text_at("call.party") == "Blue"
+    expect room.editor.get("/races/1/calls").int_at("items.1.retracted_by") == 4
+  })
+}
+
+test "an editor can approve only what the desk proposes" {
+  with_server(() => {
+    room = open_newsroom()
+    _ = enter(room.clerk, "R1", 70, 30)
+    for party in ["Amber", "Blue"] {
+      expect approve(room.editor, party, "projection").text_at("code") == "not_proposed"
+    }
+
+    _ = enter(room.clerk, "U1", 160, 340)
+    expect approve(room.editor, "Green", "projection").status() == 422
+    expect approve(room.editor, "Amber", "projection").text_at("code") == "not_proposed"
+    expect approve(room.editor, "Blue", "count").text_at("code") == "not_proposed"
+    expect approve(room.editor, "Blue", "projection").status() == 201
+  })
+}
+
+test "a correction that undermines a call flags it, and leaves it to an editor" {
+  with_server(() => {
+    room = open_newsroom()
+    count_the_city(room.clerk)
+    _ = approve(room.editor, "Blue", "count")
+    expect room.editor.get("/races/1/desk").json_at("call.needs_review") == "false"
+
+    _ = enter(room.clerk, "U1", 401, 100, replaces: 1)
+    expect room.editor.get("/races/1/desk").json_at("call.needs_review") == "true"
+    expect room.presenter.get("/races/1/board").text_at("call.party") == "Blue"
+  })
+}
+
+test "when editors approve at once, the race gets one call" {
+  with_server(() => {
+    room = open_newsroom()
+    count_the_city(room.clerk)
+    editors = [room.editor, hire(:editor), hire(:editor)]
+    statuses = tasks.map_index(3, at => approve(editors[at], "Blue", "count").status())
+    expect statuses.sorted() == [201, 409, 409]
+
+    with db.Pool = db.new_pool(), Db = test_db.of_scene() {
+      expect db.execute("""
+        insert into race_call (race_id, party, basis, approved_by) values (1, 'Amber', 'count', 4)
+        """) fails error.Error { cause: :duplicate("one_standing_call"), .. }
+    }
   })
 }

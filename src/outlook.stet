@@ -37,6 +37,13 @@ pub fn assess(previous: [PreviousPrecinct], precincts: [Precinct], field: Field)
   }
 }
 
+// Whether the desk stands behind this call. An unbeatable lead supports one on the projection too.
+pub fn Outlook.supports(self, party: Int, basis: Basis) -> Bool {
+  @proposal is some(proposal)
+    and proposal.party == party
+    and (proposal.basis == :count or basis == :projection)
+}
+
 fn propose(tally: Tally, estimates: List<KindEstimate>?) -> Proposal? {
   claim if result is some(proposal) and proposal.basis == :count {
     count.leads_by_more_than(tally.votes, proposal.party, tally.outstanding)
