@@ -107,7 +107,7 @@ Races is tables.Shared { name = "race" }
 pub fn races() -> sql.Rows<Races> { Races.rows().read_only() }
 pub fn races_to_load(_: Researcher) -> sql.Writable<Races, sql.Everyone> { Races.rows() }
 
-// Every change to a race that exists holds its lock, so they take turns across all copies of the
+// Every change to a race holds its lock, so they take turns across all copies of the
 // server. What a handler reads after it has the lock is still true when it commits.
 pub check RaceLock {}
 
@@ -121,7 +121,7 @@ Precincts is tables.Shared { name = "precinct" }
 
 pub fn precincts() -> sql.Rows<Precincts> { Precincts.rows().read_only() }
 
-pub fn precincts_to_load(_: Researcher) -> sql.Writable<Precincts, sql.Everyone> {
+pub fn precincts_to_load(_: Researcher, _: RaceLock) -> sql.Writable<Precincts, sql.Everyone> {
   Precincts.rows()
 }
 
@@ -133,7 +133,14 @@ pub fn previous_results(_: Editor) -> sql.Rows<PreviousResults> {
   PreviousResults.rows().read_only()
 }
 
-pub fn previous_results_to_load(_: Researcher) -> sql.Writable<PreviousResults, sql.Everyone> {
+pub fn previous_results_to_check(_: Researcher) -> sql.Rows<PreviousResults> {
+  PreviousResults.rows().read_only()
+}
+
+pub fn previous_results_to_load(
+  _: Researcher,
+  _: RaceLock,
+) -> sql.Writable<PreviousResults, sql.Everyone> {
   PreviousResults.rows()
 }
 

@@ -397,3 +397,72 @@ test "when editors approve at once, the race gets one call" {
     }
   })
 }
+
+// ## Mending a setup
+
+test "a corrected register keeps the returns, and can end an unbeatable lead" {
+  with_server(() => {
+    room = open_newsroom()
+    count_the_city(room.clerk)
+    larger = lakeshire.replace(`"registered": 200`, `"registered": 201`)
+    expect room.researcher.put("/races/1/setup", larger).status() == 204
+
+    desk = room.editor.get("/races/1/desk")
+    expect desk.int_at("max_outstanding") == 402
+    expect desk.json_at("lead") == `{"party":"Blue","margin":401,"is_unbeatable":false}`
+  })
+}
+
+test "a boundary change that's found late takes its precincts out of the swing until all are in" {
+  with_server(() => {
+    room = open_newsroom()
+    _ = enter(room.clerk, "R1", 70, 30)
+    expect room.editor.get("/races/1/desk").int_at("swing.matched_precincts") == 1
+
+    // R2 is now R3, which has some of R1's ground.
+    redrawn = lakeshire
+      .replace(`"R2", "type"`, `"R3", "type"`)
+      .replace(`[{"from"`, `[{"from": ["R1", "R2"], "to": ["R1", "R3"]}, {"from"`)
+    expect room.researcher.put("/races/1/setup", redrawn).status() == 204
+    expect room.editor.get("/races/1/desk").json_at("swing") == "null"
+    expect enter(room.clerk, "R2", 70, 30).status() == 404
+
+    _ = enter(room.clerk, "R3", 70, 30)
+    expect room.editor.get("/races/1/desk").json_at("swing.parties.0.points") == "0.00"
+  })
+}
+
+test "a setup can't contradict the returns" {
+  with_server(() => {
+    room = open_newsroom()
+    swapped = lakeshire.replace(`["Amber", "Blue"]`, `["Blue", "Amber"]`)
+    expect room.researcher.put("/races/1/setup", swapped).status() == 204
+    _ = enter(room.clerk, "U1", 400, 500)
+    expect room.presenter.get("/races/1/board").int_at("counted.0.votes") == 500
+
+    before = room.researcher.get("/races/1/setup").body
+    for (wrong, field) in [
+      (copy lakeshire, "parties"),
+      (swapped.replace("1000", "899"), "precincts[2].registered"),
+      (swapped.replace("U1", "U9"), "precincts.U1"),
+    ] {
+      reply = room.researcher.put("/races/1/setup", wrong)
+      expect reply.status() == 409 and reply.text_at("field") == field
+    }
+
+    expect room.researcher.get("/races/1/setup").body == before
+    expect room.researcher.put("/races/1/setup", swapped.replace("1000", "900")).status() == 204
+  })
+}
+
+test "a return and a smaller register that race can't both be saved" {
+  with_server(() => {
+    (room, researcher_at) = (open_newsroom(), each(0, 1))
+    statuses = tasks.map_index(2, at => {
+      if at != researcher_at { return enter(room.clerk, "U1", 400, 500).status() }
+      room.researcher.put("/races/1/setup", lakeshire.replace("1000", "800")).status()
+    })
+
+    expect statuses.sorted() == [200, 409] or statuses.sorted() == [204, 422]
+  })
+}

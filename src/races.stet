@@ -7,7 +7,7 @@ import server/http { Created, SignedIn }
 import server/owned
 import server/row
 import server/verbs { Verbs }
-import ./access { Editor, Researcher }
+import ./access { Editor, RaceLock, Researcher }
 import ./boundaries { Change, Changed }
 import ./count { Votes }
 import ./setup { Code, ListedPrecinct, Name, PreviousResult, Setup }
@@ -20,6 +20,7 @@ pub fn add_routes(edit router: http.Router<Text>) {
   router.read("GET /races", list_races)
   router.with(http.Options { ..whole_race, max_body: 16 << 20 }, group => {
     group.change("POST /races", add_race)
+    group.change("PUT /races/:id/setup", replace_setup)
   })
 
   router.with(whole_race, group => group.query("GET /races/:id/setup", show_setup))
@@ -61,8 +62,50 @@ fn add_race(researcher: Researcher, edit tx: Tx, new: Setup) -> Created<Added> {
     values ({new.name}, {new.parties}::text[], {new.former_parties}::text[]) returning *
     """))
 
-  save_ground(researcher, edit tx, added.id, new, changed)
+  lock = access.lock_race(edit tx, added.id)
+  save_ground(researcher, lock, edit tx, added.id, new, changed)
   Created(added)
+}
+
+// Mends a setup, even during the count. The returns are kept, so it has to agree with them.
+fn replace_setup(researcher: Researcher, edit tx: Tx, id: Int, new: Setup) {
+  changed = new.validate()
+  lock = access.lock_race(edit tx, id)
+  check_against_returns(edit tx, find(edit tx, id), new)
+  tx.must_change("""
+    update {access.races_to_load(researcher)}
+    set name = {new.name}, parties = {new.parties}::text[], former_parties = {new.former_parties}::text[]
+    where id = {id}
+    """)
+
+  save_ground(researcher, lock, edit tx, id, new, changed)
+}
+
+data Returned is Row { code: Text, votes: List<Votes> }
+
+fn check_against_returns(edit tx: Tx, race: Race, new: Setup) {
+  returned =
+    tx.all<Returned>("select code, votes from {access.returns()} where race_id = {race.id}")
+
+  // A return's votes are stored in the order of the parties.
+  if not returned.is_empty() and new.parties != race.parties {
+    fail conflict("parties", "can't change once there's a return")
+  }
+
+  var counted = Map.of(returned, found => (found.code, found.votes.sum()))
+  for at, precinct in new.precincts {
+    if counted.swap_remove(precinct.code) is some(votes) and votes > precinct.registered {
+      fail conflict("precincts[{at}].registered", "is less than the {votes} votes counted there")
+    }
+  }
+
+  if counted.keys().first() is some(code) {
+    fail conflict("precincts.{code}", "has a return, so it can't be left out")
+  }
+}
+
+fn conflict(field: Str, reason: error.Sentence) -> error.Error {
+  error.with_field(error.conflict(reason, code: "contradicts_returns"), field)
 }
 
 data PrecinctRow is Row { race_id: Int, listed: ListedPrecinct, boundary_change: Int? }
@@ -70,12 +113,30 @@ data PrecinctRow is Row { race_id: Int, listed: ListedPrecinct, boundary_change:
 // The votes are in the order of `Race.all_parties`.
 data PreviousRow is Row { race_id: Int, code: Code, votes: List<Votes>, boundary_change: Int? }
 
-fn save_ground(researcher: Researcher, edit tx: Tx, race_id: Int, new: Setup, changed: Changed) {
+fn save_ground(
+  researcher: Researcher,
+  lock: RaceLock,
+  edit tx: Tx,
+  race_id: Int,
+  new: Setup,
+  changed: Changed,
+) {
   precincts = new.precincts.map(listed => {
     PrecinctRow { race_id, listed, boundary_change: changed.current.get(listed.code) }
   })
 
-  _ = tx.insert_all(access.precincts_to_load(researcher), precincts)
+  // Returns refer to precincts, so those that stay are updated where they are.
+  precinct_table = access.precincts_to_load(researcher, lock)
+  codes = new.precincts.map(listed => listed.code)
+  tx.execute("""
+    delete from {precinct_table}
+    where race_id = {race_id} and code not in (select unnest({codes}::text[]))
+    """)
+
+  _ = tx.insert_all(precinct_table, precincts, """
+    (race_id, code) do update
+    set kind = excluded.kind, registered = excluded.registered, boundary_change = excluded.boundary_change
+    """)
 
   all_parties = new.parties + new.former_parties
   previous = new.previous_results.map(found => PreviousRow {
@@ -85,7 +146,9 @@ fn save_ground(researcher: Researcher, edit tx: Tx, race_id: Int, new: Setup, ch
     boundary_change: changed.previous.get(found.code),
   })
 
-  _ = tx.insert_all(access.previous_results_to_load(researcher), previous)
+  previous_table = access.previous_results_to_load(researcher, lock)
+  tx.execute("delete from {previous_table} where race_id = {race_id}")
+  _ = tx.insert_all(previous_table, previous)
 }
 
 pub fn previous_precincts(editor: Editor, edit tx: Tx, race: Race) -> List<PreviousPrecinct> {
@@ -102,7 +165,7 @@ fn show_setup(researcher: Researcher, edit tx: Tx, id: Int) -> Setup {
   precincts =
     tx.all<PrecinctRow>("select * from {access.precincts()} where race_id = {id} order by code")
   previous = tx.all<PreviousRow>(
-    "select * from {access.previous_results_to_load(researcher)} where race_id = {id} order by code"
+    "select * from {access.previous_results_to_check(researcher)} where race_id = {id} order by code"
   )
 
   all_parties = race.all_parties()
