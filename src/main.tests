@@ -39,6 +39,7 @@ test "only the admin hands out tokens, and a new token ends the last one" {
     expect editor.post("/accounts", `{"name":"Mo","role":"admin"}`).status() == 403
     expect admin().post("/accounts/2/token", "").status() == 201
     expect editor.post("/accounts/2/token", "").status() == 401
+    expect admin().get("/accounts").json_at("items.1") == `{"id":2,"name":"editor","role":"editor"}`
   })
 }
 
