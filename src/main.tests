@@ -3,7 +3,9 @@ import error
 import json
 import keys { FakeKeys }
 import tasks
+import server/access_test { Customer }
 import server/db { Schema }
+import server/request_search { Seed }
 import server/scenarios { Reply, TestClient, anonymous, as_user }
 import server/test_db
 
@@ -466,4 +468,116 @@ test "a return and a smaller register that race can't both be saved" {
 
     expect statuses.sorted() == [200, 409] or statuses.sorted() == [204, 422]
   })
+}
+
+// ## Who may see and do what
+
+test "each route is open to its own roles, and no others" {
+  with_server(() => {
+    off_air: List<Role> = [:clerk, :researcher, :editor]
+    routes: List<(Str, Str, List<Role>)> = [
+      ("GET", "/accounts", [:admin]),
+      ("POST", "/accounts", [:admin]),
+      ("POST", "/accounts/99/token", [:admin]),
+      ("GET", "/races", copy Role.all),
+      ("POST", "/races", [:researcher]),
+      ("GET", "/races/1/setup", [:researcher]),
+      ("PUT", "/races/1/setup", [:researcher]),
+      ("GET", "/races/1/precincts", off_air),
+      ("PUT", "/races/1/precincts/R1/return", [:clerk]),
+      ("GET", "/races/1/precincts/R1/returns", off_air),
+      ("GET", "/races/1/board", copy Role.all),
+      ("GET", "/races/1/desk", [:editor]),
+      ("GET", "/races/1/calls", [:editor]),
+      ("POST", "/races/1/calls", [:editor]),
+      ("DELETE", "/races/1/calls/1", [:editor]),
+    ]
+
+    _ = open_newsroom()
+    for (method, path, _) in routes { expect anonymous().call(method, path, "").status() == 401 }
+    for role in Role.all {
+      client = hire(role)
+      for (method, path, allowed) in routes {
+        expect (client.call(method, path, "").status() == 403) == not allowed.has(role)
+      }
+    }
+  })
+}
+
+test "the board is the same, whatever the desk projects" {
+  with_server(() => {
+    room = open_newsroom()
+    _ = enter(room.clerk, "R1", 70, 30)
+    _ = enter(room.clerk, "U1", 160, 340)
+    (board, desk) = (room.presenter.get("/races/1/board"), room.editor.get("/races/1/desk"))
+
+    other_past = lakeshire.replace(`"Amber": 200, "Blue": 250`, `"Amber": 450, "Blue": 0`)
+    expect room.researcher.put("/races/1/setup", other_past).status() == 204
+    expect room.editor.get("/races/1/desk").json_at("proposed_call")
+      != desk.json_at("proposed_call")
+    expect room.presenter.get("/races/1/board").body == board.body
+
+    _ = room.researcher.put("/races/1/setup", lakeshire)
+    _ = approve(room.editor, "Blue", "projection")
+    called = room.presenter.get("/races/1/board")
+    call =
+      json.object().text("party", "Blue").text("approved_at", called.text_at("call.approved_at"))
+    expect called.body == board.body.replace(`"call":null`, "\"call\":{call.finish()}")
+  })
+}
+
+// Everyone works for one broadcaster, so each "customer" is a team with a race of its own.
+fn set_up_team(name: Str) -> Customer {
+  (researcher, clerk) = (hire(:researcher), hire(:clerk))
+  (editor, presenter) = (hire(:editor), hire(:presenter))
+  setup = lakeshire
+    .replace("Lakeshire", name)
+    .replace(`["Green"]`, `["Green", "Gray"]`)
+    .replace(`[{"from"`, `[{"from": ["R1", "R2"], "to": ["R1", "R2"]}, {"from"`)
+  race = "/races/{researcher.post("/races", setup).int_at("id")}"
+  _ = researcher.put("{race}/setup", setup)
+  for (code, blue) in [("U1", 900), ("U2a", 400)] {
+    _ = clerk.put(
+      "{race}/precincts/{code}/return",
+      json
+        .object()
+        .object("votes", json.object().put("Amber", 10).put("Blue", blue))
+        .put("is_complete", true)
+        .finish(),
+    )
+  }
+
+  for partial in [
+    `{"votes": {"Amber": 1, "Blue": 2}, "is_complete": false}`,
+    `{"votes": {"Amber": 3, "Blue": 4}, "is_complete": false, "replaces": 1}`,
+  ] {
+    _ = clerk.put("{race}/precincts/R1/return", partial)
+  }
+
+  approval = `{"party": "Blue", "basis": "count"}`
+  _ = editor.delete("{race}/calls/{editor.post("{race}/calls", approval).int_at("id")}")
+  _ = editor.post("{race}/calls", approval)
+  _ = clerk.get("{race}/precincts/U1/returns")
+  Customer {
+    people: [editor, researcher, clerk, presenter],
+    staff: [admin()],
+    staff_only: ["/accounts/*"],
+    refused: [(presenter, "/races/* except GET /races /races/:id/board")],
+    never_changes: [
+      ([researcher, clerk, presenter], "select * from race_call"),
+      ([editor, researcher, presenter], "select * from current_return"),
+      ([editor, clerk, presenter], "select * from precinct"),
+    ],
+  }
+}
+
+// This finds each route by itself, including any that's added later.
+test "no route lets a presenter past the board, or one role do another's job" {
+  set_time_limit(5m)
+  access_test.run(with_server, set_up_team, [:shared("/*")], read_rows: test_db.rows)
+}
+
+test "no generated request panics or breaks a rule of the database" (seed: Seed) {
+  set_time_limit(5m)
+  request_search.run(with_server, seed, set_up_team)
 }
