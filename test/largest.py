@@ -1,0 +1,61 @@
+#!/usr/bin/env python3
+"""The largest race that the limits allow, through each route that handles a whole race."""
+import os
+import string
+import sys
+import time
+from concurrent.futures import ThreadPoolExecutor
+
+sys.dont_write_bytecode = True
+from support.desk import call, hire, ok, server
+
+PORT = int(os.environ["PORT"])
+PRECINCTS, MOST_VOTERS = 20_000, 10_000_000
+# Entering all 20,000 takes over half a minute, so that's left for runs by hand.
+RETURNS = int(os.environ.get("RETURNS", 1000))
+PARTIES = list(string.ascii_letters[:50])
+FORMER = [f"{party}0" for party in PARTIES]
+
+codes = [f"P{number}" for number in range(PRECINCTS)]
+previous = {**{party: 1 for party in PARTIES}, **{party: 1 for party in FORMER[:35]}, "a": MOST_VOTERS}
+setup = {
+    "name": "Largest",
+    "parties": PARTIES,
+    "former_parties": FORMER,
+    "precincts": [{"code": code, "type": f"T{at % 100}", "registered": MOST_VOTERS} for at, code in enumerate(codes)],
+    "previous_results": [{"code": code, "votes": previous} for code in codes],
+    "boundary_changes": [{"from": codes[PRECINCTS // 2:], "to": codes[PRECINCTS // 2:]}],
+}
+
+
+def timed(token, method, path, body=None):
+    began = time.monotonic()
+    answer = ok(PORT, token, method, path, body)
+    print(f"{method} {path}: {time.monotonic() - began:.2f} s")
+    return answer
+
+
+with server(PORT) as process:
+    researcher, clerk, editor = (hire(PORT, role) for role in ["researcher", "clerk", "editor"])
+    timed(researcher, "POST", "/races", setup)
+
+    entry = {"votes": {party: MOST_VOTERS // 50 for party in PARTIES}, "is_complete": True}
+    began = time.monotonic()
+    with ThreadPoolExecutor(8) as pool:
+        list(pool.map(lambda code: ok(PORT, clerk, "PUT", f"/races/1/precincts/{code}/return", entry), codes[:RETURNS]))
+    print(f"{RETURNS} returns: {time.monotonic() - began:.2f} s")
+
+    timed(researcher, "PUT", "/races/1/setup", setup)
+    assert len(timed(researcher, "GET", "/races/1/setup")["previous_results"]) == PRECINCTS
+    assert len(timed(clerk, "GET", "/races/1/precincts")["items"]) == 1000
+    assert timed(editor, "GET", "/races/1/board")["precincts_complete"] == RETURNS
+
+    desk = timed(editor, "GET", "/races/1/desk")
+    assert desk["max_outstanding"] == (PRECINCTS - RETURNS) * MOST_VOTERS
+    assert sum(row["votes"] for row in desk["projection"]["totals"]) == PRECINCTS * MOST_VOTERS
+    status, refusal = call(PORT, editor, "POST", "/races/1/calls", {"party": "a", "basis": "count"})
+    assert (status, refusal["code"]) == (409, "not_proposed")
+
+    setup["precincts"].append({"code": "extra", "type": "T0", "registered": 1})
+    status, refusal = call(PORT, researcher, "POST", "/races", setup)
+    assert (status, refusal["field"]) == (422, "precincts")
