@@ -20,7 +20,7 @@ pub fn add_routes(edit router: http.Router<Text>) {
   router.query("GET /races/:id/calls", list_calls)
 }
 
-pub data StandingCall { id: Int, party: Text, basis: Basis, approved_at: Moment }
+pub data StandingCall { id: Int, party: Name, basis: Basis, approved_at: Moment }
 pub StandingCall is Row
 
 pub fn standing(edit tx: Tx, race_id: Int) -> StandingCall? {

@@ -82,6 +82,14 @@ pub fn assess(editor: Editor, edit tx: Tx, race: Race) -> Outlook {
 
 // Returns none if first place is tied.
 fn lead(race: Race, tally: Tally) -> Lead? {
+  // The label is on the party whose lead over every rival exceeds all that's outstanding.
+  claim if result is some(shown) {
+    shown.is_unbeatable == any party in 0..tally.votes.size {
+      race.parties.get(party) == shown.party
+        and count.leads_by_more_than(tally.votes, party, tally.outstanding)
+    }
+  }
+
   party = try count.leader_by_more_than(tally.votes, 0)
   Lead {
     party: race.parties[party],

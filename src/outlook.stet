@@ -23,6 +23,11 @@ pub data Outlook {
 }
 
 pub fn assess(previous: [PreviousPrecinct], precincts: [Precinct], field: Field) -> Outlook {
+  claim result.tally == count.tally(precincts, field.standing)
+  claim if result.proposal is some(proposal) and proposal.basis == :count {
+    count.leads_by_more_than(result.tally.votes, proposal.party, result.tally.outstanding)
+  }
+
   tally = count.tally(precincts, field.standing)
   areas = swing.areas(previous, precincts)
   estimates = projection.estimate(areas, field)
