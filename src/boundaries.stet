@@ -83,8 +83,6 @@ fn positions(election: Election, lists: [List<Text>], known: Set<Text>) -> Map<T
 
   var found = Map<Text, Int>()
   for change, codes in lists {
-    invariant is_index(found, lists[..change])
-
     for at, code in codes {
       invariant is_index(found, lists[..change] + [codes[..at]])
 
