@@ -22,3 +22,30 @@ SPEC.md is a short brief. These are the guesses that the owner should confirm.
 4. No precinct has more votes, counted or projected, than registered voters.
 5. Presenters see only counted votes and approved calls.
 6. A race is called only by an editor, and for one party at a time.
+
+## Other rules
+- Each race has its own precincts, returns and call. Every account works on all races.
+- The admin manages accounts, and otherwise sees only what a presenter does. A role can't be changed.
+  To shut someone out, issue their account a new token and don't hand it over.
+- A return has the precinct's totals so far, and must name every standing party and no other. In a
+  previous result, a party that's left out had no votes. Spoiled ballots aren't recorded.
+- A return with more votes than registered voters gets 422. If the register is wrong, a researcher
+  corrects that first.
+- A correction whose `replaces` isn't the current revision gets 409 `stale`. Sending the figures that
+  are already current succeeds, and changes nothing.
+- A return with `is_complete: false` is counted and shown, but is left out of the swing. To withdraw
+  a return, correct it to all zeros and not complete.
+- Once a race has a return, its list of parties is fixed. A new setup can't drop a precinct that has
+  ever had a return, or put its register below its votes (409 `contradicts_returns`). Otherwise the
+  last setup to be sent wins.
+- A precinct's code is 1 to 40 ASCII letters, digits, dashes or underscores. Codes, types and party
+  names are compared exactly, so "Rural" and "rural" are two types.
+- Shares are rounded to two places, and swing is the difference of the rounded shares.
+- An area whose precincts are of several types counts in the overall swing, and in no type's.
+- New ground is projected to vote as its type's matched areas have. No party is projected below zero,
+  and a former party's votes go to the others in proportion.
+- A tie for first place has no leader, and a tied final count is never proposed as a call.
+- An approval gets 409 `not_proposed` unless the desk proposes that party at that moment, and 409
+  `already_called` while another call stands. An unbeatable lead may be approved on either basis.
+- A call has `needs_review` on the desk while it couldn't be approved afresh on the same basis.
+  Presenters see neither that nor its basis.
