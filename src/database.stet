@@ -100,5 +100,43 @@ pub Migrations is db.Schema {
         create unique index one_standing_call on race_call (race_id) where retracted_at is null
         """,
     ),
+
+    // A precinct's log has each revision from 1 on, and the last of them is the one that's counted.
+    db_rules.always(
+      "current_return_is_last_logged",
+      "current_return",
+      """
+        exists (
+          select 1 from return_log logged
+          where logged.race_id = current_return.race_id and logged.code = current_return.code
+            and logged.revision = current_return.revision and logged.votes = current_return.votes
+            and logged.is_complete = current_return.is_complete)
+        and not exists (
+          select 1 from return_log later
+          where later.race_id = current_return.race_id and later.code = current_return.code
+            and later.revision > current_return.revision)
+        """,
+    ),
+    db_rules.on_insert(
+      "log_follows_on",
+      "return_log",
+      """
+        exists (
+          select 1 from current_return counted
+          where counted.race_id = new.race_id and counted.code = new.code)
+        and (new.revision = 1 or exists (
+          select 1 from return_log earlier
+          where earlier.race_id = new.race_id and earlier.code = new.code
+            and earlier.revision = new.revision - 1))
+        """,
+    ),
+    db_rules.on_update("log_is_never_changed", "return_log", "false"),
+    db_rules.on_delete("log_is_never_deleted", "return_log", "false"),
+    db_rules.on_update(
+      "return_stays_in_its_precinct",
+      "current_return",
+      "new.race_id = old.race_id and new.code = old.code",
+    ),
+    db_rules.on_delete("return_is_never_deleted", "current_return", "false"),
   ]
 }

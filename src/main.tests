@@ -2,6 +2,7 @@
 import error
 import json
 import keys { FakeKeys }
+import sql
 import tasks
 import server/access_test { Customer }
 import server/db { Schema }
@@ -207,6 +208,58 @@ test "the database itself refuses more votes than voters" {
       expect db.execute("update precinct set registered = 199") fails _
       _ = db.execute("update precinct set registered = 201")
     }
+  })
+}
+
+// Sends statements straight to the database, in one transaction, as a faulty route might. Returns
+// the name of the rule that refuses them, or none if they're saved.
+fn broken_rule(statements: [sql.Statement]) -> Text? {
+  with db.Pool = db.new_pool(), Db = test_db.of_scene() {
+    db.transaction(tx => for statement in statements { tx.execute(statement) }) catch e {
+      return "{e.log_tag()}"
+    }
+  }
+
+  none
+}
+
+fn log_revision(code: Text, revision: Int) -> sql.Statement {
+  """
+    insert into return_log (race_id, code, revision, votes, is_complete, entered_by)
+    values (1, {code}, {revision}, array[71, 30], true, 3)
+    """
+}
+
+test "the database itself keeps the current return the last one in the log" {
+  with_server(() => {
+    clerk = open_newsroom().clerk
+    _ = enter(clerk, "R1", 17, 30)
+    _ = enter(clerk, "R1", 71, 30, replaces: 1)
+
+    is_last: Text? = "current_return_is_last_logged"
+    expect broken_rule(["update current_return set votes = array[88, 60]"]) == is_last
+    expect broken_rule(["update current_return set is_complete = false"]) == is_last
+    expect broken_rule(["update current_return set revision = 3"]) == is_last
+    expect broken_rule(["update current_return set revision = 1, votes = array[17, 30]"]) == is_last
+    expect broken_rule(["insert into current_return values (1, 'R2', 1, array[1, 1], true)"])
+      == is_last
+    expect broken_rule([log_revision("R1", 3)]) == is_last
+
+    expect broken_rule([log_revision("R2", 1)]) == "log_follows_on"
+    expect broken_rule([log_revision("R1", 0)]) == "log_follows_on"
+    expect broken_rule([log_revision("R1", 4), "update current_return set revision = 4"])
+      == "log_follows_on"
+
+    expect broken_rule(["update return_log set entered_by = 1"]) == "log_is_never_changed"
+    expect broken_rule(["delete from return_log where revision = 1"]) == "log_is_never_deleted"
+    expect broken_rule(["delete from current_return"]) == "return_is_never_deleted"
+    expect broken_rule([
+      log_revision("R2", 1),
+      "update current_return set code = 'R2', revision = 1",
+    ]) == "return_stays_in_its_precinct"
+
+    expect stored_votes() == [["R1", `{71,30}`]]
+    expect broken_rule([log_revision("R1", 3), "update current_return set revision = 3"]) is none
   })
 }
 
