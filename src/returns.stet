@@ -40,13 +40,50 @@ fn reported(race: Race) -> sql.Rows<Reported> {
 
 // Every precinct of the race, once each, as its count now stands.
 pub fn precincts(edit tx: Tx, race: Race) -> List<Precinct> {
-  tx.all<Reported>("select * from {reported(race)} found").map(found => Precinct {
-    area: boundaries.area_id(found.listed.code, found.boundary_change),
-    kind: found.listed.kind,
-    registered: found.listed.registered,
-    votes: found.votes else List.filled(race.parties.size, 0),
-    is_complete: found.is_complete,
+  claim if succeeds {
+    any Tx.all<Reported>(_, _) returned rows { result == as_counted(rows, race.parties.size) }
+  }
+
+  as_counted(tx.all<Reported>("select * from {reported(race)} found"), race.parties.size)
+}
+
+fn as_counted(rows: [Reported], party_count: Size) -> List<Precinct> {
+  // A proof can't see into the query, so this checks that its join hasn't repeated a precinct.
+  claim succeeds == every at in 0..rows.size {
+    every other in 0..at { rows[other].listed.code != rows[at].listed.code }
+  }
+
+  // Each party has the votes in the current returns, and no others.
+  claim if succeeds {
+    every party in 0..party_count {
+      result.sum(precinct => precinct.votes.get(party) else 0)
+        == rows.sum(row => if row.votes is some(votes) { votes.get(party) else 0 } else { 0 })
+    }
+  }
+
+  claim if succeeds {
+    result.size == rows.size and every at, row in rows { is_counted_as(row, result[at]) }
+  }
+
+  if setup.find_repeat(rows.map(row => row.listed.code)) is not none {
+    fail error.new(500, "a precinct was read twice")
+  }
+
+  rows.map(row => Precinct {
+    area: boundaries.area_id(row.listed.code, row.boundary_change),
+    kind: row.listed.kind,
+    registered: row.listed.registered,
+    votes: row.votes else List.filled(party_count, 0),
+    is_complete: row.is_complete,
   })
+}
+
+spec fn is_counted_as(row: Reported, precinct: Precinct) -> Bool {
+  precinct.area == boundaries.area_id(row.listed.code, row.boundary_change)
+    and precinct.kind == row.listed.kind
+    and precinct.registered == row.listed.registered
+    and precinct.is_complete == row.is_complete
+    and if row.votes is some(votes) { precinct.votes == votes } else { precinct.votes.sum() == 0 }
 }
 
 data PrecinctView {
@@ -133,6 +170,13 @@ fn enter(clerk: Clerk, edit tx: Tx, id: Int, code: Str, entry: Entry) -> Entered
 
 // A party that's left out isn't taken to have no votes, since the clerk may have skipped a line.
 fn in_party_order(votes: Map<Name, Votes>, parties: [Name]) -> List<Votes> {
+  claim succeeds
+    == ((every name, _ in votes { parties.has(name) })
+      and every name in parties { votes.has(name) })
+  claim if succeeds {
+    result.size == parties.size and every at, name in parties { votes.get(name) == result[at] }
+  }
+
   for name, _ in votes {
     if not parties.has(name) {
       fail setup.invalid("votes.{name}", "isn't standing in this race")

@@ -91,11 +91,23 @@ fn Setup.check_parties(self) {
 }
 
 fn refuse_repeats(field: Str, names: [Text]) {
+  if find_repeat(names) is some(at) { fail invalid("{field}[{at}]", "is listed twice") }
+}
+
+// Returns the position of the first name that repeats an earlier one.
+pub fn find_repeat(names: [Text]) -> Int? {
+  claim if result is some(at) { 0 <= at < names.size and names[..at].has(names[at]) }
+  claim if result is none {
+    every at in 0..names.size { not names[..at].has(names[at]) }
+  }
+
   var seen = Set<Text>()
   for at, name in names {
-    if seen.has(name) { fail invalid("{field}[{at}]", "is listed twice") }
+    if seen.has(name) { return at }
     seen.add(name)
   }
+
+  none
 }
 
 table list_field(election: Election) -> Str {
