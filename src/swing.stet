@@ -1,5 +1,7 @@
 // Compares the count with the previous election, on the same ground. An area is compared whole or
 // not at all, so old votes are never shared out by a guess.
+part swing_proofs
+
 import ./boundaries { AreaId }
 import ./count { Percent, Precinct, Votes }
 
@@ -12,15 +14,30 @@ pub type Area {
   pub readonly precincts: List<Precinct>,
 }
 
-// Returns each area that has a precinct in this election.
-pub fn areas(previous: [PreviousPrecinct], precincts: [Precinct]) -> List<Area> {
+// Whether `found` has each area that has a precinct in this election, once, and no other.
+pub spec fn are_areas_of(
+  found: [Area],
+  previous: [PreviousPrecinct],
+  precincts: [Precinct],
+) -> Bool {
   // An area has all of its own precincts from both elections, and no others.
-  claim every area in result {
+  (every area in found {
     area.previous == previous.filter(earlier => earlier.area == area.id)
       and area.precincts == precincts.filter(precinct => precinct.area == area.id)
-  }
+      and area.precincts.size > 0
+  })
+    and (every precinct in precincts { found.any(area => area.id == precinct.area) })
+    and are_distinct(found)
+}
 
-  claim every precinct in precincts { result.any(area => area.id == precinct.area) }
+spec fn are_distinct(found: [Area]) -> Bool {
+  every at in 0..found.size {
+    every other in 0..at { found[other].id != found[at].id }
+  }
+}
+
+pub fn areas(previous: [PreviousPrecinct], precincts: [Precinct]) -> List<Area> {
+  claim are_areas_of(result, previous, precincts)
 
   previous_by_area = previous.group_by(earlier => earlier.area)
   precincts.group_by(precinct => precinct.area).map((id, members) => {
@@ -43,8 +60,14 @@ pub fn Area.is_matched(self) -> Bool {
 
 // Returns none if its precincts are of several types.
 pub fn Area.kind(self) -> Text? {
+  claim every kind: Text { (result == kind) == is_of_kind(self, kind) }
+
   first = try @precincts.first()
   if @precincts.all(precinct => precinct.kind == first.kind) { copy first.kind } else { none }
+}
+
+spec fn is_of_kind(area: Area, kind: Text) -> Bool {
+  area.precincts.size > 0 and every precinct in area.precincts { precinct.kind == kind }
 }
 
 pub fn Area.previous_votes(self, party: Size) -> Int {
@@ -62,24 +85,39 @@ fn Area.has_votes_for(self, field: Field) -> Bool {
 // The totals of some matched areas, in both elections.
 pub data Comparison { precincts: Int, registered: Int, votes: List<Int>, previous_votes: List<Int> }
 
+// The matched areas, or if there's a `kind`, those of them whose precincts are all of that type.
+pub spec fn compared_areas(candidates: [Area], kind: Text?) -> [Area] {
+  candidates.filter(area => can_compare(area.previous, area.precincts, kind))
+}
+
+// Whether one area's precincts, from both elections, can be compared.
+spec fn can_compare(previous: [PreviousPrecinct], precincts: [Precinct], kind: Text?) -> Bool {
+  (every precinct in precincts { precinct.is_complete })
+    and (any precinct in precincts { precinct.votes.sum() > 0 })
+    and (any earlier in previous { earlier.votes.sum() > 0 })
+    and if kind is some(wanted) {
+      every precinct in precincts { precinct.kind == wanted }
+    }
+}
+
+// Whether both elections' totals in `found` are of the same areas, which are those in `ground`.
+pub spec fn adds_up(found: Comparison?, ground: [Area], field: Field) -> Bool {
+  compared = found else return ground.size == 0
+  ground.size > 0
+    and compared.precincts == ground.sum(area => area.precincts.size)
+    and compared.registered == ground.sum(area => area.precincts.sum(now => now.registered))
+    and compared.votes.size == field.standing
+    and compared.previous_votes.size == field.all
+    and (every party in 0..field.standing { compared.votes[party] == total_now(ground, party) })
+    and every party in 0..field.all {
+      compared.previous_votes[party] == total_before(ground, party)
+    }
+}
+
 // Adds up those of `candidates` that are matched. Returns none if there aren't any.
 pub fn compare(candidates: [Area], field: Field) -> Comparison? {
   require every area in candidates { area.has_votes_for(field) }
-  claim (result is none) == candidates.all(area => not area.is_matched())
-
-  // Both elections' totals are of the same areas.
-  spec same_ground = candidates.filter(area => area.is_matched())
-  claim if result is some(compared) {
-    compared.votes.size == field.standing and every party in 0..field.standing {
-      compared.votes[party] == total_now(same_ground, party)
-    }
-  }
-
-  claim if result is some(compared) {
-    compared.previous_votes.size == field.all and every party in 0..field.all {
-      compared.previous_votes[party] == total_before(same_ground, party)
-    }
-  }
+  claim adds_up(result, compared_areas(candidates, none), field)
 
   matched = candidates.filter(area => area.is_matched())
   if matched.is_empty() { return none }
@@ -118,8 +156,30 @@ spec fn total_before(ground: [Area], party: Int) -> Int {
 // Compares each type's areas. An area of mixed types is left out, as its old votes have no one
 // type.
 pub fn compare_by_kind(candidates: [Area], field: Field) -> Map<Text, Comparison> {
+  claim every kind: Text {
+    adds_up(result.get(kind), compared_areas(candidates, kind), field)
+  }
+
   var by_kind = Map<Text, Comparison>()
-  for found, members in candidates.group_by(area => area.kind()) {
+  groups = candidates.group_by(area => area.kind())
+  for found, members in groups {
+    invariant every kind: Text {
+      if _rest.has(kind) {
+        not by_kind.has(kind)
+      } else {
+        adds_up(by_kind.get(kind), compared_areas(candidates, kind), field)
+      }
+    }
+
+    prove if found is some(kind) {
+      identical(compared_areas(members, none), compared_areas(candidates, kind))
+    } by {
+      if found is some(kind) {
+        filter_same(candidates, area => area.kind() == found, area => is_of_kind(area, kind))
+        comparing_one_kind(candidates, kind)
+      }
+    }
+
     if found is some(kind) and compare(members, field) is some(compared) {
       by_kind[kind] = compared
     }
