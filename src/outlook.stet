@@ -28,15 +28,31 @@ pub fn assess(previous: [PreviousPrecinct], precincts: [Precinct], field: Field)
     count.leads_by_more_than(result.tally.votes, proposal.party, result.tally.outstanding)
   }
 
+  // The overall swing, and each type's, compare the same ground in both elections.
+  claim swing.compares_same_ground(result.swing, previous, precincts, none, field)
+  claim if result.estimates is some(estimates) {
+    every estimate in estimates {
+      swing.compares_same_ground(estimate.matched, previous, precincts, estimate.kind, field)
+    }
+  }
+
   tally = count.tally(precincts, field.standing)
   areas = swing.areas(previous, precincts)
+  overall = swing.compare(areas, field)
   estimates = projection.estimate(areas, field)
+  proof swing.areas_are_same_ground(overall, areas, previous, precincts, none, field)
+  prove every estimate in (estimates else []) {
+    swing.compares_same_ground(estimate.matched, previous, precincts, estimate.kind, field)
+  } by {
+    swing.areas_are_same_ground(estimate.matched, areas, previous, precincts, estimate.kind, field)
+  }
+
   proposal = propose(tally, estimates)
   Outlook {
     precincts: precincts.size,
     precincts_complete: precincts.count(precinct => precinct.is_complete),
     tally,
-    swing: swing.compare(areas, field),
+    swing: overall,
     estimates,
     proposal,
   }

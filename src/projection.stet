@@ -17,10 +17,28 @@ pub data KindEstimate {
 
 // Returns an estimate for each type, by name, or none until an area can be compared.
 pub fn estimate(areas: [Area], field: Field) -> List<KindEstimate>? {
+  claim (result is none) == (swing.compared_areas(areas, none).size == 0)
+  claim if result is some(estimates) {
+    every found in estimates {
+      swing.adds_up(found.matched, swing.compared_areas(areas, found.kind), field)
+    }
+  }
+
   overall = try swing.compare(areas, field)
   var by_kind = swing.compare_by_kind(areas, field)
   var estimates = List<KindEstimate>()
-  for kind, members in with_history(areas, field).group_by(member => member.precinct.kind) {
+  groups = with_history(areas, field).group_by(member => member.precinct.kind)
+  for kind, members in groups {
+    invariant every later: Text {
+      if _rest.has(later) {
+        swing.adds_up(by_kind.get(later), swing.compared_areas(areas, later), field)
+      }
+    }
+
+    invariant every found in estimates {
+      swing.adds_up(found.matched, swing.compared_areas(areas, found.kind), field)
+    }
+
     matched = by_kind.swap_remove(kind)
     estimates.push(KindEstimate {
       kind,

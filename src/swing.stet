@@ -188,6 +188,45 @@ pub fn compare_by_kind(candidates: [Area], field: Field) -> Map<Text, Comparison
   by_kind
 }
 
+// The rule that swing compares the same ground, in terms of the precincts alone. A precinct of
+// either election is in the totals, once, exactly if the precincts that share its ground can be
+// compared.
+pub spec fn compares_same_ground(
+  found: Comparison?,
+  previous: [PreviousPrecinct],
+  precincts: [Precinct],
+  kind: Text?,
+  field: Field,
+) -> Bool {
+  now = precincts.filter(precinct => is_compared(precinct.area, previous, precincts, kind))
+  before = previous.filter(earlier => is_compared(earlier.area, previous, precincts, kind))
+  compared = found else return now.size == 0
+  now.size > 0
+    and compared.precincts == now.size
+    and compared.registered == now.sum(precinct => precinct.registered)
+    and compared.votes.size == field.standing
+    and compared.previous_votes.size == field.all
+    and (every party in 0..field.standing {
+      compared.votes[party] == now.sum(precinct => precinct.votes.get(party) else 0)
+    })
+    and every party in 0..field.all {
+      compared.previous_votes[party] == before.sum(earlier => earlier.votes.get(party) else 0)
+    }
+}
+
+spec fn is_compared(
+  id: AreaId,
+  previous: [PreviousPrecinct],
+  precincts: [Precinct],
+  kind: Text?,
+) -> Bool {
+  can_compare(
+    previous.filter(earlier => earlier.area == id),
+    precincts.filter(precinct => precinct.area == id),
+    kind,
+  )
+}
+
 pub data Swing { previous_share: Percent, share: Percent, points: Percent }
 
 // The shares are rounded first, so that the figures add up when they're read out.
