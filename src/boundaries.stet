@@ -14,6 +14,41 @@ pub fn area_id(code: Str, change: Int?) -> AreaId {
   if change is some(position) { :changed(position) } else { :unchanged(copy code) }
 }
 
+// Whether `position` is that of the one list that has this code, or none if no list has it.
+pub spec fn is_listed_at(position: Int?, code: Text, lists: [List<Text>]) -> Bool {
+  (if position is some(at) { 0 <= at < lists.size })
+    and every at in 0..lists.size { lists[at].has(code) == (position == at) }
+}
+
+// Two precincts are in one area exactly if a change lists both, or they have one code and no change
+// lists either. Each has its own election's side of the changes, so this covers two precincts of
+// the same election, and one of each.
+pub proof fn areas_follow_the_changes(
+  code: Text,
+  position: Int?,
+  lists: [List<Text>],
+  other_code: Text,
+  other_position: Int?,
+  other_lists: [List<Text>],
+) {
+  require lists.size == other_lists.size
+  require is_listed_at(position, code, lists), is_listed_at(other_position, other_code, other_lists)
+
+  spec share_a_change = any at in 0..lists.size {
+    lists[at].has(code) and other_lists[at].has(other_code)
+  }
+
+  spec are_unchanged = every at in 0..lists.size {
+    not lists[at].has(code) and not other_lists[at].has(other_code)
+  }
+
+  claim (area_id(code, position) == area_id(other_code, other_position))
+    == (share_a_change or (are_unchanged and code == other_code))
+
+  if position is some(at) { prove lists[at].has(code) }
+  if other_position is some(at) { prove other_lists[at].has(other_code) }
+}
+
 pub type Election = previous | current
 
 pub type Problem =
@@ -29,25 +64,7 @@ pub data Changed { previous: Map<Text, Int>, current: Map<Text, Int> }
 // change lists on one side only no longer means the same ground, so it has to be listed on the
 // other side too, in some change, if it's still in use.
 pub fn place(previous: [Text], current: [Text], changes: [Change]) -> Changed {
-  // A precinct belongs to a change exactly if that change lists it.
-  claim if succeeds {
-    is_index(result.previous, changes.map(change => change.from))
-  }
-
-  claim if succeeds { is_index(result.current, changes.map(change => change.to)) }
-
-  // Any other is in both elections, and unchanged in both.
-  claim if succeeds {
-    every code in previous {
-      result.previous.has(code) or (current.has(code) and not result.current.has(code))
-    }
-  }
-
-  claim if succeeds {
-    every code in current {
-      result.current.has(code) or (previous.has(code) and not result.previous.has(code))
-    }
-  }
+  claim if succeeds { is_placed(result, previous, current, changes) }
 
   if changes.find_where(change => change.from.is_empty() and change.to.is_empty()) is some(at) {
     fail Problem.empty_change(at)
@@ -71,6 +88,27 @@ pub fn place(previous: [Text], current: [Text], changes: [Change]) -> Changed {
   Changed { previous: from, current: to }
 }
 
+pub spec fn is_placed(
+  changed: Changed,
+  previous: [Text],
+  current: [Text],
+  changes: [Change],
+) -> Bool {
+  // A precinct belongs to a change exactly if that change lists it.
+  is_index(changed.previous, changes.map(change => change.from))
+    and is_index(changed.current, changes.map(change => change.to))
+    // Any other is in both elections, and unchanged in both.
+    and (every code in previous {
+      changed.previous.has(code) or (current.has(code) and not changed.current.has(code))
+    })
+    and (every code in current {
+      changed.current.has(code) or (previous.has(code) and not changed.previous.has(code))
+    })
+    // A change lists only real precincts, so none of its ground is missing from the totals.
+    and (every code, _ in changed.previous { previous.has(code) })
+    and every code, _ in changed.current { current.has(code) }
+}
+
 spec fn is_index(index: Map<Text, Int>, lists: [List<Text>]) -> Bool {
   (every change in 0..lists.size {
     every code in lists[change] { index.get(code) == change }
@@ -79,7 +117,9 @@ spec fn is_index(index: Map<Text, Int>, lists: [List<Text>]) -> Bool {
 
 // Returns the position of the one list that has each code.
 fn positions(election: Election, lists: [List<Text>], known: Set<Text>) -> Map<Text, Int> {
-  claim if succeeds { is_index(result, lists) }
+  claim if succeeds {
+    is_index(result, lists) and every code, _ in result { known.has(code) }
+  }
 
   var found = Map<Text, Int>()
   for change, codes in lists {

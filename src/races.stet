@@ -121,9 +121,7 @@ fn save_ground(
   new: Setup,
   changed: Changed,
 ) {
-  precincts = new.precincts.map(listed => {
-    PrecinctRow { race_id, listed, boundary_change: changed.current.get(listed.code) }
-  })
+  proved require setup.is_placed(changed, new)
 
   // Returns refer to precincts, so those that stay are updated where they are.
   precinct_table = access.precincts_to_load(researcher, lock)
@@ -133,25 +131,68 @@ fn save_ground(
     where race_id = {race_id} and code not in (select unnest({codes}::text[]))
     """)
 
-  _ = tx.insert_all(precinct_table, precincts, """
+  _ = tx.insert_all(precinct_table, precinct_rows(race_id, new, changed), """
     (race_id, code) do update
     set kind = excluded.kind, registered = excluded.registered, boundary_change = excluded.boundary_change
     """)
 
+  previous_table = access.previous_results_to_load(researcher, lock)
+  tx.execute("delete from {previous_table} where race_id = {race_id}")
+  _ = tx.insert_all(previous_table, previous_rows(race_id, new, changed))
+}
+
+// Each precinct is saved with the change that lists it, from which it later gets its area.
+fn precinct_rows(race_id: Int, new: Setup, changed: Changed) -> List<PrecinctRow> {
+  proved require setup.is_placed(changed, new)
+  claim result.size == new.precincts.size and every at, saved in result {
+    saved.race_id == race_id
+      and saved.listed == new.precincts[at]
+      and boundaries.is_listed_at(
+        saved.boundary_change,
+        saved.listed.code,
+        new.boundary_changes.map(change => change.to),
+      )
+  }
+
+  new.precincts.map(listed => {
+    PrecinctRow { race_id, listed, boundary_change: changed.current.get(listed.code) }
+  })
+}
+
+fn previous_rows(race_id: Int, new: Setup, changed: Changed) -> List<PreviousRow> {
+  proved require setup.is_placed(changed, new)
+  claim result.size == new.previous_results.size and every at, saved in result {
+    saved.race_id == race_id
+      and saved.code == new.previous_results[at].code
+      and saved.votes == (new.parties + new.former_parties).map(
+        name => new.previous_results[at].votes.get(name) else 0
+      )
+      and boundaries.is_listed_at(
+        saved.boundary_change,
+        saved.code,
+        new.boundary_changes.map(change => change.from),
+      )
+  }
+
   all_parties = new.parties + new.former_parties
-  previous = new.previous_results.map(found => PreviousRow {
+  new.previous_results.map(found => PreviousRow {
     race_id,
     code: found.code,
     votes: all_parties.map(name => found.votes.get(name) else 0),
     boundary_change: changed.previous.get(found.code),
   })
-
-  previous_table = access.previous_results_to_load(researcher, lock)
-  tx.execute("delete from {previous_table} where race_id = {race_id}")
-  _ = tx.insert_all(previous_table, previous)
 }
 
 pub fn previous_precincts(editor: Editor, edit tx: Tx, race: Race) -> List<PreviousPrecinct> {
+  claim if succeeds {
+    any Tx.all<PreviousRow>(_, _) returned saved {
+      result.size == saved.size and every at, found in saved {
+        result[at].area == boundaries.area_id(found.code, found.boundary_change)
+          and result[at].votes == found.votes
+      }
+    }
+  }
+
   rows =
     tx.all<PreviousRow>("select * from {access.previous_results(editor)} where race_id = {race.id}")
   rows.map(found => PreviousPrecinct {

@@ -42,6 +42,15 @@ pub fn invalid(field: Str, reason: error.Sentence) -> error.Error {
 
 // Checks the whole setup, and returns which precincts are in which boundary change.
 pub fn Setup.validate(self) -> Changed {
+  claim if succeeds { is_placed(result, self) }
+
+  // A party or a precinct that was listed twice would have its votes counted twice.
+  claim if succeeds {
+    has_no_repeats(@parties + @former_parties)
+      and has_no_repeats(@precincts.map(precinct => precinct.code))
+      and has_no_repeats(@previous_results.map(found => found.code))
+  }
+
   @check_sizes()
   @check_parties()
   previous = @previous_results.map(found => found.code)
@@ -49,6 +58,19 @@ pub fn Setup.validate(self) -> Changed {
   refuse_repeats("previous_results", previous)
   refuse_repeats("precincts", current)
   boundaries.place(previous, current, @boundary_changes) catch problem { fail explain(problem) }
+}
+
+pub spec fn is_placed(changed: Changed, setup: Setup) -> Bool {
+  boundaries.is_placed(
+    changed,
+    setup.previous_results.map(found => found.code),
+    setup.precincts.map(precinct => precinct.code),
+    setup.boundary_changes,
+  )
+}
+
+spec fn has_no_repeats(names: [Text]) -> Bool {
+  every at in 0..names.size { not names[..at].has(names[at]) }
 }
 
 fn Setup.check_sizes(self) {
@@ -97,9 +119,7 @@ fn refuse_repeats(field: Str, names: [Text]) {
 // Returns the position of the first name that repeats an earlier one.
 pub fn find_repeat(names: [Text]) -> Int? {
   claim if result is some(at) { 0 <= at < names.size and names[..at].has(names[at]) }
-  claim if result is none {
-    every at in 0..names.size { not names[..at].has(names[at]) }
-  }
+  claim if result is none { has_no_repeats(names) }
 
   var seen = Set<Text>()
   for at, name in names {
