@@ -41,9 +41,16 @@ pub fn tally(precincts: [Precinct], party_count: Size) -> Tally {
 
 pub type Percent = Decimal(2)
 
+// Whether `percent` is right to the nearest hundredth of a point.
+pub spec fn is_share(percent: Percent, votes: Int, total: Int) -> Bool {
+  total > 0 and -total <= 2 * (percent.units * total - votes * 10_000) <= total
+}
+
 // Returns `votes` as a percentage of `total`, or none if there are no votes to have a share of.
 pub fn share(votes: Int, total: Int) -> Percent? {
   require 0 <= votes <= total
+  claim (result is none) == (total == 0)
+  claim if result is some(percent) { is_share(percent, votes, total) }
 
   if total == 0 { return none }
   Percent.units(votes.mul_div(10_000, total, :half_even) else panic("a share is at most 100%"))

@@ -10,7 +10,8 @@ import ./count { Percent, Tally }
 import ./outlook { Basis, Outlook }
 import ./projection { KindEstimate }
 import ./races { Race }
-import ./returns
+import ./returns { counted_precincts }
+import ./setup { Name }
 import ./swing { Comparison }
 
 pub fn add_routes(edit router: http.Router<Text>) {
@@ -57,8 +58,41 @@ data ProposedCall { party: Text, basis: Basis }
 data CallView { id: Int, party: Text, basis: Basis, approved_at: Moment, needs_review: Bool }
 
 fn show_desk(editor: Editor, edit tx: Tx, id: Int) -> Desk {
+  claim if succeeds {
+    last races.find(_, id) returned race
+      and last assess(_, _, race) returned found
+      and last calls.standing(_, id) returned call
+      and result == desk_view(race, found, call)
+  }
+
   race = races.find(edit tx, id)
   found = assess(editor, edit tx, race)
+  desk_view(race, found, calls.standing(edit tx, id))
+}
+
+fn desk_view(race: Race, found: Outlook, call: StandingCall?) -> Desk {
+  claim board.shows_votes(result.counted, race.parties, found.tally.votes)
+  claim result.max_outstanding == found.tally.outstanding
+  claim is_lead_of(result.lead, race.parties, found.tally)
+  claim shows_swing(result.swing, race, found.swing)
+  claim if found.estimates is some(estimates) {
+    result.projection is some(shown)
+      and shown.by_type.size == estimates.size
+      and every at, kind in shown.by_type {
+        kind.kind == estimates[at].kind and shows_swing(kind.swing, race, estimates[at].matched)
+      }
+  } else {
+    result.projection is none
+  }
+
+  claim if found.proposal is some(proposal) {
+    result.proposed_call is some(shown)
+      and race.parties.get(proposal.party) == shown.party
+      and shown.basis == proposal.basis
+  } else {
+    result.proposed_call is none
+  }
+
   Desk {
     name: race.name,
     precincts: found.precincts,
@@ -71,17 +105,41 @@ fn show_desk(editor: Editor, edit tx: Tx, id: Int) -> Desk {
     proposed_call: found.proposal.map(proposal => {
       ProposedCall { party: race.parties[proposal.party], basis: proposal.basis }
     }),
-    call: calls.standing(edit tx, id).map(call => call_view(race, found, call)),
+    call: call.map(standing => call_view(race, found, standing)),
   }
 }
 
 pub fn assess(editor: Editor, edit tx: Tx, race: Race) -> Outlook {
+  claim if succeeds {
+    last races.previous_precincts(_, _, race) returned previous
+      and last counted_precincts(_, race) returned precincts
+      and result == outlook.assess(previous, precincts, race.field())
+  }
+
   previous = races.previous_precincts(editor, edit tx, race)
-  outlook.assess(previous, returns.precincts(edit tx, race), race.field())
+  outlook.assess(previous, counted_precincts(edit tx, race), race.field())
+}
+
+// Whether `found` is the party in first place with its exact margin over the next, or none for a
+// tie.
+spec fn is_lead_of(found: Lead?, parties: [Name], tally: Tally) -> Bool {
+  shown = found else return every party in 0..tally.votes.size {
+    not count.leads_by_more_than(tally.votes, party, 0)
+  }
+
+  shown.margin > 0
+    and shown.is_unbeatable == (shown.margin > tally.outstanding)
+    and any party in 0..tally.votes.size {
+      parties.get(party) == shown.party
+        and count.leads_by_more_than(tally.votes, party, shown.margin - 1)
+        and not count.leads_by_more_than(tally.votes, party, shown.margin)
+    }
 }
 
 // Returns none if first place is tied.
 fn lead(race: Race, tally: Tally) -> Lead? {
+  claim is_lead_of(result, race.parties, tally)
+
   // The label is on the party whose lead over every rival exceeds all that's outstanding.
   claim if result is some(shown) {
     shown.is_unbeatable == any party in 0..tally.votes.size {
@@ -98,7 +156,23 @@ fn lead(race: Race, tally: Tally) -> Lead? {
   }
 }
 
+spec fn shows_swing(view: SwingView?, race: Race, found: Comparison?) -> Bool {
+  compared = found else return view is none
+  shown = view else return false
+  shown.matched_precincts == compared.precincts
+    and shown.parties.map(line => line.party) == race.parties + race.former_parties
+    and every party, line in shown.parties {
+      swing.is_swing_of(
+        swing.Swing { previous_share: line.previous_share, share: line.share, points: line.points },
+        compared,
+        party,
+      )
+    }
+}
+
 fn swing_view(race: Race, compared: Comparison) -> SwingView {
+  claim shows_swing(result, race, compared)
+
   names = race.all_parties()
   parties = List.filled_by(names.size, party => {
     swing.Swing { previous_share, share, points } = compared.swing(party)

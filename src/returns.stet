@@ -39,7 +39,7 @@ fn reported(race: Race) -> sql.Rows<Reported> {
 }
 
 // Every precinct of the race, once each, as its count now stands.
-pub fn precincts(edit tx: Tx, race: Race) -> List<Precinct> {
+pub fn counted_precincts(edit tx: Tx, race: Race) -> List<Precinct> {
   claim if succeeds {
     any Tx.all<Reported>(_, _) returned rows { result == as_counted(rows, race.parties.size) }
   }

@@ -229,8 +229,20 @@ spec fn is_compared(
 
 pub data Swing { previous_share: Percent, share: Percent, points: Percent }
 
+pub spec fn is_swing_of(found: Swing, compared: Comparison, party: Int) -> Bool {
+  count.is_share(found.share, compared.votes.get(party) else 0, compared.votes.sum())
+    and count.is_share(
+      found.previous_share,
+      compared.previous_votes.get(party) else 0,
+      compared.previous_votes.sum(),
+    )
+    and found.points.units == found.share.units - found.previous_share.units
+}
+
 // The shares are rounded first, so that the figures add up when they're read out.
 pub fn Comparison.swing(self, party: Size) -> Swing {
+  claim is_swing_of(result, self, party)
+
   votes = if party < @votes.size { @votes[party] } else { 0 }  // A former party has none.
   share = count.share(votes, @votes.sum()) else panic("a matched area has votes")
   previous_share = count.share(@previous_votes[party], @previous_votes.sum())
