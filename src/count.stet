@@ -17,7 +17,13 @@ pub fn Precinct.counted(self) -> Int { @votes.sum() }
 
 // The most votes that could still come from this precinct.
 pub fn Precinct.outstanding(self) -> Int {
+  claim result == left_to_count(self)
+
   if @is_complete { 0 } else { @registered - @counted() }
+}
+
+pub spec fn left_to_count(precinct: Precinct) -> Int {
+  if precinct.is_complete { 0 } else { precinct.registered - precinct.votes.sum() }
 }
 
 pub data Tally { votes: List<Int>, outstanding: Int }

@@ -28,6 +28,28 @@ pub fn assess(previous: [PreviousPrecinct], precincts: [Precinct], field: Field)
     count.leads_by_more_than(result.tally.votes, proposal.party, result.tally.outstanding)
   }
 
+  // A call on the count can be approved exactly if the lead is unbeatable, and one on the
+  // projection exactly if it's unbeatable or likely.
+  claim every party in 0..field.standing {
+    result.supports(party, :count)
+      == count.leads_by_more_than(result.tally.votes, party, result.tally.outstanding)
+  }
+
+  claim every party in 0..field.standing {
+    result.supports(party, :projection)
+      == (count.leads_by_more_than(result.tally.votes, party, result.tally.outstanding)
+        or is_likely(result.tally.votes, result.estimates, party))
+  }
+
+  // Nobody can call a race for a party that can no longer win it.
+  claim every party in 0..field.standing {
+    if result.supports(party, :projection) { can_still_win(result.tally, party) }
+  }
+
+  claim if result.estimates is some(estimates) {
+    projection.are_estimates_for(estimates, precincts)
+  }
+
   // The overall swing, and each type's, compare the same ground in both elections.
   claim swing.compares_same_ground(result.swing, previous, precincts, none, field)
   claim if result.estimates is some(estimates) {
@@ -47,6 +69,31 @@ pub fn assess(previous: [PreviousPrecinct], precincts: [Precinct], field: Field)
     swing.areas_are_same_ground(estimate.matched, areas, previous, precincts, estimate.kind, field)
   }
 
+  proof swing.areas_have_each_precinct(
+    areas,
+    previous,
+    precincts,
+    precinct => count.left_to_count(precinct),
+  )
+  prove every estimate in (estimates else []) {
+    projection.is_estimate_for(estimate, precincts)
+  } by {
+    swing.areas_have_each_of_a_kind(
+      areas,
+      previous,
+      precincts,
+      estimate.kind,
+      precinct => precinct.registered,
+    )
+    swing.areas_have_each_of_a_kind(
+      areas,
+      previous,
+      precincts,
+      estimate.kind,
+      precinct => count.left_to_count(precinct),
+    )
+  }
+
   proposal = propose(tally, estimates)
   Outlook {
     precincts: precincts.size,
@@ -60,14 +107,48 @@ pub fn assess(previous: [PreviousPrecinct], precincts: [Precinct], field: Field)
 
 // Whether the desk stands behind this call. An unbeatable lead supports one on the projection too.
 pub fn Outlook.supports(self, party: Int, basis: Basis) -> Bool {
+  claim result
+    == (@proposal == Proposal { party, basis } or @proposal == Proposal { party, basis: :count })
+
   @proposal is some(proposal)
     and proposal.party == party
     and (proposal.basis == :count or basis == :projection)
 }
 
+spec fn can_still_win(tally: Tally, party: Int) -> Bool {
+  count.leads_by_more_than(tally.votes, party, -tally.outstanding)
+}
+
 fn propose(tally: Tally, estimates: List<KindEstimate>?) -> Proposal? {
+  proved require if estimates is some(found) {
+    found.sum(estimate => estimate.outstanding) == tally.outstanding
+      and every estimate in found { projection.is_within_outstanding(estimate) }
+  }
+
   claim if result is some(proposal) and proposal.basis == :count {
     count.leads_by_more_than(tally.votes, proposal.party, tally.outstanding)
+  }
+
+  claim every party in 0..tally.votes.size {
+    if count.leads_by_more_than(tally.votes, party, tally.outstanding) {
+      result == Proposal { party, basis: :count }
+    }
+  }
+
+  claim if result is some(proposal) and proposal.basis == :projection {
+    is_likely(tally.votes, estimates, proposal.party)
+  }
+
+  claim every party in 0..tally.votes.size {
+    if is_likely(tally.votes, estimates, party) { result?.party == party }
+  }
+
+  claim if result is some(proposal) { can_still_win(tally, proposal.party) }
+
+  prove every party in 0..tally.votes.size {
+    if is_likely(tally.votes, estimates, party) { can_still_win(tally, party) }
+  } by {
+    if estimates is some(found) { gain_is_within_outstanding(found, party) }
   }
 
   if tally.unbeatable_party() is some(party) { return Proposal { party, basis: :count } }
@@ -79,10 +160,53 @@ pub fn is_well_sampled(estimate: KindEstimate) -> Bool {
   estimate.matched is some(sample) and sample.registered * 10 >= estimate.registered
 }
 
+// README.md's rule for a likely lead.
+spec fn is_likely(counted: [Int], estimates: [KindEstimate]?, party: Int) -> Bool {
+  found = estimates else return false
+  0 <= party < counted.size and every rival in 0..counted.size {
+    rival == party
+      or counted[party] + trusted_gain(found, party) - (counted[rival] + trusted_gain(found, rival))
+        > cushion_of(found)
+  }
+}
+
+spec fn has_a_tenth_matched(estimate: KindEstimate) -> Bool {
+  estimate.matched is some(sample) and 10 * sample.registered >= estimate.registered
+}
+
+spec fn trusted_gain(estimates: [KindEstimate], party: Int) -> Int {
+  estimates.sum(estimate => if has_a_tenth_matched(estimate) {
+    estimate.votes.get(party) else 0
+  } else {
+    0
+  })
+}
+
+spec fn cushion_of(estimates: [KindEstimate]) -> Int {
+  estimates.sum(estimate => if has_a_tenth_matched(estimate) {
+    (estimate.outstanding + 9) / 10
+  } else {
+    estimate.outstanding
+  })
+}
+
+proof fn gain_is_within_outstanding(estimates: [KindEstimate], party: Int) {
+  require every estimate in estimates { projection.is_within_outstanding(estimate) }
+  claim trusted_gain(estimates, party) <= estimates.sum(estimate => estimate.outstanding)
+  claim every other: Int { trusted_gain(estimates, other) >= 0 }
+  claim cushion_of(estimates) >= 0
+}
+
 // The projected lead has to survive an error of a tenth of each trusted type's outstanding voters,
 // and the loss of every such voter in any other type. So the first rural returns can't call a race
 // while the cities are unheard from.
 fn likely_winner(counted: [Int], estimates: [KindEstimate]) -> Int? {
+  proved require every estimate in estimates { estimate.outstanding >= 0 }
+  claim if result is some(party) { is_likely(counted, estimates, party) }
+  claim every party in 0..counted.size {
+    if is_likely(counted, estimates, party) { result == party }
+  }
+
   cushion = estimates.sum(estimate => {
     if is_well_sampled(estimate) { estimate.outstanding.ceil_div(10) } else { estimate.outstanding }
   })

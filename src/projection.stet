@@ -1,7 +1,7 @@
 // Estimates the uncounted vote, one type of precinct at a time. Each precinct is expected to vote
 // as its area did last time, moved by the swing of its type, and to turn out as its type has so
 // far.
-import ./count { Precinct }
+import ./count { Precinct, left_to_count }
 import ./swing { Area, Comparison, Field }
 
 // Shares are kept in millionths, so that every copy of the server gives the same figures.
@@ -15,9 +15,29 @@ pub data KindEstimate {
   votes: List<Int>,      // How many each party is expected to gain.
 }
 
+// Whether the estimates have all that's outstanding in these precincts, once, each under its type.
+pub spec fn are_estimates_for(estimates: [KindEstimate], precincts: [Precinct]) -> Bool {
+  estimates.sum(found => found.outstanding) == precincts.sum(precinct => left_to_count(precinct))
+    and every found in estimates { is_estimate_for(found, precincts) }
+}
+
+// Whether it has its own type's totals, and expects only votes that could still come.
+pub spec fn is_estimate_for(found: KindEstimate, precincts: [Precinct]) -> Bool {
+  own = precincts.filter(precinct => precinct.kind == found.kind)
+  found.registered == own.sum(precinct => precinct.registered)
+    and found.outstanding == own.sum(precinct => left_to_count(precinct))
+    and is_within_outstanding(found)
+}
+
+pub spec fn is_within_outstanding(found: KindEstimate) -> Bool {
+  (every gain in found.votes { gain >= 0 }) and found.votes.sum() <= found.outstanding
+}
+
 // Returns an estimate for each type, by name, or none until an area can be compared.
 pub fn estimate(areas: [Area], field: Field) -> List<KindEstimate>? {
+  spec precincts = areas.flat_map(area => area.precincts)
   claim (result is none) == (swing.compared_areas(areas, none).size == 0)
+  claim if result is some(estimates) { are_estimates_for(estimates, precincts) }
   claim if result is some(estimates) {
     every found in estimates {
       swing.adds_up(found.matched, swing.compared_areas(areas, found.kind), field)
@@ -27,7 +47,8 @@ pub fn estimate(areas: [Area], field: Field) -> List<KindEstimate>? {
   overall = try swing.compare(areas, field)
   var by_kind = swing.compare_by_kind(areas, field)
   var estimates = List<KindEstimate>()
-  groups = with_history(areas, field).group_by(member => member.precinct.kind)
+  all = with_history(areas, field)
+  groups = all.group_by(member => member.precinct.kind)
   for kind, members in groups {
     invariant every later: Text {
       if _rest.has(later) {
@@ -39,21 +60,66 @@ pub fn estimate(areas: [Area], field: Field) -> List<KindEstimate>? {
       swing.adds_up(found.matched, swing.compared_areas(areas, found.kind), field)
     }
 
+    invariant every found in estimates { is_estimate_for(found, precincts) }
+    invariant estimates.sum(found => found.outstanding)
+      == groups.entry_list()[..estimates.size]
+        .sum(entry => entry.value.sum(member => left_to_count(member.precinct)))
+
     matched = by_kind.swap_remove(kind)
-    estimates.push(KindEstimate {
-      kind,
-      registered: members.sum(member => member.precinct.registered),
-      outstanding: members.sum(member => member.precinct.outstanding()),
-      matched,
-      votes: estimate_votes(members, matched else overall),
-    })
+    proof members_of_kind(all, kind)
+    estimates.push(estimate_kind(kind, members, matched, overall))
   }
 
+  proof sum_by_groups(
+    all,
+    member => member.precinct.kind,
+    groups,
+    member => left_to_count(member.precinct),
+  )
+  prove estimates.size == groups.size
+  prove estimates.sum(found => found.outstanding)
+    == all.sum(member => left_to_count(member.precinct))
+  prove all.sum(member => left_to_count(member.precinct))
+    == all.map(member => member.precinct).sum(precinct => left_to_count(precinct))
+  prove are_estimates_for(estimates, precincts)
   estimates.sorted_by(each_kind => each_kind.kind)
+}
+
+fn estimate_kind(
+  kind: Text,
+  members: [Member],
+  matched: Comparison?,
+  overall: Comparison,
+) -> KindEstimate {
+  claim result.kind == kind and result.matched == matched
+  claim is_within_outstanding(result)
+  claim result.registered == members.sum(member => member.precinct.registered)
+  claim result.outstanding == members.sum(member => left_to_count(member.precinct))
+
+  KindEstimate {
+    kind,
+    registered: members.sum(member => member.precinct.registered),
+    outstanding: members.sum(member => member.precinct.outstanding()),
+    matched,
+    votes: estimate_votes(members, matched else overall),
+  }
+}
+
+proof fn members_of_kind(all: [Member], kind: Text) {
+  spec members = all.filter(member => member.precinct.kind == kind)
+  spec own = all.map(member => member.precinct).filter(precinct => precinct.kind == kind)
+  claim members.sum(member => member.precinct.registered)
+    == own.sum(precinct => precinct.registered)
+  claim members.sum(member => left_to_count(member.precinct))
+    == own.sum(precinct => left_to_count(precinct))
 }
 
 // The counted votes and the estimates together.
 pub fn projected_votes(counted: [Int], estimates: [KindEstimate]) -> List<Int> {
+  claim result.size == counted.size and every party in 0..counted.size {
+    result[party] == counted[party] + estimates.sum(found => found.votes.get(party) else 0)
+  }
+
   List.filled_by(counted.size, party => counted[party] + estimates.sum(found => found.votes[party]))
 }
 
@@ -61,6 +127,8 @@ pub fn projected_votes(counted: [Int], estimates: [KindEstimate]) -> List<Int> {
 data Member { precinct: Precinct, previous_shares: List<Int>? }
 
 fn with_history(areas: [Area], field: Field) -> List<Member> {
+  claim identical(result.map(member => member.precinct), areas.flat_map(area => area.precincts))
+
   areas.flat_map(area => {
     previous_votes = List.filled_by(field.all, party => area.previous_votes(party))
     previous_shares = shares(previous_votes).map(all => copy all[..field.standing])

@@ -154,3 +154,41 @@ proof fn sum_of_two_parts<T: Exact>(
 
   claim items.filter(either).sum(f) == items.filter(first).sum(f) + items.filter(second).sum(f)
 }
+
+// The areas have each of this election's precincts once, so no total is changed by going through
+// them.
+pub proof fn areas_have_each_precinct(
+  all: [Area],
+  previous: [PreviousPrecinct],
+  precincts: [Precinct],
+  f: fn(Precinct) -> Int,
+) {
+  require are_areas_of(all, previous, precincts)
+  claim all.flat_map(area => area.precincts).sum(f) == precincts.sum(f)
+
+  sum_by_area(all, precincts, precinct => precinct.area, f, area => area.precincts.sum(f))
+  filter_all(precincts, precinct => has_area(all, precinct.area))
+  sum_of_joined(all, f)
+}
+
+proof fn sum_of_joined(all: [Area], f: fn(Precinct) -> Int) {
+  claim all.flat_map(area => area.precincts).sum(f) == all.sum(area => area.precincts.sum(f))
+}
+
+pub proof fn areas_have_each_of_a_kind(
+  all: [Area],
+  previous: [PreviousPrecinct],
+  precincts: [Precinct],
+  kind: Text,
+  f: fn(Precinct) -> Int,
+) {
+  require are_areas_of(all, previous, precincts)
+  claim all.flat_map(area => area.precincts).filter(precinct => precinct.kind == kind).sum(f)
+    == precincts.filter(precinct => precinct.kind == kind).sum(f)
+
+  areas_have_each_precinct(all, previous, precincts, precinct => if precinct.kind == kind {
+    f(precinct)
+  } else {
+    0
+  })
+}
