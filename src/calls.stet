@@ -8,7 +8,7 @@ import server/http { Created }
 import server/owned
 import server/row
 import server/verbs { Verbs }
-import ./access { Editor }
+import ./access { Editor, RaceLock }
 import ./desk
 import ./outlook { Basis }
 import ./races
@@ -32,6 +32,20 @@ data Approval is Json { party: Name, basis: Basis }
 data Approved is Json, Row { id: Int }
 
 fn approve(editor: Editor, edit tx: Tx, id: Int, approval: Approval) -> Created<Approved> {
+  // A call is saved only if the count supports it, as that stands once the race is locked.
+  claim before races.find(_, _) { access.lock_race(_, id) returned _ }
+  claim before desk.assess(_, _, _) { access.lock_race(_, id) returned _ }
+  claim before standing(_, _) { access.lock_race(_, id) returned _ }
+  claim before save_call(_, _, _, race_id, saved) {
+    race_id == id
+      and saved == approval
+      and last races.find(_, id) returned race
+      and last desk.assess(_, _, race) returned found
+      and race.parties.find(saved.party) is some(party)
+      and found.supports(party, saved.basis)
+      and last standing(_, id) returned none
+  }
+
   lock = access.lock_race(edit tx, id)
   race = races.find(edit tx, id)
   party = race.parties.find(approval.party)
@@ -44,10 +58,20 @@ fn approve(editor: Editor, edit tx: Tx, id: Int, approval: Approval) -> Created<
     fail error.conflict("the desk doesn't propose that call now", code: "not_proposed")
   }
 
-  Created(row.required(tx.execute_one<Approved>("""
+  Created(save_call(editor, lock, edit tx, id, approval))
+}
+
+fn save_call(
+  editor: Editor,
+  lock: RaceLock,
+  edit tx: Tx,
+  race_id: Int,
+  approval: Approval,
+) -> Approved {
+  row.required(tx.execute_one<Approved>("""
     insert into {access.calls_to_decide(editor, lock)} (race_id, party, basis, approved_by)
-    values ({id}, {approval.party}, {approval.basis}, {editor.account_id}) returning *
-    """)))
+    values ({race_id}, {approval.party}, {approval.basis}, {editor.account_id}) returning *
+    """))
 }
 
 // It names the call, so that a repeat can't retract a later one.

@@ -77,12 +77,29 @@ fn desk_view(race: Race, found: Outlook, call: StandingCall?) -> Desk {
   claim shows_swing(result.swing, race, found.swing)
   claim if found.estimates is some(estimates) {
     result.projection is some(shown)
+      and board.shows_votes(
+        shown.totals,
+        race.parties,
+        projection.projected_votes(found.tally.votes, estimates),
+      )
       and shown.by_type.size == estimates.size
       and every at, kind in shown.by_type {
-        kind.kind == estimates[at].kind and shows_swing(kind.swing, race, estimates[at].matched)
+        kind.kind == estimates[at].kind
+          and shows_swing(kind.swing, race, estimates[at].matched)
+          and board.shows_votes(kind.to_come, race.parties, estimates[at].votes)
       }
   } else {
     result.projection is none
+  }
+
+  // A standing call is flagged exactly when it couldn't be approved afresh.
+  claim if call is some(standing) {
+    result.call is some(shown)
+      and shown.party == standing.party
+      and race.parties.find(standing.party) is some(party)
+      and shown.needs_review == not found.supports(party, standing.basis)
+  } else {
+    result.call is none
   }
 
   claim if found.proposal is some(proposal) {

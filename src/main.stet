@@ -18,6 +18,10 @@ import ./board
 import ./returns
 import ./races
 
+// These are the only ways to change a call, so a new route can't skip the checks in `approve`.
+claim never uses access.calls_to_decide except [calls.save_call, calls.retract]
+claim never uses calls.save_call except [calls.approve]
+
 fn add_routes(edit router: http.Router<Text>) {
   accounts.add_routes(edit router)
   races.add_routes(edit router)
