@@ -138,5 +138,30 @@ pub Migrations is db.Schema {
       "new.race_id = old.race_id and new.code = old.code",
     ),
     db_rules.on_delete("return_is_never_deleted", "current_return", "false"),
+
+    // A return's votes are stored in the order of the parties.
+    db_rules.on_update(
+      "parties_fixed_by_a_return",
+      "race",
+      "new.parties = old.parties or not exists (select 1 from current_return where race_id = new.id)",
+    ),
+
+    // Only an editor makes or ends a call, and the record of it stays.
+    db_rules.on_insert(
+      "call_approved_by_editor",
+      "race_call",
+      "new.retracted_by is null and exists (select 1 from account where id = new.approved_by and role = 'editor')",
+    ),
+    db_rules.on_update(
+      "call_only_retracted_by_editor",
+      "race_call",
+      """
+        (new.id, new.race_id, new.party, new.basis, new.approved_by, new.approved_at)
+          = (old.id, old.race_id, old.party, old.basis, old.approved_by, old.approved_at)
+        and old.retracted_by is null
+        and exists (select 1 from account where id = new.retracted_by and role = 'editor')
+        """,
+    ),
+    db_rules.on_delete("call_is_never_deleted", "race_call", "false"),
   ]
 }

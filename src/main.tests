@@ -454,6 +454,34 @@ test "when editors approve at once, the race gets one call" {
   })
 }
 
+test "the database itself lets only an editor make or end a call" {
+  with_server(() => {
+    _ = open_newsroom()
+    (clerk_id, editor_id) = (3, 4)
+    expect broken_rule([insert_call(clerk_id)]) == "call_approved_by_editor"
+    expect broken_rule([insert_call(editor_id)]) is none
+
+    only_retracted: Text? = "call_only_retracted_by_editor"
+    expect broken_rule(["update race_call set party = 'Amber'"]) == only_retracted
+    expect broken_rule([
+      "update race_call set party = 'Amber', retracted_by = 4, retracted_at = now()",
+    ]) == only_retracted
+    expect broken_rule([retract_call(clerk_id)]) == only_retracted
+    expect broken_rule(["delete from race_call"]) == "call_is_never_deleted"
+    expect broken_rule([retract_call(editor_id)]) is none
+    expect broken_rule(["update race_call set retracted_by = null, retracted_at = null"])
+      == only_retracted
+  })
+}
+
+fn insert_call(account_id: Int) -> sql.Statement {
+  "insert into race_call (race_id, party, basis, approved_by) values (1, 'Blue', 'count', {account_id})"
+}
+
+fn retract_call(account_id: Int) -> sql.Statement {
+  "update race_call set retracted_by = {account_id}, retracted_at = now()"
+}
+
 // ## Mending a setup
 
 test "a corrected register keeps the returns, and can end an unbeatable lead" {
@@ -508,6 +536,17 @@ test "a setup can't contradict the returns" {
 
     expect room.researcher.get("/races/1/setup").body == before
     expect room.researcher.put("/races/1/setup", swapped.replace("1000", "900")).status() == 204
+  })
+}
+
+test "the database itself keeps a return's votes with their parties" {
+  with_server(() => {
+    clerk = open_newsroom().clerk
+    expect broken_rule(["update race set parties = array['Blue', 'Amber']"]) is none
+    _ = enter(clerk, "R1", 70, 30)
+    expect broken_rule(["update race set parties = array['Amber', 'Blue']"])
+      == "parties_fixed_by_a_return"
+    expect broken_rule(["update race set name = 'Lakeside'"]) is none
   })
 }
 
