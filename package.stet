@@ -8,3 +8,7 @@ limits src/main.stet
   // One file says which rows a statement can reach. Plain SQL can reach any (stet doc POSTGRES).
   only src/access may use server/tables
   nobody may use db.unchecked
+
+  // A presenter can call any route that takes a plain `SignedIn`, so only these files may have one.
+  only src/board, src/races may use http.SignedIn.admit
+  nobody may use http.Anyone.admit

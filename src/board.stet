@@ -1,11 +1,11 @@
 // What presenters see, and so all that may go on air.
 import json { Json }
-import server/db { Tx }
+import server/db { Db, Tx }
 import server/http { SignedIn }
 import server/verbs { Verbs }
-import ./calls
-import ./count { Percent }
-import ./races
+import ./calls { StandingCall }
+import ./count { Percent, Precinct }
+import ./races { Race }
 import ./returns { counted_precincts }
 
 pub fn add_routes(edit router: http.Router<Text>) {
@@ -50,15 +50,57 @@ data Board {
 
 Board is Json { writes_null = true }
 
+// Put any new logic in `board_view`, which the proof below covers.
 fn show_board(_: SignedIn<Text>, edit tx: Tx, id: Int) -> Board {
+  claim never uses Db except [races.find, counted_precincts, calls.standing]
+  claim if fails {
+    races.find failed _ or counted_precincts failed _ or calls.standing failed _
+  }
+
+  claim if succeeds {
+    last races.find(_, id) returned race
+      and last counted_precincts(_, race) returned precincts
+      and last calls.standing(_, id) returned call
+      and result == board_view(race, precincts, call)
+  }
+
   race = races.find(edit tx, id)
   precincts = counted_precincts(edit tx, race)
+  board_view(race, precincts, calls.standing(edit tx, id))
+}
+
+fn board_view(race: Race, precincts: [Precinct], call: StandingCall?) -> Board fails nothing {
+  claim shows_votes(result.counted, race.parties, count.tally(precincts, race.parties.size).votes)
+  claim result.call?.party == call?.party
+
   Board {
     name: race.name,
     precincts: precincts.size,
     precincts_complete: precincts.count(precinct => precinct.is_complete),
     counted: party_votes(race.parties, count.tally(precincts, race.parties.size).votes),
-    call: calls.standing(edit tx, id)
-      .map(call => Call { party: call.party, approved_at: call.approved_at }),
+    call: call.map(standing => Call { party: standing.party, approved_at: standing.approved_at }),
+  }
+}
+
+// The board isn't given the previous results. Nor does it depend on anything else that goes into a
+// swing or a projection, such as areas, types, registers and former parties, or on a call's basis.
+pub proof fn board_has_only_the_count_and_the_call(
+  race: Race,
+  precincts: [Precinct],
+  call: StandingCall?,
+  other_race: Race,
+  other_precincts: [Precinct],
+  other_call: StandingCall?,
+) {
+  require race.name == other_race.name, race.parties == other_race.parties
+  require precincts.size == other_precincts.size,
+    every at, precinct in precincts {
+      precinct.votes == other_precincts[at].votes
+        and precinct.is_complete == other_precincts[at].is_complete
+    }
+
+  require call?.party == other_call?.party, call?.approved_at == other_call?.approved_at
+  claim if board_view(race, precincts, call) returns board {
+    if board_view(other_race, other_precincts, other_call) returns other { board == other }
   }
 }

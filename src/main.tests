@@ -9,6 +9,7 @@ import server/db { Schema }
 import server/request_search { Seed }
 import server/scenarios { Reply, TestClient, anonymous, as_user }
 import server/test_db
+import server/two_worlds
 
 with scenarios
 
@@ -615,6 +616,56 @@ test "the board is the same, whatever the desk projects" {
     call =
       json.object().text("party", "Blue").text("approved_at", called.text_at("call.approved_at"))
     expect called.body == board.body.replace(`"call":null`, "\"call\":{call.finish()}")
+  })
+}
+
+// These two leave the same count and the same call, but differ in all else that a presenter mustn't
+// see. Here the desk stands behind the call.
+fn plain_night(room: Newsroom, is_called: Bool) -> Reply {
+  if is_called {
+    expect approve(room.editor, "Blue", "projection").status() == 201
+  }
+
+  enter(room.clerk, "R1", 70, 30)
+}
+
+// Here the call has another basis or is retracted, and a return is corrected. Then the past, the
+// boundaries, the types and the register all change, so that the desk proposes nothing.
+fn eventful_night(room: Newsroom, is_called: Bool) -> Reply {
+  // The time of a call is on the board, so it comes first in both nights.
+  id = approve(room.editor, "Blue", "count").int_at("id")
+  if not is_called {
+    expect room.editor.delete("/races/1/calls/{id}").status() == 204
+  }
+
+  _ = enter(room.clerk, "R1", 17, 30)
+  _ = enter(room.clerk, "R1", 70, 30, replaces: 1)
+  mended = lakeshire
+    .replace(`"Amber": 200, "Blue": 250`, `"Amber": 450, "Blue": 0`)
+    .replace("Green", "Gray")
+    .replace(`[{"from"`, `[{"from": ["R1", "R2"], "to": ["R1", "R2"]}, {"from"`)
+    .replace(`"rural", "registered": 200`, `"remote", "registered": 9000`)
+  reply = room.researcher.put("/races/1/setup", mended)
+  expect room.editor.get("/races/1/desk").json_at("proposed_call") == "null"
+  reply
+}
+
+// This sends every route, including any that's added later, and compares the refusals too.
+test "no reply to a presenter depends on the swing, the projection or what's been taken back" {
+  set_time_limit(5m)
+  is_called = each(false, true)
+  two_worlds.run(with_server, worlds => {
+    room = open_newsroom()
+    count_the_city(room.clerk)
+    _ = worlds.secretly_either(
+      owner: room.editor,
+      outsiders: [room.presenter],
+      () => plain_night(room, is_called),
+      () => eventful_night(room, is_called),
+    )
+
+    _ = approve(room.presenter, "Blue", "count")
+    worlds.also_get(["/races/1/precincts/R1/returns"])
   })
 }
 
