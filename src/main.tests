@@ -7,7 +7,7 @@ import tasks
 import server/access_test { Customer }
 import server/db { Schema }
 import server/request_search { Seed }
-import server/scenarios { Reply, TestClient, anonymous, as_user }
+import server/scenarios { Reply, TestClient, anonymous, as_user, served_routes }
 import server/test_db
 import server/two_worlds
 
@@ -586,12 +586,70 @@ test "each route is open to its own roles, and no others" {
       ("DELETE", "/races/1/calls/1", [:editor]),
     ]
 
+    // A new route has to be listed here.
+    expect served_routes().count(((_, path)) => path != "/healthz") == routes.size
+
     _ = open_newsroom()
     for (method, path, _) in routes { expect anonymous().call(method, path, "").status() == 401 }
     for role in Role.all {
       client = hire(role)
       for (method, path, allowed) in routes {
         expect (client.call(method, path, "").status() == 403) == not allowed.has(role)
+      }
+    }
+  })
+}
+
+// The tables that `request` changes, by name.
+fn tables_changed_by(request: fn()) -> List<Text> {
+  before = Set.of(test_db.read_rows())
+  request()
+  after = Set.of(test_db.read_rows())
+  changed = before.difference(after).union(after.difference(before))
+  Set.of(changed.map(found => found.table)).keys().sorted()
+}
+
+// The access test can't do this for a return, as each one can be saved only once.
+test "a write that's ready to work changes its own tables for its own role, and nothing for others" {
+  with_server(() => {
+    room = open_newsroom()
+    count_the_city(room.clerk)
+    people: List<(Role?, TestClient)> = [
+      (:researcher, room.researcher),
+      (:clerk, room.clerk),
+      (:editor, room.editor),
+      (:presenter, room.presenter),
+      (:admin, admin()),
+      (none, anonymous()),
+    ]
+
+    first = `{"votes": {"Amber": 17, "Blue": 30}, "is_complete": true}`
+    correction = `{"votes": {"Amber": 70, "Blue": 30}, "is_complete": true, "replaces": 1}`
+    mended = lakeshire.replace("Lakeshire", "Lakeside").replace("1000", "999").replace("75", "76")
+    returns: List<Text> = ["current_return", "return_log"]
+    ground: List<Text> = ["precinct", "previous_result", "race"]
+    writes: List<(Role, Str, Str, Str, List<Text>)> = [
+      (:clerk, "PUT", "/races/1/precincts/R1/return", first, returns),
+      (:clerk, "PUT", "/races/1/precincts/R1/return", correction, returns),
+      (:editor, "POST", "/races/1/calls", `{"party": "Blue", "basis": "count"}`, ["race_call"]),
+      (:editor, "DELETE", "/races/1/calls/1", "", ["race_call"]),
+      (:researcher, "PUT", "/races/1/setup", mended, ground),
+      (:researcher, "POST", "/races", lakeshire, ground),
+    ]
+
+    for (owner, method, path, body, tables) in writes {
+      // Its own role goes last, to show that the request would have worked for the others.
+      for (role, client) in people.sorted_by(((role, _)) => role == owner) {
+        changed = tables_changed_by(() => {
+          status = client.call(method, path, body).status()
+          expect if role == owner {
+            200 <= status <= 204
+          } else {
+            status == if role is none { 401 } else { 403 }
+          }
+        })
+
+        expect changed == if role == owner { tables } else { [] }
       }
     }
   })
@@ -709,7 +767,10 @@ fn set_up_team(name: Str) -> Customer {
     never_changes: [
       ([researcher, clerk, presenter], "select * from race_call"),
       ([editor, researcher, presenter], "select * from current_return"),
+      ([editor, researcher, presenter], "select * from return_log"),
+      ([editor, clerk, presenter], "select * from race"),
       ([editor, clerk, presenter], "select * from precinct"),
+      ([editor, clerk, presenter], "select * from previous_result"),
     ],
   }
 }
