@@ -563,6 +563,45 @@ test "a return and a smaller register that race can't both be saved" {
   })
 }
 
+// The split precinct is now the second boundary change, so one setup's old precincts with the
+// other's new ones would compare the city with the country. Its parties and its past differ too.
+fn redrawn_lakeshire() -> Text {
+  lakeshire
+    .replace(`[{"from"`, `[{"from": ["R1", "R2"], "to": ["R1", "R2"]}, {"from"`)
+    .replace(`["Green"]`, `["Gray", "Green"]`)
+    .replace(`"Amber": 150`, `"Amber": 100`)
+}
+
+test "a read during a change of boundaries shows one setup or the other, and never a mix" {
+  with_server(() => {
+    room = open_newsroom()
+    count_the_city(room.clerk)
+    _ = enter(room.clerk, "R1", 70, 30)
+    (reader, path) = each((room.editor, "/races/1/desk"), (room.researcher, "/races/1/setup"))
+    expect room.researcher.put("/races/1/setup", redrawn_lakeshire()).status() == 204
+    after = reader.get(path).body
+    expect room.researcher.put("/races/1/setup", lakeshire).status() == 204
+    before = reader.get(path).body
+    expect before != after
+
+    // A statement that's held up lets the other request run between it and the one before. If it's
+    // held for too long, the database ends its transaction, and the reply is a 503.
+    simulate(only: [:slow], () => {
+      _ = tasks.map_index(2, at => {
+        if at == 0 {
+          expect room.researcher.put("/races/1/setup", redrawn_lakeshire()).status() is 204 | 503
+        } else {
+          reply = reader.get(path)
+          expect reply.status() == 503 or reply.body == before or reply.body == after
+        }
+      })
+    })
+
+    expect room.researcher.put("/races/1/setup", redrawn_lakeshire()).status() == 204
+    expect reader.get(path).body == after
+  })
+}
+
 // ## Who may see and do what
 
 test "each route is open to its own roles, and no others" {
