@@ -7,7 +7,7 @@ import tasks
 import server/access_test { Customer }
 import server/db { Schema }
 import server/request_search { Seed }
-import server/scenarios { Reply, TestClient, anonymous, as_user, served_routes }
+import server/scenarios { Reply, TestClient, anonymous, as_user, kill, served_routes, start }
 import server/test_db
 import server/two_worlds
 
@@ -599,6 +599,190 @@ test "a read during a change of boundaries shows one setup or the other, and nev
 
     expect room.researcher.put("/races/1/setup", redrawn_lakeshire()).status() == 204
     expect reader.get(path).body == after
+  })
+}
+
+// ## A plain model of the night
+
+// Lakeshire's precincts.
+table Place | code: Str | registered: Int {
+  r1        | "R1"      | 200
+  r2        | "R2"      | 200
+  u1        | "U1"      | 1000
+  u2a       | "U2a"     | 500
+  u2b       | "U2b"     | 500
+}
+
+// Some fit only the larger precincts. The first is how a return is withdrawn.
+table Sheet | amber: Int | blue: Int {
+  blank     | 0          | 0
+  close     | 70         | 71
+  amber_win | 199        | 1
+  blue_win  | 50         | 450
+}
+
+type Action =
+  | send(place: Place, sheet: Sheet, is_complete: Bool)
+  | send_stale(place: Place, sheet: Sheet)
+  | redraw(is_redrawn: Bool)
+  | call(is_blue: Bool)
+  | retract
+  | crash
+
+type Actions = List<Action> where it.size <= 16
+
+data Sent { place: Place, sheet: Sheet, is_complete: Bool }
+
+// `log` has every return that was saved, oldest first.
+data Model { log: List<Sent> = [], is_redrawn: Bool = false, calls: Int = 0, called: Text? = none }
+
+fn Model.revisions(self, place: Place) -> Int { @log.count(sent => sent.place == place) }
+
+fn Model.latest(self, place: Place) -> Sent {
+  @log.last_where(sent => sent.place == place)
+    else Sent { place, sheet: :blank, is_complete: false }
+}
+
+fn Model.amber(self, places: [Place]) -> Int { places.sum(place => @latest(place).sheet.amber) }
+fn Model.blue(self, places: [Place]) -> Int { places.sum(place => @latest(place).sheet.blue) }
+
+fn Model.outstanding(self) -> Int {
+  unfinished = Place.all.filter(place => not @latest(place).is_complete)
+  unfinished.sum(place => place.registered) - @amber(unfinished) - @blue(unfinished)
+}
+
+fn Model.is_unbeatable(self, party: Str) -> Bool {
+  blue_lead = @blue(Place.all) - @amber(Place.all)
+  (if party == "Blue" { blue_lead } else { -blue_lead }) > @outstanding()
+}
+
+// A piece of ground, with Amber's votes there last time, and everyone's.
+data Ground { places: List<Place>, amber: Int, total: Int }
+
+fn Model.matched_ground(self) -> List<Ground> {
+  var ground: List<Ground> = [Ground { places: [:u2a, :u2b], amber: 200, total: 500 }]
+  if @is_redrawn {
+    ground.push(Ground { places: [:r1, :r2], amber: 140, total: 200 })
+    ground.push(Ground { places: [:u1], amber: 100, total: 450 })
+  } else {
+    ground.push(Ground { places: [:r1], amber: 75, total: 100 })
+    ground.push(Ground { places: [:r2], amber: 65, total: 100 })
+    ground.push(Ground { places: [:u1], amber: 150, total: 500 })
+  }
+
+  ground.filter(piece => {
+    piece.places.all(place => @latest(place).is_complete)
+      and @amber(piece.places) + @blue(piece.places) > 0
+  })
+}
+
+fn Model.send(edit self, clerk: TestClient, sent: Sent, replaces: Int) {
+  Sent { place, sheet, is_complete } = sent
+  reply = enter(clerk, place.code, sheet.amber, sheet.blue, replaces, is_complete)
+  if sheet.amber + sheet.blue > place.registered {
+    expect reply.status() == 422
+  } else if @revisions(place) > 0 and @latest(place) == sent {
+    expect reply.int_at("revision") == @revisions(place)
+  } else if replaces != @revisions(place) {
+    expect reply.text_at("code") == "stale"
+  } else {
+    @log.push(sent)
+    expect reply.int_at("revision") == @revisions(place)
+  }
+
+  log = clerk.get("/races/1/precincts/{place.code}/returns")
+  expect log.int_at("items.size") == @revisions(place)
+}
+
+// Does it on the server too, and checks the reply.
+fn Model.play(edit self, room: Newsroom, action: Action) {
+  match action {
+    :send(place, sheet, is_complete) =>
+      @send(room.clerk, Sent { place, sheet, is_complete }, @revisions(place))
+    :send_stale(place, sheet) =>
+      @send(room.clerk, Sent { place, sheet, is_complete: true }, (@revisions(place) - 1).abs())
+    :redraw(is_redrawn) => {
+      @is_redrawn = is_redrawn
+      setup = if is_redrawn { redrawn_lakeshire() } else { copy lakeshire }
+      expect room.researcher.put("/races/1/setup", setup).status() == 204
+    }
+    :call(is_blue) => {
+      party: Text = if is_blue { "Blue" } else { "Amber" }
+      is_allowed = @called is none and @is_unbeatable(party)
+      expect approve(room.editor, party, "count").status() == if is_allowed { 201 } else { 409 }
+      if is_allowed {
+        @called = party
+        @calls += 1
+      }
+    }
+    :retract => {
+      expect room.editor.delete("/races/1/calls/{@calls}").status()
+        == if @called is none { 404 } else { 204 }
+      @called = none
+    }
+    :crash => {
+      kill()
+      start([])
+    }
+  }
+}
+
+fn percent_of(part: Int, total: Int) -> Text {
+  hundredths = part.mul_div(10_000, total, :half_even) else panic("there are votes")
+  "{hundredths / 100}.{(hundredths % 100).zero_pad(2)}"
+}
+
+fn Model.check(self, room: Newsroom) {
+  (board, desk) = (room.presenter.get("/races/1/board"), room.editor.get("/races/1/desk"))
+  (amber, blue) = (@amber(Place.all), @blue(Place.all))
+  expect board.int_at("counted.0.votes") == amber and board.int_at("counted.1.votes") == blue
+  expect desk.json_at("counted") == board.json_at("counted")
+  expect desk.int_at("max_outstanding") == @outstanding()
+
+  leader: Text = if blue > amber { "Blue" } else { "Amber" }
+  lead = json.object()
+    .text("party", leader)
+    .put("margin", (blue - amber).abs())
+    .put("is_unbeatable", @is_unbeatable(leader))
+  expect desk.json_at("lead") == if amber == blue { "null" } else { lead.finish() }
+
+  if @called is some(party) {
+    expect board.text_at("call.party") == party
+    expect desk.json_at("call.needs_review") == "{not @is_unbeatable(party)}"
+  } else {
+    expect board.json_at("call") == "null"
+  }
+
+  ground = @matched_ground()
+  places = ground.flat_map(piece => copy piece.places)
+  if ground.is_empty() {
+    expect desk.json_at("swing") == "null"
+  } else {
+    expect desk.int_at("swing.matched_precincts") == places.size
+    expect desk.json_at("swing.parties.0.share")
+      == percent_of(@amber(places), @amber(places) + @blue(places))
+    expect desk.json_at("swing.parties.0.previous_share")
+      == percent_of(ground.sum(piece => piece.amber), ground.sum(piece => piece.total))
+  }
+}
+
+// This covers the SQL, which no proof sees into.
+test "the server agrees with a plain model of the night" (starts_called: Bool, actions: Actions) {
+  set_time_limit(2m)
+  with_server(() => {
+    room = open_newsroom()
+    var model = Model {}
+
+    // A few random returns seldom make a lead unbeatable.
+    if starts_called {
+      for place in [Place.u1, :u2a, :u2b] { model.play(room, :send(place, :blue_win, true)) }
+      model.play(room, :call(true))
+    }
+
+    for action in actions {
+      model.play(room, action)
+      model.check(room)
+    }
   })
 }
 
