@@ -147,8 +147,6 @@ fn propose(tally: Tally, estimates: List<KindEstimate>?) -> Proposal? {
 
   prove every party in 0..tally.votes.size {
     if is_likely(tally.votes, estimates, party) { can_still_win(tally, party) }
-  } by {
-    if estimates is some(found) { gain_is_within_outstanding(found, party) }
   }
 
   if tally.unbeatable_party() is some(party) { return Proposal { party, basis: :count } }
@@ -188,13 +186,6 @@ spec fn cushion_of(estimates: [KindEstimate]) -> Int {
   } else {
     estimate.outstanding
   })
-}
-
-proof fn gain_is_within_outstanding(estimates: [KindEstimate], party: Int) {
-  require every estimate in estimates { projection.is_within_outstanding(estimate) }
-  claim trusted_gain(estimates, party) <= estimates.sum(estimate => estimate.outstanding)
-  claim every other: Int { trusted_gain(estimates, other) >= 0 }
-  claim cushion_of(estimates) >= 0
 }
 
 // The projected lead has to survive an error of a tenth of each trusted type's outstanding voters,

@@ -54,11 +54,6 @@ proof fn sum_now(
   ground = compared_areas(all, kind)
   ground_of(all, previous, precincts, kind)
   sum_by_area(ground, precincts, precinct => precinct.area, f, area => area.precincts.sum(f))
-  filter_same(
-    precincts,
-    precinct => has_area(ground, precinct.area),
-    precinct => is_compared(precinct.area, previous, precincts, kind),
-  )
 }
 
 proof fn sum_before(
@@ -75,11 +70,6 @@ proof fn sum_before(
   ground = compared_areas(all, kind)
   ground_of(all, previous, precincts, kind)
   sum_by_area(ground, previous, earlier => earlier.area, f, area => area.previous.sum(f))
-  filter_same(
-    previous,
-    earlier => has_area(ground, earlier.area),
-    earlier => is_compared(earlier.area, previous, precincts, kind),
-  )
 }
 
 spec fn has_area(ground: [Area], id: AreaId) -> Bool { ground.any(area => area.id == id) }
@@ -98,14 +88,6 @@ proof fn ground_of(all: [Area], previous: [PreviousPrecinct], precincts: [Precin
   claim every id: AreaId {
     has_area(ground, id) == is_compared(id, previous, precincts, kind)
   }
-
-  filter_is(all, area => can_compare(area.previous, area.precincts, kind))
-  stays_distinct(all, kind)
-}
-
-proof fn stays_distinct(all: [Area], kind: Text?) {
-  require are_distinct(all)
-  claim are_distinct(compared_areas(all, kind))
 }
 
 // No item is added twice, because no area is listed twice.
@@ -127,32 +109,7 @@ proof fn sum_by_area<T: Exact>(
     (rest, last) = (ground[..ground.size - 1], ground[ground.size - 1])
     sum_by_area(rest, items, area_of, f, total)
     prove not has_area(rest, last.id)
-    prove every id: AreaId {
-      has_area(ground, id) == (has_area(rest, id) or id == last.id)
-    }
-
-    sum_of_two_parts(
-      items,
-      item => has_area(ground, area_of(item)),
-      item => has_area(rest, area_of(item)),
-      item => area_of(item) == last.id,
-      f,
-    )
   }
-}
-
-proof fn sum_of_two_parts<T: Exact>(
-  items: [T],
-  either: fn(T) -> Bool,
-  first: fn(T) -> Bool,
-  second: fn(T) -> Bool,
-  f: fn(T) -> Int,
-) {
-  require every item in items {
-    either(item) == (first(item) or second(item)) and not (first(item) and second(item))
-  }
-
-  claim items.filter(either).sum(f) == items.filter(first).sum(f) + items.filter(second).sum(f)
 }
 
 // The areas have each of this election's precincts once, so no total is changed by going through
@@ -167,7 +124,6 @@ pub proof fn areas_have_each_precinct(
   claim all.flat_map(area => area.precincts).sum(f) == precincts.sum(f)
 
   sum_by_area(all, precincts, precinct => precinct.area, f, area => area.precincts.sum(f))
-  filter_all(precincts, precinct => has_area(all, precinct.area))
   sum_of_joined(all, f)
 }
 
