@@ -50,6 +50,8 @@ pub fn assess(previous: [PreviousPrecinct], precincts: [Precinct], field: Field)
     projection.are_estimates_for(estimates, precincts)
   }
 
+  claim (result.estimates is none) == (result.swing is none)
+
   // The overall swing, and each type's, compare the same ground in both elections.
   claim swing.compares_same_ground(result.swing, previous, precincts, none, field)
   claim if result.estimates is some(estimates) {

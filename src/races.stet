@@ -33,6 +33,8 @@ pub Race is Row
 pub fn Race.all_parties(self) -> List<Name> { @parties + @former_parties }
 
 pub fn Race.field(self) -> Field {
+  claim result.standing == @parties.size, result.all == (@parties + @former_parties).size
+
   Field { standing: @parties.size, all: @parties.size + @former_parties.size }
 }
 
@@ -69,6 +71,14 @@ fn add_race(researcher: Researcher, edit tx: Tx, new: Setup) -> Created<Added> {
 
 // Mends a setup, even during the count. The returns are kept, so it has to agree with them.
 fn replace_setup(researcher: Researcher, edit tx: Tx, id: Int, new: Setup) {
+  // No return can come in between the check and the save.
+  claim before find(_, _) { access.lock_race(_, id) returned _ }
+  claim before save_ground(_, _, _, race_id, saved, _) {
+    race_id == id
+      and last find(_, id) returned race
+      and check_against_returns(_, race, saved) returned _
+  }
+
   changed = new.validate()
   lock = access.lock_race(edit tx, id)
   check_against_returns(edit tx, find(edit tx, id), new)

@@ -40,6 +40,8 @@ fn reported(race: Race) -> sql.Rows<Reported> {
 
 // Every precinct of the race, once each, as its count now stands.
 pub fn counted_precincts(edit tx: Tx, race: Race) -> List<Precinct> {
+  // Presenters get its refusals, so it adds none that could tell of the registers or boundaries.
+  claim if fails { Tx.all<Reported> failed _ or as_counted failed _ }
   claim if succeeds {
     any Tx.all<Reported>(_, _) returned rows { result == as_counted(rows, race.parties.size) }
   }
@@ -130,6 +132,11 @@ data Current is Row { revision: Int, votes: List<Votes>, is_complete: Bool }
 data Entered is Json { revision: Int }
 
 fn enter(clerk: Clerk, edit tx: Tx, id: Int, code: Str, entry: Entry) -> Entered {
+  // What a return is checked against is read under this race's lock.
+  claim before races.find(_, _) { access.lock_race(_, id) returned _ }
+  claim before find_precinct(_, _, _) { access.lock_race(_, id) returned _ }
+  claim before Tx.one<Current>(_, _) { access.lock_race(_, id) returned _ }
+
   lock = access.lock_race(edit tx, id)
   precinct = find_precinct(edit tx, id, code)
   votes = in_party_order(entry.votes, races.find(edit tx, id).parties)
