@@ -17,11 +17,13 @@ SPEC.md is a short brief. These are the guesses that the owner should confirm.
 
 ## Rules that must always hold
 1. Swing compares the same ground in both elections.
-2. No vote counts twice: a corrected return replaces the earlier one.
+2. No vote counts twice: a corrected return replaces the earlier one. What's counted is always the
+   last revision in the precinct's log.
 3. A lead is labeled unbeatable only when it exceeds the most votes that could still be outstanding.
 4. No precinct has more votes, counted or projected, than registered voters.
 5. Presenters see only counted votes and approved calls.
-6. A race is called only by an editor, and for one party at a time.
+6. A race is called only by an editor, for one party at a time, and never for one that can no longer
+   win.
 
 ## Other rules
 - Each race has its own precincts, returns and call. Every account works on all races.
