@@ -96,3 +96,21 @@ test "if nobody changes their vote there's no swing, whichever precincts report"
   compared = assess(previous, precincts, Field { standing: 3, all: 3 }).swing else return
   for party in 0..3 { expect compared.swing(party).points == 0 }
 }
+
+// Everyone votes as they did last time, when party 1 won by 650 to 550. Party 0's best streets are
+// counted first, either as one part of a split precinct or as a partial count.
+test "a party's best part of an area doesn't get it a call" {
+  previous = [earlier(0, [100, 100]), earlier(1, [450, 550])]
+  var precincts: List<Precinct> = [complete(0, "urban", 400, [100, 100])]
+  is_split = each(true, false)
+  if is_split {
+    precincts.push(complete(1, "urban", 1000, [350, 150]))
+    precincts.push(counting(1, "urban", 1000, [0, 0]))
+  } else {
+    precincts.push(counting(1, "urban", 2000, [350, 150]))
+  }
+
+  found = assess(previous, precincts, two_parties)
+  expect found.proposal is none
+  expect projection.projected_votes(found.tally.votes, found.estimates else []) == [550, 650]
+}
