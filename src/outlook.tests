@@ -114,3 +114,45 @@ test "a party's best part of an area doesn't get it a call" {
   expect found.proposal is none
   expect projection.projected_votes(found.tally.votes, found.estimates else []) == [550, 650]
 }
+
+// A precinct's votes, in hundreds: those that are counted, and those that will be.
+data Foreseen { area: Few, is_rural: Bool, counted: [Few; 3], to_come: [Few; 3] }
+type Night = List<Foreseen> where it.size <= 12
+
+fn Foreseen.loyal_votes(self, party: Size) -> Int { 100 * (@counted[party] + @to_come[party]) }
+
+// For every ten loyal voters there are `switchers` more, who all vote for `favorite`.
+fn Foreseen.result(self, switchers: Few, favorite: Size) -> List<Votes> {
+  switched = 10 * switchers * (@counted.sum() + @to_come.sum())
+  List.filled_by(
+    3,
+    party => Votes(@loyal_votes(party) + if party == favorite { switched } else { 0 }),
+  )
+}
+
+// Half of the voters turn out.
+fn Foreseen.precinct(self, final: List<Votes>) -> Precinct {
+  kind: Text = if @is_rural { "rural" } else { "urban" }
+  if @to_come.sum() == 0 { return complete(@area, kind, 2 * final.sum(), final) }
+  counting(@area, kind, 2 * final.sum(), List.filled_by(3, party => Votes(100 * @counted[party])))
+}
+
+test "an even swing and turnout are projected rightly, in whatever order the votes are counted" (
+  night: Night,
+  switchers: Few,
+) {
+  previous = night.map(one => earlier(one.area, one.result(switchers, favorite: 0)))
+  precincts = night.map(one => one.precinct(one.result(switchers, favorite: 1)))
+  final = List.filled_by(3, party => night.sum(one => one.result(switchers, favorite: 1)[party]))
+
+  found = assess(previous, precincts, Field { standing: 3, all: 3 })
+  estimates = found.estimates else return
+  for party, projected in projection.projected_votes(found.tally.votes, estimates) {
+    // Each type's estimate is rounded to whole votes.
+    expect (projected - final[party]).abs() <= estimates.size
+  }
+
+  if found.proposal is some(proposal) {
+    expect count.leader_by_more_than(final, 0) == proposal.party
+  }
+}
