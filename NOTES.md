@@ -14,6 +14,10 @@ SPEC.md is a short brief. These are the guesses that the owner should confirm.
    correction can still undo an unbeatable lead, and the label then goes at once.
 4. **Should a split precinct's old votes be shared out among its parts?** Not for swing, since that
    would be a guess about the ground. It waits until all of the parts are complete.
+5. **What does part of an area say about the rest?** The projection assumes that the area will even
+   out, as when one party's streets or postal votes are counted first. So it's slow to see a real swing
+   that shows only in partial counts. The alternative is to take the counted part as typical. A call is
+   proposed only if the lead holds whether or not the rest makes up the difference.
 
 ## Rules that must always hold
 1. Swing compares the same ground in both elections.

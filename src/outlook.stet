@@ -184,15 +184,15 @@ spec fn trusted_gain(estimates: [KindEstimate], party: Int) -> Int {
 
 spec fn cushion_of(estimates: [KindEstimate]) -> Int {
   estimates.sum(estimate => if has_a_tenth_matched(estimate) {
-    (estimate.outstanding + 9) / 10
+    (estimate.outstanding + 9) / 10 + estimate.doubt
   } else {
     estimate.outstanding
   })
 }
 
 // The projected lead has to survive an error of a tenth of each trusted type's outstanding voters,
-// and the loss of every such voter in any other type. So the first rural returns can't call a race
-// while the cities are unheard from.
+// as well as its doubt, and the loss of every such voter in any other type. So the first rural
+// returns can't call a race while the cities are unheard from.
 fn likely_winner(counted: [Int], estimates: [KindEstimate]) -> Int? {
   proved require every estimate in estimates { estimate.outstanding >= 0 }
   claim if result is some(party) { is_likely(counted, estimates, party) }
@@ -201,7 +201,11 @@ fn likely_winner(counted: [Int], estimates: [KindEstimate]) -> Int? {
   }
 
   cushion = estimates.sum(estimate => {
-    if is_well_sampled(estimate) { estimate.outstanding.ceil_div(10) } else { estimate.outstanding }
+    if is_well_sampled(estimate) {
+      estimate.outstanding.ceil_div(10) + estimate.doubt
+    } else {
+      estimate.outstanding
+    }
   })
 
   trusted = estimates.filter(estimate => is_well_sampled(estimate))

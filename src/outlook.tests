@@ -115,6 +115,24 @@ test "a party's best part of an area doesn't get it a call" {
   expect projection.projected_votes(found.tally.votes, found.estimates else []) == [550, 650]
 }
 
+// The sample hasn't swung, but party 0 is 14 points up in the other area, and will win.
+test "a call doesn't rest on a partial count being reversed" {
+  previous = [earlier(0, [40, 60]), earlier(1, [360, 540])]
+  precincts = [complete(0, "urban", 200, [40, 60]), counting(1, "urban", 1800, [405, 345])]
+  found = assess(previous, precincts, two_parties)
+  expect found.proposal is none
+
+  // The 150 votes to come split 0 to 150 if the area evens out, and otherwise 60 to 90.
+  expect found.estimates.map(kinds => kinds[0].doubt) == 120
+}
+
+test "a partial count that goes as expected doesn't hold up a call" {
+  previous = [earlier(0, [44, 56]), earlier(1, [396, 504])]
+  precincts = [complete(0, "urban", 200, [44, 56]), counting(1, "urban", 1800, [330, 420])]
+  expect assess(previous, precincts, two_parties).proposal
+    == Proposal { party: 1, basis: :projection }
+}
+
 // A precinct's votes, in hundreds: those that are counted, and those that will be.
 data Foreseen { area: Few, is_rural: Bool, counted: [Few; 3], to_come: [Few; 3] }
 type Night = List<Foreseen> where it.size <= 12

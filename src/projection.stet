@@ -1,6 +1,6 @@
-// Estimates the uncounted vote, one type of precinct at a time. Each precinct is expected to vote
-// as its area did last time, moved by the swing of its type, and to turn out as its type has so
-// far.
+// Estimates the uncounted vote, one type of precinct at a time. Each area is expected to end up
+// voting as it did last time, moved by the swing of its precincts' types, and each precinct to turn
+// out as its type has so far.
 import ./count { Precinct, left_to_count }
 import ./swing { Area, Comparison, Field }
 
@@ -13,6 +13,11 @@ pub data KindEstimate {
   outstanding: Int,      // The most votes that could still come.
   matched: Comparison?,  // If it's none, the estimate goes by the swing of all types together.
   votes: List<Int>,      // How many each party is expected to gain.
+
+  // A partly counted area that isn't going as expected may have counted one party's best streets
+  // first, as `votes` assumes, or it may have swung differently. This is how far apart the two
+  // readings are, in votes, added up over the parties.
+  doubt: Size,
 }
 
 // Whether the estimates have all that's outstanding in these precincts, once, each under its type.
@@ -47,7 +52,7 @@ pub fn estimate(areas: [Area], field: Field) -> List<KindEstimate>? {
   overall = try swing.compare(areas, field)
   var by_kind = swing.compare_by_kind(areas, field)
   var estimates = List<KindEstimate>()
-  all = with_history(areas, field)
+  all = with_history(areas, by_kind, overall, field)
   groups = all.group_by(member => member.precinct.kind)
   for kind, members in groups {
     invariant every later: Text {
@@ -96,12 +101,17 @@ fn estimate_kind(
   claim result.registered == members.sum(member => member.precinct.registered)
   claim result.outstanding == members.sum(member => left_to_count(member.precinct))
 
+  sample = matched else overall
+  votes = estimate_votes(members, sample, applies_offsets: true)
+  otherwise = estimate_votes(members, sample, applies_offsets: false)
+  doubt = List.filled_by(votes.size, party => (votes[party] - otherwise[party]).abs()).sum()
   KindEstimate {
     kind,
     registered: members.sum(member => member.precinct.registered),
     outstanding: members.sum(member => member.precinct.outstanding()),
     matched,
-    votes: estimate_votes(members, matched else overall),
+    votes,
+    doubt,
   }
 }
 
@@ -123,17 +133,59 @@ pub fn projected_votes(counted: [Int], estimates: [KindEstimate]) -> List<Int> {
   List.filled_by(counted.size, party => counted[party] + estimates.sum(found => found.votes[party]))
 }
 
-// A precinct, with the standing parties' shares of its area last time. New ground has none.
-data Member { precinct: Precinct, previous_shares: List<Int>? }
+// A precinct, with the standing parties' shares of its area last time, and the area's
+// `offset_for_count`. New ground has neither.
+data Member { precinct: Precinct, previous_shares: List<Int>?, offset: List<Int>? }
 
-fn with_history(areas: [Area], field: Field) -> List<Member> {
+fn with_history(
+  areas: [Area],
+  by_kind: Map<Text, Comparison>,
+  overall: Comparison,
+  field: Field,
+) -> List<Member> {
   claim identical(result.map(member => member.precinct), areas.flat_map(area => area.precincts))
 
   areas.flat_map(area => {
     previous_votes = List.filled_by(field.all, party => area.previous_votes(party))
     previous_shares = shares(previous_votes).map(all => copy all[..field.standing])
-    area.precincts.map(precinct => Member { precinct, previous_shares })
+    offset = offset_for_count(area.precincts, previous_shares, by_kind, overall)
+    area.precincts.map(precinct => Member { precinct, previous_shares, offset })
   })
+}
+
+// An old result is for the whole of its area. So if a party's best part of it has been counted, the
+// rest is its worst. Returns what to add to each party's share of the rest, for the area to end up
+// as expected. That's none unless it has an old result and is partly counted.
+fn offset_for_count(
+  precincts: [Precinct],
+  previous_shares: List<Int>?,
+  by_kind: Map<Text, Comparison>,
+  overall: Comparison,
+) -> List<Int>? {
+  is_partly_counted = precincts.any(precinct => precinct.counted() > 0)
+    and precincts.any(precinct => not precinct.is_complete)
+  if previous_shares is none or not is_partly_counted { return none }
+
+  var to_come = 0, shortfalls = List.filled(overall.votes.size, 0)
+  for precinct in precincts {
+    sample = by_kind.get(precinct.kind) else overall
+    to_come += votes_to_come(precinct, sample.votes.sum(), sample.registered)
+
+    (before, now) = shares_before_and_now(sample)
+    counted = precinct.counted()
+    for party, share in expected_shares(previous_shares, before, now) {
+      shortfalls[party] += counted * share - precinct.votes[party] * whole
+    }
+  }
+
+  if to_come == 0 { return none }
+  shortfalls.map(shortfall => shortfall / to_come)
+}
+
+fn shares_before_and_now(sample: Comparison) -> (List<Int>, List<Int>) {
+  before = shares(sample.previous_votes) else panic("a matched area had votes")
+  now = shares(sample.votes) else panic("a matched area has votes")
+  (before, now)
 }
 
 // Returns none if there are no votes.
@@ -146,12 +198,11 @@ fn shares(votes: [Int]) -> List<Int>? {
 type WholeVotes = Decimal(0)
 
 // Estimates what each party has still to gain in these precincts, going by `sample`.
-fn estimate_votes(members: [Member], sample: Comparison) -> List<Int> {
+fn estimate_votes(members: [Member], sample: Comparison, applies_offsets: Bool) -> List<Int> {
   claim every gain in result { gain >= 0 }
   claim result.sum() <= members.sum(member => member.precinct.outstanding())
 
-  now = shares(sample.votes) else panic("a matched area has votes")
-  before = shares(sample.previous_votes) else panic("a matched area had votes")
+  (before, now) = shares_before_and_now(sample)
   sample_votes = sample.votes.sum()
 
   // Votes are rounded once, at the end, so that small precincts' rounding doesn't pile up.
@@ -162,9 +213,9 @@ fn estimate_votes(members: [Member], sample: Comparison) -> List<Int> {
     to_come = votes_to_come(member.precinct, sample_votes, sample.registered)
     if to_come == 0 { continue }
     total += to_come
-    for party, share in expected_shares(member.previous_shares, before, now) {
-      weights[party] += to_come * share
-    }
+    var expected = expected_shares(member.previous_shares, before, now)
+    if applies_offsets and member.offset is some(offset) { expected = offset_by(expected, offset) }
+    for party, share in expected { weights[party] += to_come * share }
   }
 
   if total == 0 { return List.filled(now.size, 0) }
@@ -190,4 +241,10 @@ fn expected_shares(previous: List<Int>?, before: [Int], now: [Int]) -> List<Int>
   start = previous else return copy now
   moved = List.filled_by(now.size, party => max(start[party] + now[party] - before[party], 0))
   shares(moved) else copy now
+}
+
+// If the rest of the area is so small that rounding leaves no party a share, it isn't offset.
+fn offset_by(expected: [Int], offset: [Int]) -> List<Int> {
+  moved = List.filled_by(expected.size, party => max(expected[party] + offset[party], 0))
+  shares(moved) else copy expected
 }

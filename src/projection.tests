@@ -42,12 +42,35 @@ test "a type with nothing matched borrows the overall swing, but starts from its
 test "only the rest of a partial count is estimated" {
   (previous, sample) =
     ([earlier(1, [50, 50]), earlier(2, [50, 50])], complete(1, "urban", 200, [50, 50]))
-  expect gains(previous, [sample, counting(2, "urban", 200, [60, 0])]) == [[20, 20]]
+  expect gains(previous, [sample, counting(2, "urban", 200, [60, 0])]) == [[0, 40]]
   expect gains(previous, [sample, counting(2, "urban", 200, [60, 60])]) == [[0, 0]]
 }
 
+test "the counted part of a mixed area is measured by its own type's swing" {
+  previous = List.filled_by(3, area => earlier(area, [50, 50]))
+  precincts = [
+    complete(0, "rural", 100, [70, 30]),  // Up 20 points.
+    complete(1, "urban", 100, [50, 50]),
+    complete(2, "rural", 100, [75, 25]),  // That's 5 votes more than the rural swing explains.
+    counting(2, "urban", 100, [0, 0]),
+  ]
+
+  expect gains(previous, precincts) == [[0, 0], [45, 55]]
+}
+
+test "the last voter of a huge area is still given to a party" {
+  thirds: List<count.Votes> = [3_000_000, 3_000_000, 3_000_000]
+  precincts = [complete(1, "urban", 9_000_000, thirds), counting(2, "urban", 9_000_001, thirds)]
+  found = gains([earlier(1, thirds), earlier(2, thirds)], precincts, Field { standing: 3, all: 3 })
+  expect found.map(kinds => kinds[0].sum()) == 1
+}
+
 test "new ground is expected to vote as its type has" {
-  precincts = [complete(1, "urban", 100, [80, 20]), counting(2, "urban", 50, [0, 0])]
+  counted = each(0, 30)
+  precincts = [
+    complete(1, "urban", 100, [80, 20]),
+    counting(2, "urban", 50 + counted, [0, counted]),
+  ]
   expect gains([earlier(1, [50, 50])], precincts) == [[40, 10]]
 }
 
