@@ -7,7 +7,7 @@ import tasks
 import server/access_test { Customer }
 import server/db { Schema }
 import server/request_search { Seed }
-import server/scenarios { Reply, TestClient, anonymous, as_user, kill, served_routes, start }
+import server/scenarios { Reply, TestClient, anonymous, as_user, kill, served_routes, start, wait }
 import server/test_db
 import server/two_worlds
 
@@ -599,6 +599,26 @@ test "a read during a change of boundaries shows one setup or the other, and nev
 
     expect room.researcher.put("/races/1/setup", redrawn_lakeshire()).status() == 204
     expect reader.get(path).body == after
+  })
+}
+
+// ## Shutting someone out
+
+test "an editor who's been shut out can't finish putting a call on air" {
+  with_server(() => {
+    room = open_newsroom()
+    count_the_city(room.clerk)
+    statuses = tasks.map_index(2, at => {
+      if at == 0 {
+        return approve(room.editor.with_slow_body(1s), "Blue", "count").status()
+      }
+
+      wait(200ms)
+      admin().post("/accounts/4/token", "").status()
+    })
+
+    expect room.presenter.get("/races/1/board").json_at("call") == "null"
+    expect statuses == [401, 201]
   })
 }
 
