@@ -622,6 +622,50 @@ test "an editor who's been shut out can't finish putting a call on air" {
   })
 }
 
+test "no write that's under way is saved once its token has ended" {
+  with_server(() => {
+    room = open_newsroom()
+    deputy = hire(:admin)
+    count_the_city(room.clerk)
+
+    // Each has its sender, and their account's number.
+    entry = `{"votes": {"Amber": 70, "Blue": 30}, "is_complete": true}`
+    writes: List<(TestClient, Int, Str, Str, Str)> = [
+      (room.researcher, 2, "POST", "/races", lakeshire),
+      (room.researcher, 2, "PUT", "/races/1/setup", lakeshire),
+      (room.clerk, 3, "PUT", "/races/1/precincts/R1/return", entry),
+      (room.editor, 4, "POST", "/races/1/calls", `{"party": "Blue", "basis": "count"}`),
+      (room.editor, 4, "DELETE", "/races/1/calls/1", `{}`),
+      (deputy, 6, "POST", "/accounts", `{"name": "Mo", "role": "admin"}`),
+      (deputy, 6, "POST", "/accounts/6/token", `{}`),
+    ]
+
+    // A new write has to be listed here.
+    expect served_routes().count(((method, _)) => method != "GET") == writes.size
+
+    (client, account, method, path, body) = writes[each(0..writes.size)]
+    if method == "DELETE" { _ = approve(room.editor, "Blue", "count") }
+    changed = tables_changed_by(() => {
+      statuses = tasks.map_index(2, at => {
+        if at == 0 {
+          return client.with_slow_body(1s).call(method, path, body).status()
+        }
+
+        wait(200ms)
+        admin().post("/accounts/{account}/token", "").status()
+      })
+
+      expect statuses == [401, 201]
+    })
+
+    expect changed == ["account"] and admin().get("/accounts").int_at("items.size") == 6
+
+    // Only the token was at fault.
+    token = admin().post("/accounts/{account}/token", "").text_at("token")
+    expect 200 <= with_token("successor", token).call(method, path, body).status() <= 204
+  })
+}
+
 // ## A plain model of the night
 
 // Lakeshire's precincts.
