@@ -32,7 +32,8 @@ SPEC.md is a short brief. These are the guesses that the owner should confirm.
 ## Other rules
 - Each race has its own precincts, returns and call. Every account works on all races.
 - The admin manages accounts, and otherwise sees only what a presenter does. A role can't be changed.
-  To shut someone out, issue their account a new token and don't hand it over.
+  To shut someone out, issue their account a new token and don't hand it over. Once that's answered,
+  a write of theirs that's still under way gets 401.
 - A return has the precinct's totals so far, and must name every standing party and no other. In a
   previous result, a party that's left out had no votes. Spoiled ballots aren't recorded.
 - A return with more votes than registered voters gets 422. If the register is wrong, a researcher

@@ -20,72 +20,87 @@ pub Role is Json
 pub Role is Row
 
 // The first migration adds this account.
-const admin_id: Str = "1"
+const admin_id = 1
+
+// Who signed in, and with which token. The admin's setting has no hash.
+pub type Bearer { account_id: Int, token_hash: [u8; 32]? }
 
 data TokenOwner is Row { id: Int, role: Role }
 
 // The admin's token is a setting. Every other is stored, as its hash.
-pub fn sign_in(request: http.SignInRequest, admin_token: keys.Key) -> auth.SignIn<Text> {
+pub fn sign_in(request: http.SignInRequest, admin_token: keys.Key) -> auth.SignIn<Bearer> {
   proof = auth.verify_key("ADMIN_TOKEN", request.bearer(), admin_token) catch e {
     return auth.key_unavailable(e)
   }
 
   if proof is not none {
-    return auth.by_proof_lookup(proof, _ => :found(copy admin_id, Int(Role.admin)))
+    admin = Bearer { account_id: admin_id, token_hash: none }
+    return auth.by_proof_lookup_with_id(proof, _ => :found(admin, Int(Role.admin)), account_text)
   }
 
-  auth.by_hash(request.bearer(), hash => {
-    owner = Accounts.whole().find_by_token<TokenOwner>("token_hash", hash) else return :unknown
-    :found("{owner.id}", Int(owner.role))
-  })
+  auth.by_hash_with_id(request.bearer(), hash => find_bearer(hash), account_text)
 }
 
-pub check Researcher {}
+fn find_bearer(hash: [u8; 32]) -> auth.LookupResult<Bearer> {
+  owner = Accounts.whole().find_by_token<TokenOwner>("token_hash", hash) else return :unknown
+  :found(Bearer { account_id: owner.id, token_hash: hash }, Int(owner.role))
+}
 
-pub Researcher is verbs.Caller<Text> {
+fn account_text(bearer: Bearer) -> Text { "{bearer.account_id}" }
+
+// A token can end while its request is under way. This fails if it has, and otherwise keeps it from
+// being replaced until the transaction is over. The lock isn't shared, or a caller could put off
+// the end of their token for as long as their writes overlapped.
+fn hold_token(caller: SignedIn<Bearer>, edit tx: Tx) {
+  hash = caller.id.token_hash else return
+  own = Accounts.writable(caller.owner())
+  if tx.one<Int>("select id from {own} where token_hash = {hash} for no key update") is none {
+    fail error.new(401, "this token has ended")
+  }
+}
+
+pub check Researcher { pub readonly by: SignedIn<Bearer> }
+
+pub Researcher is verbs.Caller<Bearer> {
   checks = ["researcher"]
-  fn admit(take by: SignedIn<Text>, _given: (), edit _tx: NoDatabase) -> Researcher {
+  fn admit(take by: SignedIn<Bearer>, _given: (), edit _tx: NoDatabase) -> Researcher {
     if by.role != Int(Role.researcher) { fail error.forbidden("only a researcher may do that") }
-    Researcher {}
+    Researcher { by }
   }
 }
 
-pub check Clerk { pub readonly account_id: Int }
+pub check Clerk { pub readonly account_id: Int, pub readonly by: SignedIn<Bearer> }
 
-pub Clerk is verbs.Caller<Text> {
+pub Clerk is verbs.Caller<Bearer> {
   checks = ["clerk"]
-  fn admit(take by: SignedIn<Text>, _given: (), edit _tx: NoDatabase) -> Clerk {
+  fn admit(take by: SignedIn<Bearer>, _given: (), edit _tx: NoDatabase) -> Clerk {
     if by.role != Int(Role.clerk) { fail error.forbidden("only a clerk may do that") }
-    Clerk { account_id: account_id(by) }
+    Clerk { account_id: by.id.account_id, by }
   }
 }
 
-pub check Editor { pub readonly account_id: Int }
+pub check Editor { pub readonly account_id: Int, pub readonly by: SignedIn<Bearer> }
 
-pub Editor is verbs.Caller<Text> {
+pub Editor is verbs.Caller<Bearer> {
   checks = ["editor"]
-  fn admit(take by: SignedIn<Text>, _given: (), edit _tx: NoDatabase) -> Editor {
+  fn admit(take by: SignedIn<Bearer>, _given: (), edit _tx: NoDatabase) -> Editor {
     if by.role != Int(Role.editor) { fail error.forbidden("only an editor may do that") }
-    Editor { account_id: account_id(by) }
+    Editor { account_id: by.id.account_id, by }
   }
 }
 
 // Anyone who works on the count: a clerk, a researcher or an editor.
 pub check OffAir {}
 
-pub OffAir is verbs.Caller<Text> {
+pub OffAir is verbs.Caller<Bearer> {
   checks = ["not presenter", "not admin"]
-  fn admit(take by: SignedIn<Text>, _given: (), edit _tx: NoDatabase) -> OffAir {
+  fn admit(take by: SignedIn<Bearer>, _given: (), edit _tx: NoDatabase) -> OffAir {
     if not [Role.clerk, Role.researcher, Role.editor].any(role => Int(role) == by.role) {
       fail error.forbidden("only a clerk, a researcher or an editor may do that")
     }
 
     OffAir {}
   }
-}
-
-fn account_id(caller: SignedIn<Text>) -> Int {
-  caller.id.to_int() else panic("sign_in gives each caller their account's number")
 }
 
 // ## Tables
@@ -97,7 +112,15 @@ Accounts is tables.OfMember {
   member_column = "id"
 }
 
-pub fn accounts(admin: Staff<Text>) -> sql.Writable<Accounts, sql.Everyone> {
+pub fn accounts(admin: Staff<Bearer>) -> sql.Rows<Accounts> {
+  Accounts.whole().for_staff(admin).read_only()
+}
+
+pub fn accounts_to_change(
+  admin: Staff<Bearer>,
+  edit tx: Tx,
+) -> sql.Writable<Accounts, sql.Everyone> {
+  hold_token(http.caller_of_staff(admin), edit tx)
   Accounts.whole().for_staff(admin)
 }
 
@@ -111,8 +134,13 @@ pub fn races_to_load(_: Researcher) -> sql.Writable<Races, sql.Everyone> { Races
 // server. What a handler reads after it has the lock is still true when it commits.
 pub check RaceLock {}
 
-pub fn lock_race(edit tx: Tx, id: Int) -> RaceLock {
+pub fn lock_race(caller: SignedIn<Bearer>, edit tx: Tx, id: Int) -> RaceLock {
+  // The token is checked once the wait for the lock is over.
+  claim if succeeds { hold_token returned _ }
+  claim before hold_token(_, _) { Tx.one<Int> returned _ }
+
   _ = error.found(tx.one<Int>("select id from {Races.rows()} where id = {id} for no key update"))
+  hold_token(caller, edit tx)
   RaceLock {}
 }
 

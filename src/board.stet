@@ -3,12 +3,13 @@ import json { Json }
 import server/db { Db, Tx }
 import server/http { SignedIn }
 import server/verbs { Verbs }
+import ./access { Bearer }
 import ./calls { StandingCall }
 import ./count { Percent, Precinct }
 import ./races { Race }
 import ./returns { counted_precincts }
 
-pub fn add_routes(edit router: http.Router<Text>) {
+pub fn add_routes(edit router: http.Router<Bearer>) {
   router.with(races.whole_race, group => group.query("GET /races/:id/board", show_board))
 }
 
@@ -51,7 +52,7 @@ data Board {
 Board is Json { writes_null = true }
 
 // Put any new logic in `board_view`, which the proof below covers.
-fn show_board(_: SignedIn<Text>, edit tx: Tx, id: Int) -> Board {
+fn show_board(_: SignedIn<Bearer>, edit tx: Tx, id: Int) -> Board {
   claim never uses Db except [races.find, counted_precincts, calls.standing]
   claim if fails {
     races.find failed _ or counted_precincts failed _ or calls.standing failed _

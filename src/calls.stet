@@ -8,13 +8,13 @@ import server/http { Created }
 import server/owned
 import server/row
 import server/verbs { Verbs }
-import ./access { Editor, RaceLock }
+import ./access { Bearer, Editor, RaceLock }
 import ./desk
 import ./outlook { Basis }
 import ./races
 import ./setup { Name }
 
-pub fn add_routes(edit router: http.Router<Text>) {
+pub fn add_routes(edit router: http.Router<Bearer>) {
   router.with(races.whole_race, group => group.change("POST /races/:id/calls", approve))
   router.change("DELETE /races/:id/calls/:call_id", retract)
   router.query("GET /races/:id/calls", list_calls)
@@ -33,9 +33,9 @@ data Approved is Json, Row { id: Int }
 
 fn approve(editor: Editor, edit tx: Tx, id: Int, approval: Approval) -> Created<Approved> {
   // A call is saved only if the count supports it, as that stands once the race is locked.
-  claim before races.find(_, _) { access.lock_race(_, id) returned _ }
-  claim before desk.assess(_, _, _) { access.lock_race(_, id) returned _ }
-  claim before standing(_, _) { access.lock_race(_, id) returned _ }
+  claim before races.find(_, _) { access.lock_race(_, _, id) returned _ }
+  claim before desk.assess(_, _, _) { access.lock_race(_, _, id) returned _ }
+  claim before standing(_, _) { access.lock_race(_, _, id) returned _ }
   claim before save_call(_, _, _, race_id, saved) {
     race_id == id
       and saved == approval
@@ -46,7 +46,7 @@ fn approve(editor: Editor, edit tx: Tx, id: Int, approval: Approval) -> Created<
       and last standing(_, id) returned none
   }
 
-  lock = access.lock_race(edit tx, id)
+  lock = access.lock_race(editor.by, edit tx, id)
   race = races.find(edit tx, id)
   party = race.parties.find(approval.party)
     else fail setup.invalid("party", "isn't standing in this race")
@@ -76,7 +76,7 @@ fn save_call(
 
 // It names the call, so that a repeat can't retract a later one.
 fn retract(editor: Editor, edit tx: Tx, id: Int, call_id: Int) {
-  lock = access.lock_race(edit tx, id)
+  lock = access.lock_race(editor.by, edit tx, id)
   tx.must_change("""
     update {access.calls_to_decide(editor, lock)}
     set retracted_by = {editor.account_id}, retracted_at = now()

@@ -3,7 +3,7 @@ import json { Json }
 import server/db { Tx }
 import server/http
 import server/verbs { Verbs }
-import ./access { Editor }
+import ./access { Bearer, Editor }
 import ./board { PartyVotes }
 import ./calls { StandingCall }
 import ./count { Percent, Tally }
@@ -14,7 +14,7 @@ import ./returns { counted_precincts }
 import ./setup { Name }
 import ./swing { Comparison }
 
-pub fn add_routes(edit router: http.Router<Text>) {
+pub fn add_routes(edit router: http.Router<Bearer>) {
   router.with(races.whole_race, group => group.query("GET /races/:id/desk", show_desk))
 }
 

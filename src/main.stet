@@ -9,7 +9,7 @@ import system
 import server/config
 import server/db { Db, Tx }
 import server/http
-import ./access { Role }
+import ./access { Bearer, Role }
 import ./accounts
 import ./database
 import ./calls
@@ -22,7 +22,7 @@ import ./races
 claim never uses access.calls_to_decide except [calls.save_call, calls.retract]
 claim never uses calls.save_call except [calls.approve]
 
-fn add_routes(edit router: http.Router<Text>) {
+fn add_routes(edit router: http.Router<Bearer>) {
   accounts.add_routes(edit router)
   races.add_routes(edit router)
   returns.add_routes(edit router)

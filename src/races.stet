@@ -7,7 +7,7 @@ import server/http { Created, SignedIn }
 import server/owned
 import server/row
 import server/verbs { Verbs }
-import ./access { Editor, RaceLock, Researcher }
+import ./access { Bearer, Editor, RaceLock, Researcher }
 import ./boundaries { Change, Changed }
 import ./count { Votes }
 import ./setup { Code, ListedPrecinct, Name, PreviousResult, Setup }
@@ -16,7 +16,7 @@ import ./swing { Field, PreviousPrecinct }
 // For routes that read or write all of a race's precincts.
 pub const whole_race = http.Options { cpu: 10s }
 
-pub fn add_routes(edit router: http.Router<Text>) {
+pub fn add_routes(edit router: http.Router<Bearer>) {
   router.read("GET /races", list_races)
   router.with(http.Options { ..whole_race, max_body: 16 << 20 }, group => {
     group.change("POST /races", add_race)
@@ -51,7 +51,7 @@ pub fn by_party(parties: [Name], votes: [Votes]) -> Map<Name, Votes> {
 
 data Listed is Json, Row { id: Int, name: Text, parties: List<Text> }
 
-fn list_races(_: SignedIn<Text>, paging: owned.Wanted<100>) -> Page<Listed> {
+fn list_races(_: SignedIn<Bearer>, paging: owned.Wanted<100>) -> Page<Listed> {
   db.page<Listed>(access.races(), "id", paging.page())
 }
 
@@ -64,7 +64,7 @@ fn add_race(researcher: Researcher, edit tx: Tx, new: Setup) -> Created<Added> {
     values ({new.name}, {new.parties}::text[], {new.former_parties}::text[]) returning *
     """))
 
-  lock = access.lock_race(edit tx, added.id)
+  lock = access.lock_race(researcher.by, edit tx, added.id)
   save_ground(researcher, lock, edit tx, added.id, new, changed)
   Created(added)
 }
@@ -72,7 +72,7 @@ fn add_race(researcher: Researcher, edit tx: Tx, new: Setup) -> Created<Added> {
 // Mends a setup, even during the count. The returns are kept, so it has to agree with them.
 fn replace_setup(researcher: Researcher, edit tx: Tx, id: Int, new: Setup) {
   // No return can come in between the check and the save.
-  claim before find(_, _) { access.lock_race(_, id) returned _ }
+  claim before find(_, _) { access.lock_race(_, _, id) returned _ }
   claim before save_ground(_, _, _, race_id, saved, _) {
     race_id == id
       and last find(_, id) returned race
@@ -80,7 +80,7 @@ fn replace_setup(researcher: Researcher, edit tx: Tx, id: Int, new: Setup) {
   }
 
   changed = new.validate()
-  lock = access.lock_race(edit tx, id)
+  lock = access.lock_race(researcher.by, edit tx, id)
   check_against_returns(edit tx, find(edit tx, id), new)
   tx.must_change("""
     update {access.races_to_load(researcher)}

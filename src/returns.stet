@@ -7,13 +7,13 @@ import server/db { Page, Tx }
 import server/http
 import server/owned
 import server/verbs { Verbs }
-import ./access { Clerk, OffAir }
+import ./access { Bearer, Clerk, OffAir }
 import ./boundaries
 import ./count { Precinct, Votes }
 import ./races { Race }
 import ./setup { ListedPrecinct, Name }
 
-pub fn add_routes(edit router: http.Router<Text>) {
+pub fn add_routes(edit router: http.Router<Bearer>) {
   router.query("GET /races/:id/precincts", list_precincts)
   router.change("PUT /races/:id/precincts/:code/return", enter)
   router.query("GET /races/:id/precincts/:code/returns", list_revisions)
@@ -133,11 +133,11 @@ data Entered is Json { revision: Int }
 
 fn enter(clerk: Clerk, edit tx: Tx, id: Int, code: Str, entry: Entry) -> Entered {
   // What a return is checked against is read under this race's lock.
-  claim before races.find(_, _) { access.lock_race(_, id) returned _ }
-  claim before find_precinct(_, _, _) { access.lock_race(_, id) returned _ }
-  claim before Tx.one<Current>(_, _) { access.lock_race(_, id) returned _ }
+  claim before races.find(_, _) { access.lock_race(_, _, id) returned _ }
+  claim before find_precinct(_, _, _) { access.lock_race(_, _, id) returned _ }
+  claim before Tx.one<Current>(_, _) { access.lock_race(_, _, id) returned _ }
 
-  lock = access.lock_race(edit tx, id)
+  lock = access.lock_race(clerk.by, edit tx, id)
   precinct = find_precinct(edit tx, id, code)
   votes = in_party_order(entry.votes, races.find(edit tx, id).parties)
   if votes.sum() > precinct.registered {
