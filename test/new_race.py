@@ -1,7 +1,8 @@
 #!/usr/bin/env python3
 """A large race that's loaded after Postgres last took its statistics.
 
-Postgres then expects the race to have one row, and plans its statements for that.
+Postgres then expects the race to have one row, and plans its statements for that. No route may be
+much slower than it is with fresh statistics.
 """
 import os
 import shutil
@@ -53,16 +54,53 @@ def seconds(token, method, path, body=None):
     return time.monotonic() - began
 
 
+def time_routes(race, precincts, registered):
+    """Each route that touches a race's precincts or returns."""
+    path = f"/races/{race}"
+    mended = setup(precincts, registered)
+    entry = {"votes": {"Amber": 90, "Blue": 10}, "is_complete": True}
+    return {
+        "board": seconds(editor, "GET", f"{path}/board"),
+        "desk": seconds(editor, "GET", f"{path}/desk"),
+        "precincts": seconds(clerk, "GET", f"{path}/precincts"),
+        "revisions": seconds(clerk, "GET", f"{path}/precincts/P0/returns"),
+        "reading the setup": seconds(researcher, "GET", f"{path}/setup"),
+        "mending the setup": seconds(researcher, "PUT", f"{path}/setup", mended),
+        "return": seconds(clerk, "PUT", f"{path}/precincts/P{precincts - 1}/return", entry),
+        "call": seconds(editor, "POST", f"{path}/calls", {"party": "Amber", "basis": "count"}),
+    }
+
+
+def time_race(precincts, returns, has_statistics):
+    began = time.monotonic()
+    race = ok(PORT, researcher, "POST", "/races", setup(precincts))["id"]
+    loading = time.monotonic() - began
+    fill_returns(race, returns)
+    if has_statistics:
+        take_statistics()
+
+    # The mended setup drops a quarter of the precincts, and changes the others' registers.
+    return {"loading": loading, **time_routes(race, precincts * 3 // 4, registered=101)}
+
+
 with server(PORT):
     researcher, clerk, editor = (hire(PORT, role) for role in ["researcher", "clerk", "editor"])
     for table in TABLES:
         sql(f"alter table {table} set (autovacuum_enabled = false)")
 
-    ok(PORT, researcher, "POST", "/races", setup(500))
-    fill_returns(1, 500)
-    take_statistics()
+    # Rehearsals leave each connection with plans for tables that are nearly empty.
+    for rehearsal in range(30):
+        time_race(4, 2, has_statistics=rehearsal == 0)
+    after_rehearsals = time_race(PRECINCTS, RETURNS, has_statistics=False)
 
-    ok(PORT, researcher, "POST", "/races", setup(PRECINCTS))
-    fill_returns(2, RETURNS)
-    taken = seconds(editor, "GET", "/races/2/board")
-    assert taken < 5, f"the board took {taken:.1f} s"
+    take_statistics()
+    usual = time_race(PRECINCTS, RETURNS, has_statistics=True)
+    after_large_races = time_race(PRECINCTS, RETURNS, has_statistics=False)
+
+    slow = [
+        f"{route}: {taken:.1f} s, against {usual[route]:.1f} s"
+        for times in [after_rehearsals, after_large_races]
+        for route, taken in times.items()
+        if taken > 3 * usual[route] + 2
+    ]
+    assert not slow, slow
