@@ -19,8 +19,11 @@ pub fn add_routes(edit router: http.Router<Bearer>) {
   router.query("GET /races/:id/precincts/:code/returns", list_revisions)
 }
 
+data Loaded is Row { listed: ListedPrecinct, boundary_change: Int? }
+data Current is Row { code: Text, revision: Int, votes: List<Votes>, is_complete: Bool }
+
 // A precinct with its current return. The revision is 0 if it has none.
-data Reported is Row {
+data Reported {
   listed: ListedPrecinct,
   boundary_change: Int?,
   revision: Int,
@@ -28,29 +31,64 @@ data Reported is Row {
   is_complete: Bool,
 }
 
-fn reported(race: Race) -> sql.Rows<Reported> {
-  """
-    select precinct.code, kind, registered, boundary_change, votes,
-      coalesce(revision, 0) as revision, coalesce(is_complete, false) as is_complete
-    from {access.precincts()} left join {access.returns()}
-      on current_return.race_id = precinct.race_id and current_return.code = precinct.code
-    where precinct.race_id = {race.id}
-    """
-}
-
-// Every precinct of the race, once each, as its count now stands.
-pub fn counted_precincts(edit tx: Tx, race: Race) -> List<Precinct> {
-  // Presenters get its refusals, so it adds none that could tell of the registers or boundaries.
-  claim if fails { Tx.all<Reported> failed _ or as_counted failed _ }
-  claim if succeeds {
-    any Tx.all<Reported>(_, _) returned rows { result == as_counted(rows, race.parties.size) }
+// This isn't a join in SQL, since Postgres compares every pair for a race that's newer than its
+// statistics.
+fn with_returns(precincts: [Loaded], entered: [Current]) -> List<Reported> {
+  claim result.size == precincts.size and every at, precinct in precincts {
+    result[at].listed == precinct.listed
+      and result[at].boundary_change == precinct.boundary_change
+      and has_own_return(result[at], entered)
   }
 
-  as_counted(tx.all<Reported>("select * from {reported(race)} found"), race.parties.size)
+  by_code = Map.of(entered, current => (current.code, current))
+  precincts.map(precinct => {
+    current = by_code.get(precinct.listed.code)
+    Reported {
+      listed: precinct.listed,
+      boundary_change: precinct.boundary_change,
+      revision: current?.revision else 0,
+      votes: current?.votes,
+      is_complete: current?.is_complete else false,
+    }
+  })
+}
+
+spec fn has_own_return(row: Reported, entered: [Current]) -> Bool {
+  if row.votes is some(votes) {
+    any current in entered {
+      current.code == row.listed.code
+        and current.revision == row.revision
+        and current.votes == votes
+        and current.is_complete == row.is_complete
+    }
+  } else {
+    row.revision == 0
+      and not row.is_complete
+      and every current in entered { current.code != row.listed.code }
+  }
+}
+
+// Every precinct of the race, once each, as its count now stands. It reads twice, so call it in a
+// snapshot or under the race's lock.
+pub fn counted_precincts(edit tx: Tx, race: Race) -> List<Precinct> {
+  // Presenters get its refusals, so it adds none that could tell of the registers or boundaries.
+  claim if fails {
+    Tx.all<Loaded> failed _ or Tx.all<Current> failed _ or as_counted failed _
+  }
+
+  claim if succeeds {
+    last Tx.all<Loaded>(_, _) returned precincts
+      and last Tx.all<Current>(_, _) returned entered
+      and result == as_counted(with_returns(precincts, entered), race.parties.size)
+  }
+
+  precincts = tx.all<Loaded>("select * from {access.precincts()} where race_id = {race.id}")
+  entered = tx.all<Current>("select * from {access.returns()} where race_id = {race.id}")
+  as_counted(with_returns(precincts, entered), race.parties.size)
 }
 
 fn as_counted(rows: [Reported], party_count: Size) -> List<Precinct> {
-  // A proof can't see into the query, so this checks that its join hasn't repeated a precinct.
+  // A proof can't see into the query, so this checks that it hasn't repeated a precinct.
   claim succeeds == every at in 0..rows.size {
     every other in 0..at { rows[other].listed.code != rows[at].listed.code }
   }
@@ -109,8 +147,13 @@ fn list_precincts(
   paging: owned.Wanted<1000>,
 ) -> Page<PrecinctView> {
   race = races.find(edit tx, id)
-  page = tx.page<Reported>(reported(race), "code", paging.page())
-  items = page.items.map(found => PrecinctView {
+  page = tx.page<Loaded>(access.precincts().where("race_id = {id}"), "code", paging.page())
+  codes = page.items.map(precinct => precinct.listed.code)
+  entered = tx.all<Current>(
+    "select * from {access.returns()} where race_id = {id} and code = any({codes}::text[])"
+  )
+
+  items = with_returns(page.items, entered).map(found => PrecinctView {
     code: found.listed.code,
     kind: found.listed.kind,
     registered: found.listed.registered,
@@ -128,7 +171,6 @@ data Entry is Json {
   replaces: Size = 0,  // The revision that the clerk is correcting, or 0 for a first return.
 }
 
-data Current is Row { revision: Int, votes: List<Votes>, is_complete: Bool }
 data Entered is Json { revision: Int }
 
 fn enter(clerk: Clerk, edit tx: Tx, id: Int, code: Str, entry: Entry) -> Entered {
