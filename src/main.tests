@@ -602,6 +602,56 @@ test "a read during a change of boundaries shows one setup or the other, and nev
   })
 }
 
+// ## Several races
+
+// The reply of each route that reads one race, including any that's added later.
+fn read_race(room: Newsroom, id: Int) -> List<Text> {
+  reads =
+    served_routes().filter(((method, path)) => method == "GET" and path.starts_with("/races/"))
+  reads.map(((_, path)) => {
+    reader = if path.ends_with("/setup") { room.researcher } else { room.editor }
+    reply = reader.get(path.replace(":id", "{id}").replace(":code", "U1"))
+    expect reply.status() == 200
+    reply.body
+  })
+}
+
+test "a night in one race changes nothing in others that have the same precincts" {
+  with_server(() => {
+    room = open_newsroom()
+    untouched = read_race(room, 1)
+    for id in [2, 3] {
+      expect room.researcher.post("/races", lakeshire).int_at("id") == id
+    }
+
+    entry = `{"votes": {"Amber": 0, "Blue": 500}, "is_complete": true}`
+    for code in ["U1", "U2a"] {
+      expect room.clerk.put("/races/2/precincts/{code}/return", entry).status() == 200
+    }
+
+    mended = redrawn_lakeshire()
+      .replace("Lakeshire", "Lakeside")
+      .replace("U2b", "U2c")
+      .replace("1000", "500")
+    expect room.researcher.put("/races/2/setup", mended).status() == 204
+    call = room.editor.post("/races/2/calls", `{"party": "Blue", "basis": "count"}`).int_at("id")
+    called = read_race(room, 2)
+
+    for id in [1, 3] {
+      expect read_race(room, id) == untouched
+
+      // Nor do race 2's call, returns and register decide what can be done here.
+      expect room.editor.delete("/races/{id}/calls/{call}").status() == 404
+      swapped = lakeshire.replace(`["Amber", "Blue"]`, `["Blue", "Amber"]`)
+      expect room.researcher.put("/races/{id}/setup", swapped).status() == 204
+      first = room.clerk.put("/races/{id}/precincts/U1/return", entry.replace("500", "900"))
+      expect first.int_at("revision") == 1
+    }
+
+    expect read_race(room, 2) == called
+  })
+}
+
 // ## Shutting someone out
 
 test "an editor who's been shut out can't finish putting a call on air" {
