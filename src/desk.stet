@@ -72,6 +72,7 @@ fn show_desk(editor: Editor, edit tx: Tx, id: Int) -> Desk {
 
 fn desk_view(race: Race, found: Outlook, call: StandingCall?) -> Desk {
   claim board.shows_votes(result.counted, race.parties, found.tally.votes)
+  claim result.precincts == found.precincts, result.precincts_complete == found.precincts_complete
   claim result.max_outstanding == found.tally.outstanding
   claim is_lead_of(result.lead, race.parties, found.tally)
   claim shows_swing(result.swing, race, found.swing)
@@ -85,6 +86,8 @@ fn desk_view(race: Race, found: Outlook, call: StandingCall?) -> Desk {
       and shown.by_type.size == estimates.size
       and every at, kind in shown.by_type {
         kind.kind == estimates[at].kind
+          and kind.max_outstanding == estimates[at].outstanding
+          and kind.is_well_sampled == outlook.has_a_tenth_matched(estimates[at])
           and shows_swing(kind.swing, race, estimates[at].matched)
           and board.shows_votes(kind.to_come, race.parties, estimates[at].votes)
       }
@@ -95,7 +98,9 @@ fn desk_view(race: Race, found: Outlook, call: StandingCall?) -> Desk {
   // A standing call is flagged exactly when it couldn't be approved afresh.
   claim if call is some(standing) {
     result.call is some(shown)
+      and shown.id == standing.id
       and shown.party == standing.party
+      and shown.basis == standing.basis
       and race.parties.find(standing.party) is some(party)
       and shown.needs_review == not found.supports(party, standing.basis)
   } else {

@@ -23,6 +23,8 @@ pub data Outlook {
 }
 
 pub fn assess(previous: [PreviousPrecinct], precincts: [Precinct], field: Field) -> Outlook {
+  claim result.precincts == precincts.size
+  claim result.precincts_complete == precincts.count(precinct => precinct.is_complete)
   claim result.tally == count.tally(precincts, field.standing)
   claim if result.proposal is some(proposal) and proposal.basis == :count {
     count.leads_by_more_than(result.tally.votes, proposal.party, result.tally.outstanding)
@@ -170,7 +172,7 @@ spec fn is_likely(counted: [Int], estimates: [KindEstimate]?, party: Int) -> Boo
   }
 }
 
-spec fn has_a_tenth_matched(estimate: KindEstimate) -> Bool {
+pub spec fn has_a_tenth_matched(estimate: KindEstimate) -> Bool {
   estimate.matched is some(sample) and 10 * sample.registered >= estimate.registered
 }
 

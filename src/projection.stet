@@ -23,7 +23,8 @@ pub data KindEstimate {
 // Whether the estimates have all that's outstanding in these precincts, once, each under its type.
 pub spec fn are_estimates_for(estimates: [KindEstimate], precincts: [Precinct]) -> Bool {
   estimates.sum(found => found.outstanding) == precincts.sum(precinct => left_to_count(precinct))
-    and every found in estimates { is_estimate_for(found, precincts) }
+    and (every found in estimates { is_estimate_for(found, precincts) })
+    and every kind: Text { estimates.count(found => found.kind == kind) <= 1 }
 }
 
 // Whether it has its own type's totals, and expects only votes that could still come.
@@ -63,6 +64,10 @@ pub fn estimate(areas: [Area], field: Field) -> List<KindEstimate>? {
 
     invariant every found in estimates {
       swing.adds_up(found.matched, swing.compared_areas(areas, found.kind), field)
+    }
+
+    invariant every listed: Text {
+      estimates.count(found => found.kind == listed) <= if _rest.has(listed) { 0 } else { 1 }
     }
 
     invariant every found in estimates { is_estimate_for(found, precincts) }
