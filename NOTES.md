@@ -18,6 +18,11 @@ SPEC.md is a short brief. These are the guesses that the owner should confirm.
    out, as when one party's streets or postal votes are counted first. So it's slow to see a real swing
    that shows only in partial counts. The alternative is to take the counted part as typical. A call is
    proposed only if the lead holds whether or not the rest makes up the difference.
+6. **Should a setup name the version that it replaces, as a correction does?** It doesn't, and the last
+   one wins. So a researcher who sends an old copy undoes a colleague's correction without warning, and
+   a register that shrinks that way can label a lead unbeatable. Every client would have to send one.
+7. **Should a complete return with no votes need confirming?** It doesn't. One that's entered by mistake
+   takes all of the precinct's voters out of what's outstanding, and so can label a lead unbeatable.
 
 ## Rules that must always hold
 1. Swing compares the same ground in both elections.
@@ -28,12 +33,14 @@ SPEC.md is a short brief. These are the guesses that the owner should confirm.
 5. Presenters see only counted votes and approved calls.
 6. A race is called only by an editor, for one party at a time, and never for one that can no longer
    win.
+7. Once an account has been issued a new token, no write is saved by its old one.
 
 ## Other rules
 - Each race has its own precincts, returns and call. Every account works on all races.
 - The admin manages accounts, and otherwise sees only what a presenter does. A role can't be changed.
-  To shut someone out, issue their account a new token and don't hand it over. Once that's answered,
-  a write of theirs that's still under way gets 401.
+  To shut someone out, issue their account a new token and don't hand it over. The admin can use
+  any token that they issue, so they're trusted with every role. `ADMIN_TOKEN` ends only when the
+  setting is changed.
 - A return has the precinct's totals so far, and must name every standing party and no other. In a
   previous result, a party that's left out had no votes. Spoiled ballots aren't recorded.
 - A return with more votes than registered voters gets 422. If the register is wrong, a researcher
@@ -49,8 +56,8 @@ SPEC.md is a short brief. These are the guesses that the owner should confirm.
   names are compared exactly, so "Rural" and "rural" are two types.
 - Shares are rounded to two places, and swing is the difference of the rounded shares.
 - An area whose precincts are of several types counts in the overall swing, and in no type's.
-- New ground is projected to vote as its type's matched areas have. No party is projected below zero,
-  and a former party's votes go to the others in proportion.
+- New ground is projected to vote as its type's matched areas have, whatever part of it is counted.
+  No party is projected below zero, and a former party's votes go to the others in proportion.
 - A tie for first place has no leader, and a tied final count is never proposed as a call.
 - An approval gets 409 `not_proposed` unless the desk proposes that party at that moment, and 409
   `already_called` while another call stands. An unbeatable lead may be approved on either basis.
