@@ -117,10 +117,10 @@ data Newsroom {
   presenter: TestClient,
 }
 
-// Lakeshire is race 1.
-fn open_newsroom() -> Newsroom {
+// The setup is loaded as race 1.
+fn open_newsroom(setup: Str = lakeshire) -> Newsroom {
   researcher = hire(:researcher)
-  expect researcher.post("/races", lakeshire).int_at("id") == 1
+  expect researcher.post("/races", setup).int_at("id") == 1
   Newsroom { researcher, clerk: hire(:clerk), editor: hire(:editor), presenter: hire(:presenter) }
 }
 
@@ -599,6 +599,50 @@ test "a read during a change of boundaries shows one setup or the other, and nev
 
     expect room.researcher.put("/races/1/setup", redrawn_lakeshire()).status() == 204
     expect reader.get(path).body == after
+  })
+}
+
+// ## Old copies of a setup
+
+// B is Blue's stronghold, and really has 1,000 voters.
+const twoshire: Str = """
+  \{"name": "Twoshire", "parties": ["Amber", "Blue"],
+   "precincts": [
+     \{"code": "A", "type": "town", "registered": 500},
+     \{"code": "B", "type": "town", "registered": 100}],
+   "previous_results": [
+     \{"code": "A", "votes": \{"Amber": 250, "Blue": 100}},
+     \{"code": "B", "votes": \{"Amber": 10, "Blue": 60}}]}
+  """
+
+// Corrects B's register in a copy of the setup, and returns what was sent. Then A reports.
+fn correct_b_and_count_a(room: Newsroom) -> Text {
+  first = room.researcher.get("/races/1/setup").body
+  corrected = first.replace(`"registered":100`, `"registered":1000`)
+  expect room.researcher.put("/races/1/setup", corrected).status() == 204
+  expect enter(room.clerk, "A", 250, 100).status() == 200
+  corrected
+}
+
+fn expect_b_outstanding(editor: TestClient) {
+  desk = editor.get("/races/1/desk")
+  expect desk.json_at("lead") == `{"party":"Amber","margin":150,"is_unbeatable":false}`
+  expect desk.int_at("max_outstanding") == 1000
+  expect desk.json_at("proposed_call") == `{"party":"Blue","basis":"projection"}`
+}
+
+fn is_stale(reply: Reply) -> Bool { reply.status() == 409 and reply.text_at("code") == "stale" }
+
+test "an old copy of a setup can't undo a corrected register" {
+  with_server(() => {
+    room = open_newsroom(twoshire)
+    first = room.researcher.get("/races/1/setup")
+    _ = correct_b_and_count_a(room)
+    expect_b_outstanding(room.editor)
+
+    reply = room.researcher.put("/races/1/setup", first.body)
+    expect_b_outstanding(room.editor)
+    expect is_stale(reply)
   })
 }
 
