@@ -163,5 +163,9 @@ pub Migrations is db.Schema {
         """,
     ),
     db_rules.on_delete("call_is_never_deleted", "race_call", "false"),
+
+    // A race's revision is that of its whole setup.
+    db.step("add_race_revision", "alter table race add column revision bigint not null default 1"),
+    db_rules.on_update("setup_revision_follows_on", "race", "new.revision = old.revision + 1"),
   ]
 }

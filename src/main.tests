@@ -485,12 +485,61 @@ fn retract_call(account_id: Int) -> sql.Statement {
 
 // ## Mending a setup
 
+fn setup_revision(researcher: TestClient, id: Int = 1) -> Int {
+  researcher.get("/races/{id}/setup").int_at("revision")
+}
+
+// Adds a revision to a setup that names none.
+fn with_revision(setup: Str, revision: Int) -> Text { "\{\"revision\":{revision},{setup[1..]}" }
+
+// Replaces a setup, as someone would who had just read it.
+fn mend(researcher: TestClient, setup: Str, id: Int = 1) -> Reply {
+  researcher.put("/races/{id}/setup", with_revision(setup, setup_revision(researcher, id)))
+}
+
+test "a setup's revision starts at 1, and only a change of that setup moves it" {
+  with_server(() => {
+    room = open_newsroom()
+    count_the_city(room.clerk)
+    call = approve(room.editor, "Blue", "count").int_at("id")
+    expect room.editor.delete("/races/1/calls/{call}").status() == 204
+    expect setup_revision(room.researcher) == 1
+
+    edited = room.researcher.get("/races/1/setup").body.replace("1000", "999")
+    expect room.researcher.put("/races/1/setup", edited).status() == 204
+    expect room.researcher.post("/races", with_revision(lakeshire, 7)).int_at("id") == 2
+    expect setup_revision(room.researcher, 1) == 2 and setup_revision(room.researcher, 2) == 1
+  })
+}
+
+test "a race that was stored without a revision has revision 1" {
+  old_race: Sql = """
+    insert into race (name, parties) values ('Oldshire', array['Amber', 'Blue']);
+    insert into precinct values (1, 'A', 'town', 500);
+    insert into previous_result values (1, 'A', array[250, 100])
+    """
+  test_db.run(main, database.Migrations.steps[..18], inserts: [old_race], () => {
+    expect setup_revision(hire(:researcher)) == 1
+  })
+}
+
+test "the database itself has each change of a race add 1 to its revision" {
+  with_server(() => {
+    _ = open_newsroom()
+    follows_on: Text? = "setup_revision_follows_on"
+    expect broken_rule(["update race set name = 'Lakeside'"]) == follows_on
+    expect broken_rule(["update race set name = 'Lakeside', revision = 3"]) == follows_on
+    expect broken_rule(["update race set name = 'Lakeside', revision = 2"]) is none
+    expect broken_rule(["update race set revision = 1"]) == follows_on
+  })
+}
+
 test "a corrected register keeps the returns, and can end an unbeatable lead" {
   with_server(() => {
     room = open_newsroom()
     count_the_city(room.clerk)
     larger = lakeshire.replace(`"registered": 200`, `"registered": 201`)
-    expect room.researcher.put("/races/1/setup", larger).status() == 204
+    expect mend(room.researcher, larger).status() == 204
 
     desk = room.editor.get("/races/1/desk")
     expect desk.int_at("max_outstanding") == 402
@@ -508,7 +557,7 @@ test "a boundary change that's found late takes its precincts out of the swing u
     redrawn = lakeshire
       .replace(`"R2", "type"`, `"R3", "type"`)
       .replace(`[{"from"`, `[{"from": ["R1", "R2"], "to": ["R1", "R3"]}, {"from"`)
-    expect room.researcher.put("/races/1/setup", redrawn).status() == 204
+    expect mend(room.researcher, redrawn).status() == 204
     expect room.editor.get("/races/1/desk").json_at("swing") == "null"
     expect enter(room.clerk, "R2", 70, 30).status() == 404
 
@@ -521,7 +570,7 @@ test "a setup can't contradict the returns" {
   with_server(() => {
     room = open_newsroom()
     swapped = lakeshire.replace(`["Amber", "Blue"]`, `["Blue", "Amber"]`)
-    expect room.researcher.put("/races/1/setup", swapped).status() == 204
+    expect mend(room.researcher, swapped).status() == 204
     _ = enter(room.clerk, "U1", 400, 500)
     expect room.presenter.get("/races/1/board").int_at("counted.0.votes") == 500
 
@@ -531,23 +580,23 @@ test "a setup can't contradict the returns" {
       (swapped.replace("1000", "899"), "precincts[2].registered"),
       (swapped.replace("U1", "U9"), "precincts.U1"),
     ] {
-      reply = room.researcher.put("/races/1/setup", wrong)
+      reply = mend(room.researcher, wrong)
       expect reply.status() == 409 and reply.text_at("field") == field
     }
 
     expect room.researcher.get("/races/1/setup").body == before
-    expect room.researcher.put("/races/1/setup", swapped.replace("1000", "900")).status() == 204
+    expect mend(room.researcher, swapped.replace("1000", "900")).status() == 204
   })
 }
 
 test "the database itself keeps a return's votes with their parties" {
   with_server(() => {
     clerk = open_newsroom().clerk
-    expect broken_rule(["update race set parties = array['Blue', 'Amber']"]) is none
+    expect broken_rule(["update race set revision = 2, parties = array['Blue', 'Amber']"]) is none
     _ = enter(clerk, "R1", 70, 30)
-    expect broken_rule(["update race set parties = array['Amber', 'Blue']"])
+    expect broken_rule(["update race set revision = 3, parties = array['Amber', 'Blue']"])
       == "parties_fixed_by_a_return"
-    expect broken_rule(["update race set name = 'Lakeside'"]) is none
+    expect broken_rule(["update race set revision = 3, name = 'Lakeside'"]) is none
   })
 }
 
@@ -556,7 +605,8 @@ test "a return and a smaller register that race can't both be saved" {
     (room, researcher_at) = (open_newsroom(), each(0, 1))
     statuses = tasks.map_index(2, at => {
       if at != researcher_at { return enter(room.clerk, "U1", 400, 500).status() }
-      room.researcher.put("/races/1/setup", lakeshire.replace("1000", "800")).status()
+      room.researcher.put("/races/1/setup", with_revision(lakeshire.replace("1000", "800"), 1))
+        .status()
     })
 
     expect statuses.sorted() == [200, 409] or statuses.sorted() == [204, 422]
@@ -578,9 +628,12 @@ test "a read during a change of boundaries shows one setup or the other, and nev
     count_the_city(room.clerk)
     _ = enter(room.clerk, "R1", 70, 30)
     (reader, path) = each((room.editor, "/races/1/desk"), (room.researcher, "/races/1/setup"))
-    expect room.researcher.put("/races/1/setup", redrawn_lakeshire()).status() == 204
-    after = reader.get(path).body
-    expect room.researcher.put("/races/1/setup", lakeshire).status() == 204
+    expect mend(room.researcher, redrawn_lakeshire()).status() == 204
+
+    // It's revision 4 when it's saved again, below.
+    after = reader.get(path).body.replace(`"revision":2`, `"revision":4`)
+    redrawn = with_revision(redrawn_lakeshire(), 3)
+    expect mend(room.researcher, lakeshire).status() == 204
     before = reader.get(path).body
     expect before != after
 
@@ -589,7 +642,7 @@ test "a read during a change of boundaries shows one setup or the other, and nev
     simulate(only: [:slow], () => {
       _ = tasks.map_index(2, at => {
         if at == 0 {
-          expect room.researcher.put("/races/1/setup", redrawn_lakeshire()).status() is 204 | 503
+          expect room.researcher.put("/races/1/setup", redrawn).status() is 204 | 503
         } else {
           reply = reader.get(path)
           expect reply.status() == 503 or reply.body == before or reply.body == after
@@ -597,7 +650,10 @@ test "a read during a change of boundaries shows one setup or the other, and nev
       })
     })
 
-    expect room.researcher.put("/races/1/setup", redrawn_lakeshire()).status() == 204
+    if setup_revision(room.researcher) == 3 {
+      expect room.researcher.put("/races/1/setup", redrawn).status() == 204
+    }
+
     expect reader.get(path).body == after
   })
 }
@@ -677,7 +733,7 @@ test "a night in one race changes nothing in others that have the same precincts
       .replace("Lakeshire", "Lakeside")
       .replace("U2b", "U2c")
       .replace("1000", "500")
-    expect room.researcher.put("/races/2/setup", mended).status() == 204
+    expect mend(room.researcher, mended, 2).status() == 204
     call = room.editor.post("/races/2/calls", `{"party": "Blue", "basis": "count"}`).int_at("id")
     called = read_race(room, 2)
 
@@ -687,7 +743,7 @@ test "a night in one race changes nothing in others that have the same precincts
       // Nor do race 2's call, returns and register decide what can be done here.
       expect room.editor.delete("/races/{id}/calls/{call}").status() == 404
       swapped = lakeshire.replace(`["Amber", "Blue"]`, `["Blue", "Amber"]`)
-      expect room.researcher.put("/races/{id}/setup", swapped).status() == 204
+      expect mend(room.researcher, swapped, id).status() == 204
       first = room.clerk.put("/races/{id}/precincts/U1/return", entry.replace("500", "900"))
       expect first.int_at("revision") == 1
     }
@@ -726,7 +782,7 @@ test "no write that's under way is saved once its token has ended" {
     entry = `{"votes": {"Amber": 70, "Blue": 30}, "is_complete": true}`
     writes: List<(TestClient, Int, Str, Str, Str)> = [
       (room.researcher, 2, "POST", "/races", lakeshire),
-      (room.researcher, 2, "PUT", "/races/1/setup", lakeshire),
+      (room.researcher, 2, "PUT", "/races/1/setup", with_revision(redrawn_lakeshire(), 1)),
       (room.clerk, 3, "PUT", "/races/1/precincts/R1/return", entry),
       (room.editor, 4, "POST", "/races/1/calls", `{"party": "Blue", "basis": "count"}`),
       (room.editor, 4, "DELETE", "/races/1/calls/1", `{}`),
@@ -862,7 +918,7 @@ fn Model.play(edit self, room: Newsroom, action: Action) {
     :redraw(is_redrawn) => {
       @is_redrawn = is_redrawn
       setup = if is_redrawn { redrawn_lakeshire() } else { copy lakeshire }
-      expect room.researcher.put("/races/1/setup", setup).status() == 204
+      expect mend(room.researcher, setup).status() == 204
     }
     :call(is_blue) => {
       party: Text = if is_blue { "Blue" } else { "Amber" }
@@ -1014,7 +1070,7 @@ test "a write that's ready to work changes its own tables for its own role, and 
       (:clerk, "PUT", "/races/1/precincts/R1/return", correction, returns),
       (:editor, "POST", "/races/1/calls", `{"party": "Blue", "basis": "count"}`, ["race_call"]),
       (:editor, "DELETE", "/races/1/calls/1", "", ["race_call"]),
-      (:researcher, "PUT", "/races/1/setup", mended, ground),
+      (:researcher, "PUT", "/races/1/setup", with_revision(mended, 1), ground),
       (:researcher, "POST", "/races", lakeshire, ground),
     ]
 
@@ -1044,12 +1100,12 @@ test "the board is the same, whatever the desk projects" {
     (board, desk) = (room.presenter.get("/races/1/board"), room.editor.get("/races/1/desk"))
 
     other_past = lakeshire.replace(`"Amber": 200, "Blue": 250`, `"Amber": 450, "Blue": 0`)
-    expect room.researcher.put("/races/1/setup", other_past).status() == 204
+    expect mend(room.researcher, other_past).status() == 204
     expect room.editor.get("/races/1/desk").json_at("proposed_call")
       != desk.json_at("proposed_call")
     expect room.presenter.get("/races/1/board").body == board.body
 
-    _ = room.researcher.put("/races/1/setup", lakeshire)
+    _ = mend(room.researcher, lakeshire)
     _ = approve(room.editor, "Blue", "projection")
     called = room.presenter.get("/races/1/board")
     call =
@@ -1084,7 +1140,7 @@ fn eventful_night(room: Newsroom, is_called: Bool) -> Reply {
     .replace("Green", "Gray")
     .replace(`[{"from"`, `[{"from": ["R1", "R2"], "to": ["R1", "R2"]}, {"from"`)
     .replace(`"rural", "registered": 200`, `"remote", "registered": 9000`)
-  reply = room.researcher.put("/races/1/setup", mended)
+  reply = mend(room.researcher, mended)
   expect room.editor.get("/races/1/desk").json_at("proposed_call") == "null"
   reply
 }
@@ -1116,8 +1172,8 @@ fn set_up_team(name: Str) -> Customer {
     .replace("Lakeshire", name)
     .replace(`["Green"]`, `["Green", "Gray"]`)
     .replace(`[{"from"`, `[{"from": ["R1", "R2"], "to": ["R1", "R2"]}, {"from"`)
-  race = "/races/{researcher.post("/races", setup).int_at("id")}"
-  _ = researcher.put("{race}/setup", setup)
+  race = "/races/{researcher.post("/races", with_revision(setup, 1)).int_at("id")}"
+  _ = researcher.put("{race}/setup", with_revision(setup, 1))
   for (code, blue) in [("U1", 900), ("U2a", 400)] {
     _ = clerk.put(
       "{race}/precincts/{code}/return",

@@ -26,7 +26,14 @@ pub fn add_routes(edit router: http.Router<Bearer>) {
   router.with(whole_race, group => group.query("GET /races/:id/setup", show_setup))
 }
 
-pub data Race { id: Int, name: Name, parties: List<Name>, former_parties: List<Name> }
+pub data Race {
+  id: Int,
+  revision: Int,  // Each change of the setup adds 1.
+  name: Name,
+  parties: List<Name>,
+  former_parties: List<Name>,
+}
+
 pub Race is Row
 
 // The parties of both elections. Those that are standing now come first.
@@ -84,7 +91,8 @@ fn replace_setup(researcher: Researcher, edit tx: Tx, id: Int, new: Setup) {
   check_against_returns(edit tx, find(edit tx, id), new)
   tx.must_change("""
     update {access.races_to_load(researcher)}
-    set name = {new.name}, parties = {new.parties}::text[], former_parties = {new.former_parties}::text[]
+    set revision = revision + 1, name = {new.name},
+      parties = {new.parties}::text[], former_parties = {new.former_parties}::text[]
     where id = {id}
     """)
 
@@ -227,6 +235,7 @@ fn show_setup(researcher: Researcher, edit tx: Tx, id: Int) -> Setup {
   })
 
   Setup {
+    revision: race.revision,
     name: race.name,
     parties: race.parties,
     former_parties: race.former_parties,

@@ -25,6 +25,7 @@ pub data PreviousResult { code: Code, votes: Map<Name, Votes> }
 pub PreviousResult is Json
 
 pub data Setup {
+  revision: Int? = none,  // The revision that this copy was read at. A new race ignores it.
   name: Name,
   parties: List<Name>,
   former_parties: List<Name> = [],  // These stood last time, and aren't standing now.

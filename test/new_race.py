@@ -57,7 +57,7 @@ def seconds(token, method, path, body=None):
 def time_routes(race, precincts, registered):
     """Each route that touches a race's precincts or returns."""
     path = f"/races/{race}"
-    mended = setup(precincts, registered)
+    mended = {**setup(precincts, registered), "revision": 1}
     entry = {"votes": {"Amber": 90, "Blue": 10}, "is_complete": True}
     return {
         "board": seconds(editor, "GET", f"{path}/board"),
