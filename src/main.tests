@@ -650,10 +650,7 @@ test "a read during a change of boundaries shows one setup or the other, and nev
       })
     })
 
-    if setup_revision(room.researcher) == 3 {
-      expect room.researcher.put("/races/1/setup", redrawn).status() == 204
-    }
-
+    expect room.researcher.put("/races/1/setup", redrawn).status() == 204
     expect reader.get(path).body == after
   })
 }
@@ -699,6 +696,84 @@ test "an old copy of a setup can't undo a corrected register" {
     reply = room.researcher.put("/races/1/setup", first.body)
     expect_b_outstanding(room.editor)
     expect is_stale(reply)
+  })
+}
+
+// A race that has been redrawn, and so is at revision 2.
+fn open_redrawn_newsroom() -> Newsroom {
+  room = open_newsroom()
+  expect mend(room.researcher, redrawn_lakeshire()).status() == 204
+  room
+}
+
+fn swap_texts(text: Str, one: Str, other: Str) -> Text {
+  text.replace(one, "\0").replace(other, one).replace("\0", other)
+}
+
+test "a setup that would read back the same changes nothing, whatever revision it names" {
+  with_server(() => {
+    researcher = open_redrawn_newsroom().researcher
+    current = redrawn_lakeshire()
+    reworded: List<Text> = [
+      swap_texts(current, `"R1", "type"`, `"R2", "type"`),
+      swap_texts(
+        current,
+        `"R1", "votes": {"Amber": 75, "Blue": 25}`,
+        `"R2", "votes": {"Amber": 65, "Blue": 35}`,
+      ),
+      current.replace(`"Amber": 75, "Blue": 25`, `"Blue": 25, "Amber": 75`),
+      current.replace(`"Amber": 75`, `"Gray": 0, "Amber": 75`),
+      current.replace(`"from": ["R1", "R2"]`, `"from": ["R2", "R1"]`),
+      current.replace(`["U2a", "U2b"]`, `["U2b", "U2a"]`),
+    ]
+
+    expect not reworded.has(current)
+    changed = tables_changed_by(
+      () => for same in reworded + [current] {
+        expect researcher.put("/races/1/setup", same).status() == 204
+        for revision in -1..=3 {
+          expect researcher.put("/races/1/setup", with_revision(same, revision)).status() == 204
+        }
+      }
+    )
+
+    expect changed.is_empty()
+  })
+}
+
+test "a change to any one part of a setup is saved" {
+  with_server(() => {
+    researcher = open_redrawn_newsroom().researcher
+    current = redrawn_lakeshire()
+    edited = each(
+      current.replace("Lakeshire", "lakeshire"),
+      current.replace(`["Amber", "Blue"]`, `["Blue", "Amber"]`),
+      current.replace("Amber", "Ochre"),
+      current.replace("Gray", "Grey"),
+      current.replace("U2b", "U2c"),
+      current.replace(`"U2"`, `"U9"`),
+      current.replace("rural", "Rural"),
+      current.replace("1000", "999"),
+      current.replace(`"Amber": 75`, `"Gray": 1, "Amber": 75`),
+      current.replace(`"to": ["R1", "R2"]`, `"to": ["R1"]`).replace(`["U2a"`, `["R2", "U2a"`),
+      current.replace(`"from": ["R1", "R2"]`, `"from": ["R1"]`).replace(`["U2"]`, `["R2", "U2"]`),
+      swap_texts(current, `["R1", "R2"], "to": ["R1", "R2"]`, `["U2"], "to": ["U2a", "U2b"]`),
+    )
+
+    expect researcher.put("/races/1/setup", with_revision(edited, 2)).status() == 204
+    expect researcher.post("/races", edited).int_at("id") == 2
+    expect researcher.get("/races/1/setup").body
+      == researcher.get("/races/2/setup").body.replace(`"revision":1`, `"revision":3`)
+  })
+}
+
+test "a replacement is saved once, even if its reply is lost and it's sent again" {
+  with_server(() => {
+    researcher = open_newsroom().researcher
+    redrawn = with_revision(redrawn_lakeshire(), 1)
+    _ = simulate(only: [:lost_reply], () => researcher.put("/races/1/setup", redrawn))
+    expect researcher.put("/races/1/setup", redrawn).status() == 204
+    expect setup_revision(researcher) == 2
   })
 }
 

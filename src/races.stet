@@ -88,7 +88,12 @@ fn replace_setup(researcher: Researcher, edit tx: Tx, id: Int, new: Setup) {
 
   changed = new.validate()
   lock = access.lock_race(researcher.by, edit tx, id)
-  check_against_returns(edit tx, find(edit tx, id), new)
+  current = find(edit tx, id)
+
+  // A retry has nothing to change, whatever revision it names.
+  if is_already_saved(researcher, edit tx, current, new, changed) { return }
+
+  check_against_returns(edit tx, current, new)
   tx.must_change("""
     update {access.races_to_load(researcher)}
     set revision = revision + 1, name = {new.name},
@@ -97,6 +102,25 @@ fn replace_setup(researcher: Researcher, edit tx: Tx, id: Int, new: Setup) {
     """)
 
   save_ground(researcher, lock, edit tx, id, new, changed)
+}
+
+// Whether `new` would read back just as the race's setup does. It compares rows, since they leave
+// out what a read doesn't show, such as the order that the precincts were sent in.
+fn is_already_saved(
+  researcher: Researcher,
+  edit tx: Tx,
+  race: Race,
+  new: Setup,
+  changed: Changed,
+) -> Bool {
+  proved require setup.is_placed(changed, new)
+
+  new.name == race.name
+    and new.parties == race.parties
+    and new.former_parties == race.former_parties
+    and Set.of(precinct_rows(race.id, new, changed)) == Set.of(saved_precincts(edit tx, race.id))
+    and Set.of(previous_rows(race.id, new, changed))
+      == Set.of(saved_previous(researcher, edit tx, race.id))
 }
 
 data Returned is Row { code: Text, votes: List<Votes> }
@@ -219,13 +243,20 @@ pub fn previous_precincts(editor: Editor, edit tx: Tx, race: Race) -> List<Previ
   })
 }
 
-fn show_setup(researcher: Researcher, edit tx: Tx, id: Int) -> Setup {
-  race = find(edit tx, id)
-  precincts =
-    tx.all<PrecinctRow>("select * from {access.precincts()} where race_id = {id} order by code")
-  previous = tx.all<PreviousRow>(
+fn saved_precincts(edit tx: Tx, id: Int) -> List<PrecinctRow> {
+  tx.all<PrecinctRow>("select * from {access.precincts()} where race_id = {id} order by code")
+}
+
+fn saved_previous(researcher: Researcher, edit tx: Tx, id: Int) -> List<PreviousRow> {
+  tx.all<PreviousRow>(
     "select * from {access.previous_results_to_check(researcher)} where race_id = {id} order by code"
   )
+}
+
+fn show_setup(researcher: Researcher, edit tx: Tx, id: Int) -> Setup {
+  race = find(edit tx, id)
+  precincts = saved_precincts(edit tx, id)
+  previous = saved_previous(researcher, edit tx, id)
 
   all_parties = race.all_parties()
   previous_results = previous.map(found => {
