@@ -22,6 +22,12 @@ import ./races
 claim never uses access.calls_to_decide except [calls.save_call, calls.retract]
 claim never uses calls.save_call except [calls.approve]
 
+// Nor can one change a setup without the checks in `replace_setup`.
+claim never uses access.races_to_load except [races.add_race, races.replace_setup]
+claim never uses access.precincts_to_load except [races.save_ground]
+claim never uses access.previous_results_to_load except [races.save_ground]
+claim never uses races.save_ground except [races.add_race, races.replace_setup]
+
 fn add_routes(edit router: http.Router<Bearer>) {
   accounts.add_routes(edit router)
   races.add_routes(edit router)

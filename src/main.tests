@@ -699,6 +699,25 @@ test "an old copy of a setup can't undo a corrected register" {
   })
 }
 
+test "when researchers change one revision at once, only one of their setups is saved" {
+  with_server(() => {
+    researchers = [open_newsroom(twoshire).researcher, hire(:researcher), hire(:researcher)]
+    for revision in 1..=2 {
+      original = researchers[0].get("/races/1/setup").body
+      replies = tasks.map_index(3, at => {
+        researchers[at].put("/races/1/setup", original.replace("Twoshire", "Twoshire {at}"))
+      })
+
+      expect replies.count(reply => is_stale(reply)) == 2
+      winner = replies.find_where(reply => reply.status() == 204) else panic("one is saved")
+      expect researchers[0].get("/races/1/setup").body
+        == original
+          .replace("Twoshire", "Twoshire {winner}")
+          .replace("\"revision\":{revision}", "\"revision\":{revision + 1}")
+    }
+  })
+}
+
 // A race that has been redrawn, and so is at revision 2.
 fn open_redrawn_newsroom() -> Newsroom {
   room = open_newsroom()
@@ -910,10 +929,13 @@ table Sheet | amber: Int | blue: Int {
   blue_win  | 50         | 450
 }
 
+type SmallRevision = Int where 0 <= it <= 4
+
 type Action =
   | send(place: Place, sheet: Sheet, is_complete: Bool)
   | send_stale(place: Place, sheet: Sheet)
   | redraw(is_redrawn: Bool)
+  | redraw_copy(is_redrawn: Bool, revision: SmallRevision?)
   | call(is_blue: Bool)
   | retract
   | crash
@@ -923,7 +945,13 @@ type Actions = List<Action> where it.size <= 16
 data Sent { place: Place, sheet: Sheet, is_complete: Bool }
 
 // `log` has every return that was saved, oldest first.
-data Model { log: List<Sent> = [], is_redrawn: Bool = false, calls: Int = 0, called: Text? = none }
+data Model {
+  log: List<Sent> = [],
+  is_redrawn: Bool = false,
+  setup_revision: Int = 1,
+  calls: Int = 0,
+  called: Text? = none,
+}
 
 fn Model.revisions(self, place: Place) -> Int { @log.count(sent => sent.place == place) }
 
@@ -983,6 +1011,21 @@ fn Model.send(edit self, clerk: TestClient, sent: Sent, replaces: Int) {
   expect log.int_at("items.size") == @revisions(place)
 }
 
+fn Model.redraw(edit self, researcher: TestClient, is_redrawn: Bool, revision: Int?) {
+  var setup = if is_redrawn { redrawn_lakeshire() } else { copy lakeshire }
+  if revision is some(named) { setup = with_revision(setup, named) }
+  reply = researcher.put("/races/1/setup", setup)
+  if is_redrawn == @is_redrawn {
+    expect reply.status() == 204
+  } else if revision != @setup_revision {
+    expect is_stale(reply)
+  } else {
+    expect reply.status() == 204
+    @is_redrawn = is_redrawn
+    @setup_revision += 1
+  }
+}
+
 // Does it on the server too, and checks the reply.
 fn Model.play(edit self, room: Newsroom, action: Action) {
   match action {
@@ -990,11 +1033,8 @@ fn Model.play(edit self, room: Newsroom, action: Action) {
       @send(room.clerk, Sent { place, sheet, is_complete }, @revisions(place))
     :send_stale(place, sheet) =>
       @send(room.clerk, Sent { place, sheet, is_complete: true }, (@revisions(place) - 1).abs())
-    :redraw(is_redrawn) => {
-      @is_redrawn = is_redrawn
-      setup = if is_redrawn { redrawn_lakeshire() } else { copy lakeshire }
-      expect mend(room.researcher, setup).status() == 204
-    }
+    :redraw(is_redrawn) => @redraw(room.researcher, is_redrawn, @setup_revision)
+    :redraw_copy(is_redrawn, revision) => @redraw(room.researcher, is_redrawn, revision)
     :call(is_blue) => {
       party: Text = if is_blue { "Blue" } else { "Amber" }
       is_allowed = @called is none and @is_unbeatable(party)
@@ -1022,6 +1062,10 @@ fn percent_of(part: Int, total: Int) -> Text {
 }
 
 fn Model.check(self, room: Newsroom) {
+  setup = room.researcher.get("/races/1/setup")
+  expect setup.int_at("revision") == @setup_revision
+  expect setup.int_at("boundary_changes.size") == if @is_redrawn { 2 } else { 1 }
+
   (board, desk) = (room.presenter.get("/races/1/board"), room.editor.get("/races/1/desk"))
   (amber, blue) = (@amber(Place.all), @blue(Place.all))
   expect board.int_at("counted.0.votes") == amber and board.int_at("counted.1.votes") == blue

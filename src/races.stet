@@ -86,6 +86,15 @@ fn replace_setup(researcher: Researcher, edit tx: Tx, id: Int, new: Setup) {
       and check_against_returns(_, race, saved) returned _
   }
 
+  // Only a copy of the current setup changes the race or its ground.
+  claim before access.races_to_load(_) {
+    last find(_, id) returned race and new.revision == race.revision
+  }
+
+  claim before save_ground(_, _, _, _, saved, _) {
+    last find(_, id) returned race and saved.revision == race.revision
+  }
+
   changed = new.validate()
   lock = access.lock_race(researcher.by, edit tx, id)
   current = find(edit tx, id)
