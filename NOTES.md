@@ -18,10 +18,7 @@ SPEC.md is a short brief. These are the guesses that the owner should confirm.
    out, as when one party's streets or postal votes are counted first. So it's slow to see a real swing
    that shows only in partial counts. The alternative is to take the counted part as typical. A call is
    proposed only if the lead holds whether or not the rest makes up the difference.
-6. **Should a setup name the version that it replaces, as a correction does?** It doesn't, and the last
-   one wins. So a researcher who sends an old copy undoes a colleague's correction without warning, and
-   a register that shrinks that way can label a lead unbeatable. Every client would have to send one.
-7. **Should a complete return with no votes need confirming?** It doesn't. One that's entered by mistake
+6. **Should a complete return with no votes need confirming?** It doesn't. One that's entered by mistake
    takes all of the precinct's voters out of what's outstanding, and so can label a lead unbeatable.
 
 ## Rules that must always hold
@@ -34,6 +31,9 @@ SPEC.md is a short brief. These are the guesses that the owner should confirm.
 6. A race is called only by an editor, for one party at a time, and never for one that can no longer
    win.
 7. Once an account has been issued a new token, no write is saved by its old one.
+8. A setup is changed only by a request that names its current revision, even when researchers send
+   theirs at once.
+9. A refused setup or return changes nothing that anyone can read.
 
 ## Other rules
 - Each race has its own precincts, returns and call. Every account works on all races.
@@ -50,8 +50,12 @@ SPEC.md is a short brief. These are the guesses that the owner should confirm.
 - A return with `is_complete: false` is counted and shown, but is left out of the swing. To withdraw
   a return, correct it to all zeros and not complete.
 - Once a race has a return, its list of parties is fixed. A new setup can't drop a precinct that has
-  ever had a return, or put its register below its votes (409 `contradicts_returns`). Otherwise the
-  last setup to be sent wins.
+  ever had a return, or put its register below its votes (409 `contradicts_returns`).
+- An invalid setup is refused first, and `stale` comes before `contradicts_returns`.
+- A setup reads back with its precincts, its previous results and each boundary change's codes in order
+  of code, and without a previous result's zeros. So changing only those things changes nothing. The
+  order of the parties, and of the boundary changes, does count.
+- A race that was stored before setups had revisions starts at revision 1.
 - A precinct's code is 1 to 40 ASCII letters, digits, dashes or underscores. Codes, types and party
   names are compared exactly, so "Rural" and "rural" are two types.
 - Shares are rounded to two places, and swing is the difference of the rounded shares.

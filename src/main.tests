@@ -690,12 +690,38 @@ test "an old copy of a setup can't undo a corrected register" {
   with_server(() => {
     room = open_newsroom(twoshire)
     first = room.researcher.get("/races/1/setup")
-    _ = correct_b_and_count_a(room)
+    corrected = correct_b_and_count_a(room)
+    expect first.int_at("revision") == 1 and setup_revision(room.researcher) == 2
     expect_b_outstanding(room.editor)
 
-    reply = room.researcher.put("/races/1/setup", first.body)
-    expect_b_outstanding(room.editor)
-    expect is_stale(reply)
+    changed = tables_changed_by(() => {
+      for named in [`"revision":1,`, `"revision":3,`, `"revision":-1,`, `"revision":null,`, ""] {
+        reply = room.researcher.put("/races/1/setup", first.body.replace(`"revision":1,`, named))
+        expect_b_outstanding(room.editor)
+        expect is_stale(reply)
+      }
+
+      expect room.researcher.put("/races/1/setup", corrected).status() == 204
+    })
+
+    expect changed.is_empty()
+  })
+}
+
+test "a setup is refused for being invalid, then for being stale, and then for the returns" {
+  with_server(() => {
+    room = open_newsroom(twoshire)
+    stale = correct_b_and_count_a(room).replace(`"registered":500`, `"registered":300`)
+    changed = tables_changed_by(() => {
+      invalid = stale.replace(`["Amber","Blue"]`, `["Amber"]`)
+      expect room.researcher.put("/races/1/setup", invalid).status() == 422
+      expect is_stale(room.researcher.put("/races/1/setup", stale))
+
+      reply = room.researcher.put("/races/1/setup", stale.replace(`"revision":1`, `"revision":2`))
+      expect reply.status() == 409 and reply.text_at("code") == "contradicts_returns"
+    })
+
+    expect changed.is_empty()
   })
 }
 
@@ -760,7 +786,7 @@ test "a setup that would read back the same changes nothing, whatever revision i
   })
 }
 
-test "a change to any one part of a setup is saved" {
+test "a change to any one part of a setup is saved, but only from the current revision" {
   with_server(() => {
     researcher = open_redrawn_newsroom().researcher
     current = redrawn_lakeshire()
@@ -779,6 +805,7 @@ test "a change to any one part of a setup is saved" {
       swap_texts(current, `["R1", "R2"], "to": ["R1", "R2"]`, `["U2"], "to": ["U2a", "U2b"]`),
     )
 
+    expect is_stale(researcher.put("/races/1/setup", with_revision(edited, 1)))
     expect researcher.put("/races/1/setup", with_revision(edited, 2)).status() == 204
     expect researcher.post("/races", edited).int_at("id") == 2
     expect researcher.get("/races/1/setup").body

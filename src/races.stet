@@ -102,6 +102,14 @@ fn replace_setup(researcher: Researcher, edit tx: Tx, id: Int, new: Setup) {
   // A retry has nothing to change, whatever revision it names.
   if is_already_saved(researcher, edit tx, current, new, changed) { return }
 
+  // Otherwise an old copy could undo a correction.
+  if new.revision != current.revision {
+    fail error.conflict(
+      "read the current setup, edit that, and send it with its `revision`",
+      code: "stale",
+    )
+  }
+
   check_against_returns(edit tx, current, new)
   tx.must_change("""
     update {access.races_to_load(researcher)}

@@ -45,8 +45,15 @@ with server(PORT) as process:
         list(pool.map(lambda code: ok(PORT, clerk, "PUT", f"/races/1/precincts/{code}/return", entry), codes[:RETURNS]))
     print(f"{RETURNS} returns: {time.monotonic() - began:.2f} s")
 
-    timed(researcher, "PUT", "/races/1/setup", setup)
-    assert len(timed(researcher, "GET", "/races/1/setup")["previous_results"]) == PRECINCTS
+    # Only a previous result differs, so all of the setup has to be compared. The second is a retry.
+    results = setup["previous_results"][:-1] + [{"code": codes[-1], "votes": {**previous, "b": 2}}]
+    for _ in range(2):
+        timed(researcher, "PUT", "/races/1/setup", {**setup, "previous_results": results, "revision": 1})
+    status, refusal = call(PORT, researcher, "PUT", "/races/1/setup", {**setup, "revision": 1})
+    assert (status, refusal["code"]) == (409, "stale")
+
+    saved = timed(researcher, "GET", "/races/1/setup")
+    assert (saved["revision"], len(saved["previous_results"])) == (2, PRECINCTS)
     assert len(timed(clerk, "GET", "/races/1/precincts")["items"]) == 1000
     assert timed(editor, "GET", "/races/1/board")["precincts_complete"] == RETURNS
 
