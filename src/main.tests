@@ -823,6 +823,27 @@ test "a replacement is saved once, even if its reply is lost and it's sent again
   })
 }
 
+// ## Returns with no votes
+
+fn needs_confirming(reply: Reply) -> Bool {
+  reply.status() == 422
+    and reply.text_at("code") == "needs_confirming"
+    and reply.text_at("field") == "votes"
+    and reply.text_at("error").contains("confirms_no_votes")
+}
+
+test "an unfilled form can't close a precinct" {
+  with_server(() => {
+    room = open_newsroom(twoshire)
+    _ = correct_b_and_count_a(room)
+
+    reply = enter(room.clerk, "B", 0, 0)
+    expect_b_outstanding(room.editor)
+    expect needs_confirming(reply)
+    expect room.clerk.get("/races/1/precincts/B/returns").int_at("items.size") == 0
+  })
+}
+
 // ## Several races
 
 // The reply of each route that reads one race, including any that's added later.
