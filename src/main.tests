@@ -131,12 +131,14 @@ fn enter(
   blue: Int,
   replaces: Int = 0,
   is_complete: Bool = true,
+  confirms: Bool? = none,
 ) -> Reply {
-  body = json
+  var body = json
     .object()
     .object("votes", json.object().put("Amber", amber).put("Blue", blue))
     .put("is_complete", is_complete)
     .put("replaces", replaces)
+  if confirms is some(given) { body = body.put("confirms_no_votes", given) }
   clerk.put("/races/1/precincts/{code}/return", body.finish())
 }
 
@@ -844,6 +846,30 @@ test "an unfilled form can't close a precinct" {
   })
 }
 
+test "a return needs confirming exactly if it's complete and empty, and the precinct has voters" {
+  (registered, amber, blue) = each((0, 0, 0), (1, 0, 0), (1000, 0, 0), (1000, 1, 0), (1000, 0, 1))
+  (is_complete, replaces) = (each(false, true), each(0, 1))
+  confirms: Bool? = each(none, some(false), some(true))
+  with_server(() => {
+    clerk = open_newsroom(twoshire.replace("500", "{registered}")).clerk
+    if replaces == 1 {
+      expect enter(clerk, "A", registered, 0, 0, not is_complete).status() == 200
+    }
+
+    is_refused = is_complete and amber + blue == 0 and registered > 0 and confirms != true
+    changed = tables_changed_by(() => {
+      reply = enter(clerk, "A", amber, blue, replaces, is_complete, confirms)
+      expect if is_refused {
+        needs_confirming(reply)
+      } else {
+        reply.int_at("revision") == replaces + 1
+      }
+    })
+
+    expect changed.is_empty() == is_refused
+  })
+}
+
 // ## Several races
 
 // The reply of each route that reads one race, including any that's added later.
@@ -980,8 +1006,8 @@ table Sheet | amber: Int | blue: Int {
 type SmallRevision = Int where 0 <= it <= 4
 
 type Action =
-  | send(place: Place, sheet: Sheet, is_complete: Bool)
-  | send_stale(place: Place, sheet: Sheet)
+  | send(place: Place, sheet: Sheet, is_complete: Bool, confirms: Bool)
+  | send_stale(place: Place, sheet: Sheet, confirms: Bool)
   | redraw(is_redrawn: Bool)
   | redraw_copy(is_redrawn: Bool, revision: SmallRevision?)
   | call(is_blue: Bool)
@@ -1041,15 +1067,17 @@ fn Model.matched_ground(self) -> List<Ground> {
   })
 }
 
-fn Model.send(edit self, clerk: TestClient, sent: Sent, replaces: Int) {
+fn Model.send(edit self, clerk: TestClient, sent: Sent, replaces: Int, confirms: Bool) {
   Sent { place, sheet, is_complete } = sent
-  reply = enter(clerk, place.code, sheet.amber, sheet.blue, replaces, is_complete)
+  reply = enter(clerk, place.code, sheet.amber, sheet.blue, replaces, is_complete, confirms)
   if sheet.amber + sheet.blue > place.registered {
     expect reply.status() == 422
   } else if @revisions(place) > 0 and @latest(place) == sent {
     expect reply.int_at("revision") == @revisions(place)
   } else if replaces != @revisions(place) {
     expect reply.text_at("code") == "stale"
+  } else if is_complete and sheet is :blank and not confirms {
+    expect needs_confirming(reply)
   } else {
     @log.push(sent)
     expect reply.int_at("revision") == @revisions(place)
@@ -1077,10 +1105,14 @@ fn Model.redraw(edit self, researcher: TestClient, is_redrawn: Bool, revision: I
 // Does it on the server too, and checks the reply.
 fn Model.play(edit self, room: Newsroom, action: Action) {
   match action {
-    :send(place, sheet, is_complete) =>
-      @send(room.clerk, Sent { place, sheet, is_complete }, @revisions(place))
-    :send_stale(place, sheet) =>
-      @send(room.clerk, Sent { place, sheet, is_complete: true }, (@revisions(place) - 1).abs())
+    :send(place, sheet, is_complete, confirms) =>
+      @send(room.clerk, Sent { place, sheet, is_complete }, @revisions(place), confirms)
+    :send_stale(place, sheet, confirms) => @send(
+      room.clerk,
+      Sent { place, sheet, is_complete: true },
+      (@revisions(place) - 1).abs(),
+      confirms,
+    )
     :redraw(is_redrawn) => @redraw(room.researcher, is_redrawn, @setup_revision)
     :redraw_copy(is_redrawn, revision) => @redraw(room.researcher, is_redrawn, revision)
     :call(is_blue) => {
@@ -1156,7 +1188,7 @@ test "the server agrees with a plain model of the night" (starts_called: Bool, a
 
     // A few random returns seldom make a lead unbeatable.
     if starts_called {
-      for place in [Place.u1, :u2a, :u2b] { model.play(room, :send(place, :blue_win, true)) }
+      for place in [Place.u1, :u2a, :u2b] { model.play(room, :send(place, :blue_win, true, false)) }
       model.play(room, :call(true))
     }
 

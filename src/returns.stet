@@ -7,7 +7,7 @@ import server/db { Page, Tx }
 import server/http
 import server/owned
 import server/verbs { Verbs }
-import ./access { Bearer, Clerk, OffAir }
+import ./access { Bearer, Clerk, OffAir, RaceLock }
 import ./boundaries
 import ./count { Precinct, Votes }
 import ./races { Race }
@@ -169,6 +169,7 @@ data Entry is Json {
   votes: Map<Name, Votes>,  // The precinct's totals so far, and not what's been added to them.
   is_complete: Bool,
   replaces: Size = 0,  // The revision that the clerk is correcting, or 0 for a first return.
+  confirms_no_votes: Bool = false,  // The clerk means it, if this is complete and has no votes.
 }
 
 data Entered is Json { revision: Int }
@@ -179,6 +180,16 @@ fn enter(clerk: Clerk, edit tx: Tx, id: Int, code: Str, entry: Entry) -> Entered
   claim before find_precinct(_, _, _) { access.lock_race(_, _, id) returned _ }
   claim before Tx.one<Current>(_, _) { access.lock_race(_, _, id) returned _ }
 
+  // A precinct that has voters is closed with no votes only if the clerk confirms that.
+  claim before save_return(_, _, _, race_id, saved) {
+    race_id == id
+      and saved.code == code
+      and last find_precinct(_, id, code) returned precinct
+      and if saved.is_complete and precinct.registered > 0 {
+        entry.confirms_no_votes or saved.votes.any(total => total > 0)
+      }
+  }
+
   lock = access.lock_race(clerk.by, edit tx, id)
   precinct = find_precinct(edit tx, id, code)
   votes = in_party_order(entry.votes, races.find(edit tx, id).parties)
@@ -186,8 +197,8 @@ fn enter(clerk: Clerk, edit tx: Tx, id: Int, code: Str, entry: Entry) -> Entered
     fail setup.invalid("votes", "add up to more than the {precinct.registered} registered voters")
   }
 
-  returns = access.returns_to_enter(clerk, lock)
-  current = tx.one<Current>("select * from {returns} where race_id = {id} and code = {code}")
+  current =
+    tx.one<Current>("select * from {access.returns()} where race_id = {id} and code = {code}")
 
   // A retry, or a second clerk with the same sheet, has nothing to correct.
   if current is some(same) and same.votes == votes and same.is_complete == entry.is_complete {
@@ -201,9 +212,16 @@ fn enter(clerk: Clerk, edit tx: Tx, id: Int, code: Str, entry: Entry) -> Entered
   }
 
   revision = latest + 1
+  new = Current { code, revision, votes, is_complete: entry.is_complete }
+  save_return(clerk, lock, edit tx, id, new)
+  Entered { revision }
+}
+
+fn save_return(clerk: Clerk, lock: RaceLock, edit tx: Tx, race_id: Int, new: Current) {
+  Current { code, revision, votes, is_complete } = new
   tx.execute("""
-    insert into {returns} (race_id, code, revision, votes, is_complete)
-    values ({id}, {code}, {revision}, {votes}::bigint[], {entry.is_complete})
+    insert into {access.returns_to_enter(clerk, lock)} (race_id, code, revision, votes, is_complete)
+    values ({race_id}, {code}, {revision}, {votes}::bigint[], {is_complete})
     on conflict (race_id, code) do update
     set revision = excluded.revision, votes = excluded.votes, is_complete = excluded.is_complete
     """)
@@ -211,10 +229,8 @@ fn enter(clerk: Clerk, edit tx: Tx, id: Int, code: Str, entry: Entry) -> Entered
   tx.execute("""
     insert into {access.return_log_to_add_to(clerk, lock)}
       (race_id, code, revision, votes, is_complete, entered_by)
-    values ({id}, {code}, {revision}, {votes}::bigint[], {entry.is_complete}, {clerk.account_id})
+    values ({race_id}, {code}, {revision}, {votes}::bigint[], {is_complete}, {clerk.account_id})
     """)
-
-  Entered { revision }
 }
 
 // A party that's left out isn't taken to have no votes, since the clerk may have skipped a line.
