@@ -18,8 +18,11 @@ SPEC.md is a short brief. These are the guesses that the owner should confirm.
    out, as when one party's streets or postal votes are counted first. So it's slow to see a real swing
    that shows only in partial counts. The alternative is to take the counted part as typical. A call is
    proposed only if the lead holds whether or not the rest makes up the difference.
-6. **Should a complete return with no votes need confirming?** It doesn't. One that's entered by mistake
-   takes all of the precinct's voters out of what's outstanding, and so can label a lead unbeatable.
+6. **Should an empty return be questioned when its precinct gains voters?** It isn't, since saved returns
+   stand. If a register is 0 by mistake, a complete return with no votes needs no confirming there. A
+   researcher who then corrects the register leaves the precinct closed, so its voters aren't outstanding
+   and a lead can be labeled unbeatable, until a clerk corrects the return. The alternative is to refuse
+   that setup until the return is withdrawn.
 
 ## Rules that must always hold
 1. Swing compares the same ground in both elections.
@@ -33,7 +36,8 @@ SPEC.md is a short brief. These are the guesses that the owner should confirm.
 7. Once an account has been issued a new token, no write is saved by its old one.
 8. A setup is changed only by a request that names its current revision, even when researchers send
    theirs at once.
-9. A refused setup or return changes nothing that anyone can read.
+9. No complete return with no votes is saved unconfirmed for a precinct that has registered voters.
+10. A refused setup or return changes nothing that anyone can read.
 
 ## Other rules
 - Each race has its own precincts, returns and call. Every account works on all races.
@@ -47,6 +51,8 @@ SPEC.md is a short brief. These are the guesses that the owner should confirm.
   corrects that first.
 - A correction whose `replaces` isn't the current revision gets 409 `stale`. Sending the figures that
   are already current succeeds, and changes nothing.
+- `needs_confirming` comes after all of a return's other checks, so figures that are already current need
+  no confirming. It goes by the register when the return is sent, and returns that are already saved stand.
 - A return with `is_complete: false` is counted and shown, but is left out of the swing. To withdraw
   a return, correct it to all zeros and not complete.
 - Once a race has a return, its list of parties is fixed. A new setup can't drop a precinct that has

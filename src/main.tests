@@ -846,6 +846,47 @@ test "an unfilled form can't close a precinct" {
   })
 }
 
+test "an empty correction is checked for being stale first, and is confirmed only once" {
+  with_server(() => {
+    room = open_newsroom(twoshire)
+    _ = correct_b_and_count_a(room)
+    expect enter(room.clerk, "B", 0, 0, is_complete: false).int_at("revision") == 1
+    expect needs_confirming(enter(room.clerk, "B", 0, 0, replaces: 1))
+
+    unfilled = `{"votes": {"Amber": 0, "Blue": 0}, "is_complete": true}`
+    expect is_stale(room.clerk.put("/races/1/precincts/B/return", unfilled))
+    expect is_stale(enter(room.clerk, "B", 0, 0, confirms: true))
+    expect_b_outstanding(room.editor)
+
+    expect enter(room.clerk, "B", 0, 0, replaces: 1, confirms: true).int_at("revision") == 2
+    desk = room.editor.get("/races/1/desk")
+    expect desk.int_at("max_outstanding") == 0
+    expect desk.json_at("lead") == `{"party":"Amber","margin":150,"is_unbeatable":true}`
+
+    again = room.clerk.put("/races/1/precincts/B/return", unfilled)
+    expect again.status() == 200 and again.int_at("revision") == 2
+  })
+}
+
+test "an empty return for a precinct with no voters stands, even once it has some" {
+  with_server(() => {
+    room = open_newsroom(twoshire)
+    _ = correct_b_and_count_a(room)
+    current = room.researcher.get("/races/1/setup").body
+    expect room.researcher.post("/races", current.replace("1000", "0")).status() == 201
+    expect setup_revision(room.researcher, 2) == 1
+
+    unfilled = `{"votes": {"Amber": 0, "Blue": 0}, "is_complete": true}`
+    one_vote = `{"votes": {"Amber": 1, "Blue": 0}, "is_complete": true}`
+    expect room.clerk.put("/races/2/precincts/B/return", unfilled).int_at("revision") == 1
+    expect room.clerk.put("/races/2/precincts/A/return", one_vote).int_at("revision") == 1
+
+    expect mend(room.researcher, twoshire, 2).status() == 204
+    expect room.clerk.put("/races/2/precincts/B/return", unfilled).int_at("revision") == 1
+    expect room.editor.get("/races/2/desk").int_at("max_outstanding") == 0
+  })
+}
+
 test "a return needs confirming exactly if it's complete and empty, and the precinct has voters" {
   (registered, amber, blue) = each((0, 0, 0), (1, 0, 0), (1000, 0, 0), (1000, 1, 0), (1000, 0, 1))
   (is_complete, replaces) = (each(false, true), each(0, 1))
@@ -1390,6 +1431,9 @@ fn set_up_team(name: Str) -> Customer {
   ] {
     _ = clerk.put("{race}/precincts/R1/return", partial)
   }
+
+  empty = `{"votes": {"Amber": 0, "Blue": 0}, "is_complete": true, "confirms_no_votes": true}`
+  _ = clerk.put("{race}/precincts/R2/return", empty)
 
   approval = `{"party": "Blue", "basis": "count"}`
   _ = editor.delete("{race}/calls/{editor.post("{race}/calls", approval).int_at("id")}")

@@ -211,6 +211,17 @@ fn enter(clerk: Clerk, edit tx: Tx, id: Int, code: Str, entry: Entry) -> Entered
     fail error.conflict("to correct this precinct, `replaces` must be {latest}", code: "stale")
   }
 
+  // Otherwise an unfilled form would take all of the precinct's voters out of what's outstanding.
+  is_closed_empty = entry.is_complete and votes.all(total => total == 0)
+  if is_closed_empty and precinct.registered > 0 and not entry.confirms_no_votes {
+    refusal = error.new(
+      422,
+      "are all 0: if that's right, set `confirms_no_votes` to true",
+      code: "needs_confirming",
+    )
+    fail error.with_field(refusal, "votes")
+  }
+
   revision = latest + 1
   new = Current { code, revision, votes, is_complete: entry.is_complete }
   save_return(clerk, lock, edit tx, id, new)
