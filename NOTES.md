@@ -1,24 +1,7 @@
 # Notes
 
 ## Open questions
-SPEC.md is a short brief. These are the guesses that the owner should confirm.
-
-1. **May an editor call a race before the lead is unbeatable?** Yes, if the desk rates the lead
-   "likely". The thresholds for that, which README.md gives, are our own and aren't a statistical
-   model. An editor can't call a race for a party that the desk doesn't propose.
-2. **What happens to a call when a correction undermines it?** It stays on air, and the desk flags
-   it, until an editor retracts it. Only editors change what presenters see as called.
-3. **What could still be outstanding?** Every registered voter whose vote isn't counted, in each
-   precinct that has no complete return. So we assume that nobody registers on the day, and that
-   clerks don't mark a return complete before its postal and provisional votes are in. A later
-   correction can still undo an unbeatable lead, and the label then goes at once.
-4. **Should a split precinct's old votes be shared out among its parts?** Not for swing, since that
-   would be a guess about the ground. It waits until all of the parts are complete.
-5. **What does part of an area say about the rest?** The projection assumes that the area will even
-   out, as when one party's streets or postal votes are counted first. So it's slow to see a real swing
-   that shows only in partial counts. The alternative is to take the counted part as typical. A call is
-   proposed only if the lead holds whether or not the rest makes up the difference.
-6. **Should an empty return be questioned when its precinct gains voters?** It isn't, since saved returns
+1. **Should an empty return be questioned when its precinct gains voters?** It isn't, since saved returns
    stand. If a register is 0 by mistake, a complete return with no votes needs no confirming there. A
    researcher who then corrects the register leaves the precinct closed, so its voters aren't outstanding
    and a lead can be labeled unbeatable, until a clerk corrects the return. The alternative is to refuse
@@ -40,6 +23,25 @@ SPEC.md is a short brief. These are the guesses that the owner should confirm.
 10. A refused setup or return changes nothing that anyone can read.
 
 ## Other rules
+The owner has settled these:
+- An editor may call a race before the lead is unbeatable, if the desk rates it "likely". README.md gives
+  the thresholds, which aren't a statistical model. An editor can't call a race for a party that the desk
+  doesn't propose.
+- A call that a correction undermines stays on air, flagged on the desk, until an editor retracts it, even
+  if another party has become unbeatable.
+- What could still be outstanding is every registered voter whose vote isn't counted, in each precinct that
+  has no complete return. That assumes that nobody registers on the day, and that clerks don't mark a return
+  complete before its postal and provisional votes are in. A later correction can still undo an unbeatable
+  lead, and the label then goes at once.
+- A split precinct's old votes aren't shared out among its parts for swing, which waits until all of the
+  parts are complete.
+- The projection assumes that a partly counted area will even out, so it's slow to see a swing that shows
+  only in partial counts. A call is proposed only if the lead holds whether or not the rest makes up the
+  difference.
+- A replacement setup names the revision that it was made from, and a complete return with no votes needs
+  confirming, as rules 8 and 9 and README.md say.
+
+The program also keeps these:
 - Each race has its own precincts, returns and call. Every account works on all races.
 - The admin manages accounts, and otherwise sees only what a presenter does. A role can't be changed.
   To shut someone out, issue their account a new token and don't hand it over. The admin can use
