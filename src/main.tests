@@ -1426,7 +1426,7 @@ fn set_up_team(name: Str) -> Customer {
   }
 
   for partial in [
-    `{"votes": {"Amber": 1, "Blue": 2}, "is_complete": false}`,
+    `{"votes": {"Amber": 1, "Blue": 2}, "is_complete": false, "confirms_no_votes": false}`,
     `{"votes": {"Amber": 3, "Blue": 4}, "is_complete": false, "replaces": 1}`,
   ] {
     _ = clerk.put("{race}/precincts/R1/return", partial)
