@@ -135,9 +135,24 @@ fn is_already_saved(
   new.name == race.name
     and new.parties == race.parties
     and new.former_parties == race.former_parties
-    and Set.of(precinct_rows(race.id, new, changed)) == Set.of(saved_precincts(edit tx, race.id))
-    and Set.of(previous_rows(race.id, new, changed))
-      == Set.of(saved_previous(researcher, edit tx, race.id))
+    and are_same_rows(
+      saved_precincts(edit tx, race.id),
+      precinct_rows(race.id, new, changed),
+      found => found.listed.code,
+    )
+    and are_same_rows(
+      saved_previous(researcher, edit tx, race.id),
+      previous_rows(race.id, new, changed),
+      found => found.code,
+    )
+}
+
+// Both are sorted, since the database may order codes differently. That's done in place, as copies
+// of the largest race's rows wouldn't fit in a request's memory.
+fn are_same_rows<T: Equal>(take saved: List<T>, take sent: List<T>, code: fn(T) -> Text) -> Bool {
+  saved.sort_by(code)
+  sent.sort_by(code)
+  saved == sent
 }
 
 data Returned is Row { code: Text, votes: List<Votes> }

@@ -13,16 +13,17 @@ PORT = int(os.environ["PORT"])
 PRECINCTS, MOST_VOTERS = 20_000, 10_000_000
 # Entering all 20,000 takes over half a minute, so that's left for runs by hand.
 RETURNS = int(os.environ.get("RETURNS", 1000))
-PARTIES = list(string.ascii_letters[:50])
-FORMER = [f"{party}0" for party in PARTIES]
+# With names this short, a setup of just under 16 MiB has every party in every previous result.
+NAMES = [letter for letter in string.printable[:94] if letter not in '"\\'] + [f"a{digit}" for digit in range(8)]
+PARTIES, FORMER = NAMES[:50], NAMES[50:]
 
 codes = [f"P{number}" for number in range(PRECINCTS)]
-previous = {**{party: 1 for party in PARTIES}, **{party: 1 for party in FORMER[:35]}, "a": MOST_VOTERS}
+previous = {**{party: 10 for party in NAMES}, "a": MOST_VOTERS}
 setup = {
     "name": "Largest",
     "parties": PARTIES,
     "former_parties": FORMER,
-    "precincts": [{"code": code, "type": f"T{at % 100}", "registered": MOST_VOTERS} for at, code in enumerate(codes)],
+    "precincts": [{"code": code, "type": f"{at % 100:024}", "registered": MOST_VOTERS} for at, code in enumerate(codes)],
     "previous_results": [{"code": code, "votes": previous} for code in codes],
     "boundary_changes": [{"from": codes[PRECINCTS // 2:], "to": codes[PRECINCTS // 2:]}],
 }
@@ -63,6 +64,6 @@ with server(PORT) as process:
     status, refusal = call(PORT, editor, "POST", "/races/1/calls", {"party": "a", "basis": "count"})
     assert (status, refusal["code"]) == (409, "not_proposed")
 
-    setup["precincts"].append({"code": "extra", "type": "T0", "registered": 1})
+    setup["precincts"].append({"code": "extra", "type": "0" * 24, "registered": 1})
     status, refusal = call(PORT, researcher, "POST", "/races", setup)
     assert (status, refusal["field"]) == (422, "precincts")

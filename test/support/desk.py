@@ -13,7 +13,7 @@ def call(port, token, method, path, body=None):
     """Returns the status and the decoded body."""
     with contextlib.closing(http.client.HTTPConnection("127.0.0.1", port, timeout=120)) as link:
         headers = {"authorization": f"Bearer {token}", "content-type": "application/json"}
-        link.request(method, path, None if body is None else json.dumps(body), headers)
+        link.request(method, path, None if body is None else json.dumps(body, separators=(",", ":")), headers)
         reply = link.getresponse()
         return reply.status, json.loads(reply.read() or "null")
 
