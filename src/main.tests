@@ -717,6 +717,10 @@ test "a setup is refused for being invalid, then for being stale, and then for t
     changed = tables_changed_by(() => {
       invalid = stale.replace(`["Amber","Blue"]`, `["Amber"]`)
       expect room.researcher.put("/races/1/setup", invalid).status() == 422
+      for name in ["Twoshire", "Amber", "town"] {
+        expect room.researcher.put("/races/1/setup", stale.replace(name, `\u0000`)).status() == 400
+      }
+
       expect is_stale(room.researcher.put("/races/1/setup", stale))
 
       reply = room.researcher.put("/races/1/setup", stale.replace(`"revision":1`, `"revision":2`))

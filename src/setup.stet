@@ -54,6 +54,7 @@ pub fn Setup.validate(self) -> Changed {
 
   @check_sizes()
   @check_parties()
+  @check_characters()
   previous = @previous_results.map(found => found.code)
   current = @precincts.map(precinct => precinct.code)
   refuse_repeats("previous_results", previous)
@@ -110,6 +111,14 @@ fn Setup.check_parties(self) {
         fail invalid("previous_results[{at}].votes.{name}", "isn't in parties or former_parties")
       }
     }
+  }
+}
+
+// Postgres would refuse these too, but not until the setup had passed every other check.
+fn Setup.check_characters(self) {
+  names = @parties + @former_parties + @precincts.map(precinct => precinct.kind)
+  if @name.has('\0') or names.any(name => name.has('\0')) {
+    fail error.bad_request("a name or a type can't have a NUL character")
   }
 }
 
