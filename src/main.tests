@@ -872,7 +872,13 @@ test "an empty correction is checked for being stale first, and is confirmed onl
   })
 }
 
-test "an empty return for a precinct with no voters stands, even once it has some" {
+fn contradicts(reply: Reply, field: Str) -> Bool {
+  reply.status() == 409
+    and reply.text_at("code") == "contradicts_returns"
+    and reply.text_at("field") == field
+}
+
+test "a precinct that was closed with no voters has to be reopened before it gets any" {
   with_server(() => {
     room = open_newsroom(twoshire)
     _ = correct_b_and_count_a(room)
@@ -885,9 +891,19 @@ test "an empty return for a precinct with no voters stands, even once it has som
     expect room.clerk.put("/races/2/precincts/B/return", unfilled).int_at("revision") == 1
     expect room.clerk.put("/races/2/precincts/A/return", one_vote).int_at("revision") == 1
 
-    expect mend(room.researcher, twoshire, 2).status() == 204
+    expect contradicts(mend(room.researcher, twoshire, 2), "precincts[1].registered")
     expect room.clerk.put("/races/2/precincts/B/return", unfilled).int_at("revision") == 1
     expect room.editor.get("/races/2/desk").int_at("max_outstanding") == 0
+
+    // A is complete too, but it had voters, so its register may rise.
+    larger_a = twoshire.replace("500", "600")
+    still_empty = larger_a.replace(`"registered": 100`, `"registered": 0`)
+    expect mend(room.researcher, still_empty, 2).status() == 204
+
+    reopened = `{"votes": {"Amber": 0, "Blue": 0}, "is_complete": false, "replaces": 1}`
+    expect room.clerk.put("/races/2/precincts/B/return", reopened).int_at("revision") == 2
+    expect mend(room.researcher, larger_a, 2).status() == 204
+    expect room.editor.get("/races/2/desk").int_at("max_outstanding") == 100
   })
 }
 

@@ -155,25 +155,36 @@ fn are_same_rows<T: Equal>(take saved: List<T>, take sent: List<T>, code: fn(T) 
   saved == sent
 }
 
-data Returned is Row { code: Text, votes: List<Votes> }
+data Returned is Row { code: Text, votes: List<Votes>, is_complete: Bool }
 
 fn check_against_returns(edit tx: Tx, race: Race, new: Setup) {
-  returned =
-    tx.all<Returned>("select code, votes from {access.returns()} where race_id = {race.id}")
+  returned = tx.all<Returned>("select * from {access.returns()} where race_id = {race.id}")
 
   // A return's votes are stored in the order of the parties.
   if not returned.is_empty() and new.parties != race.parties {
     fail conflict("parties", "can't change once there's a return")
   }
 
-  var counted = Map.of(returned, found => (found.code, found.votes.sum()))
+  without_voters = Set.of(
+    tx.all<Text>(
+      "select code from {access.precincts()} where race_id = {race.id} and registered = 0"
+    )
+  )
+
+  var unlisted = Map.of(returned, found => (found.code, (found.votes.sum(), found.is_complete)))
   for at, precinct in new.precincts {
-    if counted.swap_remove(precinct.code) is some(votes) and votes > precinct.registered {
+    (votes, is_complete) = unlisted.swap_remove(precinct.code) else continue
+    if votes > precinct.registered {
       fail conflict("precincts[{at}].registered", "is less than the {votes} votes counted there")
+    }
+
+    // Its empty return needed no confirming, and its new voters wouldn't be outstanding.
+    if is_complete and precinct.registered > 0 and without_voters.has(precinct.code) {
+      fail conflict("precincts[{at}].registered", "can't rise from 0 until a clerk reopens it")
     }
   }
 
-  if counted.keys().first() is some(code) {
+  if unlisted.keys().first() is some(code) {
     fail conflict("precincts.{code}", "has a return, so it can't be left out")
   }
 }
