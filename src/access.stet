@@ -172,6 +172,20 @@ pub fn previous_results_to_load(
   PreviousResults.rows()
 }
 
+pub type CentralCounts {}
+CentralCounts is tables.Shared { name = "central_count" }
+
+pub fn central_counts_to_check(_: Researcher) -> sql.Rows<CentralCounts> {
+  CentralCounts.rows().read_only()
+}
+
+pub fn central_counts_to_load(
+  _: Researcher,
+  _: RaceLock,
+) -> sql.Writable<CentralCounts, sql.Everyone> {
+  CentralCounts.rows()
+}
+
 pub type Returns {}
 Returns is tables.Shared { name = "current_return" }
 

@@ -2,7 +2,7 @@
 // Nothing here is an estimate. A party is known by its position in the race's list of parties.
 import ./boundaries { AreaId }
 
-// A number of votes or voters in one precinct.
+// A number of votes or voters in one precinct or central count.
 pub type Votes = Int where 0 <= it <= 10_000_000
 
 pub data Precinct {

@@ -167,5 +167,18 @@ pub Migrations is db.Schema {
     // A race's revision is that of its whole setup.
     db.step("add_race_revision", "alter table race add column revision bigint not null default 1"),
     db_rules.on_update("setup_revision_follows_on", "race", "new.revision = old.revision + 1"),
+
+    // An older build would leave out the central votes, and could label the loser unbeatable.
+    db.step(
+      "create_central_count",
+      """
+        create table central_count (
+          race_id bigint not null references race,
+          code text not null,
+          ballots bigint not null check (ballots >= 0),
+          previous_votes bigint[] not null check (0 <= all (previous_votes)),
+          primary key (race_id, code))
+        """,
+    ).block_rollback(),
   ]
 }

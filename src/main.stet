@@ -26,6 +26,7 @@ claim never uses calls.save_call except [calls.approve]
 claim never uses access.races_to_load except [races.add_race, races.replace_setup]
 claim never uses access.precincts_to_load except [races.save_ground]
 claim never uses access.previous_results_to_load except [races.save_ground]
+claim never uses access.central_counts_to_load except [races.save_ground]
 claim never uses races.save_ground except [races.add_race, races.replace_setup]
 
 // Nor can one save a return without those in `enter`.

@@ -176,7 +176,10 @@ test "when clerks enter one precinct at once, only one of their returns is saved
   with_server(() => {
     clerks = [open_newsroom().clerk, hire(:clerk), hire(:clerk)]
     for replaces in 0..2 {
-      statuses = tasks.map_index(3, at => enter(clerks[at], "R1", at, replaces, replaces).status())
+      statuses = tasks.map_index(
+        3,
+        at => enter(clerks[at], "R1", at, replaces, replaces, confirms: true).status(),
+      )
       expect statuses.sorted() == [200, 409, 409]
       expect stored_votes() == [["R1", "\{{statuses.find(200) else -1},{replaces}}"]]
     }
@@ -931,6 +934,105 @@ test "a return needs confirming exactly if it's complete and empty, and the prec
   })
 }
 
+// ## Central counts
+
+// Blue does well by post.
+const postshire: Str = """
+  \{"name": "Postshire", "parties": ["Amber", "Blue"],
+   "precincts": [
+     \{"code": "A", "type": "town", "registered": 1000},
+     \{"code": "B", "type": "town", "registered": 1000}],
+   "previous_results": [
+     \{"code": "A", "votes": \{"Amber": 250, "Blue": 250}},
+     \{"code": "B", "votes": \{"Amber": 250, "Blue": 250}}],
+   "central_counts": [
+     \{"code": "provisional", "ballots": 20},
+     \{"code": "postal", "ballots": 600, "previous_votes": \{"Amber": 40, "Blue": 360}}]}
+  """
+
+const provisional: Str = `{"code": "provisional", "ballots": 20},`
+
+// Adds two central counts to one of Lakeshire's setups. The first shares its code with a precinct.
+fn with_central_counts(setup: Str) -> Text {
+  setup.replace(
+    `"boundary_changes"`,
+    """
+      "central_counts": [
+        \{"code": "U1", "ballots": 1500, "previous_votes": \{"Amber": 10, "Blue": 30}},
+        \{"code": "late", "ballots": 150}],
+      "boundary_changes"
+      """,
+  )
+}
+
+fn is_invalid(reply: Reply, field: Str) -> Bool {
+  reply.status() == 422 and reply.text_at("field") == field
+}
+
+test "central counts read back in order of code, and there are none by default" {
+  with_server(() => {
+    researcher = hire(:researcher)
+    expect researcher.post("/races", postshire).status() == 201
+    setup = researcher.get("/races/1/setup")
+    expect setup.json_at("central_counts.0")
+      == `{"code":"postal","ballots":600,"previous_votes":{"Amber":40,"Blue":360}}`
+    expect setup.json_at("central_counts.1")
+      == `{"code":"provisional","ballots":20,"previous_votes":{}}`
+
+    expect researcher.post("/races", lakeshire).status() == 201
+    expect researcher.get("/races/2/setup").json_at("central_counts") == "[]"
+  })
+}
+
+test "a central count that can't be right is refused, with the field at fault" {
+  with_server(() => {
+    researcher = hire(:researcher)
+    many = List.filled_by(200, at => provisional.replace("provisional", "C{at}"))
+    for (right, wrong, status, field) in [
+      ("provisional", "postal", 422, "central_counts[1]"),
+      (`"Amber": 40`, `"Green": 40`, 422, "central_counts[1].previous_votes.Green"),
+      ("provisional", "by/hand", 400, "central_counts[0].code"),
+      ("600", "-1", 400, "central_counts[1].ballots"),
+      ("600", "10000001", 400, "central_counts[1].ballots"),
+    ] {
+      reply = researcher.post("/races", postshire.replace(right, wrong))
+      expect reply.status() == status and reply.text_at("field") == field
+    }
+
+    too_many = postshire.replace(provisional, many.join(""))
+    expect is_invalid(researcher.post("/races", too_many), "central_counts")
+    expect researcher.post("/races", too_many.replace(many[0], "")).int_at("id") == 1
+  })
+}
+
+test "a setup's central counts have changed exactly if they'd read back differently" {
+  with_server(() => {
+    researcher = open_newsroom(postshire).researcher
+    with_zero = postshire.replace(`"ballots": 20`, `"ballots": 20, "previous_votes": {"Blue": 0}`)
+    changed = tables_changed_by(() => {
+      for same in [copy postshire, with_zero, researcher.get("/races/1/setup").body] {
+        expect researcher.put("/races/1/setup", same).status() == 204
+      }
+    })
+
+    expect changed.is_empty()
+
+    edited = each(
+      postshire.replace(provisional, ""),
+      postshire.replace("provisional", "overseas"),
+      postshire.replace("600", "0"),
+      postshire.replace("360", "361"),
+      postshire.replace(`["Amber", "Blue"]`, `["Blue", "Coral"], "former_parties": ["Amber"]`),
+    )
+
+    expect is_stale(researcher.put("/races/1/setup", edited))
+    expect mend(researcher, edited).status() == 204
+    expect researcher.post("/races", edited).int_at("id") == 2
+    expect researcher.get("/races/1/setup").body
+      == researcher.get("/races/2/setup").body.replace(`"revision":1`, `"revision":2`)
+  })
+}
+
 // ## Several races
 
 // The reply of each route that reads one race, including any that's added later.
@@ -1428,7 +1530,7 @@ test "no reply to a presenter depends on the swing, the projection or what's bee
 fn set_up_team(name: Str) -> Customer {
   (researcher, clerk) = (hire(:researcher), hire(:clerk))
   (editor, presenter) = (hire(:editor), hire(:presenter))
-  setup = lakeshire
+  setup = with_central_counts(lakeshire)
     .replace("Lakeshire", name)
     .replace(`["Green"]`, `["Green", "Gray"]`)
     .replace(`[{"from"`, `[{"from": ["R1", "R2"], "to": ["R1", "R2"]}, {"from"`)

@@ -1,4 +1,5 @@
-// Researchers load a race: its parties, registered voters, previous results and boundary changes.
+// Researchers load a race: its parties, registered voters, previous results, boundary changes and
+// central counts.
 import error
 import json { Json }
 import sql { Row }
@@ -10,7 +11,7 @@ import server/verbs { Verbs }
 import ./access { Bearer, Editor, RaceLock, Researcher }
 import ./boundaries { Change, Changed }
 import ./count { Votes }
-import ./setup { Code, ListedPrecinct, Name, PreviousResult, Setup }
+import ./setup { Code, ListedCentralCount, ListedPrecinct, Name, PreviousResult, Setup }
 import ./swing { Field, PreviousPrecinct }
 
 // For routes that read or write all of a race's precincts.
@@ -145,6 +146,11 @@ fn is_already_saved(
       previous_rows(race.id, new, changed),
       found => found.code,
     )
+    and are_same_rows(
+      saved_central_counts(researcher, edit tx, race.id),
+      central_rows(race.id, new),
+      found => found.code,
+    )
 }
 
 // Both are sorted, since the database may order codes differently. That's done in place, as copies
@@ -195,8 +201,9 @@ fn conflict(field: Str, reason: error.Sentence) -> error.Error {
 
 data PrecinctRow is Row { race_id: Int, listed: ListedPrecinct, boundary_change: Int? }
 
-// The votes are in the order of `Race.all_parties`.
+// In both of these, the votes are in the order of `Race.all_parties`.
 data PreviousRow is Row { race_id: Int, code: Code, votes: List<Votes>, boundary_change: Int? }
+data CentralRow is Row { race_id: Int, code: Code, ballots: Votes, previous_votes: List<Votes> }
 
 fn save_ground(
   researcher: Researcher,
@@ -208,7 +215,7 @@ fn save_ground(
 ) {
   proved require setup.is_placed(changed, new)
 
-  // Returns refer to precincts, so those that stay are updated where they are.
+  // Returns refer to precincts and central counts, so those that stay are updated where they are.
   precinct_table = access.precincts_to_load(researcher, lock)
   codes = new.precincts.map(listed => listed.code)
   tx.execute("""
@@ -224,6 +231,15 @@ fn save_ground(
   previous_table = access.previous_results_to_load(researcher, lock)
   tx.execute("delete from {previous_table} where race_id = {race_id}")
   _ = tx.insert_all(previous_table, previous_rows(race_id, new, changed))
+
+  central_table = access.central_counts_to_load(researcher, lock)
+  central_codes = new.central_counts.map(listed => listed.code)
+  tx.execute(
+    "delete from {central_table} where race_id = {race_id} and code <> all({central_codes}::text[])"
+  )
+  _ = tx.insert_all(central_table, central_rows(race_id, new), """
+    (race_id, code) do update set ballots = excluded.ballots, previous_votes = excluded.previous_votes
+    """)
 }
 
 // Each precinct is saved with the change that lists it, from which it later gets its area.
@@ -268,6 +284,16 @@ fn previous_rows(race_id: Int, new: Setup, changed: Changed) -> List<PreviousRow
   })
 }
 
+fn central_rows(race_id: Int, new: Setup) -> List<CentralRow> {
+  all_parties = new.parties + new.former_parties
+  new.central_counts.map(listed => CentralRow {
+    race_id,
+    code: listed.code,
+    ballots: listed.ballots,
+    previous_votes: all_parties.map(name => listed.previous_votes.get(name) else 0),
+  })
+}
+
 pub fn previous_precincts(editor: Editor, edit tx: Tx, race: Race) -> List<PreviousPrecinct> {
   claim if succeeds {
     any Tx.all<PreviousRow>(_, _) returned saved {
@@ -296,6 +322,12 @@ fn saved_previous(researcher: Researcher, edit tx: Tx, id: Int) -> List<Previous
   )
 }
 
+fn saved_central_counts(researcher: Researcher, edit tx: Tx, id: Int) -> List<CentralRow> {
+  tx.all<CentralRow>(
+    "select * from {access.central_counts_to_check(researcher)} where race_id = {id} order by code"
+  )
+}
+
 fn show_setup(researcher: Researcher, edit tx: Tx, id: Int) -> Setup {
   race = find(edit tx, id)
   precincts = saved_precincts(edit tx, id)
@@ -303,9 +335,13 @@ fn show_setup(researcher: Researcher, edit tx: Tx, id: Int) -> Setup {
 
   all_parties = race.all_parties()
   previous_results = previous.map(found => {
-    var votes = by_party(all_parties, found.votes)
-    votes.retain((_, total) => total > 0)
-    PreviousResult { code: found.code, votes }
+    PreviousResult { code: found.code, votes: by_party_without_zeros(all_parties, found.votes) }
+  })
+
+  central_counts = saved_central_counts(researcher, edit tx, id).map(found => ListedCentralCount {
+    code: found.code,
+    ballots: found.ballots,
+    previous_votes: by_party_without_zeros(all_parties, found.previous_votes),
   })
 
   Setup {
@@ -316,7 +352,14 @@ fn show_setup(researcher: Researcher, edit tx: Tx, id: Int) -> Setup {
     precincts: precincts.map(precinct => precinct.listed),
     previous_results,
     boundary_changes: boundary_changes(previous, precincts),
+    central_counts,
   }
+}
+
+fn by_party_without_zeros(parties: [Name], votes: [Votes]) -> Map<Name, Votes> {
+  var named = by_party(parties, votes)
+  named.retain((_, total) => total > 0)
+  named
 }
 
 fn boundary_changes(previous: [PreviousRow], precincts: [PrecinctRow]) -> List<Change> {

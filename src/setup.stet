@@ -7,7 +7,7 @@ import ./count { Votes }
 
 pub type Name = Text where 1 <= it.char_count() <= 100
 
-// A precinct's code is part of a path, so it has no characters that would need escaping.
+// A code is part of a path, so it has no characters that would need escaping.
 pub type Code = Text
   where 1 <= it.size <= 40 and it.bytes.all(c => c.is_letter() or c.is_digit() or c is '-' | '_'),
     "must be 1 to 40 letters, digits, dashes or underscores"
@@ -15,6 +15,7 @@ pub type Code = Text
 const max_parties = 50
 const max_precincts = 20_000
 const max_kinds = 100
+const max_central_counts = 200
 
 pub data ListedPrecinct { code: Code, kind: Name, registered: Votes }
 pub ListedPrecinct is Json { kind as "type" }
@@ -24,6 +25,11 @@ pub ListedPrecinct is Row
 pub data PreviousResult { code: Code, votes: Map<Name, Votes> }
 pub PreviousResult is Json
 
+// Votes that are counted away from the precincts, such as postal ones. It could hold `ballots` of
+// them. `previous_votes` are given as a previous result's are.
+pub data ListedCentralCount { code: Code, ballots: Votes, previous_votes: Map<Name, Votes> = Map() }
+pub ListedCentralCount is Json
+
 pub data Setup {
   revision: Int? = none,  // The revision that this copy was read at. A new race ignores it.
   name: Name,
@@ -32,6 +38,7 @@ pub data Setup {
   precincts: List<ListedPrecinct>,
   previous_results: List<PreviousResult>,
   boundary_changes: List<Change> = [],
+  central_counts: List<ListedCentralCount> = [],
 }
 
 pub Setup is Json
@@ -45,11 +52,12 @@ pub fn invalid(field: Str, reason: error.Sentence) -> error.Error {
 pub fn Setup.validate(self) -> Changed {
   claim if succeeds { is_placed(result, self) }
 
-  // A party or a precinct that was listed twice would have its votes counted twice.
+  // Anything that was listed twice would have its votes counted twice.
   claim if succeeds {
     has_no_repeats(@parties + @former_parties)
       and has_no_repeats(@precincts.map(precinct => precinct.code))
       and has_no_repeats(@previous_results.map(found => found.code))
+      and has_no_repeats(@central_counts.map(central => central.code))
   }
 
   @check_sizes()
@@ -59,6 +67,7 @@ pub fn Setup.validate(self) -> Changed {
   current = @precincts.map(precinct => precinct.code)
   refuse_repeats("previous_results", previous)
   refuse_repeats("precincts", current)
+  refuse_repeats("central_counts", @central_counts.map(central => central.code))
   boundaries.place(previous, current, @boundary_changes) catch problem { fail explain(problem) }
 }
 
@@ -95,6 +104,10 @@ fn Setup.check_sizes(self) {
   if @previous_results.size > max_precincts {
     fail invalid("previous_results", "must list at most {max_precincts} precincts")
   }
+
+  if @central_counts.size > max_central_counts {
+    fail invalid("central_counts", "must list at most {max_central_counts} central counts")
+  }
 }
 
 fn Setup.check_parties(self) {
@@ -106,10 +119,18 @@ fn Setup.check_parties(self) {
 
   known = Set.of(@parties + @former_parties)
   for at, previous in @previous_results {
-    for name, _ in previous.votes {
-      if not known.has(name) {
-        fail invalid("previous_results[{at}].votes.{name}", "isn't in parties or former_parties")
-      }
+    refuse_unknown("previous_results[{at}].votes", previous.votes, known)
+  }
+
+  for at, central in @central_counts {
+    refuse_unknown("central_counts[{at}].previous_votes", central.previous_votes, known)
+  }
+}
+
+fn refuse_unknown(field: Str, votes: Map<Name, Votes>, known: Set<Name>) {
+  for name, _ in votes {
+    if not known.has(name) {
+      fail invalid("{field}.{name}", "isn't in parties or former_parties")
     }
   }
 }
