@@ -10,6 +10,7 @@ import server/db { Tx }
 import server/http { SignedIn, Staff }
 import server/tables
 import server/verbs { NoDatabase }
+import ./count { Votes }
 
 // ## Callers
 
@@ -175,6 +176,15 @@ pub fn previous_results_to_load(
 pub type CentralCounts {}
 CentralCounts is tables.Shared { name = "central_count" }
 
+pub data Ballots { code: Text, ballots: Votes }
+pub Ballots is Row
+
+// This leaves out their previous votes, which are kept from a presenter's route as previous results
+// are.
+pub fn central_counts(race_id: Int) -> sql.Rows<Ballots> {
+  "select code, ballots from {CentralCounts.rows()} where race_id = {race_id}"
+}
+
 pub fn central_counts_to_check(_: Researcher) -> sql.Rows<CentralCounts> {
   CentralCounts.rows().read_only()
 }
@@ -202,6 +212,27 @@ pub fn return_log() -> sql.Rows<ReturnLog> { ReturnLog.rows().read_only() }
 
 pub fn return_log_to_add_to(_: Clerk, _: RaceLock) -> sql.Writable<ReturnLog, sql.Everyone> {
   ReturnLog.rows()
+}
+
+pub type CentralReturns {}
+CentralReturns is tables.Shared { name = "central_return" }
+
+pub fn central_returns() -> sql.Rows<CentralReturns> { CentralReturns.rows().read_only() }
+
+pub fn central_returns_to_enter(
+  _: Clerk,
+  _: RaceLock,
+) -> sql.Writable<CentralReturns, sql.Everyone> {
+  CentralReturns.rows()
+}
+
+pub type CentralLog {}
+CentralLog is tables.Shared { name = "central_log" }
+
+pub fn central_log() -> sql.Rows<CentralLog> { CentralLog.rows().read_only() }
+
+pub fn central_log_to_add_to(_: Clerk, _: RaceLock) -> sql.Writable<CentralLog, sql.Everyone> {
+  CentralLog.rows()
 }
 
 pub type Calls {}

@@ -180,5 +180,28 @@ pub Migrations is db.Schema {
           primary key (race_id, code))
         """,
     ).block_rollback(),
+    db.step(
+      "create_central_return",
+      """
+        create table central_return (
+          race_id bigint not null,
+          code text not null,
+          revision bigint not null,
+          votes bigint[] not null check (0 <= all (votes)),
+          is_complete boolean not null,
+          primary key (race_id, code),
+          foreign key (race_id, code) references central_count);
+        create table central_log (
+          race_id bigint not null,
+          code text not null,
+          revision bigint not null,
+          votes bigint[] not null,
+          is_complete boolean not null,
+          entered_by bigint not null references account,
+          entered_at timestamptz not null default now(),
+          primary key (race_id, code, revision),
+          foreign key (race_id, code) references central_count)
+        """,
+    ),
   ]
 }

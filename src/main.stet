@@ -32,6 +32,8 @@ claim never uses races.save_ground except [races.add_race, races.replace_setup]
 // Nor can one save a return without those in `enter`.
 claim never uses access.returns_to_enter except [returns.save_return]
 claim never uses access.return_log_to_add_to except [returns.save_return]
+claim never uses access.central_returns_to_enter except [returns.save_return]
+claim never uses access.central_log_to_add_to except [returns.save_return]
 claim never uses returns.save_return except [returns.enter]
 
 fn add_routes(edit router: http.Router<Bearer>) {

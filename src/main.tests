@@ -133,13 +133,20 @@ fn enter(
   is_complete: Bool = true,
   confirms: Bool? = none,
 ) -> Reply {
+  clerk.put(
+    "/races/1/precincts/{code}/return",
+    return_form(amber, blue, replaces, is_complete, confirms),
+  )
+}
+
+fn return_form(amber: Int, blue: Int, replaces: Int, is_complete: Bool, confirms: Bool?) -> Text {
   var body = json
     .object()
     .object("votes", json.object().put("Amber", amber).put("Blue", blue))
     .put("is_complete", is_complete)
     .put("replaces", replaces)
   if confirms is some(given) { body = body.put("confirms_no_votes", given) }
-  clerk.put("/races/1/precincts/{code}/return", body.finish())
+  body.finish()
 }
 
 fn stored_votes() -> List<List<Text?>> {
@@ -1033,6 +1040,80 @@ test "a setup's central counts have changed exactly if they'd read back differen
   })
 }
 
+fn enter_central(
+  clerk: TestClient,
+  code: Str,
+  amber: Int,
+  blue: Int,
+  replaces: Int = 0,
+  is_complete: Bool = true,
+  confirms: Bool? = none,
+) -> Reply {
+  clerk.put(
+    "/races/1/central_counts/{code}/return",
+    return_form(amber, blue, replaces, is_complete, confirms),
+  )
+}
+
+// This adds more to Blue's lead than Lakeshire's other central count could take away.
+fn count_the_post(clerk: TestClient) { expect enter_central(clerk, "U1", 0, 200).status() == 200 }
+
+test "a central count's returns have a precinct's rules, with its ballots for the register" {
+  with_server(() => {
+    clerk = open_newsroom(postshire).clerk
+    expect enter_central(clerk, "A", 1, 1).status() == 404
+    expect clerk.get("/races/1/central_counts/A/returns").status() == 404
+    expect clerk.get("/races/2/central_counts").status() == 404
+    expect enter(clerk, "postal", 1, 1).status() == 404
+
+    expect enter_central(clerk, "postal", 12, 47, is_complete: false).int_at("revision") == 1
+    expect is_stale(enter_central(clerk, "postal", 12, 48, is_complete: false))
+    expect enter_central(clerk, "postal", 12, 48, 1, is_complete: false).int_at("revision") == 2
+    changed = tables_changed_by(() => {
+      expect enter_central(clerk, "postal", 12, 48, is_complete: false).int_at("revision") == 2
+      expect is_invalid(enter_central(clerk, "postal", 300, 301, replaces: 2), "votes")
+      expect needs_confirming(enter_central(clerk, "postal", 0, 0, replaces: 2))
+    })
+
+    expect changed.is_empty()
+    expect enter_central(clerk, "postal", 0, 0, replaces: 2, confirms: true).status() == 200
+    expect enter_central(clerk, "postal", 300, 300, replaces: 3).int_at("revision") == 4
+
+    log = clerk.get("/races/1/central_counts/postal/returns")
+    expect List.filled_by(4, at => log.int_at("items.{at}.votes.Blue")) == [300, 0, 48, 47]
+    first = clerk.get("/races/1/central_counts?limit=1")
+    expect first.json_at("items")
+      == `[{"code":"postal","ballots":600,"revision":4,"votes":{"Amber":300,"Blue":300},"is_complete":true}]`
+    expect clerk.get("/races/1/central_counts?after={first.text_at("next")}").json_at("items")
+      == `[{"code":"provisional","ballots":20,"revision":0,"votes":null,"is_complete":false}]`
+  })
+}
+
+test "a setup can't contradict a central count's return, or add ballots to one that's complete" {
+  with_server(() => {
+    room = open_newsroom(postshire)
+    expect enter_central(room.clerk, "postal", 220, 341).status() == 200
+    changed = tables_changed_by(() => {
+      for (right, wrong, field) in [
+        (`"Blue"]`, `"Blue", "Coral"]`, "parties"),
+        ("postal", "overseas", "central_counts.postal"),
+        ("600", "560", "central_counts[1].ballots"),
+        ("600", "601", "central_counts[1].ballots"),
+      ] {
+        expect contradicts(mend(room.researcher, postshire.replace(right, wrong)), field)
+      }
+    })
+
+    expect changed.is_empty()
+    expect mend(room.researcher, postshire.replace(": 20}", ": 900}")).status() == 204
+    expect mend(room.researcher, postshire.replace("600", "561")).status() == 204
+    expect contradicts(mend(room.researcher, postshire), "central_counts[1].ballots")
+
+    expect enter_central(room.clerk, "postal", 220, 341, 1, is_complete: false).status() == 200
+    expect mend(room.researcher, postshire).status() == 204
+  })
+}
+
 // ## Several races
 
 // The reply of each route that reads one race, including any that's added later.
@@ -1049,19 +1130,21 @@ fn read_race(room: Newsroom, id: Int) -> List<Text> {
 
 test "a night in one race changes nothing in others that have the same precincts" {
   with_server(() => {
-    room = open_newsroom()
+    setup = with_central_counts(lakeshire)
+    room = open_newsroom(setup)
     untouched = read_race(room, 1)
     for id in [2, 3] {
-      expect room.researcher.post("/races", lakeshire).int_at("id") == id
+      expect room.researcher.post("/races", setup).int_at("id") == id
     }
 
     entry = `{"votes": {"Amber": 0, "Blue": 500}, "is_complete": true}`
-    for code in ["U1", "U2a"] {
-      expect room.clerk.put("/races/2/precincts/{code}/return", entry).status() == 200
+    for place in ["precincts/U1", "precincts/U2a", "central_counts/U1"] {
+      expect room.clerk.put("/races/2/{place}/return", entry).status() == 200
     }
 
-    mended = redrawn_lakeshire()
+    mended = with_central_counts(redrawn_lakeshire())
       .replace("Lakeshire", "Lakeside")
+      .replace("late", "later")
       .replace("U2b", "U2c")
       .replace("1000", "500")
     expect mend(room.researcher, mended, 2).status() == 204
@@ -1073,10 +1156,12 @@ test "a night in one race changes nothing in others that have the same precincts
 
       // Nor do race 2's call, returns and register decide what can be done here.
       expect room.editor.delete("/races/{id}/calls/{call}").status() == 404
-      swapped = lakeshire.replace(`["Amber", "Blue"]`, `["Blue", "Amber"]`)
+      swapped = setup.replace(`["Amber", "Blue"]`, `["Blue", "Amber"]`)
       expect mend(room.researcher, swapped, id).status() == 204
-      first = room.clerk.put("/races/{id}/precincts/U1/return", entry.replace("500", "900"))
-      expect first.int_at("revision") == 1
+      for place in ["precincts/U1", "central_counts/U1"] {
+        first = room.clerk.put("/races/{id}/{place}/return", entry.replace("500", "900"))
+        expect first.int_at("revision") == 1
+      }
     }
 
     expect read_race(room, 2) == called
@@ -1105,16 +1190,24 @@ test "an editor who's been shut out can't finish putting a call on air" {
 
 test "no write that's under way is saved once its token has ended" {
   with_server(() => {
-    room = open_newsroom()
+    room = open_newsroom(with_central_counts(lakeshire))
     deputy = hire(:admin)
     count_the_city(room.clerk)
+    count_the_post(room.clerk)
 
     // Each has its sender, and their account's number.
     entry = `{"votes": {"Amber": 70, "Blue": 30}, "is_complete": true}`
     writes: List<(TestClient, Int, Str, Str, Str)> = [
       (room.researcher, 2, "POST", "/races", lakeshire),
-      (room.researcher, 2, "PUT", "/races/1/setup", with_revision(redrawn_lakeshire(), 1)),
+      (
+        room.researcher,
+        2,
+        "PUT",
+        "/races/1/setup",
+        with_revision(with_central_counts(redrawn_lakeshire()), 1),
+      ),
       (room.clerk, 3, "PUT", "/races/1/precincts/R1/return", entry),
+      (room.clerk, 3, "PUT", "/races/1/central_counts/late/return", entry),
       (room.editor, 4, "POST", "/races/1/calls", `{"party": "Blue", "basis": "count"}`),
       (room.editor, 4, "DELETE", "/races/1/calls/1", `{}`),
       (deputy, 6, "POST", "/accounts", `{"name": "Mo", "role": "admin"}`),
@@ -1378,6 +1471,9 @@ test "each route is open to its own roles, and no others" {
       ("GET", "/races/1/precincts", off_air),
       ("PUT", "/races/1/precincts/R1/return", [:clerk]),
       ("GET", "/races/1/precincts/R1/returns", off_air),
+      ("GET", "/races/1/central_counts", off_air),
+      ("PUT", "/races/1/central_counts/late/return", [:clerk]),
+      ("GET", "/races/1/central_counts/late/returns", off_air),
       ("GET", "/races/1/board", copy Role.all),
       ("GET", "/races/1/desk", [:editor]),
       ("GET", "/races/1/calls", [:editor]),
@@ -1411,8 +1507,10 @@ fn tables_changed_by(request: fn()) -> List<Text> {
 // The access test can't do this for a return, as each one can be saved only once.
 test "a write that's ready to work changes its own tables for its own role, and nothing for others" {
   with_server(() => {
-    room = open_newsroom()
+    setup = with_central_counts(lakeshire)
+    room = open_newsroom(setup)
     count_the_city(room.clerk)
+    count_the_post(room.clerk)
     people: List<(Role?, TestClient)> = [
       (:researcher, room.researcher),
       (:clerk, room.clerk),
@@ -1424,16 +1522,23 @@ test "a write that's ready to work changes its own tables for its own role, and 
 
     first = `{"votes": {"Amber": 17, "Blue": 30}, "is_complete": true}`
     correction = `{"votes": {"Amber": 70, "Blue": 30}, "is_complete": true, "replaces": 1}`
-    mended = lakeshire.replace("Lakeshire", "Lakeside").replace("1000", "999").replace("75", "76")
+    mended = setup
+      .replace("Lakeshire", "Lakeside")
+      .replace("1500", "1499")
+      .replace("1000", "999")
+      .replace("75", "76")
     returns: List<Text> = ["current_return", "return_log"]
-    ground: List<Text> = ["precinct", "previous_result", "race"]
+    central: List<Text> = ["central_log", "central_return"]
+    ground: List<Text> = ["central_count", "precinct", "previous_result", "race"]
     writes: List<(Role, Str, Str, Str, List<Text>)> = [
       (:clerk, "PUT", "/races/1/precincts/R1/return", first, returns),
       (:clerk, "PUT", "/races/1/precincts/R1/return", correction, returns),
+      (:clerk, "PUT", "/races/1/central_counts/late/return", first, central),
+      (:clerk, "PUT", "/races/1/central_counts/late/return", correction, central),
       (:editor, "POST", "/races/1/calls", `{"party": "Blue", "basis": "count"}`, ["race_call"]),
       (:editor, "DELETE", "/races/1/calls/1", "", ["race_call"]),
       (:researcher, "PUT", "/races/1/setup", with_revision(mended, 1), ground),
-      (:researcher, "POST", "/races", lakeshire, ground),
+      (:researcher, "POST", "/races", setup, ground),
     ]
 
     for (owner, method, path, body, tables) in writes {
@@ -1552,15 +1657,18 @@ fn set_up_team(name: Str) -> Customer {
     `{"votes": {"Amber": 3, "Blue": 4}, "is_complete": false, "replaces": 1}`,
   ] {
     _ = clerk.put("{race}/precincts/R1/return", partial)
+    _ = clerk.put("{race}/central_counts/late/return", partial)
   }
 
   empty = `{"votes": {"Amber": 0, "Blue": 0}, "is_complete": true, "confirms_no_votes": true}`
   _ = clerk.put("{race}/precincts/R2/return", empty)
+  _ = clerk.put("{race}/central_counts/U1/return", empty)
 
   approval = `{"party": "Blue", "basis": "count"}`
   _ = editor.delete("{race}/calls/{editor.post("{race}/calls", approval).int_at("id")}")
   _ = editor.post("{race}/calls", approval)
   _ = clerk.get("{race}/precincts/U1/returns")
+  _ = clerk.get("{race}/central_counts/late/returns")
   Customer {
     people: [editor, researcher, clerk, presenter],
     staff: [admin()],
@@ -1570,9 +1678,12 @@ fn set_up_team(name: Str) -> Customer {
       ([researcher, clerk, presenter], "select * from race_call"),
       ([editor, researcher, presenter], "select * from current_return"),
       ([editor, researcher, presenter], "select * from return_log"),
+      ([editor, researcher, presenter], "select * from central_return"),
+      ([editor, researcher, presenter], "select * from central_log"),
       ([editor, clerk, presenter], "select * from race"),
       ([editor, clerk, presenter], "select * from precinct"),
       ([editor, clerk, presenter], "select * from previous_result"),
+      ([editor, clerk, presenter], "select * from central_count"),
     ],
   }
 }

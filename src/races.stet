@@ -8,7 +8,7 @@ import server/http { Created, SignedIn }
 import server/owned
 import server/row
 import server/verbs { Verbs }
-import ./access { Bearer, Editor, RaceLock, Researcher }
+import ./access { Ballots, Bearer, Editor, RaceLock, Researcher }
 import ./boundaries { Change, Changed }
 import ./count { Votes }
 import ./setup { Code, ListedCentralCount, ListedPrecinct, Name, PreviousResult, Setup }
@@ -165,9 +165,10 @@ data Returned is Row { code: Text, votes: List<Votes>, is_complete: Bool }
 
 fn check_against_returns(edit tx: Tx, race: Race, new: Setup) {
   returned = tx.all<Returned>("select * from {access.returns()} where race_id = {race.id}")
+  central = tx.all<Returned>("select * from {access.central_returns()} where race_id = {race.id}")
 
   // A return's votes are stored in the order of the parties.
-  if not returned.is_empty() and new.parties != race.parties {
+  if returned.size + central.size > 0 and new.parties != race.parties {
     fail conflict("parties", "can't change once there's a return")
   }
 
@@ -177,8 +178,14 @@ fn check_against_returns(edit tx: Tx, race: Race, new: Setup) {
     )
   )
 
+  check_precincts(new.precincts, returned, without_voters)
+  saved = tx.all<Ballots>("select * from {access.central_counts(race.id)} listed")
+  check_central_counts(new.central_counts, central, saved)
+}
+
+fn check_precincts(new: [ListedPrecinct], returned: [Returned], without_voters: Set<Text>) {
   var unlisted = Map.of(returned, found => (found.code, (found.votes.sum(), found.is_complete)))
-  for at, precinct in new.precincts {
+  for at, precinct in new {
     (votes, is_complete) = unlisted.swap_remove(precinct.code) else continue
     if votes > precinct.registered {
       fail conflict("precincts[{at}].registered", "is less than the {votes} votes counted there")
@@ -192,6 +199,22 @@ fn check_against_returns(edit tx: Tx, race: Race, new: Setup) {
 
   if unlisted.keys().first() is some(code) {
     fail conflict("precincts.{code}", "has a return, so it can't be left out")
+  }
+}
+
+fn check_central_counts(new: [ListedCentralCount], returned: [Returned], saved: [Ballots]) {
+  for found in returned {
+    at = new.find_where(listed => listed.code == found.code)
+      else fail conflict("central_counts.{found.code}", "has a return, so it can't be left out")
+    (ballots, votes) = (new[at].ballots, found.votes.sum())
+    if votes > ballots {
+      fail conflict("central_counts[{at}].ballots", "is less than the {votes} votes counted there")
+    }
+
+    // The added ballots wouldn't be outstanding.
+    if found.is_complete and saved.any(was => was.code == found.code and was.ballots < ballots) {
+      fail conflict("central_counts[{at}].ballots", "can't rise until a clerk reopens the count")
+    }
   }
 }
 

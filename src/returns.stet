@@ -1,5 +1,5 @@
-// Clerks enter each precinct's return, and correct it. A precinct has one current return, which is
-// all that's ever counted. Every revision is also kept in a log.
+// Clerks enter the return of each precinct and central count, and correct it. Each has one current
+// return, which is all that's ever counted. Every revision is also kept in a log.
 import error
 import json { Json }
 import sql { Row }
@@ -7,7 +7,7 @@ import server/db { Page, Tx }
 import server/http
 import server/owned
 import server/verbs { Verbs }
-import ./access { Bearer, Clerk, OffAir, RaceLock }
+import ./access { Ballots, Bearer, Clerk, OffAir, RaceLock }
 import ./boundaries
 import ./count { Precinct, Votes }
 import ./races { Race }
@@ -15,8 +15,17 @@ import ./setup { ListedPrecinct, Name }
 
 pub fn add_routes(edit router: http.Router<Bearer>) {
   router.query("GET /races/:id/precincts", list_precincts)
-  router.change("PUT /races/:id/precincts/:code/return", enter)
-  router.query("GET /races/:id/precincts/:code/returns", list_revisions)
+  router.change("PUT /races/:id/precincts/:code/return", enter_precinct)
+  router.query("GET /races/:id/precincts/:code/returns", list_precinct_revisions)
+  router.query("GET /races/:id/central_counts", list_central_counts)
+  router.change("PUT /races/:id/central_counts/:code/return", enter_central_count)
+  router.query("GET /races/:id/central_counts/:code/returns", list_central_revisions)
+}
+
+// What a return is for, and what limits its votes.
+table Source    | title: Literal  | limit: Literal {
+  precinct      | "precinct"      | "registered voters"
+  central_count | "central count" | "ballots"
 }
 
 data Loaded is Row { listed: ListedPrecinct, boundary_change: Int? }
@@ -165,8 +174,41 @@ fn list_precincts(
   Page { items, next: page.next }
 }
 
+data CentralView {
+  code: Text,
+  ballots: Int,
+  revision: Int,
+  votes: Map<Name, Votes>?,
+  is_complete: Bool,
+}
+
+CentralView is Json { writes_null = true }
+
+fn list_central_counts(
+  _: OffAir,
+  edit tx: Tx,
+  id: Int,
+  paging: owned.Wanted<1000>,
+) -> Page<CentralView> {
+  race = races.find(edit tx, id)
+  page = tx.page<Ballots>(access.central_counts(id), "code", paging.page())
+  entered = tx.all<Current>("select * from {access.central_returns()} where race_id = {id}")
+  items = page.items.map(listed => {
+    current = entered.first_where(found => found.code == listed.code)
+    CentralView {
+      code: listed.code,
+      ballots: listed.ballots,
+      revision: current?.revision else 0,
+      votes: current.map(found => races.by_party(race.parties, found.votes)),
+      is_complete: current?.is_complete else false,
+    }
+  })
+
+  Page { items, next: page.next }
+}
+
 data Entry is Json {
-  votes: Map<Name, Votes>,  // The precinct's totals so far, and not what's been added to them.
+  votes: Map<Name, Votes>,  // The totals so far, and not what's been added to them.
   is_complete: Bool,
   replaces: Size = 0,  // The revision that the clerk is correcting, or 0 for a first return.
   confirms_no_votes: Bool = false,  // The clerk means it, if this is complete and has no votes.
@@ -174,31 +216,39 @@ data Entry is Json {
 
 data Entered is Json { revision: Int }
 
-fn enter(clerk: Clerk, edit tx: Tx, id: Int, code: Str, entry: Entry) -> Entered {
+fn enter_precinct(clerk: Clerk, edit tx: Tx, id: Int, code: Str, entry: Entry) -> Entered {
+  enter(clerk, edit tx, id, :precinct, code, entry)
+}
+
+fn enter_central_count(clerk: Clerk, edit tx: Tx, id: Int, code: Str, entry: Entry) -> Entered {
+  enter(clerk, edit tx, id, :central_count, code, entry)
+}
+
+fn enter(clerk: Clerk, edit tx: Tx, id: Int, source: Source, code: Str, entry: Entry) -> Entered {
   // What a return is checked against is read under this race's lock.
   claim before races.find(_, _) { access.lock_race(_, _, id) returned _ }
-  claim before find_precinct(_, _, _) { access.lock_race(_, _, id) returned _ }
+  claim before find_limit(_, _, _, _) { access.lock_race(_, _, id) returned _ }
   claim before Tx.one<Current>(_, _) { access.lock_race(_, _, id) returned _ }
 
-  // A precinct that has voters is closed with no votes only if the clerk confirms that.
-  claim before save_return(_, _, _, race_id, saved) {
+  // A count that could hold votes is closed with none only if the clerk confirms that.
+  claim before save_return(_, _, _, race_id, saved_source, saved) {
     race_id == id
+      and saved_source == source
       and saved.code == code
-      and last find_precinct(_, id, code) returned precinct
-      and if saved.is_complete and precinct.registered > 0 {
+      and last find_limit(_, id, source, code) returned limit
+      and if saved.is_complete and limit > 0 {
         entry.confirms_no_votes or saved.votes.any(total => total > 0)
       }
   }
 
   lock = access.lock_race(clerk.by, edit tx, id)
-  precinct = find_precinct(edit tx, id, code)
+  limit = find_limit(edit tx, id, source, code)
   votes = in_party_order(entry.votes, races.find(edit tx, id).parties)
-  if votes.sum() > precinct.registered {
-    fail setup.invalid("votes", "add up to more than the {precinct.registered} registered voters")
+  if votes.sum() > limit {
+    fail setup.invalid("votes", "add up to more than the {limit} {source.limit}")
   }
 
-  current =
-    tx.one<Current>("select * from {access.returns()} where race_id = {id} and code = {code}")
+  current = find_current(edit tx, id, source, code)
 
   // A retry, or a second clerk with the same sheet, has nothing to correct.
   if current is some(same) and same.votes == votes and same.is_complete == entry.is_complete {
@@ -208,12 +258,15 @@ fn enter(clerk: Clerk, edit tx: Tx, id: Int, code: Str, entry: Entry) -> Entered
   // Otherwise a request that was delayed could undo a correction.
   latest = current?.revision else 0
   if entry.replaces != latest {
-    fail error.conflict("to correct this precinct, `replaces` must be {latest}", code: "stale")
+    fail error.conflict(
+      "to correct this {source.title}, `replaces` must be {latest}",
+      code: "stale",
+    )
   }
 
-  // Otherwise an unfilled form would take all of the precinct's voters out of what's outstanding.
+  // Otherwise an unfilled form would take all of its voters or ballots out of what's outstanding.
   is_closed_empty = entry.is_complete and votes.all(total => total == 0)
-  if is_closed_empty and precinct.registered > 0 and not entry.confirms_no_votes {
+  if is_closed_empty and limit > 0 and not entry.confirms_no_votes {
     refusal = error.new(
       422,
       "are all 0: if that's right, set `confirms_no_votes` to true",
@@ -224,22 +277,48 @@ fn enter(clerk: Clerk, edit tx: Tx, id: Int, code: Str, entry: Entry) -> Entered
 
   revision = latest + 1
   new = Current { code, revision, votes, is_complete: entry.is_complete }
-  save_return(clerk, lock, edit tx, id, new)
+  save_return(clerk, lock, edit tx, id, source, new)
   Entered { revision }
 }
 
-fn save_return(clerk: Clerk, lock: RaceLock, edit tx: Tx, race_id: Int, new: Current) {
+fn save_return(
+  clerk: Clerk,
+  lock: RaceLock,
+  edit tx: Tx,
+  race_id: Int,
+  source: Source,
+  new: Current,
+) {
+  match source {
+    :precinct => {
+      log = access.return_log_to_add_to(clerk, lock)
+      save_into(access.returns_to_enter(clerk, lock), log, clerk, edit tx, race_id, new)
+    }
+    :central_count => {
+      log = access.central_log_to_add_to(clerk, lock)
+      save_into(access.central_returns_to_enter(clerk, lock), log, clerk, edit tx, race_id, new)
+    }
+  }
+}
+
+fn save_into<R: sql.Named, L: sql.Named>(
+  returns: sql.Writable<R, sql.Everyone>,
+  log: sql.Writable<L, sql.Everyone>,
+  clerk: Clerk,
+  edit tx: Tx,
+  race_id: Int,
+  new: Current,
+) {
   Current { code, revision, votes, is_complete } = new
   tx.execute("""
-    insert into {access.returns_to_enter(clerk, lock)} (race_id, code, revision, votes, is_complete)
+    insert into {returns} (race_id, code, revision, votes, is_complete)
     values ({race_id}, {code}, {revision}, {votes}::bigint[], {is_complete})
     on conflict (race_id, code) do update
     set revision = excluded.revision, votes = excluded.votes, is_complete = excluded.is_complete
     """)
 
   tx.execute("""
-    insert into {access.return_log_to_add_to(clerk, lock)}
-      (race_id, code, revision, votes, is_complete, entered_by)
+    insert into {log} (race_id, code, revision, votes, is_complete, entered_by)
     values ({race_id}, {code}, {revision}, {votes}::bigint[], {is_complete}, {clerk.account_id})
     """)
 }
@@ -262,12 +341,25 @@ fn in_party_order(votes: Map<Name, Votes>, parties: [Name]) -> List<Votes> {
   parties.map(name => votes.get(name) else fail setup.invalid("votes.{name}", "is missing"))
 }
 
-fn find_precinct(edit tx: Tx, id: Int, code: Str) -> ListedPrecinct {
-  error.found(
-    tx.one<ListedPrecinct>(
-      "select * from {access.precincts()} where race_id = {id} and code = {code}"
+// Returns a precinct's registered voters, or a central count's ballots.
+fn find_limit(edit tx: Tx, id: Int, source: Source, code: Str) -> Votes {
+  error.found(match source {
+    :precinct => tx.one<Votes>(
+      "select registered from {access.precincts()} where race_id = {id} and code = {code}"
     )
-  )
+    :central_count =>
+      tx.one<Votes>("select ballots from {access.central_counts(id)} listed where code = {code}")
+  })
+}
+
+fn find_current(edit tx: Tx, id: Int, source: Source, code: Str) -> Current? {
+  match source {
+    :precinct =>
+      tx.one<Current>("select * from {access.returns()} where race_id = {id} and code = {code}")
+    :central_count => tx.one<Current>(
+      "select * from {access.central_returns()} where race_id = {id} and code = {code}"
+    )
+  }
 }
 
 data Logged is Row {
@@ -286,18 +378,49 @@ data Revision is Json {
   entered_at: Moment,
 }
 
-// The current return comes first.
-fn list_revisions(
+fn list_precinct_revisions(
   _: OffAir,
   edit tx: Tx,
   id: Int,
   code: Str,
   paging: owned.Wanted<100>,
 ) -> Page<Revision> {
+  list_revisions(edit tx, id, :precinct, code, paging.page())
+}
+
+fn list_central_revisions(
+  _: OffAir,
+  edit tx: Tx,
+  id: Int,
+  code: Str,
+  paging: owned.Wanted<100>,
+) -> Page<Revision> {
+  list_revisions(edit tx, id, :central_count, code, paging.page())
+}
+
+// The current return comes first.
+fn list_revisions(
+  edit tx: Tx,
+  id: Int,
+  source: Source,
+  code: Str,
+  wanted: db.PageRequest,
+) -> Page<Revision> {
   race = races.find(edit tx, id)
-  _ = find_precinct(edit tx, id, code)
-  rows = access.return_log().where("race_id = {id} and code = {code}")
-  page = tx.page<Logged>(rows, "revision desc", paging.page())
+  _ = find_limit(edit tx, id, source, code)
+  page = match source {
+    :precinct => tx.page<Logged>(
+      access.return_log().where("race_id = {id} and code = {code}"),
+      "revision desc",
+      wanted,
+    )
+    :central_count => tx.page<Logged>(
+      access.central_log().where("race_id = {id} and code = {code}"),
+      "revision desc",
+      wanted,
+    )
+  }
+
   items = page.items.map(logged => Revision {
     revision: logged.revision,
     votes: races.by_party(race.parties, logged.votes),
