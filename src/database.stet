@@ -203,5 +203,57 @@ pub Migrations is db.Schema {
           foreign key (race_id, code) references central_count)
         """,
     ),
+
+    // A central count's returns have the same rules as a precinct's.
+    db_rules.always(
+      "votes_within_ballots",
+      "central_return",
+      """
+        (select sum(vote) from unnest(central_return.votes) vote) <= (
+          select ballots from central_count listed
+          where listed.race_id = central_return.race_id and listed.code = central_return.code)
+        """,
+    ),
+    db_rules.always(
+      "central_return_is_last_logged",
+      "central_return",
+      """
+        exists (
+          select 1 from central_log logged
+          where logged.race_id = central_return.race_id and logged.code = central_return.code
+            and logged.revision = central_return.revision and logged.votes = central_return.votes
+            and logged.is_complete = central_return.is_complete)
+        and not exists (
+          select 1 from central_log later
+          where later.race_id = central_return.race_id and later.code = central_return.code
+            and later.revision > central_return.revision)
+        """,
+    ),
+    db_rules.on_insert(
+      "central_log_follows_on",
+      "central_log",
+      """
+        exists (
+          select 1 from central_return counted
+          where counted.race_id = new.race_id and counted.code = new.code)
+        and (new.revision = 1 or exists (
+          select 1 from central_log earlier
+          where earlier.race_id = new.race_id and earlier.code = new.code
+            and earlier.revision = new.revision - 1))
+        """,
+    ),
+    db_rules.on_update("central_log_is_never_changed", "central_log", "false"),
+    db_rules.on_delete("central_log_is_never_deleted", "central_log", "false"),
+    db_rules.on_update(
+      "return_stays_in_its_central_count",
+      "central_return",
+      "new.race_id = old.race_id and new.code = old.code",
+    ),
+    db_rules.on_delete("central_return_is_never_deleted", "central_return", "false"),
+    db_rules.on_update(
+      "parties_fixed_by_a_central_return",
+      "race",
+      "new.parties = old.parties or not exists (select 1 from central_return where race_id = new.id)",
+    ),
   ]
 }

@@ -1114,6 +1114,46 @@ test "a setup can't contradict a central count's return, or add ballots to one t
   })
 }
 
+fn log_central_revision(code: Text, revision: Int) -> sql.Statement {
+  "insert into central_log values (1, {code}, {revision}, array[5, 15], true, 3)"
+}
+
+test "the database itself keeps a central count's returns as it does a precinct's" {
+  with_server(() => {
+    expect enter_central(open_newsroom(postshire).clerk, "postal", 5, 15).status() == 200
+    expect broken_rule(["update central_count set ballots = 19"]) == "votes_within_ballots"
+    expect broken_rule(["update central_count set ballots = 20"]) is none
+
+    is_last: Text? = "central_return_is_last_logged"
+    expect broken_rule(["update central_return set votes = array[15, 5]"]) == is_last
+    expect broken_rule(["update central_return set is_complete = false"]) == is_last
+    expect broken_rule([log_central_revision("postal", 2)]) == is_last
+
+    follows_on: Text? = "central_log_follows_on"
+    expect broken_rule([log_central_revision("provisional", 1)]) == follows_on
+    expect broken_rule([
+      log_central_revision("postal", 3),
+      "update central_return set revision = 3",
+    ]) == follows_on
+
+    expect broken_rule(["update central_log set entered_by = 1"]) == "central_log_is_never_changed"
+    expect broken_rule(["delete from central_return"]) == "central_return_is_never_deleted"
+    expect broken_rule([
+      log_central_revision("provisional", 1),
+      "update central_return set code = 'provisional'",
+    ]) == "return_stays_in_its_central_count"
+    expect broken_rule(["update race set revision = 2, parties = array['Blue', 'Amber']"])
+      == "parties_fixed_by_a_central_return"
+
+    expect broken_rule([
+      log_central_revision("postal", 2),
+      "update central_return set revision = 2",
+    ]) is none
+    expect broken_rule(["delete from central_log where revision = 1"])
+      == "central_log_is_never_deleted"
+  })
+}
+
 // ## Several races
 
 // The reply of each route that reads one race, including any that's added later.
