@@ -255,5 +255,28 @@ pub Migrations is db.Schema {
       "race",
       "new.parties = old.parties or not exists (select 1 from central_return where race_id = new.id)",
     ),
+
+    // Each return is checked against the whole race's votes, which are slow to add up by party.
+    db.step(
+      "add_return_total",
+      """
+        create function total_of(votes bigint[]) returns bigint language sql immutable
+          as 'select sum(vote)::bigint from unnest(votes) vote';
+        alter table current_return add column total bigint not null generated always as (total_of(votes)) stored
+        """,
+    ),
+
+    // With no central return, this follows from `votes_within_register`, so nothing is added up.
+    db_rules.always(
+      "votes_within_race_register",
+      "race",
+      """
+        not exists (select 1 from central_return where race_id = race.id)
+        or (select coalesce(sum(total), 0) from current_return where race_id = race.id)
+          + (select sum((select sum(vote) from unnest(central.votes) vote))
+            from central_return central where central.race_id = race.id)
+          <= (select sum(registered) from precinct where race_id = race.id)
+        """,
+    ),
   ]
 }

@@ -1154,6 +1154,97 @@ test "the database itself keeps a central count's returns as it does a precinct'
   })
 }
 
+// ## A race's room
+
+// Its only central count has 700 ballots, and 100 of them are counted. A is complete.
+fn open_crowded_newsroom() -> Newsroom {
+  room = open_newsroom(crowded_postshire())
+  expect enter_central(room.clerk, "postal", 20, 80, is_complete: false).status() == 200
+  expect enter(room.clerk, "A", 450, 450).status() == 200
+  room
+}
+
+fn crowded_postshire(b_voters: Int = 1000) -> Text {
+  postshire.replace(provisional, "").replace("600", "700").replace("1000}]", "{b_voters}}]")
+}
+
+// This leaves room for 79 more votes.
+fn nearly_fill(clerk: TestClient) {
+  expect enter(clerk, "B", 450, 450, is_complete: false).status() == 200
+  expect is_invalid(enter_central(clerk, "postal", 40, 161, 1, is_complete: false), "votes")
+  expect enter_central(clerk, "postal", 20, 101, 1, is_complete: false).status() == 200
+}
+
+test "no return or setup gives a race more votes than voters" {
+  with_server(() => {
+    room = open_crowded_newsroom()
+    expect room.researcher.post("/races", postshire).int_at("id") == 2
+    for place in ["precincts/A", "central_counts/postal"] {
+      expect room.clerk.put("/races/2/{place}/return", return_form(1, 1, 0, true, none)).status()
+        == 200
+    }
+
+    nearly_fill(room.clerk)
+    changed = tables_changed_by(() => {
+      // As with a return's own register, this comes before `stale`.
+      for replaces in 0..=2 {
+        expect is_invalid(enter(room.clerk, "B", 450, 530, replaces), "votes")
+        expect is_invalid(enter_central(room.clerk, "postal", 20, 181, replaces), "votes")
+      }
+
+      expect contradicts(mend(room.researcher, crowded_postshire(b_voters: 920)), "precincts")
+    })
+
+    expect changed.is_empty()
+    expect mend(room.researcher, crowded_postshire(b_voters: 921)).status() == 204
+
+    // The race is full, but a return can still be repeated, or corrected to make room for another.
+    expect enter(room.clerk, "A", 450, 450).int_at("revision") == 1
+    expect enter(room.clerk, "A", 500, 400, replaces: 1).status() == 200
+    expect enter_central(room.clerk, "postal", 20, 100, replaces: 2).status() == 200
+    expect enter(room.clerk, "B", 450, 451, replaces: 1).status() == 200
+  })
+}
+
+test "when clerks and a researcher each take most of the room at once, only one of them does" {
+  with_server(() => {
+    (room, other_clerk, first) = (open_crowded_newsroom(), hire(:clerk), each(0..3))
+    nearly_fill(room.clerk)
+    smaller = with_revision(crowded_postshire(b_voters: 950), 1)
+    are_saved = tasks.map_index(each(2, 3), at => {
+      turn = (first + at) % 3
+      reply = match turn {
+        0 => enter(room.clerk, "B", 450, 500, replaces: 1, is_complete: false)
+        1 => enter_central(other_clerk, "postal", 20, 151, replaces: 2, is_complete: false)
+        else => room.researcher.put("/races/1/setup", smaller)
+      }
+
+      if reply.status() == if turn == 2 { 204 } else { 200 } { return true }
+      expect if turn == 2 { contradicts(reply, "precincts") } else { is_invalid(reply, "votes") }
+      false
+    })
+
+    expect are_saved.count(is_saved => is_saved) == 1
+  })
+}
+
+test "the database itself refuses more votes in a race than voters" {
+  with_server(() => {
+    nearly_fill(open_crowded_newsroom().clerk)
+    rule: Text? = "votes_within_race_register"
+    expect broken_rule([
+      "insert into return_log values (1, 'B', 2, array[450, 530], false, 3)",
+      "update current_return set revision = 2, votes = array[450, 530] where code = 'B'",
+    ]) == rule
+    expect broken_rule([
+      "insert into central_log values (1, 'postal', 3, array[20, 181], false, 3)",
+      "update central_return set revision = 3, votes = array[20, 181]",
+    ]) == rule
+    expect broken_rule(["update precinct set registered = 920 where code = 'B'"]) == rule
+    expect broken_rule(["update precinct set registered = 921 where code = 'B'"]) is none
+  })
+}
+
 // ## Several races
 
 // The reply of each route that reads one race, including any that's added later.

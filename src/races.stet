@@ -181,6 +181,14 @@ fn check_against_returns(edit tx: Tx, race: Race, new: Setup) {
   check_precincts(new.precincts, returned, without_voters)
   saved = tx.all<Ballots>("select * from {access.central_counts(race.id)} listed")
   check_central_counts(new.central_counts, central, saved)
+
+  counted = returned.sum(found => found.votes.sum()) + central.sum(found => found.votes.sum())
+  if counted > new.precincts.sum(precinct => precinct.registered) {
+    fail conflict(
+      "precincts",
+      "have fewer registered voters than the race's {counted} counted votes",
+    )
+  }
 }
 
 fn check_precincts(new: [ListedPrecinct], returned: [Returned], without_voters: Set<Text>) {

@@ -229,6 +229,21 @@ fn enter(clerk: Clerk, edit tx: Tx, id: Int, source: Source, code: Str, entry: E
   claim before races.find(_, _) { access.lock_race(_, _, id) returned _ }
   claim before find_limit(_, _, _, _) { access.lock_race(_, _, id) returned _ }
   claim before Tx.one<Current>(_, _) { access.lock_race(_, _, id) returned _ }
+  claim before has_central_return(_, _) { access.lock_race(_, _, id) returned _ }
+  claim before find_room(_, _) { access.lock_race(_, _, id) returned _ }
+
+  // A return fits its own limit. If there are central votes, what it adds also fits the race's
+  // room.
+  claim before save_return(_, _, _, _, _, saved) {
+    last find_limit(_, id, source, code) returned limit and saved.votes.sum() <= limit
+  }
+
+  claim before save_return(_, _, _, _, _, saved) {
+    (source == :precinct and last has_central_return(_, id) returned false)
+      or (last find_room(_, id) returned room
+        and last find_current(_, id, source, code) returned replaced
+        and saved.votes.sum() <= room + if replaced is some(was) { was.votes.sum() } else { 0 })
+  }
 
   // A count that could hold votes is closed with none only if the clerk confirms that.
   claim before save_return(_, _, _, race_id, saved_source, saved) {
@@ -249,6 +264,13 @@ fn enter(clerk: Clerk, edit tx: Tx, id: Int, source: Source, code: Str, entry: E
   }
 
   current = find_current(edit tx, id, source, code)
+  added = votes.sum() - (current.map(replaced => replaced.votes.sum()) else 0)
+
+  // Without central votes, each precinct's own register keeps the race within its room.
+  is_room_shared = source == :central_count or has_central_return(edit tx, id)
+  if is_room_shared and added > find_room(edit tx, id) {
+    fail setup.invalid("votes", "would give the race more votes than registered voters")
+  }
 
   // A retry, or a second clerk with the same sheet, has nothing to correct.
   if current is some(same) and same.votes == votes and same.is_complete == entry.is_complete {
@@ -360,6 +382,23 @@ fn find_current(edit tx: Tx, id: Int, source: Source, code: Str) -> Current? {
       "select * from {access.central_returns()} where race_id = {id} and code = {code}"
     )
   }
+}
+
+fn has_central_return(edit tx: Tx, id: Int) -> Bool {
+  tx.one<Text>("select code from {access.central_returns()} where race_id = {id} limit 1")
+    is not none
+}
+
+// Returns the race's registered voters less its counted votes.
+fn find_room(edit tx: Tx, id: Int) -> Int {
+  tx.one<Int>("""
+    select (
+      (select coalesce(sum(registered), 0) from {access.precincts()} where race_id = {id})
+      - (select coalesce(sum(total), 0) from {access.returns()} where race_id = {id})
+      - (select coalesce(sum(vote), 0) from {access.central_returns()}, unnest(votes) vote where race_id = {id})
+    )::bigint
+    """)
+    else panic("a select with no table has one row")
 }
 
 data Logged is Row {
