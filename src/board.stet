@@ -5,9 +5,9 @@ import server/http { SignedIn }
 import server/verbs { Verbs }
 import ./access { Bearer }
 import ./calls { StandingCall }
-import ./count { Percent, Precinct }
+import ./count { CentralCount, Percent, Precinct }
 import ./races { Race }
-import ./returns { counted_precincts }
+import ./returns { counted_centrally, counted_precincts }
 
 pub fn add_routes(edit router: http.Router<Bearer>) {
   router.with(races.whole_race, group => group.query("GET /races/:id/board", show_board))
@@ -45,6 +45,8 @@ data Board {
   name: Text,
   precincts: Int,
   precincts_complete: Int,
+  central_counts: Int,
+  central_counts_complete: Int,
   counted: List<PartyVotes>,
   call: Call?,
 }
@@ -53,44 +55,66 @@ Board is Json { writes_null = true }
 
 // Put any new logic in `board_view`, which the proof below covers.
 fn show_board(_: SignedIn<Bearer>, edit tx: Tx, id: Int) -> Board {
-  claim never uses Db except [races.find, counted_precincts, calls.standing]
+  claim never uses Db except [races.find, counted_precincts, counted_centrally, calls.standing]
   claim if fails {
-    races.find failed _ or counted_precincts failed _ or calls.standing failed _
+    races.find failed _
+      or counted_precincts failed _
+      or counted_centrally failed _
+      or calls.standing failed _
   }
 
   claim if succeeds {
     last races.find(_, id) returned race
       and last counted_precincts(_, race) returned precincts
+      and last counted_centrally(_, race) returned central_counts
       and last calls.standing(_, id) returned call
-      and result == board_view(race, precincts, call)
+      and result == board_view(race, precincts, central_counts, call)
   }
 
   race = races.find(edit tx, id)
   precincts = counted_precincts(edit tx, race)
-  board_view(race, precincts, calls.standing(edit tx, id))
+  central_counts = counted_centrally(edit tx, race)
+  board_view(race, precincts, central_counts, calls.standing(edit tx, id))
 }
 
-fn board_view(race: Race, precincts: [Precinct], call: StandingCall?) -> Board fails nothing {
-  claim shows_votes(result.counted, race.parties, count.tally(precincts, race.parties.size).votes)
+fn board_view(
+  race: Race,
+  precincts: [Precinct],
+  central_counts: [CentralCount],
+  call: StandingCall?,
+) -> Board fails nothing {
+  claim shows_votes(
+    result.counted,
+    race.parties,
+    count.tally(precincts, central_counts, race.parties.size).votes,
+  )
   claim result.call?.party == call?.party
 
   Board {
     name: race.name,
     precincts: precincts.size,
     precincts_complete: precincts.count(precinct => precinct.is_complete),
-    counted: party_votes(race.parties, count.tally(precincts, race.parties.size).votes),
+    central_counts: central_counts.size,
+    central_counts_complete: central_counts.count(central => central.is_complete),
+    counted: party_votes(
+      race.parties,
+      count.tally(precincts, central_counts, race.parties.size).votes,
+    ),
     call: call.map(standing => Call { party: standing.party, approved_at: standing.approved_at }),
   }
 }
 
 // The board isn't given the previous results. Nor does it depend on anything else that goes into a
-// swing or a projection, such as areas, types, registers and former parties, or on a call's basis.
+// swing or a projection, such as areas, types, registers, ballots and former parties, or on a
+// call's basis.
 pub proof fn board_has_only_the_count_and_the_call(
   race: Race,
   precincts: [Precinct],
+  central_counts: [CentralCount],
   call: StandingCall?,
   other_race: Race,
   other_precincts: [Precinct],
+  other_central_counts: [CentralCount],
   other_call: StandingCall?,
 ) {
   require race.name == other_race.name, race.parties == other_race.parties
@@ -100,8 +124,16 @@ pub proof fn board_has_only_the_count_and_the_call(
         and precinct.is_complete == other_precincts[at].is_complete
     }
 
+  require central_counts.size == other_central_counts.size,
+    every at, central in central_counts {
+      central.votes == other_central_counts[at].votes
+        and central.is_complete == other_central_counts[at].is_complete
+    }
+
   require call?.party == other_call?.party, call?.approved_at == other_call?.approved_at
-  claim if board_view(race, precincts, call) returns board {
-    if board_view(other_race, other_precincts, other_call) returns other { board == other }
+  claim if board_view(race, precincts, central_counts, call) returns board {
+    if board_view(other_race, other_precincts, other_central_counts, other_call) returns other {
+      board == other
+    }
   }
 }

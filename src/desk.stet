@@ -10,7 +10,7 @@ import ./count { Percent, Tally }
 import ./outlook { Basis, Outlook }
 import ./projection { KindEstimate }
 import ./races { Race }
-import ./returns { counted_precincts }
+import ./returns { counted_centrally, counted_precincts }
 import ./setup { Name }
 import ./swing { Comparison }
 
@@ -22,6 +22,8 @@ data Desk {
   name: Text,
   precincts: Int,
   precincts_complete: Int,
+  central_counts: Int,
+  central_counts_complete: Int,
   counted: List<PartyVotes>,
   max_outstanding: Int,
   lead: Lead?,
@@ -73,6 +75,8 @@ fn show_desk(editor: Editor, edit tx: Tx, id: Int) -> Desk {
 fn desk_view(race: Race, found: Outlook, call: StandingCall?) -> Desk {
   claim board.shows_votes(result.counted, race.parties, found.tally.votes)
   claim result.precincts == found.precincts, result.precincts_complete == found.precincts_complete
+  claim result.central_counts == found.central_counts
+  claim result.central_counts_complete == found.central_counts_complete
   claim result.max_outstanding == found.tally.outstanding
   claim is_lead_of(result.lead, race.parties, found.tally)
   claim shows_swing(result.swing, race, found.swing)
@@ -119,6 +123,8 @@ fn desk_view(race: Race, found: Outlook, call: StandingCall?) -> Desk {
     name: race.name,
     precincts: found.precincts,
     precincts_complete: found.precincts_complete,
+    central_counts: found.central_counts,
+    central_counts_complete: found.central_counts_complete,
     counted: board.party_votes(race.parties, found.tally.votes),
     max_outstanding: found.tally.outstanding,
     lead: lead(race, found.tally),
@@ -135,11 +141,13 @@ pub fn assess(editor: Editor, edit tx: Tx, race: Race) -> Outlook {
   claim if succeeds {
     last races.previous_precincts(_, _, race) returned previous
       and last counted_precincts(_, race) returned precincts
-      and result == outlook.assess(previous, precincts, race.field())
+      and last counted_centrally(_, race) returned central_counts
+      and result == outlook.assess(previous, precincts, central_counts, race.field())
   }
 
   previous = races.previous_precincts(editor, edit tx, race)
-  outlook.assess(previous, counted_precincts(edit tx, race), race.field())
+  precincts = counted_precincts(edit tx, race)
+  outlook.assess(previous, precincts, counted_centrally(edit tx, race), race.field())
 }
 
 // Whether `found` is the party in first place with its exact margin over the next, or none for a

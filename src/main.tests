@@ -1114,6 +1114,50 @@ test "a setup can't contradict a central count's return, or add ballots to one t
   })
 }
 
+// Amber's votes and Blue's, from a list of parties in a reply.
+fn figures(reply: Reply, path: Str) -> (Int, Int) {
+  (reply.int_at("{path}.0.votes"), reply.int_at("{path}.1.votes"))
+}
+
+// Amber leads by 100 in Postshire's precincts, on a swing of 5 points.
+fn count_the_town(clerk: TestClient) {
+  for code in ["A", "B"] { expect enter(clerk, code, 275, 225).status() == 200 }
+}
+
+test "a lead isn't unbeatable while central ballots could overturn it" {
+  with_server(() => {
+    room = open_newsroom(postshire)
+    var board = room.presenter.get("/races/1/board"), desk = room.editor.get("/races/1/desk")
+    expect desk.int_at("max_outstanding") == 2000 and desk.json_at("projection") == "null"
+    expect board.int_at("precincts") == 2 and board.int_at("central_counts") == 2
+    expect board.int_at("central_counts_complete") == 0
+
+    count_the_town(room.clerk)
+    desk = room.editor.get("/races/1/desk")
+    expect desk.json_at("lead") == `{"party":"Amber","margin":100,"is_unbeatable":false}`
+    expect desk.int_at("max_outstanding") == 620
+
+    _ = enter_central(room.clerk, "postal", 12, 48, is_complete: false)
+    expect figures(room.presenter.get("/races/1/board"), "counted") == (562, 498)
+    expect room.editor.get("/races/1/desk").int_at("max_outstanding") == 560
+
+    _ = enter_central(room.clerk, "postal", 220, 341, replaces: 1)
+    (board, desk) = (room.presenter.get("/races/1/board"), room.editor.get("/races/1/desk"))
+    expect desk.json_at("lead") == `{"party":"Blue","margin":21,"is_unbeatable":true}`
+    for reply in [board, desk] {
+      expect reply.int_at("central_counts") == 2 and reply.int_at("central_counts_complete") == 1
+    }
+
+    // Another 100 ballots turn up.
+    larger = postshire.replace("600", "700")
+    expect contradicts(mend(room.researcher, larger), "central_counts[1].ballots")
+    _ = enter_central(room.clerk, "postal", 220, 341, replaces: 2, is_complete: false)
+    expect mend(room.researcher, larger).status() == 204 and setup_revision(room.researcher) == 2
+    desk = room.editor.get("/races/1/desk")
+    expect desk.int_at("max_outstanding") == 159 and desk.json_at("lead.is_unbeatable") == "false"
+  })
+}
+
 fn log_central_revision(code: Text, revision: Int) -> sql.Statement {
   "insert into central_log values (1, {code}, {revision}, array[5, 15], true, 3)"
 }
@@ -1185,6 +1229,10 @@ test "no return or setup gives a race more votes than voters" {
     }
 
     nearly_fill(room.clerk)
+    desk = room.editor.get("/races/1/desk")
+    expect figures(desk, "counted") == (920, 1001) and desk.int_at("max_outstanding") == 79
+    expect desk.json_at("lead") == `{"party":"Blue","margin":81,"is_unbeatable":true}`
+
     changed = tables_changed_by(() => {
       // As with a return's own register, this comes before `stale`.
       for replaces in 0..=2 {
@@ -1225,6 +1273,7 @@ test "when clerks and a researcher each take most of the room at once, only one 
     })
 
     expect are_saved.count(is_saved => is_saved) == 1
+    expect room.editor.get("/races/1/desk").int_at("max_outstanding") == 29
   })
 }
 

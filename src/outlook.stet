@@ -2,7 +2,7 @@
 // enough to propose a call.
 import json { Json }
 import sql { Row }
-import ./count { Precinct, Tally }
+import ./count { CentralCount, Precinct, Tally }
 import ./projection { KindEstimate }
 import ./swing { Comparison, Field, PreviousPrecinct }
 
@@ -16,16 +16,25 @@ pub data Proposal { party: Int, basis: Basis }
 pub data Outlook {
   precincts: Int,
   precincts_complete: Int,
+  central_counts: Int,
+  central_counts_complete: Int,
   tally: Tally,
   swing: Comparison?,
   estimates: List<KindEstimate>?,
   proposal: Proposal?,
 }
 
-pub fn assess(previous: [PreviousPrecinct], precincts: [Precinct], field: Field) -> Outlook {
+pub fn assess(
+  previous: [PreviousPrecinct],
+  precincts: [Precinct],
+  central_counts: [CentralCount],
+  field: Field,
+) -> Outlook {
   claim result.precincts == precincts.size
   claim result.precincts_complete == precincts.count(precinct => precinct.is_complete)
-  claim result.tally == count.tally(precincts, field.standing)
+  claim result.central_counts == central_counts.size
+  claim result.central_counts_complete == central_counts.count(central => central.is_complete)
+  claim result.tally == count.tally(precincts, central_counts, field.standing)
   claim if result.proposal is some(proposal) and proposal.basis == :count {
     count.leads_by_more_than(result.tally.votes, proposal.party, result.tally.outstanding)
   }
@@ -62,7 +71,7 @@ pub fn assess(previous: [PreviousPrecinct], precincts: [Precinct], field: Field)
     }
   }
 
-  tally = count.tally(precincts, field.standing)
+  tally = count.tally(precincts, central_counts, field.standing)
   areas = swing.areas(previous, precincts)
   overall = swing.compare(areas, field)
   estimates = projection.estimate(areas, field)
@@ -102,6 +111,8 @@ pub fn assess(previous: [PreviousPrecinct], precincts: [Precinct], field: Field)
   Outlook {
     precincts: precincts.size,
     precincts_complete: precincts.count(precinct => precinct.is_complete),
+    central_counts: central_counts.size,
+    central_counts_complete: central_counts.count(central => central.is_complete),
     tally,
     swing: overall,
     estimates,

@@ -5,7 +5,7 @@ const two_parties = Field { standing: 2, all: 2 }
 
 // Every area was split evenly last time.
 fn proposed(precincts: [Precinct]) -> Proposal? {
-  assess(List.filled_by(4, area => earlier(area, [50, 50])), precincts, two_parties).proposal
+  assess(List.filled_by(4, area => earlier(area, [50, 50])), precincts, [], two_parties).proposal
 }
 
 test "a rural landslide isn't called while a city that could reverse it is unheard from" {
@@ -52,7 +52,7 @@ fn Drawn.precinct(self) -> Precinct {
 fn assess_drawn(history: [(Few, [Small; 4])], drawn: [Drawn]) -> Outlook {
   previous =
     history.map(((area, votes)) => earlier(area, List.filled_by(4, party => Votes(votes[party]))))
-  assess(previous, drawn.map(one => one.precinct()), Field { standing: 3, all: 4 })
+  assess(previous, drawn.map(one => one.precinct()), [], Field { standing: 3, all: 4 })
 }
 
 test "a projection only adds votes that could still come" (
@@ -93,7 +93,7 @@ test "if nobody changes their vote there's no swing, whichever precincts report"
     if one.is_complete { one.precinct() } else { Precinct { ..one.precinct(), votes: [0, 0, 0] } }
   })
 
-  compared = assess(previous, precincts, Field { standing: 3, all: 3 }).swing else return
+  compared = assess(previous, precincts, [], Field { standing: 3, all: 3 }).swing else return
   for party in 0..3 { expect compared.swing(party).points == 0 }
 }
 
@@ -110,7 +110,7 @@ test "a party's best part of an area doesn't get it a call" {
     precincts.push(counting(1, "urban", 2000, [350, 150]))
   }
 
-  found = assess(previous, precincts, two_parties)
+  found = assess(previous, precincts, [], two_parties)
   expect found.proposal is none
   expect projection.projected_votes(found.tally.votes, found.estimates else []) == [550, 650]
 }
@@ -119,7 +119,7 @@ test "a party's best part of an area doesn't get it a call" {
 test "a call doesn't rest on a partial count being reversed" {
   previous = [earlier(0, [40, 60]), earlier(1, [360, 540])]
   precincts = [complete(0, "urban", 200, [40, 60]), counting(1, "urban", 1800, [405, 345])]
-  found = assess(previous, precincts, two_parties)
+  found = assess(previous, precincts, [], two_parties)
   expect found.proposal is none
 
   // The 150 votes to come split 0 to 150 if the area evens out, and otherwise 60 to 90.
@@ -129,7 +129,7 @@ test "a call doesn't rest on a partial count being reversed" {
 test "a partial count that goes as expected doesn't hold up a call" {
   previous = [earlier(0, [44, 56]), earlier(1, [396, 504])]
   precincts = [complete(0, "urban", 200, [44, 56]), counting(1, "urban", 1800, [330, 420])]
-  expect assess(previous, precincts, two_parties).proposal
+  expect assess(previous, precincts, [], two_parties).proposal
     == Proposal { party: 1, basis: :projection }
 }
 
@@ -163,7 +163,7 @@ test "an even swing and turnout are projected rightly, in whatever order the vot
   precincts = night.map(one => one.precinct(one.result(switchers, favorite: 1)))
   final = List.filled_by(3, party => night.sum(one => one.result(switchers, favorite: 1)[party]))
 
-  found = assess(previous, precincts, Field { standing: 3, all: 3 })
+  found = assess(previous, precincts, [], Field { standing: 3, all: 3 })
   estimates = found.estimates else return
   for party, projected in projection.projected_votes(found.tally.votes, estimates) {
     // Each type's estimate is rounded to whole votes.

@@ -9,7 +9,7 @@ import server/owned
 import server/verbs { Verbs }
 import ./access { Ballots, Bearer, Clerk, OffAir, RaceLock }
 import ./boundaries
-import ./count { Precinct, Votes }
+import ./count { CentralCount, Precinct, Votes }
 import ./races { Race }
 import ./setup { ListedPrecinct, Name }
 
@@ -133,6 +133,55 @@ spec fn is_counted_as(row: Reported, precinct: Precinct) -> Bool {
     and precinct.registered == row.listed.registered
     and precinct.is_complete == row.is_complete
     and if row.votes is some(votes) { precinct.votes == votes } else { precinct.votes.sum() == 0 }
+}
+
+// Like `counted_precincts`, for the race's central counts. They're in order of code.
+pub fn counted_centrally(edit tx: Tx, race: Race) -> List<CentralCount> {
+  claim if fails { Tx.all<Ballots> failed _ or Tx.all<Current> failed _ }
+  claim if succeeds {
+    last Tx.all<Ballots>(_, _) returned listed
+      and last Tx.all<Current>(_, _) returned entered
+      and result == as_counted_centrally(listed, entered, race.parties.size)
+  }
+
+  listed = tx.all<Ballots>("select * from {access.central_counts(race.id)} listed order by code")
+  entered = tx.all<Current>("select * from {access.central_returns()} where race_id = {race.id}")
+  as_counted_centrally(listed, entered, race.parties.size)
+}
+
+fn as_counted_centrally(
+  listed: [Ballots],
+  entered: [Current],
+  party_count: Size,
+) -> List<CentralCount> {
+  require setup.find_repeat(listed.map(row => row.code)) is none
+  claim result.size == listed.size and every at, row in listed {
+    result[at].code == row.code
+      and result[at].ballots == row.ballots
+      and has_own_central_return(result[at], entered)
+  }
+
+  listed.map(row => {
+    current = entered.first_where(found => found.code == row.code)
+    CentralCount {
+      code: row.code,
+      ballots: row.ballots,
+      votes: current?.votes else List.filled(party_count, 0),
+      is_complete: current?.is_complete else false,
+    }
+  })
+}
+
+spec fn has_own_central_return(central: CentralCount, entered: [Current]) -> Bool {
+  if every current in entered { current.code != central.code } {
+    central.votes.sum() == 0 and not central.is_complete
+  } else {
+    any current in entered {
+      current.code == central.code
+        and current.votes == central.votes
+        and current.is_complete == central.is_complete
+    }
+  }
 }
 
 data PrecinctView {

@@ -10,7 +10,7 @@ fn saved(code: setup.Code, votes: List<Votes>?) -> Reported {
 
 test "a precinct with no return is counted as having no votes yet" {
   found = as_counted([saved("R1", [70, 30]), saved("R2", none)], 2)
-  expect count.tally(found, 2) == count.Tally { votes: [70, 30], outstanding: 100 }
+  expect count.tally(found, [], 2) == count.Tally { votes: [70, 30], outstanding: 100 }
 }
 
 test "a query that repeats a precinct is stopped before anything is counted" {
