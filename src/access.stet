@@ -185,6 +185,10 @@ pub fn central_counts(race_id: Int) -> sql.Rows<Ballots> {
   "select code, ballots from {CentralCounts.rows()} where race_id = {race_id}"
 }
 
+pub fn previous_central_counts(_: Editor) -> sql.Rows<CentralCounts> {
+  CentralCounts.rows().read_only()
+}
+
 pub fn central_counts_to_check(_: Researcher) -> sql.Rows<CentralCounts> {
   CentralCounts.rows().read_only()
 }

@@ -8,7 +8,7 @@ import ./board { PartyVotes }
 import ./calls { StandingCall }
 import ./count { Percent, Tally }
 import ./outlook { Basis, Outlook }
-import ./projection { KindEstimate }
+import ./projection { Estimates, GoesBy }
 import ./races { Race }
 import ./returns { counted_centrally, counted_precincts }
 import ./setup { Name }
@@ -39,7 +39,11 @@ data Lead { party: Text, margin: Int, is_unbeatable: Bool }
 data SwingView { matched_precincts: Int, parties: List<PartySwing> }
 data PartySwing { party: Text, previous_share: Percent, share: Percent, points: Percent }
 
-data Projection { totals: List<PartyVotes>, by_type: List<KindView> }
+data Projection {
+  totals: List<PartyVotes>,
+  by_type: List<KindView>,
+  by_central_count: List<CentralView>,
+}
 
 data KindView {
   kind: Text,
@@ -53,6 +57,8 @@ KindView is Json {
   kind as "type"
   writes_null = true
 }
+
+data CentralView { code: Text, max_outstanding: Int, goes_by: GoesBy, to_come: List<PartyVotes> }
 
 data ProposedCall { party: Text, basis: Basis }
 
@@ -87,13 +93,20 @@ fn desk_view(race: Race, found: Outlook, call: StandingCall?) -> Desk {
         race.parties,
         projection.projected_votes(found.tally.votes, estimates),
       )
-      and shown.by_type.size == estimates.size
+      and shown.by_type.size == estimates.by_kind.size
+      and shown.by_central_count.size == estimates.central.size
+      and (every at, central in shown.by_central_count {
+        central.code == estimates.central[at].code
+          and central.max_outstanding == estimates.central[at].outstanding
+          and central.goes_by == estimates.central[at].goes_by
+          and board.shows_votes(central.to_come, race.parties, estimates.central[at].votes)
+      })
       and every at, kind in shown.by_type {
-        kind.kind == estimates[at].kind
-          and kind.max_outstanding == estimates[at].outstanding
-          and kind.is_well_sampled == outlook.has_a_tenth_matched(estimates[at])
-          and shows_swing(kind.swing, race, estimates[at].matched)
-          and board.shows_votes(kind.to_come, race.parties, estimates[at].votes)
+        kind.kind == estimates.by_kind[at].kind
+          and kind.max_outstanding == estimates.by_kind[at].outstanding
+          and kind.is_well_sampled == outlook.has_a_tenth_matched(estimates.by_kind[at])
+          and shows_swing(kind.swing, race, estimates.by_kind[at].matched)
+          and board.shows_votes(kind.to_come, race.parties, estimates.by_kind[at].votes)
       }
   } else {
     result.projection is none
@@ -142,12 +155,16 @@ pub fn assess(editor: Editor, edit tx: Tx, race: Race) -> Outlook {
     last races.previous_precincts(_, _, race) returned previous
       and last counted_precincts(_, race) returned precincts
       and last counted_centrally(_, race) returned central_counts
-      and result == outlook.assess(previous, precincts, central_counts, race.field())
+      and last races.previous_central(_, _, race) returned previous_central
+      and result
+        == outlook.assess(previous, precincts, central_counts, previous_central, race.field())
   }
 
   previous = races.previous_precincts(editor, edit tx, race)
   precincts = counted_precincts(edit tx, race)
-  outlook.assess(previous, precincts, counted_centrally(edit tx, race), race.field())
+  central_counts = counted_centrally(edit tx, race)
+  previous_central = races.previous_central(editor, edit tx, race)
+  outlook.assess(previous, precincts, central_counts, previous_central, race.field())
 }
 
 // Whether `found` is the party in first place with its exact margin over the next, or none for a
@@ -212,14 +229,20 @@ fn swing_view(race: Race, compared: Comparison) -> SwingView {
   SwingView { matched_precincts: compared.precincts, parties }
 }
 
-fn projection_view(race: Race, tally: Tally, estimates: [KindEstimate]) -> Projection {
+fn projection_view(race: Race, tally: Tally, estimates: Estimates) -> Projection {
   Projection {
     totals: board.party_votes(race.parties, projection.projected_votes(tally.votes, estimates)),
-    by_type: estimates.map(estimate => KindView {
+    by_type: estimates.by_kind.map(estimate => KindView {
       kind: estimate.kind,
       max_outstanding: estimate.outstanding,
       is_well_sampled: outlook.is_well_sampled(estimate),
       swing: estimate.matched.map(compared => swing_view(race, compared)),
+      to_come: board.party_votes(race.parties, estimate.votes),
+    }),
+    by_central_count: estimates.central.map(estimate => CentralView {
+      code: estimate.code,
+      max_outstanding: estimate.outstanding,
+      goes_by: estimate.goes_by,
       to_come: board.party_votes(race.parties, estimate.votes),
     }),
   }

@@ -1158,6 +1158,54 @@ test "a lead isn't unbeatable while central ballots could overturn it" {
   })
 }
 
+test "the projection expects the postal votes to overturn the precincts' lead" {
+  with_server(() => {
+    room = open_newsroom(postshire)
+    (postal, other) = ("projection.by_central_count.0", "projection.by_central_count.1")
+    count_the_town(room.clerk)
+    first = room.editor.get("/races/1/desk")
+    expect first.json_at("swing.parties.0.points") == "5.00"
+    expect first.text_at("{postal}.code") == "postal"
+      and first.int_at("{postal}.max_outstanding") == 600
+    expect first.text_at("{postal}.goes_by") == "previous"
+    expect first.text_at("{other}.goes_by") == "precincts"
+    expect figures(first, "{postal}.to_come") == (90, 510)
+    expect figures(first, "{other}.to_come") == (11, 9)
+    expect figures(first, "projection.totals") == (651, 969)
+    expect first.json_at("proposed_call") == "null"
+
+    _ = enter_central(room.clerk, "postal", 12, 47, is_complete: false)
+    expect room.editor.get("/races/1/desk").text_at("{postal}.goes_by") == "previous"
+
+    _ = enter_central(room.clerk, "postal", 12, 48, replaces: 1, is_complete: false)
+    sampled = room.editor.get("/races/1/desk")
+    expect sampled.text_at("{postal}.goes_by") == "counted"
+    expect figures(sampled, "{postal}.to_come") == (108, 432)
+    expect figures(sampled, "projection.totals") == (681, 939)
+    expect sampled.json_at("proposed_call") == `{"party":"Blue","basis":"projection"}`
+    for same in ["swing", "projection.by_type"] {
+      expect sampled.json_at(same) == first.json_at(same)
+    }
+
+    expect approve(room.editor, "Blue", "projection").status() == 201
+
+    _ = enter_central(room.clerk, "postal", 220, 340, replaces: 2)
+    close = room.editor.get("/races/1/desk")
+    expect figures(close, "counted") == (770, 790) and close.int_at("max_outstanding") == 20
+    expect close.json_at("proposed_call") == "null" and close.json_at("call.needs_review") == "true"
+  })
+}
+
+test "a race with no central counts projects none" {
+  with_server(() => {
+    room = open_newsroom(twoshire)
+    _ = correct_b_and_count_a(room)
+    desk = room.editor.get("/races/1/desk")
+    expect desk.int_at("central_counts") == 0 and desk.int_at("max_outstanding") == 1000
+    expect desk.json_at("projection.by_central_count") == "[]"
+  })
+}
+
 fn log_central_revision(code: Text, revision: Int) -> sql.Statement {
   "insert into central_log values (1, {code}, {revision}, array[5, 15], true, 3)"
 }

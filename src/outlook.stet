@@ -3,7 +3,7 @@
 import json { Json }
 import sql { Row }
 import ./count { CentralCount, Precinct, Tally }
-import ./projection { KindEstimate }
+import ./projection { CentralEstimate, Estimates, KindEstimate, PreviousCentral }
 import ./swing { Comparison, Field, PreviousPrecinct }
 
 // A call on the count is for a lead that's unbeatable. One on the projection could still be wrong.
@@ -20,7 +20,7 @@ pub data Outlook {
   central_counts_complete: Int,
   tally: Tally,
   swing: Comparison?,
-  estimates: List<KindEstimate>?,
+  estimates: Estimates?,
   proposal: Proposal?,
 }
 
@@ -28,6 +28,7 @@ pub fn assess(
   previous: [PreviousPrecinct],
   precincts: [Precinct],
   central_counts: [CentralCount],
+  previous_central: PreviousCentral,
   field: Field,
 ) -> Outlook {
   claim result.precincts == precincts.size
@@ -58,7 +59,11 @@ pub fn assess(
   }
 
   claim if result.estimates is some(estimates) {
-    projection.are_estimates_for(estimates, precincts)
+    projection.are_estimates_for(estimates.by_kind, precincts)
+      and estimates.central.size == central_counts.size
+      and every at, central in central_counts {
+        projection.is_central_estimate_for(estimates.central[at], central, previous_central)
+      }
   }
 
   claim (result.estimates is none) == (result.swing is none)
@@ -66,12 +71,46 @@ pub fn assess(
   // The overall swing, and each type's, compare the same ground in both elections.
   claim swing.compares_same_ground(result.swing, previous, precincts, none, field)
   claim if result.estimates is some(estimates) {
-    every estimate in estimates {
+    every estimate in estimates.by_kind {
       swing.compares_same_ground(estimate.matched, previous, precincts, estimate.kind, field)
     }
   }
 
   tally = count.tally(precincts, central_counts, field.standing)
+  (overall, kinds) = assess_precincts(previous, precincts, field)
+  estimates = kinds.map(by_kind => {
+    sample = overall else panic("there are estimates only once an area is matched")
+    central = central_counts.map(one => projection.estimate_central(one, previous_central, sample))
+    Estimates { by_kind, central }
+  })
+
+  proposal = propose(tally, estimates)
+  Outlook {
+    precincts: precincts.size,
+    precincts_complete: precincts.count(precinct => precinct.is_complete),
+    central_counts: central_counts.size,
+    central_counts_complete: central_counts.count(central => central.is_complete),
+    tally,
+    swing: overall,
+    estimates,
+    proposal,
+  }
+}
+
+// Returns the overall swing and each type's estimate. Central votes have no part in either.
+fn assess_precincts(
+  previous: [PreviousPrecinct],
+  precincts: [Precinct],
+  field: Field,
+) -> (Comparison?, List<KindEstimate>?) {
+  claim (result.0 is none) == (result.1 is none)
+  claim swing.compares_same_ground(result.0, previous, precincts, none, field)
+  claim if result.1 is some(estimates) {
+    projection.are_estimates_for(estimates, precincts) and every estimate in estimates {
+      swing.compares_same_ground(estimate.matched, previous, precincts, estimate.kind, field)
+    }
+  }
+
   areas = swing.areas(previous, precincts)
   overall = swing.compare(areas, field)
   estimates = projection.estimate(areas, field)
@@ -107,17 +146,7 @@ pub fn assess(
     )
   }
 
-  proposal = propose(tally, estimates)
-  Outlook {
-    precincts: precincts.size,
-    precincts_complete: precincts.count(precinct => precinct.is_complete),
-    central_counts: central_counts.size,
-    central_counts_complete: central_counts.count(central => central.is_complete),
-    tally,
-    swing: overall,
-    estimates,
-    proposal,
-  }
+  (overall, estimates)
 }
 
 // Whether the desk stands behind this call. An unbeatable lead supports one on the projection too.
@@ -134,10 +163,10 @@ spec fn can_still_win(tally: Tally, party: Int) -> Bool {
   count.leads_by_more_than(tally.votes, party, -tally.outstanding)
 }
 
-fn propose(tally: Tally, estimates: List<KindEstimate>?) -> Proposal? {
+fn propose(tally: Tally, estimates: Estimates?) -> Proposal? {
   proved require if estimates is some(found) {
-    found.sum(estimate => estimate.outstanding) == tally.outstanding
-      and every estimate in found { projection.is_within_outstanding(estimate) }
+    projection.total_to_come(found) <= tally.outstanding
+      and projection.are_within_outstanding(found)
   }
 
   claim if result is some(proposal) and proposal.basis == :count {
@@ -174,7 +203,7 @@ pub fn is_well_sampled(estimate: KindEstimate) -> Bool {
 }
 
 // README.md's rule for a likely lead.
-spec fn is_likely(counted: [Int], estimates: [KindEstimate]?, party: Int) -> Bool {
+spec fn is_likely(counted: [Int], estimates: Estimates?, party: Int) -> Bool {
   found = estimates else return false
   0 <= party < counted.size and every rival in 0..counted.size {
     rival == party
@@ -187,33 +216,51 @@ pub spec fn has_a_tenth_matched(estimate: KindEstimate) -> Bool {
   estimate.matched is some(sample) and 10 * sample.registered >= estimate.registered
 }
 
-spec fn trusted_gain(estimates: [KindEstimate], party: Int) -> Int {
-  estimates.sum(estimate => if has_a_tenth_matched(estimate) {
-    estimate.votes.get(party) else 0
-  } else {
-    0
+spec fn trusted_gain(estimates: Estimates, party: Int) -> Int {
+  in_precincts = estimates.by_kind.sum(estimate => {
+    if has_a_tenth_matched(estimate) { estimate.votes.get(party) else 0 } else { 0 }
+  })
+
+  in_precincts + estimates.central.sum(estimate => {
+    if estimate.goes_by == :precincts { 0 } else { estimate.votes.get(party) else 0 }
   })
 }
 
-spec fn cushion_of(estimates: [KindEstimate]) -> Int {
-  estimates.sum(estimate => if has_a_tenth_matched(estimate) {
+spec fn cushion_of(estimates: Estimates) -> Int {
+  in_precincts = estimates.by_kind.sum(estimate => if has_a_tenth_matched(estimate) {
     (estimate.outstanding + 9) / 10 + estimate.doubt
   } else {
     estimate.outstanding
   })
+
+  in_precincts + estimates.central.sum(estimate => match estimate.goes_by {
+    :counted => (estimate.outstanding + 3) / 4
+    :previous => (estimate.outstanding + 1) / 2
+    :precincts => estimate.outstanding
+  })
+}
+
+fn central_cushion(estimate: CentralEstimate) -> Int {
+  match estimate.goes_by {
+    :counted => estimate.outstanding.ceil_div(4)
+    :previous => estimate.outstanding.ceil_div(2)
+    :precincts => estimate.outstanding
+  }
 }
 
 // The projected lead has to survive an error of a tenth of each trusted type's outstanding voters,
 // as well as its doubt, and the loss of every such voter in any other type. So the first rural
-// returns can't call a race while the cities are unheard from.
-fn likely_winner(counted: [Int], estimates: [KindEstimate]) -> Int? {
-  proved require every estimate in estimates { estimate.outstanding >= 0 }
+// returns can't call a race while the cities are unheard from. Central counts add to the cushion
+// too, and one that has only the precincts to go by isn't trusted.
+fn likely_winner(counted: [Int], estimates: Estimates) -> Int? {
+  proved require every estimate in estimates.by_kind { estimate.outstanding >= 0 }
+  proved require every estimate in estimates.central { estimate.outstanding >= 0 }
   claim if result is some(party) { is_likely(counted, estimates, party) }
   claim every party in 0..counted.size {
     if is_likely(counted, estimates, party) { result == party }
   }
 
-  cushion = estimates.sum(estimate => {
+  kinds_cushion = estimates.by_kind.sum(estimate => {
     if is_well_sampled(estimate) {
       estimate.outstanding.ceil_div(10) + estimate.doubt
     } else {
@@ -221,6 +268,11 @@ fn likely_winner(counted: [Int], estimates: [KindEstimate]) -> Int? {
     }
   })
 
-  trusted = estimates.filter(estimate => is_well_sampled(estimate))
+  cushion = kinds_cushion + estimates.central.sum(estimate => central_cushion(estimate))
+  trusted = Estimates {
+    by_kind: estimates.by_kind.filter(estimate => is_well_sampled(estimate)),
+    central: estimates.central.filter(estimate => estimate.goes_by != :precincts),
+  }
+
   count.leader_by_more_than(projection.projected_votes(counted, trusted), cushion)
 }

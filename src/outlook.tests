@@ -2,10 +2,17 @@ import ./count { Votes }
 import ./samples { complete, counting, earlier }
 
 const two_parties = Field { standing: 2, all: 2 }
+const no_estimates = Estimates { by_kind: [], central: [] }
 
 // Every area was split evenly last time.
 fn proposed(precincts: [Precinct]) -> Proposal? {
-  assess(List.filled_by(4, area => earlier(area, [50, 50])), precincts, [], two_parties).proposal
+  assess(
+    List.filled_by(4, area => earlier(area, [50, 50])),
+    precincts,
+    [],
+    Map(),
+    two_parties,
+  ).proposal
 }
 
 test "a rural landslide isn't called while a city that could reverse it is unheard from" {
@@ -26,6 +33,28 @@ test "a projected lead has to exceed a tenth of the outstanding voters" {
   rest = counting(1, "urban", 200, [0, 0])
   expect proposed([complete(0, "urban", 200, [105, 95]), rest]) is none
   expect proposed([complete(0, "urban", 200, [106, 94]), rest]) is not none
+}
+
+// Party 0 leads in the one precinct. The central count is split evenly, and has 101 ballots left.
+fn proposed_with_central(lead: Votes, counted_each: Votes, previous_each: Votes) -> Proposal? {
+  precincts = [complete(0, "urban", 9000, [500 + lead, 500])]
+  postal = CentralCount {
+    code: "postal",
+    ballots: 2 * counted_each + 101,
+    votes: [counted_each, counted_each],
+    is_complete: false,
+  }
+
+  var previous = PreviousCentral()
+  previous["postal"] = [previous_each, previous_each]
+  assess([earlier(0, precincts[0].votes)], precincts, [postal], previous, two_parties).proposal
+}
+
+// In the first two, party 0 is also projected to get the odd ballot.
+test "a central count's cushion is a quarter, a half or all of its ballots, rounded up" {
+  (counted, previous, least_lead) = each((50, 9, 26), (0, 9, 51), (0, 0, 102))
+  expect proposed_with_central(least_lead - 1, counted, previous) is none
+  expect proposed_with_central(least_lead, counted, previous)?.party == 0
 }
 
 test "a finished tie is never called" {
@@ -52,7 +81,7 @@ fn Drawn.precinct(self) -> Precinct {
 fn assess_drawn(history: [(Few, [Small; 4])], drawn: [Drawn]) -> Outlook {
   previous =
     history.map(((area, votes)) => earlier(area, List.filled_by(4, party => Votes(votes[party]))))
-  assess(previous, drawn.map(one => one.precinct()), [], Field { standing: 3, all: 4 })
+  assess(previous, drawn.map(one => one.precinct()), [], Map(), Field { standing: 3, all: 4 })
 }
 
 test "a projection only adds votes that could still come" (
@@ -76,7 +105,7 @@ test "a proposed party can still win, and leads the projection" (
   found = assess_drawn(history, drawn)
   party = found.proposal?.party else return
   counted = found.tally.votes
-  projected = projection.projected_votes(counted, found.estimates else [])
+  projected = projection.projected_votes(counted, found.estimates else no_estimates)
   for rival in 0..3 {
     if rival == party { continue }
     expect counted[party] + found.tally.outstanding > counted[rival]
@@ -93,7 +122,7 @@ test "if nobody changes their vote there's no swing, whichever precincts report"
     if one.is_complete { one.precinct() } else { Precinct { ..one.precinct(), votes: [0, 0, 0] } }
   })
 
-  compared = assess(previous, precincts, [], Field { standing: 3, all: 3 }).swing else return
+  compared = assess(previous, precincts, [], Map(), Field { standing: 3, all: 3 }).swing else return
   for party in 0..3 { expect compared.swing(party).points == 0 }
 }
 
@@ -110,26 +139,27 @@ test "a party's best part of an area doesn't get it a call" {
     precincts.push(counting(1, "urban", 2000, [350, 150]))
   }
 
-  found = assess(previous, precincts, [], two_parties)
+  found = assess(previous, precincts, [], Map(), two_parties)
   expect found.proposal is none
-  expect projection.projected_votes(found.tally.votes, found.estimates else []) == [550, 650]
+  expect projection.projected_votes(found.tally.votes, found.estimates else no_estimates)
+    == [550, 650]
 }
 
 // The sample hasn't swung, but party 0 is 14 points up in the other area, and will win.
 test "a call doesn't rest on a partial count being reversed" {
   previous = [earlier(0, [40, 60]), earlier(1, [360, 540])]
   precincts = [complete(0, "urban", 200, [40, 60]), counting(1, "urban", 1800, [405, 345])]
-  found = assess(previous, precincts, [], two_parties)
+  found = assess(previous, precincts, [], Map(), two_parties)
   expect found.proposal is none
 
   // The 150 votes to come split 0 to 150 if the area evens out, and otherwise 60 to 90.
-  expect found.estimates.map(kinds => kinds[0].doubt) == 120
+  expect found.estimates.map(all => all.by_kind[0].doubt) == 120
 }
 
 test "a partial count that goes as expected doesn't hold up a call" {
   previous = [earlier(0, [44, 56]), earlier(1, [396, 504])]
   precincts = [complete(0, "urban", 200, [44, 56]), counting(1, "urban", 1800, [330, 420])]
-  expect assess(previous, precincts, [], two_parties).proposal
+  expect assess(previous, precincts, [], Map(), two_parties).proposal
     == Proposal { party: 1, basis: :projection }
 }
 
@@ -163,11 +193,11 @@ test "an even swing and turnout are projected rightly, in whatever order the vot
   precincts = night.map(one => one.precinct(one.result(switchers, favorite: 1)))
   final = List.filled_by(3, party => night.sum(one => one.result(switchers, favorite: 1)[party]))
 
-  found = assess(previous, precincts, [], Field { standing: 3, all: 3 })
+  found = assess(previous, precincts, [], Map(), Field { standing: 3, all: 3 })
   estimates = found.estimates else return
   for party, projected in projection.projected_votes(found.tally.votes, estimates) {
     // Each type's estimate is rounded to whole votes.
-    expect (projected - final[party]).abs() <= estimates.size
+    expect (projected - final[party]).abs() <= estimates.by_kind.size
   }
 
   if found.proposal is some(proposal) {

@@ -1,7 +1,10 @@
 // Estimates the uncounted vote, one type of precinct at a time. Each area is expected to end up
 // voting as it did last time, moved by the swing of its precincts' types, and each precinct to turn
 // out as its type has so far.
-import ./count { Precinct, left_to_count }
+part projection_central
+
+import json { Json }
+import ./count { CentralCount, Precinct, Votes, ballots_to_count, left_to_count }
 import ./swing { Area, Comparison, Field }
 
 // Shares are kept in millionths, so that every copy of the server gives the same figures.
@@ -129,13 +132,32 @@ proof fn members_of_kind(all: [Member], kind: Text) {
     == own.sum(precinct => left_to_count(precinct))
 }
 
+pub data Estimates { by_kind: List<KindEstimate>, central: List<CentralEstimate> }
+
+pub spec fn total_to_come(estimates: Estimates) -> Int {
+  estimates.by_kind.sum(found => found.votes.sum())
+    + estimates.central.sum(found => found.votes.sum())
+}
+
+pub spec fn are_within_outstanding(estimates: Estimates) -> Bool {
+  (every found in estimates.by_kind { is_within_outstanding(found) })
+    and every found in estimates.central { is_within_ballots(found) }
+}
+
 // The counted votes and the estimates together.
-pub fn projected_votes(counted: [Int], estimates: [KindEstimate]) -> List<Int> {
+pub fn projected_votes(counted: [Int], estimates: Estimates) -> List<Int> {
   claim result.size == counted.size and every party in 0..counted.size {
-    result[party] == counted[party] + estimates.sum(found => found.votes.get(party) else 0)
+    result[party]
+      == counted[party]
+        + estimates.by_kind.sum(found => found.votes.get(party) else 0)
+        + estimates.central.sum(found => found.votes.get(party) else 0)
   }
 
-  List.filled_by(counted.size, party => counted[party] + estimates.sum(found => found.votes[party]))
+  List.filled_by(counted.size, party => {
+    counted[party]
+      + estimates.by_kind.sum(found => found.votes[party])
+      + estimates.central.sum(found => found.votes[party])
+  })
 }
 
 // A precinct, with the standing parties' shares of its area last time, and the area's
@@ -223,9 +245,17 @@ fn estimate_votes(members: [Member], sample: Comparison, applies_offsets: Bool) 
     for party, share in expected { weights[party] += to_come * share }
   }
 
-  if total == 0 { return List.filled(now.size, 0) }
-  split = WholeVotes.units(total).split_by_weights(weights) else panic("some party has a share")
-  split.map(gain => gain.units)
+  split(total, weights)
+}
+
+// Shares out all of `total` among the parties, in whole votes.
+fn split(total: Int, weights: [Int]) -> List<Int> {
+  require total >= 0
+  claim result.sum() == total and every gain in result { gain >= 0 }
+
+  if total == 0 { return List.filled(weights.size, 0) }
+  gains = WholeVotes.units(total).split_by_weights(weights) else panic("some party has a share")
+  gains.map(gain => gain.units)
 }
 
 // How many more votes the precinct has if its turnout is that of the sample.

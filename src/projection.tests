@@ -85,3 +85,46 @@ test "a former party's votes go to those that are standing" {
   expect gains([earlier(1, [75, 25, 0]), earlier(2, [10, 40, 50])], precincts, field) == [[20, 80]]
   expect gains([earlier(1, [75, 25, 0]), earlier(2, [0, 0, 100])], precincts, field) == [[75, 25]]
 }
+
+// The first party has 60% of the matched areas' votes, and is up 10 points. A third no longer
+// stands.
+fn rest_of(
+  ballots: Votes,
+  votes: List<Votes>,
+  previous_votes: List<Votes>,
+  is_complete: Bool = false,
+) -> (GoesBy, List<Int>) {
+  overall = Comparison {
+    precincts: 1,
+    registered: 200,
+    votes: [60, 40],
+    previous_votes: [50, 50, 0],
+  }
+
+  var previous = PreviousCentral()
+  previous["postal"] = previous_votes
+  found = estimate_central(
+    CentralCount { code: "postal", ballots, votes, is_complete },
+    previous,
+    overall,
+  )
+  (found.goes_by, found.votes)
+}
+
+test "a central count goes by its own votes once it has a tenth of its ballots" {
+  expect rest_of(100, [1, 9], [30, 70, 0]) == (:counted, [9, 81])
+  expect rest_of(101, [1, 9], [30, 70, 0]) == (:previous, [36, 55])
+  expect rest_of(101, [1, 9], [0, 0, 0]) == (:precincts, [55, 36])
+}
+
+test "a central count that's complete or has no ballots has nothing to come" {
+  expect rest_of(100, [1, 9], [0, 0, 0], is_complete: true) == (:counted, [0, 0])
+  expect rest_of(0, [0, 0], [30, 70, 0]) == (:previous, [0, 0])
+  expect rest_of(0, [0, 0], [0, 0, 0]) == (:precincts, [0, 0])
+}
+
+test "a central count's previous votes move as an area's do" {
+  expect rest_of(100, [0, 0], [95, 5, 0]) == (:previous, [100, 0])
+  expect rest_of(100, [0, 0], [10, 40, 50]) == (:previous, [40, 60])
+  expect rest_of(100, [0, 0], [0, 0, 7]) == (:previous, [100, 0])
+}

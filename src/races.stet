@@ -11,6 +11,7 @@ import server/verbs { Verbs }
 import ./access { Ballots, Bearer, Editor, RaceLock, Researcher }
 import ./boundaries { Change, Changed }
 import ./count { Votes }
+import ./projection { PreviousCentral }
 import ./setup { Code, ListedCentralCount, ListedPrecinct, Name, PreviousResult, Setup }
 import ./swing { Field, PreviousPrecinct }
 
@@ -341,6 +342,13 @@ pub fn previous_precincts(editor: Editor, edit tx: Tx, race: Race) -> List<Previ
     area: boundaries.area_id(found.code, found.boundary_change),
     votes: found.votes,
   })
+}
+
+pub fn previous_central(editor: Editor, edit tx: Tx, race: Race) -> PreviousCentral {
+  rows = tx.all<CentralRow>(
+    "select * from {access.previous_central_counts(editor)} where race_id = {race.id}"
+  )
+  Map.of(rows, found => (found.code, found.previous_votes))
 }
 
 fn saved_precincts(edit tx: Tx, id: Int) -> List<PrecinctRow> {
