@@ -1260,6 +1260,33 @@ fn crowded_postshire(b_voters: Int = 1000) -> Text {
   postshire.replace(provisional, "").replace("600", "700").replace("1000}]", "{b_voters}}]")
 }
 
+test "estimates that exceed the room shrink to fit it, but the cushion doesn't" {
+  with_server(() => {
+    room = open_crowded_newsroom()
+    (town, postal) = ("projection.by_type.0", "projection.by_central_count.0")
+    var desk = room.editor.get("/races/1/desk")
+    expect desk.int_at("max_outstanding") == 1000
+    expect desk.int_at("{town}.max_outstanding") == 1000
+    expect desk.int_at("{postal}.max_outstanding") == 600
+    expect figures(desk, "{town}.to_come") == (300, 300)
+    expect figures(desk, "{postal}.to_come") == (80, 320)
+    expect figures(desk, "projection.totals") == (850, 1150)
+    expect desk.json_at("proposed_call") == `{"party":"Blue","basis":"projection"}`
+
+    // Blue's lead now only equals the cushion of 250. It would be 350 if nothing shrank.
+    _ = enter_central(room.clerk, "postal", 25, 75, replaces: 1, is_complete: false)
+    desk = room.editor.get("/races/1/desk")
+    expect figures(desk, "projection.totals") == (875, 1125)
+    expect desk.json_at("proposed_call") == "null"
+
+    // Each figure is rounded down, here from 299.8 twice, 99.9 and 300.5.
+    _ = mend(room.researcher, crowded_postshire().replace("700", "701"))
+    desk = room.editor.get("/races/1/desk")
+    expect figures(desk, "{town}.to_come") == (299, 299)
+    expect figures(desk, "{postal}.to_come") == (99, 300)
+  })
+}
+
 // This leaves room for 79 more votes.
 fn nearly_fill(clerk: TestClient) {
   expect enter(clerk, "B", 450, 450, is_complete: false).status() == 200

@@ -81,7 +81,7 @@ pub fn assess(
   estimates = kinds.map(by_kind => {
     sample = overall else panic("there are estimates only once an area is matched")
     central = central_counts.map(one => projection.estimate_central(one, previous_central, sample))
-    Estimates { by_kind, central }
+    Estimates { by_kind, central }.within(count.room(precincts, central_counts))
   })
 
   proposal = propose(tally, estimates)

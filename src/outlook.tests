@@ -78,17 +78,40 @@ fn Drawn.precinct(self) -> Precinct {
   }
 }
 
-fn assess_drawn(history: [(Few, [Small; 4])], drawn: [Drawn]) -> Outlook {
+data DrawnCentral { votes: [Small; 3], uncounted: Small, is_complete: Bool, previous: [Few; 4] }
+
+// It leaves out any central count whose return would be refused, for want of room.
+fn assess_drawn(
+  history: [(Few, [Small; 4])],
+  drawn: [Drawn],
+  centrally: [DrawnCentral],
+) -> Outlook {
   previous =
     history.map(((area, votes)) => earlier(area, List.filled_by(4, party => Votes(votes[party]))))
-  assess(previous, drawn.map(one => one.precinct()), [], Map(), Field { standing: 3, all: 4 })
+  var room = drawn.sum(one => one.uncounted)
+  var central_counts = List<CentralCount>(), previous_central = PreviousCentral()
+  for at, one in centrally {
+    (code, votes) = ("C{at}", List.filled_by(3, party => Votes(one.votes[party])))
+    if votes.sum() > room { continue }
+    room -= votes.sum()
+    previous_central[code] = List.filled_by(4, party => Votes(one.previous[party]))
+    central_counts.push(CentralCount {
+      code,
+      ballots: votes.sum() + one.uncounted,
+      votes,
+      is_complete: one.is_complete,
+    })
+  }
+
+  precincts = drawn.map(one => one.precinct())
+  assess(previous, precincts, central_counts, previous_central, Field { standing: 3, all: 4 })
 }
 
 test "a projection only adds votes that could still come" (
   history: List<(Few, [Small; 4])>,
   drawn: List<Drawn>,
 ) {
-  found = assess_drawn(history, drawn)
+  found = assess_drawn(history, drawn, [])
   projected = projection.projected_votes(found.tally.votes, found.estimates else return)
   for party in 0..3 {
     expect projected[party] >= drawn.sum(one => one.votes[party])
@@ -98,11 +121,27 @@ test "a projection only adds votes that could still come" (
   expect projected.sum() <= most
 }
 
+test "central counts change only a type's votes to come, and never overfill the register" (
+  history: List<(Few, [Small; 4])>,
+  drawn: List<Drawn>,
+  centrally: List<DrawnCentral>,
+) {
+  (found, without) = (assess_drawn(history, drawn, centrally), assess_drawn(history, drawn, []))
+  expect found.swing == without.swing
+
+  estimates = found.estimates else no_estimates
+  expect estimates.by_kind.map(kind => KindEstimate { ..kind, votes: [] })
+    == (without.estimates else no_estimates).by_kind.map(kind => KindEstimate { ..kind, votes: [] })
+  expect projection.projected_votes(found.tally.votes, estimates).sum()
+    <= drawn.sum(one => one.precinct().registered)
+}
+
 test "a proposed party can still win, and leads the projection" (
   history: List<(Few, [Small; 4])>,
   drawn: List<Drawn>,
+  centrally: List<DrawnCentral>,
 ) {
-  found = assess_drawn(history, drawn)
+  found = assess_drawn(history, drawn, centrally)
   party = found.proposal?.party else return
   counted = found.tally.votes
   projected = projection.projected_votes(counted, found.estimates else no_estimates)

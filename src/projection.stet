@@ -144,6 +144,33 @@ pub spec fn are_within_outstanding(estimates: Estimates) -> Bool {
     and every found in estimates.central { is_within_ballots(found) }
 }
 
+// A voter may be expected both in a precinct and in a central count. So if the estimates come to
+// more than the race's room, they all shrink in proportion.
+pub fn Estimates.within(take self, room: Int) -> Estimates {
+  require room >= 0
+  proved require are_within_outstanding(self)
+  claim total_to_come(result) <= room
+
+  total = @by_kind.sum(found => found.votes.sum()) + @central.sum(found => found.votes.sum())
+  if total <= room { return self }
+  Estimates {
+    by_kind: @by_kind.map(found => KindEstimate {
+      ..found,
+      votes: shrink(found.votes, room, total),
+    }),
+    central: @central.map(found => CentralEstimate {
+      ..found,
+      votes: shrink(found.votes, room, total),
+    }),
+  }
+}
+
+fn shrink(votes: [Int], room: Int, total: Int) -> List<Int> {
+  require 0 <= room < total
+
+  votes.map(gain => gain.mul_div(room, total, :floor) else panic("it only gets smaller"))
+}
+
 // The counted votes and the estimates together.
 pub fn projected_votes(counted: [Int], estimates: Estimates) -> List<Int> {
   claim result.size == counted.size and every party in 0..counted.size {
