@@ -88,6 +88,8 @@ fn board_view(
     race.parties,
     count.tally(precincts, central_counts, race.parties.size).votes,
   )
+  claim result.central_counts == central_counts.size
+  claim result.central_counts_complete == central_counts.count(central => central.is_complete)
   claim result.call?.party == call?.party
 
   Board {

@@ -43,7 +43,7 @@ pub spec fn ballots_to_count(central: CentralCount) -> Int {
 }
 
 // How many more votes the race's register could hold.
-pub fn room(precincts: [Precinct], central_counts: [CentralCount]) -> Int {
+pub fn room(precincts: [Precinct], central_counts: [CentralCount]) -> Size {
   claim result == voters_left(precincts, central_counts)
 
   precincts.sum(precinct => precinct.registered)
@@ -63,7 +63,6 @@ pub data Tally { votes: List<Int>, outstanding: Int }
 pub fn tally(precincts: [Precinct], central_counts: [CentralCount], party_count: Size) -> Tally {
   require every precinct in precincts { precinct.votes.size == party_count }
   require every central in central_counts { central.votes.size == party_count }
-  require room(precincts, central_counts) >= 0
   claim result.votes.size == party_count
   claim every party in 0..party_count {
     result.votes[party]
@@ -182,6 +181,17 @@ pub proof fn unbeatable_party_wins(
   gain_is_bounded(now, later, party_count, rival)
   central_gain_is_bounded(central_now, central_later, party_count, winner)
   central_gain_is_bounded(central_now, central_later, party_count, rival)
+
+  spec gain = later.sum(precinct => precinct.votes[rival])
+    - now.sum(precinct => precinct.votes[rival])
+    + (
+      central_later.sum(central => central.votes[rival])
+        - central_now.sum(central => central.votes[rival])
+    )
+  prove gain <= voters_left(now, central_now)
+  prove gain
+    <= now.sum(precinct => left_to_count(precinct))
+      + central_now.sum(central => ballots_to_count(central))
 }
 
 proof fn gain_is_bounded(now: [Precinct], later: [Precinct], party_count: Size, party: Size) {

@@ -59,11 +59,12 @@ pub fn assess(
   }
 
   claim if result.estimates is some(estimates) {
-    projection.are_estimates_for(estimates.by_kind, precincts)
-      and estimates.central.size == central_counts.size
-      and every at, central in central_counts {
-        projection.is_central_estimate_for(estimates.central[at], central, previous_central)
-      }
+    projection.are_all_estimates_for(estimates, precincts, central_counts, previous_central)
+  }
+
+  // The race never has more votes, counted or projected, than registered voters.
+  claim if result.estimates is some(estimates) {
+    projection.total_to_come(estimates) <= count.voters_left(precincts, central_counts)
   }
 
   claim (result.estimates is none) == (result.swing is none)
@@ -80,8 +81,7 @@ pub fn assess(
   (overall, kinds) = assess_precincts(previous, precincts, field)
   estimates = kinds.map(by_kind => {
     sample = overall else panic("there are estimates only once an area is matched")
-    central = central_counts.map(one => projection.estimate_central(one, previous_central, sample))
-    Estimates { by_kind, central }.within(count.room(precincts, central_counts))
+    projection.with_central(by_kind, sample, precincts, central_counts, previous_central)
   })
 
   proposal = propose(tally, estimates)
@@ -191,6 +191,8 @@ fn propose(tally: Tally, estimates: Estimates?) -> Proposal? {
 
   prove every party in 0..tally.votes.size {
     if is_likely(tally.votes, estimates, party) { can_still_win(tally, party) }
+  } by {
+    if estimates is some(found) { trusted_gains_are_bounded(found) }
   }
 
   if tally.unbeatable_party() is some(party) { return Proposal { party, basis: :count } }
@@ -240,6 +242,14 @@ spec fn cushion_of(estimates: Estimates) -> Int {
   })
 }
 
+proof fn trusted_gains_are_bounded(estimates: Estimates) {
+  require projection.are_within_outstanding(estimates)
+  claim cushion_of(estimates) >= 0
+  claim every party: Int {
+    0 <= trusted_gain(estimates, party) <= projection.total_to_come(estimates)
+  }
+}
+
 fn central_cushion(estimate: CentralEstimate) -> Int {
   match estimate.goes_by {
     :counted => estimate.outstanding.ceil_div(4)
@@ -274,5 +284,11 @@ fn likely_winner(counted: [Int], estimates: Estimates) -> Int? {
     central: estimates.central.filter(estimate => estimate.goes_by != :precincts),
   }
 
-  count.leader_by_more_than(projection.projected_votes(counted, trusted), cushion)
+  projected = projection.projected_votes(counted, trusted)
+  prove cushion == cushion_of(estimates)
+  prove every party in 0..counted.size {
+    projected[party] == counted[party] + trusted_gain(estimates, party)
+  }
+
+  count.leader_by_more_than(projected, cushion)
 }

@@ -1,7 +1,7 @@
 // Estimates the uncounted vote, one type of precinct at a time. Each area is expected to end up
 // voting as it did last time, moved by the swing of its precincts' types, and each precinct to turn
 // out as its type has so far.
-part projection_central
+part projection_central, projection_proofs
 
 import json { Json }
 import ./count { CentralCount, Precinct, Votes, ballots_to_count, left_to_count }
@@ -144,31 +144,87 @@ pub spec fn are_within_outstanding(estimates: Estimates) -> Bool {
     and every found in estimates.central { is_within_ballots(found) }
 }
 
+// Whether each type and each central count has its own estimate.
+pub spec fn are_all_estimates_for(
+  found: Estimates,
+  precincts: [Precinct],
+  central_counts: [CentralCount],
+  previous: PreviousCentral,
+) -> Bool {
+  are_estimates_for(found.by_kind, precincts)
+    and found.central.size == central_counts.size
+    and every at, central in central_counts {
+      is_central_estimate_for(found.central[at], central, previous)
+    }
+}
+
+// Adds the central counts' estimates to the types', and fits them all in the race's room.
+pub fn with_central(
+  by_kind: List<KindEstimate>,
+  overall: Comparison,
+  precincts: [Precinct],
+  central_counts: [CentralCount],
+  previous: PreviousCentral,
+) -> Estimates {
+  proved require are_estimates_for(by_kind, precincts)
+  claim are_all_estimates_for(result, precincts, central_counts, previous)
+  claim are_within_outstanding(result), differ_only_in_votes(result.by_kind, by_kind)
+  claim total_to_come(result) <= count.voters_left(precincts, central_counts)
+  claim total_to_come(result)
+    <= precincts.sum(precinct => left_to_count(precinct))
+      + central_counts.sum(one => ballots_to_count(one))
+
+  central = central_counts.map(one => estimate_central(one, previous, overall))
+  fitted = Estimates { by_kind, central }.within(count.room(precincts, central_counts))
+  proof kinds_are_kept(fitted.by_kind, by_kind)
+  proof central_total_is_bounded(fitted.central, central_counts, previous)
+  proof sum_le(fitted.by_kind, found => found.votes.sum(), found => found.outstanding)
+  fitted
+}
+
+pub spec fn differ_only_in_votes(after: [KindEstimate], before: [KindEstimate]) -> Bool {
+  after.size == before.size
+    and every at, found in after { found == KindEstimate { ..before[at], votes: found.votes } }
+}
+
+// README.md's rule for one estimate's figures, if all of the estimates come to `total`.
+spec fn is_fitted(after: [Int], before: [Int], room: Int, total: Int) -> Bool {
+  if 0 <= room < total { after == before.map(gain => gain * room / total) } else { after == before }
+}
+
 // A voter may be expected both in a precinct and in a central count. So if the estimates come to
 // more than the race's room, they all shrink in proportion.
-pub fn Estimates.within(take self, room: Int) -> Estimates {
-  require room >= 0
+fn Estimates.within(self, room: Size) -> Estimates {
   proved require are_within_outstanding(self)
-  claim total_to_come(result) <= room
+  claim total_to_come(result) <= room, are_within_outstanding(result)
+  claim differ_only_in_votes(result.by_kind, @by_kind) and every at, found in result.by_kind {
+    is_fitted(found.votes, @by_kind[at].votes, room, total_to_come(self))
+  }
+
+  claim result.central.size == @central.size and every at, found in result.central {
+    found == CentralEstimate { ..@central[at], votes: found.votes }
+      and is_fitted(found.votes, @central[at].votes, room, total_to_come(self))
+  }
 
   total = @by_kind.sum(found => found.votes.sum()) + @central.sum(found => found.votes.sum())
   if total <= room { return self }
-  Estimates {
-    by_kind: @by_kind.map(found => KindEstimate {
-      ..found,
-      votes: shrink(found.votes, room, total),
-    }),
-    central: @central.map(found => CentralEstimate {
-      ..found,
-      votes: shrink(found.votes, room, total),
-    }),
-  }
+
+  by_kind = @by_kind.map(found => KindEstimate { ..found, votes: shrink(found.votes, room, total) })
+  central =
+    @central.map(found => CentralEstimate { ..found, votes: shrink(found.votes, room, total) })
+  proof sum_shrinks(by_kind, @by_kind, found => found.votes.sum(), room, total)
+  proof sum_shrinks(central, @central, found => found.votes.sum(), room, total)
+  Estimates { by_kind, central }
 }
 
 fn shrink(votes: [Int], room: Int, total: Int) -> List<Int> {
-  require 0 <= room < total
+  proved require 0 <= room < total, every gain in votes { gain >= 0 }
+  claim is_fitted(result, votes, room, total), every gain in result { gain >= 0 }
+  claim result.sum() * total <= votes.sum() * room, result.sum() <= votes.sum()
 
-  votes.map(gain => gain.mul_div(room, total, :floor) else panic("it only gets smaller"))
+  shrunk = votes.map(gain => gain.mul_div(room, total, :floor) else panic("it only gets smaller"))
+  proof sum_shrinks(shrunk, votes, gain => gain, room, total)
+  shrunk
 }
 
 // The counted votes and the estimates together.

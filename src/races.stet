@@ -164,9 +164,27 @@ fn are_same_rows<T: Equal>(take saved: List<T>, take sent: List<T>, code: fn(T) 
 
 data Returned is Row { code: Text, votes: List<Votes>, is_complete: Bool }
 
+fn precinct_returns(edit tx: Tx, id: Int) -> List<Returned> {
+  tx.all<Returned>("select * from {access.returns()} where race_id = {id}")
+}
+
+fn central_returns(edit tx: Tx, id: Int) -> List<Returned> {
+  tx.all<Returned>("select * from {access.central_returns()} where race_id = {id}")
+}
+
 fn check_against_returns(edit tx: Tx, race: Race, new: Setup) {
-  returned = tx.all<Returned>("select * from {access.returns()} where race_id = {race.id}")
-  central = tx.all<Returned>("select * from {access.central_returns()} where race_id = {race.id}")
+  // The race is left with a registered voter for each vote, from its precincts or its central
+  // counts.
+  claim if succeeds {
+    last precinct_returns(_, race.id) returned local
+      and last central_returns(_, race.id) returned central
+      and check_central_counts(new.central_counts, central, _) returned _
+      and local.sum(found => found.votes.sum()) + central.sum(found => found.votes.sum())
+        <= new.precincts.sum(precinct => precinct.registered)
+  }
+
+  returned = precinct_returns(edit tx, race.id)
+  central = central_returns(edit tx, race.id)
 
   // A return's votes are stored in the order of the parties.
   if returned.size + central.size > 0 and new.parties != race.parties {
@@ -212,6 +230,16 @@ fn check_precincts(new: [ListedPrecinct], returned: [Returned], without_voters: 
 }
 
 fn check_central_counts(new: [ListedCentralCount], returned: [Returned], saved: [Ballots]) {
+  claim if succeeds {
+    every found in returned {
+      any listed in new {
+        listed.code == found.code and found.votes.sum() <= listed.ballots and every was in saved {
+          if found.is_complete and was.code == found.code { listed.ballots <= was.ballots }
+        }
+      }
+    }
+  }
+
   for found in returned {
     at = new.find_where(listed => listed.code == found.code)
       else fail conflict("central_counts.{found.code}", "has a return, so it can't be left out")
