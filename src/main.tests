@@ -1352,6 +1352,22 @@ test "when clerks and a researcher each take most of the room at once, only one 
   })
 }
 
+test "a return that was stored before there were central counts takes up room" {
+  old_race: Sql = """
+    insert into race (name, parties) values ('Oldshire', array['Amber', 'Blue']);
+    insert into precinct values (1, 'A', 'town', 1000);
+    insert into previous_result values (1, 'A', array[250, 250]);
+    with counted as (insert into current_return values (1, 'A', 1, array[450, 450], true))
+    insert into return_log values (1, 'A', 1, array[450, 450], true, 1)
+    """
+  test_db.run(main, database.Migrations.steps[..20], inserts: [old_race], () => {
+    expect mend(hire(:researcher), crowded_postshire(b_voters: 0)).status() == 204
+    clerk = hire(:clerk)
+    expect is_invalid(enter_central(clerk, "postal", 1, 100), "votes")
+    expect enter_central(clerk, "postal", 0, 100).status() == 200
+  })
+}
+
 test "the database itself refuses more votes in a race than voters" {
   with_server(() => {
     nearly_fill(open_crowded_newsroom().clerk)
@@ -1497,21 +1513,28 @@ test "no write that's under way is saved once its token has ended" {
 
 // ## A plain model of the night
 
-// Lakeshire's precincts.
-table Place | code: Str | registered: Int {
-  r1        | "R1"      | 200
-  r2        | "R2"      | 200
-  u1        | "U1"      | 1000
-  u2a       | "U2a"     | 500
-  u2b       | "U2b"     | 500
+// Lakeshire's precincts with their registers, and its central counts with their ballots.
+table Place | code: Str | limit: Int | is_central: Bool {
+  r1        | "R1"      | 200        | false
+  r2        | "R2"      | 200        | false
+  u1        | "U1"      | 1000       | false
+  u2a       | "U2a"     | 500        | false
+  u2b       | "U2b"     | 500        | false
+  postal    | "U1"      | 1500       | true
+  late      | "late"    | 150        | true
 }
 
-// Some fit only the larger precincts. The first is how a return is withdrawn.
+fn Place.path(self) -> Text {
+  "/races/1/{if @is_central { "central_counts" } else { "precincts" }}/{@code}"
+}
+
+// Some fit only the larger places. The first is how a return is withdrawn.
 table Sheet | amber: Int | blue: Int {
   blank     | 0          | 0
   close     | 70         | 71
   amber_win | 199        | 1
   blue_win  | 50         | 450
+  sackful   | 600        | 300
 }
 
 type SmallRevision = Int where 0 <= it <= 4
@@ -1531,6 +1554,7 @@ data Sent { place: Place, sheet: Sheet, is_complete: Bool }
 
 // `log` has every return that was saved, oldest first.
 data Model {
+  has_central_counts: Bool,
   log: List<Sent> = [],
   is_redrawn: Bool = false,
   setup_revision: Int = 1,
@@ -1548,9 +1572,17 @@ fn Model.latest(self, place: Place) -> Sent {
 fn Model.amber(self, places: [Place]) -> Int { places.sum(place => @latest(place).sheet.amber) }
 fn Model.blue(self, places: [Place]) -> Int { places.sum(place => @latest(place).sheet.blue) }
 
+fn Model.places(self) -> List<Place> {
+  Place.all.filter(place => @has_central_counts or not place.is_central)
+}
+
+// What's left of the race's 2,400 voters, after the votes in these places.
+fn Model.room(self, places: [Place]) -> Int { 2400 - @amber(places) - @blue(places) }
+
 fn Model.outstanding(self) -> Int {
-  unfinished = Place.all.filter(place => not @latest(place).is_complete)
-  unfinished.sum(place => place.registered) - @amber(unfinished) - @blue(unfinished)
+  unfinished = @places().filter(place => not @latest(place).is_complete)
+  uncounted = unfinished.sum(place => place.limit) - @amber(unfinished) - @blue(unfinished)
+  min(uncounted, @room(Place.all))
 }
 
 fn Model.is_unbeatable(self, party: Str) -> Bool {
@@ -1580,9 +1612,15 @@ fn Model.matched_ground(self) -> List<Ground> {
 
 fn Model.send(edit self, clerk: TestClient, sent: Sent, replaces: Int, confirms: Bool) {
   Sent { place, sheet, is_complete } = sent
-  reply = enter(clerk, place.code, sheet.amber, sheet.blue, replaces, is_complete, confirms)
-  if sheet.amber + sheet.blue > place.registered {
-    expect reply.status() == 422
+  form = return_form(sheet.amber, sheet.blue, replaces, is_complete, confirms)
+  reply = clerk.put("{place.path()}/return", form)
+  if not @places().has(place) {
+    expect reply.status() == 404
+    return
+  }
+
+  if sheet.amber + sheet.blue > min(place.limit, @room(Place.all.filter(other => other != place))) {
+    expect is_invalid(reply, "votes")
   } else if @revisions(place) > 0 and @latest(place) == sent {
     expect reply.int_at("revision") == @revisions(place)
   } else if replaces != @revisions(place) {
@@ -1594,12 +1632,13 @@ fn Model.send(edit self, clerk: TestClient, sent: Sent, replaces: Int, confirms:
     expect reply.int_at("revision") == @revisions(place)
   }
 
-  log = clerk.get("/races/1/precincts/{place.code}/returns")
+  log = clerk.get("{place.path()}/returns")
   expect log.int_at("items.size") == @revisions(place)
 }
 
 fn Model.redraw(edit self, researcher: TestClient, is_redrawn: Bool, revision: Int?) {
   var setup = if is_redrawn { redrawn_lakeshire() } else { copy lakeshire }
+  if @has_central_counts { setup = with_central_counts(setup) }
   if revision is some(named) { setup = with_revision(setup, named) }
   reply = researcher.put("/races/1/setup", setup)
   if is_redrawn == @is_redrawn {
@@ -1662,6 +1701,8 @@ fn Model.check(self, room: Newsroom) {
   expect board.int_at("counted.0.votes") == amber and board.int_at("counted.1.votes") == blue
   expect desk.json_at("counted") == board.json_at("counted")
   expect desk.int_at("max_outstanding") == @outstanding()
+  expect board.int_at("central_counts_complete")
+    == Place.all.count(place => place.is_central and @latest(place).is_complete)
 
   leader: Text = if blue > amber { "Blue" } else { "Amber" }
   lead = json.object()
@@ -1687,19 +1728,29 @@ fn Model.check(self, room: Newsroom) {
       == percent_of(@amber(places), @amber(places) + @blue(places))
     expect desk.json_at("swing.parties.0.previous_share")
       == percent_of(ground.sum(piece => piece.amber), ground.sum(piece => piece.total))
+
+    (amber_total, blue_total) = figures(desk, "projection.totals")
+    expect amber_total + blue_total <= amber + blue + @outstanding()
   }
 }
 
 // This covers the SQL, which no proof sees into.
-test "the server agrees with a plain model of the night" (starts_called: Bool, actions: Actions) {
+test "the server agrees with a plain model of the night" (
+  has_central_counts: Bool,
+  starts_called: Bool,
+  actions: Actions,
+) {
   set_time_limit(2m)
   with_server(() => {
-    room = open_newsroom()
-    var model = Model {}
+    room = open_newsroom(
+      if has_central_counts { with_central_counts(lakeshire) } else { copy lakeshire }
+    )
+    var model = Model { has_central_counts }
 
-    // A few random returns seldom make a lead unbeatable.
+    // A few random returns seldom make a lead unbeatable, or leave little room.
     if starts_called {
       for place in [Place.u1, :u2a, :u2b] { model.play(room, :send(place, :blue_win, true, false)) }
+      model.play(room, :send(:postal, :blue_win, false, false))
       model.play(room, :call(true))
     }
 
@@ -1843,11 +1894,13 @@ fn plain_night(room: Newsroom, is_called: Bool) -> Reply {
     expect approve(room.editor, "Blue", "projection").status() == 201
   }
 
+  _ = enter_central(room.clerk, "late", 7, 3, is_complete: false)
   enter(room.clerk, "R1", 70, 30)
 }
 
-// Here the call has another basis or is retracted, and a return is corrected. Then the past, the
-// boundaries, the types and the register all change, so that the desk proposes nothing.
+// Here the call has another basis or is retracted, and returns are corrected. Then the past, the
+// boundaries, the types, the register and the ballots all change, so that the desk proposes
+// nothing.
 fn eventful_night(room: Newsroom, is_called: Bool) -> Reply {
   // The time of a call is on the board, so it comes first in both nights.
   id = approve(room.editor, "Blue", "count").int_at("id")
@@ -1857,7 +1910,10 @@ fn eventful_night(room: Newsroom, is_called: Bool) -> Reply {
 
   _ = enter(room.clerk, "R1", 17, 30)
   _ = enter(room.clerk, "R1", 70, 30, replaces: 1)
-  mended = lakeshire
+  _ = enter_central(room.clerk, "late", 1, 3)
+  _ = enter_central(room.clerk, "late", 7, 3, replaces: 1, is_complete: false)
+  mended = with_central_counts(lakeshire)
+    .replace(`"ballots": 150}`, `"ballots": 160, "previous_votes": {"Amber": 9}}`)
     .replace(`"Amber": 200, "Blue": 250`, `"Amber": 450, "Blue": 0`)
     .replace("Green", "Gray")
     .replace(`[{"from"`, `[{"from": ["R1", "R2"], "to": ["R1", "R2"]}, {"from"`)
@@ -1872,8 +1928,9 @@ test "no reply to a presenter depends on the swing, the projection or what's bee
   set_time_limit(5m)
   is_called = each(false, true)
   two_worlds.run(with_server, worlds => {
-    room = open_newsroom()
+    room = open_newsroom(with_central_counts(lakeshire))
     count_the_city(room.clerk)
+    count_the_post(room.clerk)
     _ = worlds.secretly_either(
       owner: room.editor,
       outsiders: [room.presenter],
@@ -1882,7 +1939,7 @@ test "no reply to a presenter depends on the swing, the projection or what's bee
     )
 
     _ = approve(room.presenter, "Blue", "count")
-    worlds.also_get(["/races/1/precincts/R1/returns"])
+    worlds.also_get(["/races/1/precincts/R1/returns", "/races/1/central_counts/late/returns"])
   })
 }
 
