@@ -10,8 +10,8 @@ sys.dont_write_bytecode = True
 from support.desk import call, hire, ok, server
 
 PORT = int(os.environ["PORT"])
-PRECINCTS, MOST_VOTERS = 20_000, 10_000_000
-# Entering all 20,000 takes over half a minute, so that's left for runs by hand.
+PRECINCTS, CENTRAL_COUNTS, MOST_VOTERS = 20_000, 200, 10_000_000
+# The central votes leave room for 19,950. Entering those takes minutes, so it's left for runs by hand.
 RETURNS = int(os.environ.get("RETURNS", 1000))
 # With names this short, a setup of just under 16 MiB has every party in every previous result.
 NAMES = [letter for letter in string.printable[:94] if letter not in '"\\'] + [f"a{digit}" for digit in range(8)]
@@ -23,9 +23,10 @@ setup = {
     "name": "Largest",
     "parties": PARTIES,
     "former_parties": FORMER,
-    "precincts": [{"code": code, "type": f"{at % 100:024}", "registered": MOST_VOTERS} for at, code in enumerate(codes)],
+    "precincts": [{"code": code, "type": f"{at % 100:016}", "registered": MOST_VOTERS} for at, code in enumerate(codes)],
     "previous_results": [{"code": code, "votes": previous} for code in codes],
     "boundary_changes": [{"from": codes[PRECINCTS // 2:], "to": codes[PRECINCTS // 2:]}],
+    "central_counts": [{"code": code, "ballots": MOST_VOTERS, "previous_votes": previous} for code in codes[:CENTRAL_COUNTS]],
 }
 
 
@@ -39,6 +40,12 @@ def timed(token, method, path, body=None):
 with server(PORT) as process:
     researcher, clerk, editor = (hire(PORT, role) for role in ["researcher", "clerk", "editor"])
     timed(researcher, "POST", "/races", setup)
+
+    # Half of the central counts are half counted, so each later return is checked against the whole race.
+    half = {"votes": {party: MOST_VOTERS // 100 for party in PARTIES}, "is_complete": False}
+    for code in codes[:CENTRAL_COUNTS // 2]:
+        ok(PORT, clerk, "PUT", f"/races/1/central_counts/{code}/return", half)
+    central_votes = CENTRAL_COUNTS // 2 * MOST_VOTERS // 2
 
     entry = {"votes": {party: MOST_VOTERS // 50 for party in PARTIES}, "is_complete": True}
     began = time.monotonic()
@@ -56,14 +63,27 @@ with server(PORT) as process:
     saved = timed(researcher, "GET", "/races/1/setup")
     assert (saved["revision"], len(saved["previous_results"])) == (2, PRECINCTS)
     assert len(timed(clerk, "GET", "/races/1/precincts")["items"]) == 1000
+    assert len(timed(clerk, "GET", "/races/1/central_counts")["items"]) == CENTRAL_COUNTS
+    assert len(timed(clerk, "GET", "/races/1/central_counts/P0/returns")["items"]) == 1
     assert timed(editor, "GET", "/races/1/board")["precincts_complete"] == RETURNS
 
     desk = timed(editor, "GET", "/races/1/desk")
-    assert desk["max_outstanding"] == (PRECINCTS - RETURNS) * MOST_VOTERS
-    assert sum(row["votes"] for row in desk["projection"]["totals"]) == PRECINCTS * MOST_VOTERS
+    assert desk["max_outstanding"] == (PRECINCTS - RETURNS) * MOST_VOTERS - central_votes
+
+    # Each party's figure in each estimate loses less than a vote as it shrinks.
+    projection = desk["projection"]
+    figures = len(PARTIES) * len(projection["by_type"] + projection["by_central_count"])
+    assert 0 <= PRECINCTS * MOST_VOTERS - sum(row["votes"] for row in projection["totals"]) < figures
     status, refusal = call(PORT, editor, "POST", "/races/1/calls", {"party": "a", "basis": "count"})
     assert (status, refusal["code"]) == (409, "not_proposed")
 
-    setup["precincts"].append({"code": "extra", "type": "0" * 24, "registered": 1})
+    # With every central count closed empty, nothing shrinks, and every voter is projected to vote.
+    empty = {"votes": {party: 0 for party in PARTIES}, "is_complete": True, "confirms_no_votes": True}
+    for found in ok(PORT, clerk, "GET", "/races/1/central_counts")["items"]:
+        ok(PORT, clerk, "PUT", f"/races/1/central_counts/{found['code']}/return", {**empty, "replaces": found["revision"]})
+    totals = timed(editor, "GET", "/races/1/desk")["projection"]["totals"]
+    assert sum(row["votes"] for row in totals) == PRECINCTS * MOST_VOTERS
+
+    setup["precincts"].append({"code": "extra", "type": "0" * 16, "registered": 1})
     status, refusal = call(PORT, researcher, "POST", "/races", setup)
     assert (status, refusal["field"]) == (422, "precincts")

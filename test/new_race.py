@@ -16,6 +16,7 @@ from support.desk import hire, ok, server
 PORT = int(os.environ["PORT"])
 PRECINCTS, RETURNS = 20_000, 10_000
 TABLES = ["race", "precinct", "previous_result", "current_return", "return_log"]
+TABLES += ["central_count", "central_return", "central_log"]
 
 if not shutil.which("psql"):
     with open(os.environ["SKIP_FILE"], "w") as reason:
@@ -38,6 +39,7 @@ def setup(precincts, registered=100):
         "parties": ["Amber", "Blue"],
         "precincts": [{"code": code, "type": "urban", "registered": registered} for code in codes],
         "previous_results": [{"code": code, "votes": {"Amber": 50, "Blue": 50}} for code in codes],
+        "central_counts": [{"code": code, "ballots": 1} for code in codes[:200]],
     }
 
 
@@ -55,11 +57,14 @@ def seconds(token, method, path, body=None):
 
 
 def time_routes(race, precincts, registered):
-    """Each route that touches a race's precincts or returns."""
+    """Each route that touches a race's precincts, central counts or returns."""
     path = f"/races/{race}"
     mended = {**setup(precincts, registered), "revision": 1}
     entry = {"votes": {"Amber": 90, "Blue": 10}, "is_complete": True}
+    postal = {"votes": {"Amber": 1, "Blue": 0}, "is_complete": True}
     return {
+        "central return": seconds(clerk, "PUT", f"{path}/central_counts/P0/return", postal),
+        "central counts": seconds(clerk, "GET", f"{path}/central_counts"),
         "board": seconds(editor, "GET", f"{path}/board"),
         "desk": seconds(editor, "GET", f"{path}/desk"),
         "precincts": seconds(clerk, "GET", f"{path}/precincts"),
