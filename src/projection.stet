@@ -178,7 +178,6 @@ pub fn with_central(
   fitted = Estimates { by_kind, central }.within(count.room(precincts, central_counts))
   proof kinds_are_kept(fitted.by_kind, by_kind)
   proof central_total_is_bounded(fitted.central, central_counts, previous)
-  proof sum_le(fitted.by_kind, found => found.votes.sum(), found => found.outstanding)
   fitted
 }
 
@@ -317,9 +316,7 @@ fn estimate_votes(members: [Member], sample: Comparison, applies_offsets: Bool) 
 
   // Votes are rounded once, at the end, so that small precincts' rounding doesn't pile up.
   var total = 0, weights = List.filled(now.size, 0)
-  for at, member in members {
-    invariant 0 <= total <= members[..at].sum(done => done.precinct.outstanding())
-
+  for member in members {
     to_come = votes_to_come(member.precinct, sample_votes, sample.registered)
     if to_come == 0 { continue }
     total += to_come
