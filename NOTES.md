@@ -1,10 +1,13 @@
 # Notes
 
 ## Open questions
-None.
+- **Should a redrawn precinct that kept its code have a swing in the list?** The ticket compares each
+  precinct with the previous result that has its code. But after a boundary change such as
+  `{"from": ["A", "B"], "to": ["A", "B"]}`, that result is of other ground, which rule 1 forbids. So its
+  `swing` is `null`, and a slip there won't stand out. Showing its whole area's swing would break rule 14.
 
 ## Rules that must always hold
-1. Swing compares the same ground in both elections.
+1. Swing compares the same ground in both elections. That includes a precinct's own swing.
 2. No vote counts twice: a corrected return replaces the earlier one. What's counted is always the
    last revision in the log of its precinct or central count.
 3. A lead is labeled unbeatable only when it exceeds the most votes that could still be outstanding.
@@ -22,6 +25,8 @@ None.
 11. A race never has more votes, counted or projected, than registered voters, even when clerks and
     researchers act at once.
 12. No central return changes any swing.
+13. A precinct's own swing always goes by its current return and the current setup.
+14. A precinct's own swing isn't changed by any other precinct's return.
 
 ## Other rules
 The owner has settled these:
@@ -46,6 +51,9 @@ The owner has settled these:
   `contradicts_returns`). A clerk reopens it first.
 - Central votes are counted, but stay out of every swing, turnout and type. README.md says how the rest of
   them are projected, and how the estimates shrink to fit the register.
+- Clerks, researchers and editors see each precinct's own swing in the list of precincts. It's `null`
+  unless the precinct has a complete return, a previous result has its code, and both have votes. Central
+  counts have none, and no return is refused or flagged for its swing.
 
 The program also keeps these:
 - Each race has its own precincts, returns and call. Every account works on all races.
@@ -77,6 +85,8 @@ The program also keeps these:
 - A precinct's code is 1 to 40 ASCII letters, digits, dashes or underscores. Codes, types and party
   names are compared exactly, so "Rural" and "rural" are two types.
 - Shares are rounded to two places, and swing is the difference of the rounded shares.
+- A precinct that a boundary change lists has its own swing only if that change has its code alone on both
+  sides. One that was only renamed has none, though it counts in the desk's.
 - An area whose precincts are of several types counts in the overall swing, and in no type's.
 - New ground is projected to vote as its type's matched areas have, whatever part of it is counted.
   No party is projected below zero, and a former party's votes go to the others in proportion.
