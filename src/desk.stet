@@ -6,13 +6,13 @@ import server/verbs { Verbs }
 import ./access { Bearer, Editor }
 import ./board { PartyVotes }
 import ./calls { StandingCall }
-import ./count { Percent, Tally }
+import ./count { Tally }
 import ./outlook { Basis, Outlook }
 import ./projection { Estimates, GoesBy }
 import ./races { Race }
 import ./returns { counted_centrally, counted_precincts }
 import ./setup { Name }
-import ./swing { Comparison }
+import ./swing { Comparison, PartySwing }
 
 pub fn add_routes(edit router: http.Router<Bearer>) {
   router.with(races.whole_race, group => group.query("GET /races/:id/desk", show_desk))
@@ -37,7 +37,6 @@ Desk is Json { writes_null = true }
 
 data Lead { party: Text, margin: Int, is_unbeatable: Bool }
 data SwingView { matched_precincts: Int, parties: List<PartySwing> }
-data PartySwing { party: Text, previous_share: Percent, share: Percent, points: Percent }
 
 data Projection {
   totals: List<PartyVotes>,
@@ -207,26 +206,16 @@ spec fn shows_swing(view: SwingView?, race: Race, found: Comparison?) -> Bool {
   compared = found else return view is none
   shown = view else return false
   shown.matched_precincts == compared.precincts
-    and shown.parties.map(line => line.party) == race.parties + race.former_parties
-    and every party, line in shown.parties {
-      swing.is_swing_of(
-        swing.Swing { previous_share: line.previous_share, share: line.share, points: line.points },
-        compared,
-        party,
-      )
-    }
+    and swing.shows_parties(shown.parties, race.parties + race.former_parties, compared)
 }
 
 fn swing_view(race: Race, compared: Comparison) -> SwingView {
   claim shows_swing(result, race, compared)
 
-  names = race.all_parties()
-  parties = List.filled_by(names.size, party => {
-    swing.Swing { previous_share, share, points } = compared.swing(party)
-    PartySwing { party: names[party], previous_share, share, points }
-  })
-
-  SwingView { matched_precincts: compared.precincts, parties }
+  SwingView {
+    matched_precincts: compared.precincts,
+    parties: compared.by_party(race.all_parties()),
+  }
 }
 
 fn projection_view(race: Race, tally: Tally, estimates: Estimates) -> Projection {

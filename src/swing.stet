@@ -2,6 +2,7 @@
 // not at all, so old votes are never shared out by a guess.
 part swing_proofs
 
+import json { Json }
 import ./boundaries { AreaId }
 import ./count { Percent, Precinct, Votes }
 
@@ -248,4 +249,27 @@ pub fn Comparison.swing(self, party: Size) -> Swing {
   previous_share = count.share(@previous_votes[party], @previous_votes.sum())
     else panic("a matched area had votes")
   Swing { previous_share, share, points: share - previous_share }
+}
+
+pub data PartySwing { party: Text, previous_share: Percent, share: Percent, points: Percent }
+pub PartySwing is Json
+
+pub spec fn shows_parties(lines: [PartySwing], names: [Text], compared: Comparison) -> Bool {
+  lines.map(line => line.party) == names and every party, line in lines {
+    is_swing_of(
+      Swing { previous_share: line.previous_share, share: line.share, points: line.points },
+      compared,
+      party,
+    )
+  }
+}
+
+// `names` has the standing parties, and then the former ones.
+pub fn Comparison.by_party(self, names: [Text]) -> List<PartySwing> {
+  claim shows_parties(result, names, self)
+
+  List.filled_by(names.size, party => {
+    Swing { previous_share, share, points } = @swing(party)
+    PartySwing { party: names[party], previous_share, share, points }
+  })
 }
