@@ -162,6 +162,10 @@ pub fn previous_results(_: Editor) -> sql.Rows<PreviousResults> {
   PreviousResults.rows().read_only()
 }
 
+pub fn previous_results_to_compare(_: OffAir) -> sql.Rows<PreviousResults> {
+  PreviousResults.rows().read_only()
+}
+
 pub fn previous_results_to_check(_: Researcher) -> sql.Rows<PreviousResults> {
   PreviousResults.rows().read_only()
 }

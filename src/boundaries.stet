@@ -49,6 +49,12 @@ pub proof fn areas_follow_the_changes(
   if other_position is some(at) { prove other_lists[at].has(other_code) }
 }
 
+// Whether a code that's in both elections means the same ground in each. `before` and `now` are the
+// changes that list it, and `one_to_one` has those with a single precinct on each side.
+pub fn keeps_its_ground(before: Int?, now: Int?, one_to_one: Set<Int>) -> Bool {
+  before == now and if now is some(change) { one_to_one.has(change) } else { true }
+}
+
 pub type Election = previous | current
 
 pub type Problem =

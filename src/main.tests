@@ -10,6 +10,7 @@ import server/request_search { Seed }
 import server/scenarios { Reply, TestClient, anonymous, as_user, kill, served_routes, start, wait }
 import server/test_db
 import server/two_worlds
+import ./count { Percent }
 
 with scenarios
 
@@ -1382,6 +1383,163 @@ test "the database itself refuses more votes in a race than voters" {
     ]) == rule
     expect broken_rule(["update precinct set registered = 920 where code = 'B'"]) == rule
     expect broken_rule(["update precinct set registered = 921 where code = 'B'"]) is none
+  })
+}
+
+// ## A precinct's own swing
+
+// D had no votes last time, and E is new ground. The central count shares its code with a precinct.
+const slipshire: Str = """
+  \{"name": "Slipshire", "parties": ["Amber", "Blue"], "former_parties": ["Green"],
+   "precincts": [
+     \{"code": "A", "type": "town", "registered": 1000},
+     \{"code": "B", "type": "town", "registered": 1000},
+     \{"code": "C", "type": "town", "registered": 1000},
+     \{"code": "D", "type": "town", "registered": 1000},
+     \{"code": "E", "type": "town", "registered": 1000}],
+   "previous_results": [
+     \{"code": "A", "votes": \{"Amber": 300, "Blue": 200}},
+     \{"code": "B", "votes": \{"Amber": 100, "Blue": 350, "Green": 50}},
+     \{"code": "C", "votes": \{"Amber": 100, "Blue": 200}},
+     \{"code": "D", "votes": \{}}],
+   "boundary_changes": [\{"from": [], "to": ["E"]}],
+   "central_counts": [\{"code": "A", "ballots": 300, "previous_votes": \{"Amber": 10, "Blue": 90}}]}
+  """
+
+// The JSON of a swing, from the previous share, share and points of Amber, Blue and any Green.
+fn swing_json(parties: [(Percent, Percent, Percent)]) -> Text {
+  lines = List.filled_by(parties.size, at => {
+    (previous_share, share, points) = parties[at]
+    json.object()
+      .text("party", ["Amber", "Blue", "Green"][at])
+      .put("previous_share", previous_share)
+      .put("share", share)
+      .put("points", points)
+      .finish()
+  })
+
+  "[{lines.join(",")}]"
+}
+
+fn swings_on(page: Reply) -> List<Text> {
+  List.filled_by(page.int_at("items.size"), at => page.json_at("items.{at}.swing"))
+}
+
+// Each precinct's swing, which is the same for all who may see it.
+fn own_swings(room: Newsroom) -> List<Text> {
+  page = room.clerk.get("/races/1/precincts")
+  for reader in [room.researcher, room.editor] {
+    expect reader.get("/races/1/precincts").body == page.body
+  }
+
+  swings_on(page)
+}
+
+test "a precinct's swing follows its own return and the setup, and no other return" {
+  with_server(() => {
+    room = open_newsroom(slipshire)
+    expect own_swings(room) == ["null", "null", "null", "null", "null"]
+    expect room.presenter.get("/races/1/precincts").status() == 403
+
+    expect enter(room.clerk, "A", 150, 100, is_complete: false).status() == 200
+    expect own_swings(room)[0] == "null"
+    expect enter(room.clerk, "A", 220, 330, replaces: 1).status() == 200
+    expect own_swings(room)[0] == swing_json([(60, 40, -20), (40, 60, 20), (0, 0, 0)])
+    expect own_swings(room)[0] == room.editor.get("/races/1/desk").json_at("swing.parties")
+
+    expect enter(room.clerk, "A", 330, 220, replaces: 2).status() == 200
+    a = swing_json([(60, 60, 0), (40, 40, 0), (0, 0, 0)])
+    expect own_swings(room)[0] == a
+
+    expect enter(room.clerk, "B", 150, 350).status() == 200
+    expect enter(room.clerk, "C", 400, 200).status() == 200
+    b = swing_json([(20, 30, 10), (70, 70, 0), (10, 0, -10)])
+    c = swing_json([(33.33, 66.67, 33.34), (66.67, 33.33, -33.34), (0, 0, 0)])
+    expect own_swings(room) == [a, b, c, "null", "null"]
+    expect room.editor.get("/races/1/desk").json_at("swing.parties.0")
+      == `{"party":"Amber","previous_share":38.46,"share":53.33,"points":14.87}`
+
+    for code in ["D", "E"] { expect enter(room.clerk, code, 100, 100).status() == 200 }
+    expect enter(room.clerk, "C", 0, 0, replaces: 1, confirms: true).status() == 200
+    expect enter_central(room.clerk, "A", 20, 80).status() == 200
+    expect own_swings(room) == [a, b, "null", "null", "null"]
+    expect not room.clerk.get("/races/1/central_counts").body.contains("swing")
+
+    mended = slipshire.replace(`"Amber": 300, "Blue": 200`, `"Amber": 250, "Blue": 250`)
+    expect mend(room.researcher, mended).status() == 204
+    expect enter(room.clerk, "B", 150, 350, replaces: 1, is_complete: false).status() == 200
+    expect own_swings(room)
+      == [swing_json([(50, 60, 10), (50, 40, -10), (0, 0, 0)]), "null", "null", "null", "null"]
+  })
+}
+
+test "a precinct has its swing on the last page of a long list" {
+  with_server(() => {
+    room = open_newsroom(slipshire)
+    codes = List.filled_by(1001, at => "P{(at + 1).zero_pad(4)}")
+    precincts = codes.map(code => "\{\"code\":\"{code}\",\"type\":\"town\",\"registered\":1000}")
+    previous = codes.map(code => {
+      votes = if code == "P1001" { `"Amber":200,"Blue":300` } else { `"Amber":250,"Blue":250` }
+      "\{\"code\":\"{code}\",\"votes\":\{{votes}}}"
+    })
+
+    longshire = """
+      \{"name": "Longshire", "parties": ["Amber", "Blue"],
+       "precincts": [{precincts.join(",")}], "previous_results": [{previous.join(",")}]}
+      """
+    expect room.researcher.post("/races", longshire).int_at("id") == 2
+    form = return_form(275, 225, 0, true, none)
+    expect room.clerk.put("/races/2/precincts/P1001/return", form).status() == 200
+
+    first = room.clerk.get("/races/2/precincts")
+    expect first.int_at("items.size") == 1000 and first.body.count(`"swing":null`) == 1000
+    last = room.clerk.get("/races/2/precincts?after={first.text_at("next")}")
+    expect swings_on(last) == [swing_json([(40, 55, 15), (60, 45, -15)])]
+    expect not last.body.contains(`"next"`)
+  })
+}
+
+test "a code that now means other ground has no swing, even if the rest is on another page" {
+  with_server(() => {
+    room = open_newsroom(slipshire)
+    for code in ["A", "B", "C", "D", "E"] {
+      expect enter(room.clerk, code, 330, 220).status() == 200
+    }
+
+    // The same positions mean other changes in this race.
+    other = slipshire.replace(
+      `[{"from": []`,
+      `[{"from": ["A"], "to": ["A"]}, {"from": ["B", "C"], "to": ["B", "C"]}, {"from": []`,
+    )
+    expect room.researcher.post("/races", other).int_at("id") == 2
+
+    unchanged = own_swings(room)
+    expect unchanged[..3].all(found => found != "null")
+    for (changes, kept) in [
+      // A street moved between A and B.
+      (`{"from": ["A", "B"], "to": ["A", "B"]}, {"from": [], "to": ["E"]}`, "C"),
+      // A was split.
+      (`{"from": ["A"], "to": ["A", "E"]}`, "BC"),
+      // A took in B, whose code went to new ground.
+      (`{"from": ["A", "B"], "to": ["A"]}, {"from": [], "to": ["B", "E"]}`, "C"),
+      // A left the race or was renamed, and its code went to new ground.
+      (`{"from": ["A"], "to": []}, {"from": [], "to": ["A", "E"]}`, "BC"),
+      (`{"from": ["A"], "to": ["E"]}, {"from": [], "to": ["A"]}`, "BC"),
+      // A and B swapped codes.
+      (
+        `{"from": ["A"], "to": ["B"]}, {"from": ["B"], "to": ["A"]}, {"from": [], "to": ["E"]}`,
+        "C",
+      ),
+      // A change lists A, but leaves its ground as it was.
+      (`{"from": [], "to": ["E"]}, {"from": ["A"], "to": ["A"]}`, "ABC"),
+    ] {
+      redrawn = slipshire.replace(`{"from": [], "to": ["E"]}`, changes)
+      expect mend(room.researcher, redrawn).status() == 204
+      expected =
+        List<Text>.filled_by(5, at => if kept.has("ABCDE"[at]) { unchanged[at] } else { "null" })
+      expect own_swings(room) == expected
+      expect swings_on(room.clerk.get("/races/1/precincts?limit=1")) == expected[..1]
+    }
   })
 }
 

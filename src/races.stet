@@ -8,7 +8,7 @@ import server/http { Created, SignedIn }
 import server/owned
 import server/row
 import server/verbs { Verbs }
-import ./access { Ballots, Bearer, Editor, RaceLock, Researcher }
+import ./access { Ballots, Bearer, Editor, OffAir, RaceLock, Researcher }
 import ./boundaries { Change, Changed }
 import ./count { Votes }
 import ./projection { PreviousCentral }
@@ -370,6 +370,41 @@ pub fn previous_precincts(editor: Editor, edit tx: Tx, race: Race) -> List<Previ
     area: boundaries.area_id(found.code, found.boundary_change),
     votes: found.votes,
   })
+}
+
+// Some of a race's previous results, by code. If a boundary change lists any of them, `one_to_one`
+// has the race's changes that have a single precinct on each side.
+pub type Past { results: Map<Text, PreviousRow>, one_to_one: Set<Int> }
+
+pub fn find_past(viewer: OffAir, edit tx: Tx, id: Int, codes: [Text]) -> Past {
+  previous = access.previous_results_to_compare(viewer)
+  rows = tx.all<PreviousRow>(
+    "select * from {previous} where race_id = {id} and code = any({codes}::text[])"
+  )
+
+  // This reads the whole race, since a change can list precincts that aren't among `codes`.
+  var one_to_one = Set<Int>()
+  if rows.any(found => found.boundary_change is not none) {
+    one_to_one = Set.of(tx.all<Int>("""
+      select boundary_change from {previous}
+      where race_id = {id} and boundary_change is not null group by 1 having count(*) = 1
+      intersect
+      select boundary_change from {access.precincts()}
+      where race_id = {id} and boundary_change is not null group by 1 having count(*) = 1
+      """))
+  }
+
+  Past { results: Map.of(rows, found => (found.code, found)), one_to_one }
+}
+
+// Returns the previous votes that have a precinct's code, unless they were cast on other ground.
+pub fn Past.votes_for(self, code: Text, boundary_change: Int?) -> List<Votes>? {
+  found = try @results.get(code)
+  if not boundaries.keeps_its_ground(found.boundary_change, boundary_change, @one_to_one) {
+    return none
+  }
+
+  found.votes
 }
 
 pub fn previous_central(editor: Editor, edit tx: Tx, race: Race) -> PreviousCentral {

@@ -10,8 +10,9 @@ import server/verbs { Verbs }
 import ./access { Ballots, Bearer, Clerk, OffAir, RaceLock }
 import ./boundaries
 import ./count { CentralCount, Precinct, Votes }
-import ./races { Race }
+import ./races { Past, Race }
 import ./setup { ListedPrecinct, Name }
+import ./swing { PartySwing }
 
 pub fn add_routes(edit router: http.Router<Bearer>) {
   router.query("GET /races/:id/precincts", list_precincts)
@@ -191,6 +192,7 @@ data PrecinctView {
   revision: Int,
   votes: Map<Name, Votes>?,
   is_complete: Bool,
+  swing: List<PartySwing>?,
 }
 
 PrecinctView is Json {
@@ -199,7 +201,7 @@ PrecinctView is Json {
 }
 
 fn list_precincts(
-  _: OffAir,
+  viewer: OffAir,
   edit tx: Tx,
   id: Int,
   paging: owned.Wanted<1000>,
@@ -211,6 +213,8 @@ fn list_precincts(
     "select * from {access.returns()} where race_id = {id} and code = any({codes}::text[])"
   )
 
+  complete = entered.filter(current => current.is_complete).map(current => current.code)
+  past = races.find_past(viewer, edit tx, id, complete)
   items = with_returns(page.items, entered).map(found => PrecinctView {
     code: found.listed.code,
     kind: found.listed.kind,
@@ -218,9 +222,19 @@ fn list_precincts(
     revision: found.revision,
     votes: found.votes.map(votes => races.by_party(race.parties, votes)),
     is_complete: found.is_complete,
+    swing: own_swing(race, found, past),
   })
 
   Page { items, next: page.next }
+}
+
+// Returns none if there's nothing to compare.
+fn own_swing(race: Race, precinct: Reported, past: Past) -> List<PartySwing>? {
+  if not precinct.is_complete { return none }
+  votes = try precinct.votes
+  previous_votes = try past.votes_for(precinct.listed.code, precinct.boundary_change)
+  compared = try swing.compare_one(precinct.listed.registered, votes, previous_votes)
+  compared.by_party(race.all_parties())
 }
 
 data CentralView {

@@ -130,6 +130,17 @@ pub fn compare(candidates: [Area], field: Field) -> Comparison? {
   }
 }
 
+// Compares one complete precinct with its own ground. Returns none unless both have votes.
+pub fn compare_one(registered: Votes, votes: [Votes], previous_votes: [Votes]) -> Comparison? {
+  if votes.sum() == 0 or previous_votes.sum() == 0 { return none }
+  Comparison {
+    precincts: 1,
+    registered,
+    votes: votes.map(total => Int(total)),
+    previous_votes: previous_votes.map(total => Int(total)),
+  }
+}
+
 fn votes_in(ground: [Area], party: Size) -> Int {
   claim result == total_now(ground, party)
 
