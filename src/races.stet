@@ -15,7 +15,8 @@ import ./projection { PreviousCentral }
 import ./setup { Code, ListedCentralCount, ListedPrecinct, Name, PreviousResult, Setup }
 import ./swing { Field, PreviousPrecinct }
 
-// For routes that read or write all of a race's precincts.
+// For routes that read or write all of a race's precincts, or every party's swing in a page of
+// them.
 pub const whole_race = http.Options { cpu: 10s }
 
 pub fn add_routes(edit router: http.Router<Bearer>) {

@@ -15,7 +15,7 @@ import ./setup { ListedPrecinct, Name }
 import ./swing { PartySwing }
 
 pub fn add_routes(edit router: http.Router<Bearer>) {
-  router.query("GET /races/:id/precincts", list_precincts)
+  router.with(races.whole_race, group => group.query("GET /races/:id/precincts", list_precincts))
   router.change("PUT /races/:id/precincts/:code/return", enter_precinct)
   router.query("GET /races/:id/precincts/:code/returns", list_precinct_revisions)
   router.query("GET /races/:id/central_counts", list_central_counts)

@@ -39,6 +39,7 @@ def setup(precincts, registered=100):
         "parties": ["Amber", "Blue"],
         "precincts": [{"code": code, "type": "urban", "registered": registered} for code in codes],
         "previous_results": [{"code": code, "votes": {"Amber": 50, "Blue": 50}} for code in codes],
+        "boundary_changes": [{"from": [code], "to": [code]} for code in codes[::2]],
         "central_counts": [{"code": code, "ballots": 1} for code in codes[:200]],
     }
 
