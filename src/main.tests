@@ -640,7 +640,11 @@ test "a read during a change of boundaries shows one setup or the other, and nev
     room = open_newsroom()
     count_the_city(room.clerk)
     _ = enter(room.clerk, "R1", 70, 30)
-    (reader, path) = each((room.editor, "/races/1/desk"), (room.researcher, "/races/1/setup"))
+    (reader, path) = each(
+      (room.editor, "/races/1/desk"),
+      (room.researcher, "/races/1/setup"),
+      (room.clerk, "/races/1/precincts"),
+    )
     expect mend(room.researcher, redrawn_lakeshire()).status() == 204
 
     // It's revision 4 when it's saved again, below.
@@ -1849,6 +1853,22 @@ fn percent_of(part: Int, total: Int) -> Text {
   "{hundredths / 100}.{(hundredths % 100).zero_pad(2)}"
 }
 
+// A precinct has a swing of its own if it's all of a matched piece of ground.
+fn Model.check_own_swings(self, clerk: TestClient) {
+  (page, ground) = (clerk.get("/races/1/precincts"), @matched_ground())
+  for at, place in Place.all.filter(place => not place.is_central) {
+    swing = "items.{at}.swing"
+    if ground.first_where(piece => piece.places == [place]) is some(own) {
+      sheet = @latest(place).sheet
+      expect page.int_at("{swing}.size") == if @is_redrawn { 4 } else { 3 }
+      expect page.json_at("{swing}.0.share") == percent_of(sheet.amber, sheet.amber + sheet.blue)
+      expect page.json_at("{swing}.0.previous_share") == percent_of(own.amber, own.total)
+    } else {
+      expect page.json_at(swing) == "null"
+    }
+  }
+}
+
 fn Model.check(self, room: Newsroom) {
   setup = room.researcher.get("/races/1/setup")
   expect setup.int_at("revision") == @setup_revision
@@ -1915,6 +1935,7 @@ test "the server agrees with a plain model of the night" (
     for action in actions {
       model.play(room, action)
       model.check(room)
+      model.check_own_swings(room.clerk)
     }
   })
 }
