@@ -55,6 +55,28 @@ pub fn keeps_its_ground(before: Int?, now: Int?, one_to_one: Set<Int>) -> Bool {
   before == now and if now is some(change) { one_to_one.has(change) } else { true }
 }
 
+// A code is taken to keep its ground exactly if no change moves any ground into or out of it.
+pub proof fn kept_ground_is_the_same(
+  code: Text,
+  before: Int?,
+  now: Int?,
+  from: [List<Text>],
+  to: [List<Text>],
+  one_to_one: Set<Int>,
+) {
+  require from.size == to.size, is_listed_at(before, code, from), is_listed_at(now, code, to)
+  require every at in 0..from.size {
+    one_to_one.has(at) == (from[at].size == 1 and to[at].size == 1)
+  }
+
+  claim keeps_its_ground(before, now, one_to_one) == every at in 0..from.size {
+    if from[at].has(code) or to[at].has(code) { from[at] == [code] and to[at] == [code] }
+  }
+
+  if before is some(at) { prove from[at].has(code) }
+  if now is some(at) { prove to[at].has(code) }
+}
+
 pub type Election = previous | current
 
 pub type Problem =

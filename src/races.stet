@@ -378,6 +378,12 @@ pub fn previous_precincts(editor: Editor, edit tx: Tx, race: Race) -> List<Previ
 pub type Past { results: Map<Text, PreviousRow>, one_to_one: Set<Int> }
 
 pub fn find_past(viewer: OffAir, edit tx: Tx, id: Int, codes: [Text]) -> Past {
+  claim if succeeds {
+    last Tx.all<PreviousRow>(_, _) returned saved
+      and (every found in saved { result.results.has(found.code) })
+      and every code, found in result.results { found.code == code and saved.has(found) }
+  }
+
   previous = access.previous_results_to_compare(viewer)
   rows = tx.all<PreviousRow>(
     "select * from {previous} where race_id = {id} and code = any({codes}::text[])"
@@ -400,6 +406,13 @@ pub fn find_past(viewer: OffAir, edit tx: Tx, id: Int, codes: [Text]) -> Past {
 
 // Returns the previous votes that have a precinct's code, unless they were cast on other ground.
 pub fn Past.votes_for(self, code: Text, boundary_change: Int?) -> List<Votes>? {
+  claim if @results.get(code) is some(found)
+      and boundaries.keeps_its_ground(found.boundary_change, boundary_change, @one_to_one) {
+    result == found.votes
+  } else {
+    result is none
+  }
+
   found = try @results.get(code)
   if not boundaries.keeps_its_ground(found.boundary_change, boundary_change, @one_to_one) {
     return none

@@ -206,6 +206,18 @@ fn list_precincts(
   id: Int,
   paging: owned.Wanted<1000>,
 ) -> Page<PrecinctView> {
+  claim if succeeds {
+    last races.find(_, id) returned race
+      and last Tx.page<Loaded>(_, _, _, _) returned page
+      and last Tx.all<Current>(_, _) returned entered
+      and last races.find_past(_, _, id, _) returned past
+      and result.items.size == page.items.size
+      and every at, found in with_returns(page.items, entered) {
+        result.items[at].code == found.listed.code
+          and result.items[at].swing == own_swing(race, found, past)
+      }
+  }
+
   race = races.find(edit tx, id)
   page = tx.page<Loaded>(access.precincts().where("race_id = {id}"), "code", paging.page())
   codes = page.items.map(precinct => precinct.listed.code)
@@ -230,11 +242,30 @@ fn list_precincts(
 
 // Returns none if there's nothing to compare.
 fn own_swing(race: Race, precinct: Reported, past: Past) -> List<PartySwing>? {
+  claim if precinct.is_complete
+      and precinct.votes is some(now)
+      and past.votes_for(precinct.listed.code, precinct.boundary_change) is some(before)
+      and now.sum() > 0
+      and before.sum() > 0 {
+    result is some(lines) and shows_own_swing(lines, race, now, before)
+  } else {
+    result is none
+  }
+
   if not precinct.is_complete { return none }
   votes = try precinct.votes
   previous_votes = try past.votes_for(precinct.listed.code, precinct.boundary_change)
   compared = try swing.compare_one(precinct.listed.registered, votes, previous_votes)
   compared.by_party(race.all_parties())
+}
+
+spec fn shows_own_swing(lines: [PartySwing], race: Race, now: [Votes], before: [Votes]) -> Bool {
+  lines.map(line => line.party) == race.parties + race.former_parties
+    and every party, line in lines {
+      count.is_share(line.share, now.get(party) else 0, now.sum())
+        and count.is_share(line.previous_share, before.get(party) else 0, before.sum())
+        and line.points.units == line.share.units - line.previous_share.units
+    }
 }
 
 data CentralView {
