@@ -65,3 +65,74 @@ None of these breaks a written rule, but each could hurt. All were seen on the r
   of the 3,003 acknowledged returns was in its log, no log had a gap, and the count was the sum of the last ones.
 - Two setups of 16 MB with 20,000 precincts and 100 parties, one with 19,700 returns. Each route tried took
   under 4 seconds alone, and under 8 with 80 callers at once.
+
+## 2027-01-08, at ed78925
+
+A second review of the same code, so the bug and the questions above are still open. The numbers go on from
+theirs. Each race below has Amber and Blue, and precincts of one type.
+
+### Bugs
+
+**2. Where a precinct turns out more heavily than its type's matched areas, a party's best part of it gets
+that party a call, though nobody has changed their vote and it loses.** Load this:
+
+    {"name": "x", "parties": ["Amber", "Blue"],
+     "precincts": [
+       {"code": "A", "type": "t", "registered": 2000},
+       {"code": "B", "type": "t", "registered": 10000}],
+     "previous_results": [
+       {"code": "A", "votes": {"Amber": 500, "Blue": 500}},
+       {"code": "B", "votes": {"Amber": 3600, "Blue": 4400}}]}
+
+Enter A as complete, 500/500, and B as not complete, 2,800/2,200. Then read the desk.
+
+- *The right answer:* no proposal. The owner's rule in NOTES.md is that, with a partly counted area, "a call
+  is proposed only if the lead holds whether or not the rest makes up the difference". The swing is 0, so
+  Amber is expected to get 45% of B, and has 56% so far. B has 5,000 voters outstanding, and 3,000 fewer
+  votes than last time. If those make up the difference, Blue wins by 800.
+- *What it did:* it showed 0/0 to come, and proposed Amber. An editor's approval got 201, and the board
+  showed the call. B then finished just as it did last time, and Amber lost by 4,100 to 4,900.
+- *Two rules meet here.* The 0/0 does follow README.md's rule for turnout, so the owner could instead narrow
+  the promise in NOTES.md. With B's register at 16,000, which gives it A's turnout, the same returns are
+  projected as 4,100/4,900, and the approval gets 409.
+
+### For the owner to decide
+
+None of these breaks a written rule, but each could hurt. All were seen on the running server.
+
+5. **Should the projection use how many votes a precinct had last time?** A and B have 1,000 voters each, and
+   went 300/500 and 210/90. With A complete at 300/500, B has 560/240 to come, and Amber is proposed. It still
+   is with B at 210/90 and not complete. That's an exact repeat of an election that Blue won.
+6. **Should a handful of previous votes be trusted?** A and B have 10,000 voters each, and A is complete at
+   1,500/3,500, as it was last time. If B had no votes then, Blue is proposed. If it had 1/0, as on ground
+   that's since been built on, it has 5,000/0 to come, and Amber is proposed. Likewise a central count of
+   3,000 ballots that went 1/0 has 3,000/0 to come, which got a proposal for a party that trailed by 200.
+7. **Should an area be matched if one of its precincts has no votes?** A went 100/400 and B's `votes` are
+   empty, as when a result is missing. They merge into AB, which is complete at 500/500. Amber's swing is 30
+   points, from comparing A alone with A and B. A split precinct does the same if one part is closed at 0/0.
+8. **Should new ground's own count bear on the rest of it?** A has 2,000 voters, and is complete at 700/300,
+   as it was last time. B is new, has 10,000 voters, and is at 900/1,500 and not complete. It has 1,820/780 to
+   come, and Amber is proposed, though Blue wins if B goes on as it began. NOTES.md names this gap.
+9. **Should a repeated approval undo a retraction?** An editor approves a call and retracts it. The same
+   approval then arrives again, as a late retry would, while the desk still proposes it. It gets 201, and the
+   call is back on the board. An `Idempotency-Key` header prevents that, but README.md doesn't mention it.
+10. **Should a setup that leaves out `boundary_changes` delete them?** This is like question 2. A race's only
+    change was `{"from": ["A", "B"], "to": ["A", "B"]}`, and only A was complete. Such a setup got 204, and
+    the desk went from no swing to one of 10 points, which compared the new A with the old.
+
+### What was tried, with no other bug found
+
+- An upgrade from the build at b3f216c, with returns and a standing call, and then a dump and restore. The
+  desk's figures were the same after each, and the old build refused to start again.
+- Six clerks who retried while the database's connections were cut at random, partway through messages. Every
+  failure was a 503, each of 3,143 returns got just one revision, and no board missed an acknowledged one.
+- 1,500 races in one database, which didn't slow a new one. Sixteen setups of 20,000 precincts and 100 parties
+  at once took under 14 seconds each, and 100 clerks at once on a race with a central return waited about
+  2 seconds at most. Meanwhile another race's board always answered, in under 4 seconds.
+- Races of 20,000 precincts with the longest codes and names, with 40,000 boundary changes, and with nearly
+  all in one area. Each route tried took under 4 seconds.
+- Paging through codes such as `a`, `A`, `-`, `01` and `null`, through 251 revisions and through 120 calls.
+  Setups with control characters and emoji, read and sent back, and with standing and former parties swapped.
+- Repeated JSON keys, one idempotency key on several routes and races, retracting a call through another race,
+  each role on the account routes, and a second admin who replaces their own token.
+- Projections with an area of mixed types, a standing party's collapse, and estimates that shrink to the room.
