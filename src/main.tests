@@ -1547,6 +1547,62 @@ test "a code that now means other ground has no swing, even if the rest is on an
   })
 }
 
+// ## Setups that would hide uncounted votes
+
+// Each precinct has its code and voters, and then Amber's, Blue's and Green's previous votes.
+// `more` is any other members of the setup.
+fn small_race(ground: [(Str, Int, [Int; 3])], more: [Str] = []) -> Text {
+  precincts = ground.map(((code, voters, _)) => {
+    json.object().text("code", code).text("type", "town").put("registered", voters).finish()
+  })
+
+  previous = ground.map(((code, _, votes)) => {
+    named = json.object().put("Amber", votes[0]).put("Blue", votes[1]).put("Green", votes[2])
+    json.object().text("code", code).object("votes", named).finish()
+  })
+
+  """
+    \{"name": "Smallshire", "parties": ["Amber", "Blue"], "former_parties": ["Green"],
+     "precincts": [{precincts.join(",")}], "previous_results": [{previous.join(",")}]
+     {more.map(member => ", {member}").join("")}}
+    """
+}
+
+// The party that the desk proposes on the projection, or none if it proposes nothing.
+fn likely_party(editor: TestClient) -> Text? {
+  desk = editor.get("/races/1/desk")
+  if desk.json_at("proposed_call") == "null" { return none }
+  expect desk.text_at("proposed_call.basis") == "projection"
+  desk.text_at("proposed_call.party")
+}
+
+test "uncounted ground can't be merged into a complete precinct until it's reopened" {
+  with_server(() => {
+    (a, b) = ([300, 200, 0], [100, 400, 0])
+    room = open_newsroom(small_race([("A", 1000, a), ("B", 1000, b)]))
+    expect enter(room.clerk, "A", 300, 200).status() == 200
+    expect likely_party(room.editor) == "Blue"
+
+    merger = `"boundary_changes": [{"from": ["A", "B"], "to": ["A"]}]`
+    merged = small_race([("A", 2000, a), ("B", 0, b)], [merger])
+      .replace(`,{"code":"B","type":"town","registered":0}`, "")
+    changed = tables_changed_by(() => {
+      for raised in [merged, small_race([("A", 1001, a), ("B", 1000, b)])] {
+        expect contradicts(mend(room.researcher, raised), "precincts[0].registered")
+      }
+    })
+
+    expect changed.is_empty()
+    expect mend(room.researcher, small_race([("A", 999, a), ("B", 1001, b)])).status() == 204
+
+    expect enter(room.clerk, "A", 300, 200, replaces: 1, is_complete: false).status() == 200
+    expect mend(room.researcher, merged).status() == 204
+    desk = room.editor.get("/races/1/desk")
+    expect desk.int_at("max_outstanding") == 1500
+    expect desk.json_at("swing") == "null" and desk.json_at("proposed_call") == "null"
+  })
+}
+
 // ## Several races
 
 // The reply of each route that reads one race, including any that's added later.
