@@ -278,5 +278,25 @@ pub Migrations is db.Schema {
           <= (select sum(registered) from precinct where race_id = race.id)
         """,
     ),
+
+    // Voters or ballots that were added to a complete count would never be outstanding.
+    db_rules.on_update(
+      "complete_precinct_gains_no_voters",
+      "precinct",
+      """
+        new.registered <= old.registered or not exists (
+          select 1 from current_return counted
+          where counted.race_id = new.race_id and counted.code = new.code and counted.is_complete)
+        """,
+    ),
+    db_rules.on_update(
+      "complete_count_gains_no_ballots",
+      "central_count",
+      """
+        new.ballots <= old.ballots or not exists (
+          select 1 from central_return counted
+          where counted.race_id = new.race_id and counted.code = new.code and counted.is_complete)
+        """,
+    ),
   ]
 }

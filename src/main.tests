@@ -216,7 +216,7 @@ test "a return that can't be right is refused" {
 
 test "the database itself refuses more votes than voters" {
   with_server(() => {
-    expect enter(open_newsroom().clerk, "R1", 100, 100).status() == 200
+    expect enter(open_newsroom().clerk, "R1", 100, 100, is_complete: false).status() == 200
     with db.Pool = db.new_pool(), Db = test_db.of_scene() {
       expect db.execute("update current_return set votes = array[101, 100]") fails _
       expect db.execute("update precinct set registered = 199") fails _
@@ -1600,6 +1600,51 @@ test "uncounted ground can't be merged into a complete precinct until it's reope
     desk = room.editor.get("/races/1/desk")
     expect desk.int_at("max_outstanding") == 1500
     expect desk.json_at("swing") == "null" and desk.json_at("proposed_call") == "null"
+  })
+}
+
+test "a register or a count's ballots can change by any amount, but not rise while it's complete" {
+  (was, now) = each((0, 1), (1, 0), (1, 2), (1000, 999), (1000, 1001), (1000, 10_000_000))
+  is_central = each(false, true)
+
+  // Whether each revision of its return is complete.
+  revisions: List<Bool> = each([], [false], [true], [true, false], [false, true])
+  with_server(() => {
+    room = open_newsroom(race_with_limit(is_central, was))
+    place = if is_central { "central_counts" } else { "precincts" }
+    for replaces, is_complete in revisions {
+      form = return_form(0, 0, replaces, is_complete, confirms: true)
+      expect room.clerk.put("/races/1/{place}/A/return", form).status() == 200
+    }
+
+    reply = mend(room.researcher, race_with_limit(is_central, now))
+    if now > was and revisions.last() == true {
+      expect contradicts(reply, "{place}[0].{if is_central { "ballots" } else { "registered" }}")
+    } else {
+      expect reply.status() == 204
+    }
+  })
+}
+
+// A precinct and a central count are both called A. One has this limit, and the other has 50.
+fn race_with_limit(is_central: Bool, limit: Int) -> Text {
+  (voters, ballots) = if is_central { (50, limit) } else { (limit, 50) }
+  central = json.object().text("code", "A").put("ballots", ballots).finish()
+  small_race([("A", voters, [1, 1, 0])], ["\"central_counts\": [{central}]"])
+}
+
+test "the database itself refuses to add voters or ballots to a complete count" {
+  with_server(() => {
+    clerk = open_newsroom(postshire).clerk
+    expect enter(clerk, "A", 5, 15).status() == 200
+    expect broken_rule(["update precinct set registered = 1001"])
+      == "complete_precinct_gains_no_voters"
+    expect broken_rule(["update precinct set registered = 1001 where code = 'B'"]) is none
+
+    expect enter_central(clerk, "postal", 5, 15).status() == 200
+    expect broken_rule(["update central_count set ballots = 601"])
+      == "complete_count_gains_no_ballots"
+    expect broken_rule(["update central_count set ballots = 600"]) is none
   })
 }
 
