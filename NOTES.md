@@ -27,6 +27,7 @@
 12. No central return changes any swing.
 13. A precinct's own swing always goes by its current return and the current setup.
 14. A precinct's own swing isn't changed by any other precinct's return.
+15. No setup adds voters to a complete precinct, or ballots to a complete central count.
 
 ## Other rules
 The owner has settled these:
@@ -47,7 +48,7 @@ The owner has settled these:
   difference.
 - A replacement setup names the revision that it was made from, and a complete return with no votes needs
   confirming, as rules 8 and 9 and README.md say.
-- A setup can't raise a complete central count's `ballots`, or a complete precinct's register from 0 (409
+- A setup can't raise a complete central count's `ballots`, or a complete precinct's register (409
   `contradicts_returns`). A clerk reopens it first.
 - Central votes are counted, but stay out of every swing, turnout and type. README.md says how the rest of
   them are projected, and how the estimates shrink to fit the register.

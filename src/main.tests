@@ -910,14 +910,14 @@ test "a precinct that was closed with no voters has to be reopened before it get
     expect room.clerk.put("/races/2/precincts/B/return", unfilled).int_at("revision") == 1
     expect room.editor.get("/races/2/desk").int_at("max_outstanding") == 0
 
-    // A is complete too, but it had voters, so its register may rise.
-    larger_a = twoshire.replace("500", "600")
-    still_empty = larger_a.replace(`"registered": 100`, `"registered": 0`)
+    // B doesn't hold up a setup that leaves it empty.
+    smaller_a = twoshire.replace("500", "400")
+    still_empty = smaller_a.replace(`"registered": 100`, `"registered": 0`)
     expect mend(room.researcher, still_empty, 2).status() == 204
 
     reopened = `{"votes": {"Amber": 0, "Blue": 0}, "is_complete": false, "replaces": 1}`
     expect room.clerk.put("/races/2/precincts/B/return", reopened).int_at("revision") == 2
-    expect mend(room.researcher, larger_a, 2).status() == 204
+    expect mend(room.researcher, smaller_a, 2).status() == 204
     expect room.editor.get("/races/2/desk").int_at("max_outstanding") == 100
   })
 }
@@ -2189,7 +2189,7 @@ fn eventful_night(room: Newsroom, is_called: Bool) -> Reply {
   }
 
   _ = enter(room.clerk, "R1", 17, 30)
-  _ = enter(room.clerk, "R1", 70, 30, replaces: 1)
+  _ = enter(room.clerk, "R1", 70, 30, replaces: 1, is_complete: false)
   _ = enter_central(room.clerk, "late", 1, 3)
   _ = enter_central(room.clerk, "late", 7, 3, replaces: 1, is_complete: false)
   mended = with_central_counts(lakeshire)
@@ -2199,6 +2199,7 @@ fn eventful_night(room: Newsroom, is_called: Bool) -> Reply {
     .replace(`[{"from"`, `[{"from": ["R1", "R2"], "to": ["R1", "R2"]}, {"from"`)
     .replace(`"rural", "registered": 200`, `"remote", "registered": 9000`)
   reply = mend(room.researcher, mended)
+  _ = enter(room.clerk, "R1", 70, 30, replaces: 2)
   expect room.editor.get("/races/1/desk").json_at("proposed_call") == "null"
   reply
 }

@@ -192,13 +192,7 @@ fn check_against_returns(edit tx: Tx, race: Race, new: Setup) {
     fail conflict("parties", "can't change once there's a return")
   }
 
-  without_voters = Set.of(
-    tx.all<Text>(
-      "select code from {access.precincts()} where race_id = {race.id} and registered = 0"
-    )
-  )
-
-  check_precincts(new.precincts, returned, without_voters)
+  check_precincts(new.precincts, returned, saved_precincts(edit tx, race.id))
   saved = tx.all<Ballots>("select * from {access.central_counts(race.id)} listed")
   check_central_counts(new.central_counts, central, saved)
 
@@ -211,7 +205,8 @@ fn check_against_returns(edit tx: Tx, race: Race, new: Setup) {
   }
 }
 
-fn check_precincts(new: [ListedPrecinct], returned: [Returned], without_voters: Set<Text>) {
+fn check_precincts(new: [ListedPrecinct], returned: [Returned], saved: [PrecinctRow]) {
+  registers = Map.of(saved, was => (was.listed.code, was.listed.registered))
   var unlisted = Map.of(returned, found => (found.code, (found.votes.sum(), found.is_complete)))
   for at, precinct in new {
     (votes, is_complete) = unlisted.swap_remove(precinct.code) else continue
@@ -219,9 +214,9 @@ fn check_precincts(new: [ListedPrecinct], returned: [Returned], without_voters: 
       fail conflict("precincts[{at}].registered", "is less than the {votes} votes counted there")
     }
 
-    // Its empty return needed no confirming, and its new voters wouldn't be outstanding.
-    if is_complete and precinct.registered > 0 and without_voters.has(precinct.code) {
-      fail conflict("precincts[{at}].registered", "can't rise from 0 until a clerk reopens it")
+    // The added voters wouldn't be outstanding.
+    if is_complete and precinct.registered > registers[precinct.code] {
+      fail conflict("precincts[{at}].registered", "can't rise until a clerk reopens it")
     }
   }
 

@@ -32,12 +32,12 @@ def take_statistics():
     sql(f"analyze {', '.join(TABLES)}")
 
 
-def setup(precincts, registered=100):
+def setup(precincts, registered=lambda number: 101):
     codes = [f"P{number}" for number in range(precincts)]
     return {
         "name": "Newshire",
         "parties": ["Amber", "Blue"],
-        "precincts": [{"code": code, "type": "urban", "registered": registered} for code in codes],
+        "precincts": [{"code": code, "type": "urban", "registered": registered(at)} for at, code in enumerate(codes)],
         "previous_results": [{"code": code, "votes": {"Amber": 50, "Blue": 50}} for code in codes],
         "boundary_changes": [{"from": [code], "to": [code]} for code in codes[::2]],
         "central_counts": [{"code": code, "ballots": 1} for code in codes[:200]],
@@ -85,8 +85,8 @@ def time_race(precincts, returns, has_statistics):
     if has_statistics:
         take_statistics()
 
-    # The mended setup drops a quarter of the precincts, and changes the others' registers.
-    return {"loading": loading, **time_routes(race, precincts * 3 // 4, registered=101)}
+    # The mended setup drops a quarter of the precincts. It lowers the complete ones' registers, and raises the rest.
+    return {"loading": loading, **time_routes(race, precincts * 3 // 4, lambda number: 100 if number < returns else 102)}
 
 
 with server(PORT):
