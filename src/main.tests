@@ -1648,6 +1648,38 @@ test "the database itself refuses to add voters or ballots to a complete count" 
   })
 }
 
+test "a setup that leaves out the central counts doesn't delete their ballots" {
+  with_server(() => {
+    ground = [("A", 1000, [300, 200, 0])]
+    postal = `"central_counts": [{"code": "postal", "ballots": 300}]`
+    room = open_newsroom(small_race(ground, [postal]))
+    expect enter(room.clerk, "A", 400, 200).status() == 200
+
+    expect is_invalid(mend(room.researcher, small_race(ground)), "central_counts")
+    expect is_stale(room.researcher.put("/races/1/setup", with_revision(small_race(ground), 9)))
+    expect room.editor.get("/races/1/desk").int_at("max_outstanding") == 300
+
+    expect mend(room.researcher, small_race(ground, [`"central_counts": []`])).status() == 204
+    expect room.editor.get("/races/1/desk").json_at("lead")
+      == `{"party":"Amber","margin":200,"is_unbeatable":true}`
+  })
+}
+
+test "a setup that leaves out the boundary changes doesn't have other ground compared" {
+  with_server(() => {
+    ground = [("A", 1000, [250, 250, 0]), ("B", 1000, [100, 400, 0])]
+    redrawn = `"boundary_changes": [{"from": ["A", "B"], "to": ["A", "B"]}]`
+    room = open_newsroom(small_race(ground, [redrawn]))
+    expect enter(room.clerk, "A", 300, 200).status() == 200
+
+    expect is_invalid(mend(room.researcher, small_race(ground)), "boundary_changes")
+    expect room.editor.get("/races/1/desk").json_at("swing") == "null"
+
+    expect mend(room.researcher, small_race(ground, [`"boundary_changes": []`])).status() == 204
+    expect room.editor.get("/races/1/desk").json_at("swing.parties.0.points") == "10.00"
+  })
+}
+
 // ## Several races
 
 // The reply of each route that reads one race, including any that's added later.
