@@ -1680,6 +1680,87 @@ test "a setup that leaves out the boundary changes doesn't have other ground com
   })
 }
 
+// This tries each member that a setup reads back with, including any that's added later.
+test "no part of a setup is lost by being left out or null" {
+  with_server(() => {
+    ground = [("A", 1000, [250, 200, 50]), ("B", 1000, [100, 400, 0])]
+    redrawn = `"boundary_changes": [{"from": ["A", "B"], "to": ["A", "B"]}]`
+    researcher = open_newsroom(with_central_counts(small_race(ground, [redrawn]))).researcher
+    current = json.decode<Map<Text, json.RawJson>>(researcher.get("/races/1/setup").body)
+    changed = tables_changed_by(
+      () => for name, value in current {
+        if name == "revision" { continue }
+        var without = copy current
+        _ = without.swap_remove(name)
+        expect researcher.put("/races/1/setup", json.encode(without)).status() is 400 | 422
+
+        with_null = json.encode(current).replace("\"{name}\":{value.text()}", "\"{name}\":null")
+        expect researcher.put("/races/1/setup", with_null).status() == 400
+      }
+    )
+
+    expect changed.is_empty()
+  })
+}
+
+type ListForm = left_out | empty | filled
+
+fn race_with_lists(changes: ListForm, central: ListForm, voters: Int) -> Text {
+  lists: List<(ListForm, Str, Str)> = [
+    (changes, `"boundary_changes": []`, `"boundary_changes": [{"from": ["A"], "to": ["A"]}]`),
+    (central, `"central_counts": []`, `"central_counts": [{"code": "postal", "ballots": 9}]`),
+  ]
+
+  var members = List<Str>()
+  for (form, empty, filled) in lists {
+    if form is not :left_out {
+      members.push(if form is :empty { empty } else { filled })
+    }
+  }
+
+  small_race([("A", voters, [1, 1, 0])], members)
+}
+
+test "a list is needed exactly if it has entries, which is checked after `stale` and before the returns" {
+  (had_changes, had_central) = (each(ListForm.empty, :filled), each(ListForm.empty, :filled))
+  (changes, central) = (each(ListForm.all), each(ListForm.all))
+  with_server(() => {
+    room = open_newsroom(race_with_lists(had_changes, had_central, 100))
+    expect enter(room.clerk, "A", 30, 20).status() == 200
+    (fitting, too_small) =
+      (race_with_lists(changes, central, 99), race_with_lists(changes, central, 49))
+    expect is_invalid(mend(room.researcher, too_small.replace(`"Blue"]`, `"Amber"]`)), "parties[1]")
+    expect is_stale(room.researcher.put("/races/1/setup", too_small))
+
+    drops_changes = had_changes is :filled and changes is :left_out
+    if drops_changes or (had_central is :filled and central is :left_out) {
+      field = if drops_changes { "boundary_changes" } else { "central_counts" }
+      for sent in [too_small, fitting] { expect is_invalid(mend(room.researcher, sent), field) }
+    } else {
+      expect contradicts(mend(room.researcher, too_small), "precincts[0].registered")
+      expect mend(room.researcher, fitting).status() == 204
+      expect room.researcher.put("/races/1/setup", fitting).status() == 204
+    }
+  })
+}
+
+test "a boundary change with one empty side can't be left out either" {
+  (change, missing) = each(
+    (`"boundary_changes": [{"from": ["B"], "to": []}]`, `"type":"town","registered":9`),
+    (`"boundary_changes": [{"from": [], "to": ["B"]}]`, `"votes":{"Amber":1,"Blue":1,"Green":0}`),
+  )
+
+  with_server(() => {
+    ground = [("A", 9, [1, 1, 0]), ("B", 9, [1, 1, 0])]
+    room = open_newsroom(small_race(ground, [change]).replace(",\{\"code\":\"B\",{missing}}", ""))
+    expect is_invalid(mend(room.researcher, small_race(ground)), "boundary_changes")
+
+    // Another race has none to lose.
+    expect room.researcher.post("/races", small_race(ground[..1])).int_at("id") == 2
+    expect mend(room.researcher, small_race(ground), 2).status() == 204
+  })
+}
+
 // ## Several races
 
 // The reply of each route that reads one race, including any that's added later.
