@@ -1,10 +1,10 @@
 # Notes
 
 ## Open questions
-- **Should a redrawn precinct that kept its code have a swing in the list?** The ticket compares each
-  precinct with the previous result that has its code. But after a boundary change such as
-  `{"from": ["A", "B"], "to": ["A", "B"]}`, that result is of other ground, which rule 1 forbids. So its
-  `swing` is `null`, and a slip there won't stand out. Showing its whole area's swing would break rule 14.
+- **Should rule 16 also cover `former_parties`, and a central count's `previous_votes`?** The ticket names
+  two lists, and keeps all other behavior, so leaving either of these out still empties it. Former parties
+  can go that way only if the setup gives them no votes. A central count that loses its previous votes keeps
+  all of its outstanding ballots.
 
 ## Rules that must always hold
 1. Swing compares the same ground in both elections. That includes a precinct's own swing.
@@ -28,6 +28,7 @@
 13. A precinct's own swing always goes by its current return and the current setup.
 14. A precinct's own swing isn't changed by any other precinct's return.
 15. No setup adds voters to a complete precinct, or ballots to a complete central count.
+16. No setup deletes a race's boundary changes or central counts by leaving their list out.
 
 ## Other rules
 The owner has settled these:
@@ -55,6 +56,8 @@ The owner has settled these:
 - Clerks, researchers and editors see each precinct's own swing in the list of precincts. It's `null`
   unless the precinct has a complete return, a previous result has its code, and both have votes. Central
   counts have none, and no return is refused or flagged for its swing.
+- A redrawn precinct that kept its code has a `null` swing. So one that a boundary change lists has its own
+  swing only if that change has its code alone on both sides.
 
 The program also keeps these:
 - Each race has its own precincts, returns and call. Every account works on all races.
@@ -78,7 +81,8 @@ The program also keeps these:
   central count that has ever had a return, put its register or ballots below its votes, or leave the race
   with fewer registered voters than counted votes (409 `contradicts_returns`).
 - A central count can be added at any time, even if that undoes an unbeatable lead.
-- An invalid setup is refused first, and `stale` comes before `contradicts_returns`.
+- An invalid setup is refused first. Then come `stale`, a missing `boundary_changes`, a missing
+  `central_counts`, and `contradicts_returns`. A list that's `null` gets 400.
 - A setup reads back with its precincts, previous results, central counts and each boundary change's codes
   in order of code, and without the zeros in any previous votes. So changing only those things changes
   nothing. The order of the parties, and of the boundary changes, does count.
@@ -86,8 +90,7 @@ The program also keeps these:
 - A precinct's code is 1 to 40 ASCII letters, digits, dashes or underscores. Codes, types and party
   names are compared exactly, so "Rural" and "rural" are two types.
 - Shares are rounded to two places, and swing is the difference of the rounded shares.
-- A precinct that a boundary change lists has its own swing only if that change has its code alone on both
-  sides. One that was only renamed has none, though it counts in the desk's.
+- A precinct that was only renamed has no swing of its own, though it counts in the desk's.
 - An area whose precincts are of several types counts in the overall swing, and in no type's.
 - New ground is projected to vote as its type's matched areas have, whatever part of it is counted.
   No party is projected below zero, and a former party's votes go to the others in proportion.

@@ -86,16 +86,17 @@ fn replace_setup(researcher: Researcher, edit tx: Tx, id: Int, new: Setup) {
   claim before save_ground(_, _, _, race_id, saved, _) {
     race_id == id
       and last find(_, id) returned race
+      and check_lists_left_out(_, _, id, saved) returned _
       and check_against_returns(_, race, saved) returned _
   }
 
   // Only a copy of the current setup changes the race or its ground.
   claim before access.races_to_load(_) {
-    last find(_, id) returned race and new.revision == race.revision
+    last find(_, id) returned race and new.revision == some(some(race.revision))
   }
 
   claim before save_ground(_, _, _, _, saved, _) {
-    last find(_, id) returned race and saved.revision == race.revision
+    last find(_, id) returned race and saved.revision == some(some(race.revision))
   }
 
   changed = new.validate()
@@ -106,13 +107,14 @@ fn replace_setup(researcher: Researcher, edit tx: Tx, id: Int, new: Setup) {
   if is_already_saved(researcher, edit tx, current, new, changed) { return }
 
   // Otherwise an old copy could undo a correction.
-  if new.revision != current.revision {
+  if new.revision != some(some(current.revision)) {
     fail error.conflict(
       "read the current setup, edit that, and send it with its `revision`",
       code: "stale",
     )
   }
 
+  check_lists_left_out(researcher, edit tx, id, new)
   check_against_returns(edit tx, current, new)
   tx.must_change("""
     update {access.races_to_load(researcher)}
@@ -163,6 +165,33 @@ fn are_same_rows<T: Equal>(take saved: List<T>, take sent: List<T>, code: fn(T) 
   saved == sent
 }
 
+// Losing either list could hide uncounted ballots, or have the swing compare other ground.
+fn check_lists_left_out(researcher: Researcher, edit tx: Tx, id: Int, new: Setup) {
+  if new.boundary_changes is none and has_boundary_changes(researcher, edit tx, id) {
+    fail left_out("boundary_changes")
+  }
+
+  if new.central_counts is none and not saved_central_counts(researcher, edit tx, id).is_empty() {
+    fail left_out("central_counts")
+  }
+}
+
+fn left_out(list: Str) -> error.Error {
+  setup.invalid(list, "has entries in the current setup, so send those, or [] to delete them")
+}
+
+// Either side of a change may be empty.
+fn has_boundary_changes(researcher: Researcher, edit tx: Tx, id: Int) -> Bool {
+  tx.one<Int>("""
+    select race_id from {access.precincts()} where race_id = {id} and boundary_change is not null
+    union all
+    select race_id from {access.previous_results_to_check(researcher)}
+    where race_id = {id} and boundary_change is not null
+    limit 1
+    """)
+    is not none
+}
+
 data Returned is Row { code: Text, votes: List<Votes>, is_complete: Bool }
 
 fn precinct_returns(edit tx: Tx, id: Int) -> List<Returned> {
@@ -179,7 +208,7 @@ fn check_against_returns(edit tx: Tx, race: Race, new: Setup) {
   claim if succeeds {
     last precinct_returns(_, race.id) returned local
       and last central_returns(_, race.id) returned central
-      and check_central_counts(new.central_counts, central, _) returned _
+      and check_central_counts(new.listed_counts(), central, _) returned _
       and local.sum(found => found.votes.sum()) + central.sum(found => found.votes.sum())
         <= new.precincts.sum(precinct => precinct.registered)
   }
@@ -194,7 +223,7 @@ fn check_against_returns(edit tx: Tx, race: Race, new: Setup) {
 
   check_precincts(new.precincts, returned, saved_precincts(edit tx, race.id))
   saved = tx.all<Ballots>("select * from {access.central_counts(race.id)} listed")
-  check_central_counts(new.central_counts, central, saved)
+  check_central_counts(new.listed_counts(), central, saved)
 
   counted = returned.sum(found => found.votes.sum()) + central.sum(found => found.votes.sum())
   if counted > new.precincts.sum(precinct => precinct.registered) {
@@ -289,7 +318,7 @@ fn save_ground(
   _ = tx.insert_all(previous_table, previous_rows(race_id, new, changed))
 
   central_table = access.central_counts_to_load(researcher, lock)
-  central_codes = new.central_counts.map(listed => listed.code)
+  central_codes = new.listed_counts().map(listed => listed.code)
   tx.execute(
     "delete from {central_table} where race_id = {race_id} and code <> all({central_codes}::text[])"
   )
@@ -307,7 +336,7 @@ fn precinct_rows(race_id: Int, new: Setup, changed: Changed) -> List<PrecinctRow
       and boundaries.is_listed_at(
         saved.boundary_change,
         saved.listed.code,
-        new.boundary_changes.map(change => change.to),
+        new.listed_changes().map(change => change.to),
       )
   }
 
@@ -327,7 +356,7 @@ fn previous_rows(race_id: Int, new: Setup, changed: Changed) -> List<PreviousRow
       and boundaries.is_listed_at(
         saved.boundary_change,
         saved.code,
-        new.boundary_changes.map(change => change.from),
+        new.listed_changes().map(change => change.from),
       )
   }
 
@@ -342,7 +371,7 @@ fn previous_rows(race_id: Int, new: Setup, changed: Changed) -> List<PreviousRow
 
 fn central_rows(race_id: Int, new: Setup) -> List<CentralRow> {
   all_parties = new.parties + new.former_parties
-  new.central_counts.map(listed => CentralRow {
+  new.listed_counts().map(listed => CentralRow {
     race_id,
     code: listed.code,
     ballots: listed.ballots,

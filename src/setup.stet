@@ -31,17 +31,23 @@ pub data ListedCentralCount { code: Code, ballots: Votes, previous_votes: Map<Na
 pub ListedCentralCount is Json
 
 pub data Setup {
-  revision: Int? = none,  // The revision that this copy was read at. A new race ignores it.
+  // The revision that this copy was read at, which may be null. A new race ignores it.
+  revision: Int?? = none,
   name: Name,
   parties: List<Name>,
   former_parties: List<Name> = [],  // These stood last time, and aren't standing now.
   precincts: List<ListedPrecinct>,
   previous_results: List<PreviousResult>,
-  boundary_changes: List<Change> = [],
-  central_counts: List<ListedCentralCount> = [],
+
+  // These are none if they're left out, which doesn't ask for a saved list to be emptied.
+  boundary_changes: List<Change>? = none,
+  central_counts: List<ListedCentralCount>? = none,
 }
 
-pub Setup is Json
+pub Setup is Json { null_is_none = false }
+
+pub fn Setup.listed_changes(self) -> [Change] { @boundary_changes else [] }
+pub fn Setup.listed_counts(self) -> [ListedCentralCount] { @central_counts else [] }
 
 // The error for a field that's well formed, but doesn't agree with the rest of the race.
 pub fn invalid(field: Str, reason: error.Sentence) -> error.Error {
@@ -57,7 +63,7 @@ pub fn Setup.validate(self) -> Changed {
     has_no_repeats(@parties + @former_parties)
       and has_no_repeats(@precincts.map(precinct => precinct.code))
       and has_no_repeats(@previous_results.map(found => found.code))
-      and has_no_repeats(@central_counts.map(central => central.code))
+      and has_no_repeats(@listed_counts().map(central => central.code))
   }
 
   @check_sizes()
@@ -67,8 +73,8 @@ pub fn Setup.validate(self) -> Changed {
   current = @precincts.map(precinct => precinct.code)
   refuse_repeats("previous_results", previous)
   refuse_repeats("precincts", current)
-  refuse_repeats("central_counts", @central_counts.map(central => central.code))
-  boundaries.place(previous, current, @boundary_changes) catch problem { fail explain(problem) }
+  refuse_repeats("central_counts", @listed_counts().map(central => central.code))
+  boundaries.place(previous, current, @listed_changes()) catch problem { fail explain(problem) }
 }
 
 pub spec fn is_placed(changed: Changed, setup: Setup) -> Bool {
@@ -76,7 +82,7 @@ pub spec fn is_placed(changed: Changed, setup: Setup) -> Bool {
     changed,
     setup.previous_results.map(found => found.code),
     setup.precincts.map(precinct => precinct.code),
-    setup.boundary_changes,
+    setup.listed_changes(),
   )
 }
 
@@ -105,7 +111,7 @@ fn Setup.check_sizes(self) {
     fail invalid("previous_results", "must list at most {max_precincts} precincts")
   }
 
-  if @central_counts.size > max_central_counts {
+  if @listed_counts().size > max_central_counts {
     fail invalid("central_counts", "must list at most {max_central_counts} central counts")
   }
 }
@@ -122,7 +128,7 @@ fn Setup.check_parties(self) {
     refuse_unknown("previous_results[{at}].votes", previous.votes, known)
   }
 
-  for at, central in @central_counts {
+  for at, central in @listed_counts() {
     refuse_unknown("central_counts[{at}].previous_votes", central.previous_votes, known)
   }
 }
