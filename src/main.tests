@@ -1761,6 +1761,54 @@ test "a boundary change with one empty side can't be left out either" {
   })
 }
 
+// ## Precincts that turn out unlike their type
+
+fn to_come(editor: TestClient) -> (Int, Int) {
+  figures(editor.get("/races/1/desk"), "projection.by_type.0.to_come")
+}
+
+test "a busy precinct's partial count isn't taken for all of its votes" {
+  with_server(() => {
+    room = open_newsroom(small_race([("A", 2000, [500, 500, 0]), ("B", 10_000, [3600, 4400, 0])]))
+    _ = enter(room.clerk, "A", 500, 500)
+    _ = enter(room.clerk, "B", 2800, 2200, is_complete: false)
+    expect to_come(room.editor) == (0, 0)
+    expect likely_party(room.editor) is none
+    refusal = approve(room.editor, "Amber", "projection")
+    expect refusal.status() == 409 and refusal.text_at("code") == "not_proposed"
+
+    _ = enter(room.clerk, "B", 4600, 3400, replaces: 1, is_complete: false)
+    expect likely_party(room.editor) == "Amber"
+    expect approve(room.editor, "Amber", "projection").status() == 201
+    expect room.editor.get("/races/1/desk").json_at("call.needs_review") == "false"
+
+    _ = enter(room.clerk, "B", 2800, 2200, replaces: 2, is_complete: false)
+    expect room.editor.get("/races/1/desk").json_at("call.needs_review") == "true"
+  })
+}
+
+test "a quiet precinct's favorite isn't proposed on votes that it never had" {
+  with_server(() => {
+    room = open_newsroom(small_race([("A", 1000, [300, 500, 0]), ("B", 1000, [210, 90, 0])]))
+    _ = enter(room.clerk, "A", 300, 500)
+    expect to_come(room.editor) == (560, 240)
+    expect likely_party(room.editor) is none
+
+    // One reading now makes Amber likely, and the other Blue.
+    expect enter(room.clerk, "B", 210, 90, is_complete: false).status() == 200
+    expect likely_party(room.editor) is none
+  })
+}
+
+test "a precinct's usual votes grow as its type's have" {
+  with_server(() => {
+    room = open_newsroom(small_race([("A", 1000, [150, 250, 0]), ("B", 1000, [280, 120, 0])]))
+    _ = enter(room.clerk, "A", 300, 500)
+    expect to_come(room.editor) == (560, 240)
+    expect likely_party(room.editor) == "Amber"
+  })
+}
+
 // ## Several races
 
 // The reply of each route that reads one race, including any that's added later.
