@@ -1,3 +1,4 @@
+import random
 import ./count { Votes }
 import ./samples { complete, counting, earlier }
 
@@ -241,5 +242,43 @@ test "an even swing and turnout are projected rightly, in whatever order the vot
 
   if found.proposal is some(proposal) {
     expect count.leader_by_more_than(final, 0) == proposal.party
+  }
+}
+
+// The precinct votes as it usually does, `times` over, and `at_home` hundreds of voters don't vote.
+fn Foreseen.repeated(self, times: Int, at_home: Int) -> Precinct {
+  usual = @precinct(@result(0, favorite: 0))
+  Precinct {
+    ..usual,
+    registered: times * usual.registered / 2 + 100 * at_home,
+    votes: usual.votes.map(votes => Votes(times * votes)),
+  }
+}
+
+// The nights are drawn from a seed, since generated ones lean toward few voters at home.
+test "if an election repeats itself, its loser is never proposed, however turnout varies by place" (
+  seed: u64,
+) {
+  var rng = random.new(seed)
+  for _ in 0..20 {
+    night = List.filled_by(2 + rng.below(5), _ => Foreseen {
+      area: rng.below(4),
+      is_rural: rng.below(4) == 0,
+      counted: [rng.below(4), rng.below(4), rng.below(2)],
+      to_come: if rng.below(2) == 0 { [0, 0, 0] } else { [rng.below(4), rng.below(4), 0] },
+    })
+
+    // Turnout may also have risen or fallen everywhere.
+    (then, now) = (1 + rng.below(3), 1 + rng.below(3))
+    previous = night.map(one => {
+      earlier(one.area, List.filled_by(3, party => Votes(then * one.loyal_votes(party))))
+    })
+
+    precincts = night.map(one => one.repeated(now, at_home: rng.below(30)))
+    found = assess(previous, precincts, [], Map(), Field { standing: 3, all: 3 })
+    final = List.filled_by(3, party => night.sum(one => one.loyal_votes(party)))
+    if found.proposal is some(proposal) {
+      expect count.leader_by_more_than(final, 0) == proposal.party
+    }
   }
 }
