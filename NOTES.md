@@ -29,6 +29,7 @@
 14. A precinct's own swing isn't changed by any other precinct's return.
 15. No setup adds voters to a complete precinct, or ballots to a complete central count.
 16. No setup deletes a race's boundary changes or central counts by leaving their list out.
+17. A call on the projection is proposed only if its party's lead is likely on both readings of turnout.
 
 ## Other rules
 The owner has settled these:
@@ -47,6 +48,8 @@ The owner has settled these:
 - The projection assumes that a partly counted area will even out, so it's slow to see a swing that shows
   only in partial counts. A call is proposed only if the lead holds whether or not the rest makes up the
   difference.
+- Nothing can settle a precinct's turnout. The desk's figures go by its type's, and a likely lead also has
+  to hold if each area has its usual votes, as README.md says. Turnout can defy both readings.
 - A replacement setup names the revision that it was made from, and a complete return with no votes needs
   confirming, as rules 8 and 9 and README.md say.
 - A setup can't raise a complete central count's `ballots`, or a complete precinct's register (409
@@ -94,6 +97,8 @@ The program also keeps these:
 - An area whose precincts are of several types counts in the overall swing, and in no type's.
 - New ground is projected to vote as its type's matched areas have, whatever part of it is counted.
   No party is projected below zero, and a former party's votes go to the others in proportion.
+- On the second reading, last time's votes include former parties', and an area's total is rounded to the
+  nearest vote. What partly counted areas add to that reading's cushion goes by its own figures.
 - A central count whose previous votes are all 0 has none. A former party's do count. One that's complete
   stays in `by_central_count`, with nothing to come.
 - A tie for first place has no leader, and a tied final count is never proposed as a call.

@@ -698,7 +698,10 @@ fn expect_b_outstanding(editor: TestClient) {
   desk = editor.get("/races/1/desk")
   expect desk.json_at("lead") == `{"party":"Amber","margin":150,"is_unbeatable":false}`
   expect desk.int_at("max_outstanding") == 1000
-  expect desk.json_at("proposed_call") == `{"party":"Blue","basis":"projection"}`
+
+  // Blue leads the projection, but not if B has only its usual 70 votes.
+  expect figures(desk, "projection.totals") == (350, 700)
+  expect desk.json_at("proposed_call") == "null"
 }
 
 fn is_stale(reply: Reply) -> Bool { reply.status() == 409 and reply.text_at("code") == "stale" }

@@ -4,7 +4,7 @@ import json { Json }
 import sql { Row }
 import ./count { CentralCount, Precinct, Tally }
 import ./projection { CentralEstimate, Estimates, KindEstimate, PreviousCentral }
-import ./swing { Comparison, Field, PreviousPrecinct }
+import ./swing { Area, Comparison, Field, PreviousPrecinct }
 
 // A call on the count is for a lead that's unbeatable. One on the projection could still be wrong.
 pub type Basis = count | projection
@@ -21,6 +21,7 @@ pub data Outlook {
   tally: Tally,
   swing: Comparison?,
   estimates: Estimates?,
+  second_reading: Estimates?,  // These aren't shown, but a likely lead has to hold on them too.
   proposal: Proposal?,
 }
 
@@ -41,7 +42,7 @@ pub fn assess(
   }
 
   // A call on the count can be approved exactly if the lead is unbeatable, and one on the
-  // projection exactly if it's unbeatable or likely.
+  // projection exactly if it's unbeatable, or likely on both readings.
   claim every party in 0..field.standing {
     result.supports(party, :count)
       == count.leads_by_more_than(result.tally.votes, party, result.tally.outstanding)
@@ -50,7 +51,8 @@ pub fn assess(
   claim every party in 0..field.standing {
     result.supports(party, :projection)
       == (count.leads_by_more_than(result.tally.votes, party, result.tally.outstanding)
-        or is_likely(result.tally.votes, result.estimates, party))
+        or (is_likely(result.tally.votes, result.estimates, party)
+          and is_likely(result.tally.votes, result.second_reading, party)))
   }
 
   // Nobody can call a race for a party that can no longer win it.
@@ -67,7 +69,13 @@ pub fn assess(
     projection.total_to_come(estimates) <= count.voters_left(precincts, central_counts)
   }
 
+  claim if result.second_reading is some(estimates) {
+    projection.are_all_estimates_for(estimates, precincts, central_counts, previous_central)
+      and projection.total_to_come(estimates) <= count.voters_left(precincts, central_counts)
+  }
+
   claim (result.estimates is none) == (result.swing is none)
+  claim (result.second_reading is none) == (result.swing is none)
 
   // The overall swing, and each type's, compare the same ground in both elections.
   claim swing.compares_same_ground(result.swing, previous, precincts, none, field)
@@ -78,13 +86,25 @@ pub fn assess(
   }
 
   tally = count.tally(precincts, central_counts, field.standing)
-  (overall, kinds) = assess_precincts(previous, precincts, field)
+  areas = swing.areas(previous, precincts)
+  overall = swing.compare(areas, field)
+  proof swing.areas_are_same_ground(overall, areas, previous, precincts, none, field)
+
+  kinds = projection.estimate(areas, field, :type_turnout)
+  second_kinds = projection.estimate(areas, field, :usual_votes)
+  proof estimates_fit_precincts(kinds, areas, previous, precincts, field)
+  proof estimates_fit_precincts(second_kinds, areas, previous, precincts, field)
+
+  // Central votes come in only now, so they have no part in any swing or turnout.
   estimates = kinds.map(by_kind => {
-    sample = overall else panic("there are estimates only once an area is matched")
-    projection.with_central(by_kind, sample, precincts, central_counts, previous_central)
+    projection.with_central(by_kind, matched(overall), precincts, central_counts, previous_central)
   })
 
-  proposal = propose(tally, estimates)
+  second_reading = second_kinds.map(by_kind => {
+    projection.with_central(by_kind, matched(overall), precincts, central_counts, previous_central)
+  })
+
+  proposal = propose(tally, estimates, second_reading)
   Outlook {
     precincts: precincts.size,
     precincts_complete: precincts.count(precinct => precinct.is_complete),
@@ -93,35 +113,44 @@ pub fn assess(
     tally,
     swing: overall,
     estimates,
+    second_reading,
     proposal,
   }
 }
 
-// Returns the overall swing and each type's estimate. Central votes have no part in either.
-fn assess_precincts(
+fn matched(overall: Comparison?) -> Comparison {
+  overall else panic("there are estimates only once an area is matched")
+}
+
+// What `projection.estimate` claims of the areas holds of the precincts that they're made from.
+proof fn estimates_fit_precincts(
+  estimates: List<KindEstimate>?,
+  areas: [Area],
   previous: [PreviousPrecinct],
   precincts: [Precinct],
   field: Field,
-) -> (Comparison?, List<KindEstimate>?) {
-  claim (result.0 is none) == (result.1 is none)
-  claim swing.compares_same_ground(result.0, previous, precincts, none, field)
-  claim if result.1 is some(estimates) {
-    projection.are_estimates_for(estimates, precincts) and every estimate in estimates {
+) {
+  require swing.are_areas_of(areas, previous, precincts)
+  require if estimates is some(found) {
+    projection.are_estimates_for(found, areas.flat_map(area => area.precincts))
+      and every estimate in found {
+        swing.adds_up(estimate.matched, swing.compared_areas(areas, estimate.kind), field)
+      }
+  }
+
+  claim if estimates is some(found) {
+    projection.are_estimates_for(found, precincts) and every estimate in found {
       swing.compares_same_ground(estimate.matched, previous, precincts, estimate.kind, field)
     }
   }
 
-  areas = swing.areas(previous, precincts)
-  overall = swing.compare(areas, field)
-  estimates = projection.estimate(areas, field)
-  proof swing.areas_are_same_ground(overall, areas, previous, precincts, none, field)
   prove every estimate in (estimates else []) {
     swing.compares_same_ground(estimate.matched, previous, precincts, estimate.kind, field)
   } by {
     swing.areas_are_same_ground(estimate.matched, areas, previous, precincts, estimate.kind, field)
   }
 
-  proof swing.areas_have_each_precinct(
+  swing.areas_have_each_precinct(
     areas,
     previous,
     precincts,
@@ -145,8 +174,6 @@ fn assess_precincts(
       precinct => count.left_to_count(precinct),
     )
   }
-
-  (overall, estimates)
 }
 
 // Whether the desk stands behind this call. An unbeatable lead supports one on the projection too.
@@ -163,11 +190,13 @@ spec fn can_still_win(tally: Tally, party: Int) -> Bool {
   count.leads_by_more_than(tally.votes, party, -tally.outstanding)
 }
 
-fn propose(tally: Tally, estimates: Estimates?) -> Proposal? {
+fn propose(tally: Tally, estimates: Estimates?, second_reading: Estimates?) -> Proposal? {
   proved require if estimates is some(found) {
     projection.total_to_come(found) <= tally.outstanding
       and projection.are_within_outstanding(found)
   }
+
+  proved require if second_reading is some(found) { projection.are_within_outstanding(found) }
 
   claim if result is some(proposal) and proposal.basis == :count {
     count.leads_by_more_than(tally.votes, proposal.party, tally.outstanding)
@@ -181,10 +210,13 @@ fn propose(tally: Tally, estimates: Estimates?) -> Proposal? {
 
   claim if result is some(proposal) and proposal.basis == :projection {
     is_likely(tally.votes, estimates, proposal.party)
+      and is_likely(tally.votes, second_reading, proposal.party)
   }
 
   claim every party in 0..tally.votes.size {
-    if is_likely(tally.votes, estimates, party) { result?.party == party }
+    if is_likely(tally.votes, estimates, party) and is_likely(tally.votes, second_reading, party) {
+      result?.party == party
+    }
   }
 
   claim if result is some(proposal) { can_still_win(tally, proposal.party) }
@@ -196,7 +228,9 @@ fn propose(tally: Tally, estimates: Estimates?) -> Proposal? {
   }
 
   if tally.unbeatable_party() is some(party) { return Proposal { party, basis: :count } }
-  Proposal { party: try likely_winner(tally.votes, try estimates), basis: :projection }
+  party = try likely_winner(tally.votes, try estimates)
+  if likely_winner(tally.votes, try second_reading) != party { return none }
+  Proposal { party, basis: :projection }
 }
 
 // A type's estimate is trusted once its matched areas have a tenth of its voters.
@@ -204,7 +238,7 @@ pub fn is_well_sampled(estimate: KindEstimate) -> Bool {
   estimate.matched is some(sample) and sample.registered * 10 >= estimate.registered
 }
 
-// README.md's rule for a likely lead.
+// README.md's rule for a lead that's likely on one reading.
 spec fn is_likely(counted: [Int], estimates: Estimates?, party: Int) -> Bool {
   found = estimates else return false
   0 <= party < counted.size and every rival in 0..counted.size {

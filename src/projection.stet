@@ -1,6 +1,6 @@
 // Estimates the uncounted vote, one type of precinct at a time. Each area is expected to end up
-// voting as it did last time, moved by the swing of its precincts' types, and each precinct to turn
-// out as its type has so far.
+// voting as it did last time, moved by the swing of its precincts' types. How many votes it has
+// depends on the `Reading`.
 part projection_central, projection_proofs
 
 import json { Json }
@@ -9,6 +9,11 @@ import ./swing { Area, Comparison, Field }
 
 // Shares are kept in millionths, so that every copy of the server gives the same figures.
 const whole = 1_000_000
+
+// Nothing can settle a precinct's turnout, so it's read in two ways. The desk shows the first, in
+// which each precinct turns out as its type has so far. In the second, an area has the votes that
+// it had last time, which rise or fall as its type's have.
+pub type Reading = type_turnout | usual_votes
 
 pub data KindEstimate {
   kind: Text,
@@ -19,7 +24,7 @@ pub data KindEstimate {
 
   // A partly counted area that isn't going as expected may have counted one party's best streets
   // first, as `votes` assumes, or it may have swung differently. This is how far apart the two
-  // readings are, in votes, added up over the parties.
+  // outcomes are, in votes, added up over the parties.
   doubt: Size,
 }
 
@@ -43,7 +48,7 @@ pub spec fn is_within_outstanding(found: KindEstimate) -> Bool {
 }
 
 // Returns an estimate for each type, by name, or none until an area can be compared.
-pub fn estimate(areas: [Area], field: Field) -> List<KindEstimate>? {
+pub fn estimate(areas: [Area], field: Field, reading: Reading) -> List<KindEstimate>? {
   spec precincts = areas.flat_map(area => area.precincts)
   claim (result is none) == (swing.compared_areas(areas, none).size == 0)
   claim if result is some(estimates) { are_estimates_for(estimates, precincts) }
@@ -56,7 +61,7 @@ pub fn estimate(areas: [Area], field: Field) -> List<KindEstimate>? {
   overall = try swing.compare(areas, field)
   var by_kind = swing.compare_by_kind(areas, field)
   var estimates = List<KindEstimate>()
-  all = with_history(areas, by_kind, overall, field)
+  all = with_history(areas, by_kind, overall, field, reading)
   groups = all.group_by(member => member.precinct.kind)
   for kind, members in groups {
     invariant every later: Text {
@@ -242,52 +247,61 @@ pub fn projected_votes(counted: [Int], estimates: Estimates) -> List<Int> {
   })
 }
 
-// A precinct, with the standing parties' shares of its area last time, and the area's
-// `offset_for_count`. New ground has neither.
-data Member { precinct: Precinct, previous_shares: List<Int>?, offset: List<Int>? }
+// A precinct, and how many more votes it's expected to have. It comes with the standing parties'
+// shares of its area last time, and the area's `offset_for_count`. New ground has neither.
+type Member { precinct: Precinct, to_come: Int, previous_shares: List<Int>?, offset: List<Int>? }
+  claim 0 <= @to_come <= left_to_count(@precinct)
 
 fn with_history(
   areas: [Area],
   by_kind: Map<Text, Comparison>,
   overall: Comparison,
   field: Field,
+  reading: Reading,
 ) -> List<Member> {
   claim identical(result.map(member => member.precinct), areas.flat_map(area => area.precincts))
 
   areas.flat_map(area => {
     previous_votes = List.filled_by(field.all, party => area.previous_votes(party))
     previous_shares = shares(previous_votes).map(all => copy all[..field.standing])
-    offset = offset_for_count(area.precincts, previous_shares, by_kind, overall)
-    area.precincts.map(precinct => Member { precinct, previous_shares, offset })
+    to_come = if reading is :usual_votes and previous_shares is not none {
+      sample = if area.kind() is some(kind) { by_kind.get(kind) else overall } else { overall }
+      usual_votes_to_come(area.precincts, previous_votes.sum(), sample)
+    } else {
+      area.precincts.map(
+        precinct => votes_to_come(precinct, by_kind.get(precinct.kind) else overall)
+      )
+    }
+
+    offset = offset_for_count(area.precincts, to_come.sum(), previous_shares, by_kind, overall)
+    List.filled_by(area.precincts.size, at => {
+      Member { precinct: area.precincts[at], to_come: to_come[at], previous_shares, offset }
+    })
   })
 }
 
 // An old result is for the whole of its area. So if a party's best part of it has been counted, the
 // rest is its worst. Returns what to add to each party's share of the rest, for the area to end up
-// as expected. That's none unless it has an old result and is partly counted.
+// as expected. That's none unless it has an old result, counted votes and votes to come.
 fn offset_for_count(
   precincts: [Precinct],
+  to_come: Int,
   previous_shares: List<Int>?,
   by_kind: Map<Text, Comparison>,
   overall: Comparison,
 ) -> List<Int>? {
-  is_partly_counted = precincts.any(precinct => precinct.counted() > 0)
-    and precincts.any(precinct => not precinct.is_complete)
+  is_partly_counted = to_come > 0 and precincts.any(precinct => precinct.counted() > 0)
   if previous_shares is none or not is_partly_counted { return none }
 
-  var to_come = 0, shortfalls = List.filled(overall.votes.size, 0)
+  var shortfalls = List.filled(overall.votes.size, 0)
   for precinct in precincts {
-    sample = by_kind.get(precinct.kind) else overall
-    to_come += votes_to_come(precinct, sample.votes.sum(), sample.registered)
-
-    (before, now) = shares_before_and_now(sample)
+    (before, now) = shares_before_and_now(by_kind.get(precinct.kind) else overall)
     counted = precinct.counted()
     for party, share in expected_shares(previous_shares, before, now) {
       shortfalls[party] += counted * share - precinct.votes[party] * whole
     }
   }
 
-  if to_come == 0 { return none }
   shortfalls.map(shortfall => shortfall / to_come)
 }
 
@@ -312,12 +326,11 @@ fn estimate_votes(members: [Member], sample: Comparison, applies_offsets: Bool) 
   claim result.sum() <= members.sum(member => member.precinct.outstanding())
 
   (before, now) = shares_before_and_now(sample)
-  sample_votes = sample.votes.sum()
 
   // Votes are rounded once, at the end, so that small precincts' rounding doesn't pile up.
   var total = 0, weights = List.filled(now.size, 0)
   for member in members {
-    to_come = votes_to_come(member.precinct, sample_votes, sample.registered)
+    to_come = member.to_come
     if to_come == 0 { continue }
     total += to_come
     var expected = expected_shares(member.previous_shares, before, now)
@@ -328,10 +341,14 @@ fn estimate_votes(members: [Member], sample: Comparison, applies_offsets: Bool) 
   split(total, weights)
 }
 
-// Shares out all of `total` among the parties, in whole votes.
+// Shares out all of `total` by weight, in whole votes.
 fn split(total: Int, weights: [Int]) -> List<Int> {
   require total >= 0
   claim result.sum() == total and every gain in result { gain >= 0 }
+  claim result.size == weights.size
+  claim if 0 < total <= weights.sum() {
+    every at, gain in result { gain <= weights[at] }
+  }
 
   if total == 0 { return List.filled(weights.size, 0) }
   gains = WholeVotes.units(total).split_by_weights(weights) else panic("some party has a share")
@@ -339,14 +356,34 @@ fn split(total: Int, weights: [Int]) -> List<Int> {
 }
 
 // How many more votes the precinct has if its turnout is that of the sample.
-fn votes_to_come(precinct: Precinct, sample_votes: Int, sample_registered: Int) -> Int {
-  require 0 < sample_votes <= sample_registered
+fn votes_to_come(precinct: Precinct, sample: Comparison) -> Int {
+  require 0 < sample.votes.sum() <= sample.registered
   claim 0 <= result <= precinct.outstanding()
 
   if precinct.is_complete { return 0 }
-  expected = precinct.registered.mul_div(sample_votes, sample_registered, :half_even)
+  expected = precinct.registered.mul_div(sample.votes.sum(), sample.registered, :half_even)
     else panic("turnout is at most 100%")
   max(expected - precinct.counted(), 0)
+}
+
+// How many more votes each of an area's precincts has, if the area's `previous_total` grows as the
+// sample's has.
+fn usual_votes_to_come(
+  precincts: [Precinct],
+  previous_total: Int,
+  sample: Comparison,
+) -> List<Int> {
+  require sample.previous_votes.sum() > 0
+  claim result.size == precincts.size
+  claim every at, precinct in precincts { 0 <= result[at] <= left_to_count(precinct) }
+
+  counted = precincts.sum(precinct => precinct.counted())
+  outstanding = precincts.map(precinct => precinct.outstanding())
+
+  // A total that's too large for an Int is more than any area's voters.
+  expected = previous_total.mul_div(sample.votes.sum(), sample.previous_votes.sum(), :half_even)
+    else return outstanding
+  split((expected - counted).clamp(0, outstanding.sum()), outstanding)
 }
 
 // Moves an area's old shares by the sample's swing. No party can fall below nothing, and former

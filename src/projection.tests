@@ -8,8 +8,10 @@ fn gains(
   previous: [PreviousPrecinct],
   precincts: [Precinct],
   field: Field = two_parties,
+  reading: Reading = :type_turnout,
 ) -> List<List<Int>>? {
-  estimate(swing.areas(previous, precincts), field).map(found => found.map(kind => kind.votes))
+  estimate(swing.areas(previous, precincts), field, reading)
+    .map(found => found.map(kind => kind.votes))
 }
 
 test "nothing is projected until some ground can be compared" {
@@ -84,6 +86,58 @@ test "a former party's votes go to those that are standing" {
   precincts = [complete(1, "urban", 100, [75, 25]), counting(2, "urban", 100, [0, 0])]
   expect gains([earlier(1, [75, 25, 0]), earlier(2, [10, 40, 50])], precincts, field) == [[20, 80]]
   expect gains([earlier(1, [75, 25, 0]), earlier(2, [0, 0, 100])], precincts, field) == [[75, 25]]
+}
+
+test "on the second reading, a partial count evens out over the area's usual votes" {
+  previous = [earlier(1, [500, 500]), earlier(2, [3600, 4400])]
+  sample = complete(1, "town", 2000, [500, 500])
+  for (rest, expected) in [
+    (counting(2, "town", 10_000, [2800, 2200]), [800, 2200]),
+    (counting(2, "town", 10_000, [4600, 3500]), [0, 0]),
+    (counting(2, "town", 1000, [0, 0]), [450, 550]),
+  ] {
+    expect gains(previous, [sample, rest], reading: :usual_votes) == [copy expected[..]]
+  }
+}
+
+test "an area's usual votes grow as its type's have, or as all have if it's mixed or unsampled" {
+  previous = List.filled_by(3, area => earlier(area, [50, 50]))
+  samples: List<Precinct> = [complete(0, "a", 1000, [50, 50]), complete(1, "b", 1000, [150, 150])]
+  cases: List<(List<Precinct>, List<Int>)> = [
+    ([counting(2, "a", 500, [0, 0])], [100, 0]),
+    ([counting(2, "b", 500, [0, 0])], [0, 300]),
+    ([counting(2, "c", 500, [0, 0])], [0, 0, 200]),
+    // These share 160 votes by their 100 and 300 outstanding voters.
+    (
+      [
+        complete(2, "a", 900, [10, 10]),
+        counting(2, "a", 120, [10, 10]),
+        counting(2, "b", 300, [0, 0]),
+      ],
+      [40, 120],
+    ),
+  ]
+
+  for (area, totals) in cases {
+    found = gains(previous, samples + area, reading: :usual_votes)
+    expect found.map(kinds => kinds.map(kind => kind.sum())) == totals
+  }
+}
+
+test "usual votes include a former party's, and ground with none turns out as its type has" {
+  field = Field { standing: 2, all: 3 }
+  precincts = [complete(1, "town", 200, [50, 50]), counting(2, "town", 1000, [0, 0])]
+  for (green, half) in [(200, 100), (0, 250)] {
+    previous = [earlier(1, [25, 25, 50]), earlier(2, [0, 0, Votes(green)])]
+    expect gains(previous, precincts, field, :usual_votes) == [[half, half]]
+  }
+}
+
+test "usual votes that grow beyond any number still fit the area's voters" {
+  previous = List.filled(1000, earlier(2, [10_000_000, 10_000_000])) + [earlier(1, [1, 1])]
+  sample = List.filled(100, complete(1, "town", 10_000_000, [5_000_000, 5_000_000]))
+  precincts = sample + [counting(2, "town", 100, [0, 0])]
+  expect gains(previous, precincts, reading: :usual_votes) == [[50, 50]]
 }
 
 // The first party has 60% of the matched areas' votes, and is up 10 points. A third no longer
