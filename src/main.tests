@@ -1812,6 +1812,36 @@ test "a precinct's usual votes grow as its type's have" {
   })
 }
 
+// ## A former party's ground
+
+test "a former party's votes are expected to go as the matched areas' have" {
+  (previous, amber, expected) = each(
+    ([0, 0, 10_000], 3001, (3002, 6998)),
+    ([100, 400, 9500], 3000, (2950, 7050)),
+    ([100, 400, 9500], 3400, (3730, 6270)),
+  )
+
+  with_server(() => {
+    room = open_newsroom(small_race([("A", 20_000, [3000, 7000, 0]), ("B", 20_000, previous)]))
+    _ = enter(room.clerk, "A", amber, 10_000 - amber)
+    expect to_come(room.editor) == expected
+    expect likely_party(room.editor) == "Blue"
+  })
+}
+
+test "a former party's central votes don't all go to the party that has gained" {
+  with_server(() => {
+    postal =
+      `"central_counts": [{"code": "postal", "ballots": 1000, "previous_votes": {"Green": 900}}]`
+    room = open_newsroom(small_race([("A", 3000, [500, 500, 0]), ("B", 1000, [0, 0, 0])], [postal]))
+    _ = enter(room.clerk, "A", 600, 400)
+    _ = enter(room.clerk, "B", 100, 400)
+    desk = room.editor.get("/races/1/desk")
+    expect figures(desk, "projection.by_central_count.0.to_come") == (640, 360)
+    expect likely_party(room.editor) is none
+  })
+}
+
 // ## Several races
 
 // The reply of each route that reads one race, including any that's added later.
