@@ -182,3 +182,35 @@ test "a central count's previous votes move as an area's do" {
   expect rest_of(100, [0, 0], [10, 40, 50]) == (:previous, [40, 60])
   expect rest_of(100, [0, 0], [0, 0, 7]) == (:previous, [100, 0])
 }
+
+type SampleVotes = Int where 0 <= it <= 3333
+type OldVotes = Int where 0 <= it <= 10_000
+
+// Returns the 10,000 votes to come in an area, and those in a central count with the same past.
+fn after_sample(before: List<Votes>, now: List<Votes>, past: List<Votes>) -> List<Int> {
+  field = Field { standing: 3, all: 4 }
+  precincts = [complete(1, "town", 10_000, now), counting(2, "town", 10_000, [0, 0, 0])]
+  areas = swing.areas([earlier(1, before), earlier(2, past)], precincts)
+  overall = swing.compare(areas, field) else panic("the sample is matched")
+  by_kind = estimate(areas, field, :type_turnout) else panic("the sample is matched")
+
+  var previous = PreviousCentral()
+  previous["postal"] = past
+  postal = CentralCount { code: "postal", ballots: 10_000, votes: [0, 0, 0], is_complete: false }
+  by_kind[0].votes + estimate_central(postal, previous, overall).votes
+}
+
+// That's one vote by the swing, one by the gap that's shared out, and one by rounding.
+test "one voter in 10,000 who changes sides moves at most 3 of 10,000 projected votes" (
+  sample: [SampleVotes; 2],
+  sample_before: [SampleVotes; 4],
+  past: [OldVotes; 4],
+) {
+  now: List<Votes> = [sample[0], sample[1], 10_000 - sample.sum()]
+  switched: List<Votes> = [now[0] + 1, now[1], now[2] - 1]
+  before = each(now + [0], List.filled_by(4, party => Votes(sample_before[party] + 1)))
+  past_votes = List.filled_by(4, party => Votes(past[party]))
+
+  moved = after_sample(before, switched, past_votes)
+  for at, votes in after_sample(before, now, past_votes) { expect (moved[at] - votes).abs() <= 3 }
+}
