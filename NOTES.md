@@ -50,6 +50,8 @@ The owner has settled these:
   difference.
 - Nothing can settle a precinct's turnout. The desk's figures go by its type's, and a likely lead also has
   to hold if each area has its usual votes, as README.md says. Turnout can defy both readings.
+- No party is projected below zero. The share that former parties leave after the swing is split as the
+  matched areas that gave the swing have voted this time.
 - A replacement setup names the revision that it was made from, and a complete return with no votes needs
   confirming, as rules 8 and 9 and README.md say.
 - A setup can't raise a complete central count's `ballots`, or a complete precinct's register (409
@@ -96,7 +98,6 @@ The program also keeps these:
 - A precinct that was only renamed has no swing of its own, though it counts in the desk's.
 - An area whose precincts are of several types counts in the overall swing, and in no type's.
 - New ground is projected to vote as its type's matched areas have, whatever part of it is counted.
-  No party is projected below zero, and a former party's votes go to the others in proportion.
 - On the second reading, last time's votes include former parties', and an area's total is rounded to the
   nearest vote. What partly counted areas add to that reading's cushion goes by its own figures.
 - A central count whose previous votes are all 0 has none. A former party's do count. One that's complete

@@ -386,8 +386,8 @@ test "the projection sees past an early rural lead" {
     _ = enter(room.clerk, "R1", 70, 30)
     early = room.editor.get("/races/1/desk")
     expect early.text_at("lead.party") == "Amber" and early.json_at("proposed_call") == "null"
-    expect early.int_at("projection.totals.0.votes") == 449
-    expect early.int_at("projection.totals.1.votes") == 751
+    expect early.int_at("projection.totals.0.votes") == 465
+    expect early.int_at("projection.totals.1.votes") == 735
     expect early.json_at("projection.by_type.1.swing") == "null"
 
     _ = enter(room.clerk, "U1", 160, 340)

@@ -386,13 +386,15 @@ fn usual_votes_to_come(
   split((expected - counted).clamp(0, outstanding.sum()), outstanding)
 }
 
-// Moves an area's old shares by the sample's swing. No party can fall below nothing, and former
-// parties leave a gap, so the shares are then scaled to make a whole. With no old shares to go by,
-// or none that are left, the area is expected to vote as the sample has.
+// Moves an area's old shares by the sample's swing. Any gap that former parties leave is split as
+// the sample has voted, and so is all of an area with no old shares. No party can fall below
+// nothing, so the shares may instead exceed a whole, and are then scaled down.
 fn expected_shares(previous: List<Int>?, before: [Int], now: [Int]) -> List<Int> {
   start = previous else return copy now
   moved = List.filled_by(now.size, party => max(start[party] + now[party] - before[party], 0))
-  shares(moved) else copy now
+  gap = max(whole - moved.sum(), 0)
+  filled = List.filled_by(now.size, party => moved[party] * whole + gap * now[party])
+  shares(filled) else panic("the sample has votes")
 }
 
 // If the rest of the area is so small that rounding leaves no party a share, it isn't offset.

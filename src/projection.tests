@@ -84,8 +84,25 @@ test "a swing can't take a party below nothing" {
 test "a former party's votes go to those that are standing" {
   field = Field { standing: 2, all: 3 }
   precincts = [complete(1, "urban", 100, [75, 25]), counting(2, "urban", 100, [0, 0])]
-  expect gains([earlier(1, [75, 25, 0]), earlier(2, [10, 40, 50])], precincts, field) == [[20, 80]]
+  expect gains([earlier(1, [75, 25, 0]), earlier(2, [10, 40, 50])], precincts, field) == [[48, 52]]
   expect gains([earlier(1, [75, 25, 0]), earlier(2, [0, 0, 100])], precincts, field) == [[75, 25]]
+}
+
+test "a former party's gap is split as the area's own type has voted, and an excess is scaled down" {
+  previous = [
+    earlier(1, [80, 20, 0]),
+    earlier(2, [0, 50, 50]),
+    earlier(3, [10, 40, 50]),
+    earlier(4, [80, 20, 0]),
+  ]
+  precincts = [
+    complete(1, "rural", 100, [80, 20]),
+    counting(2, "rural", 100, [0, 0]),
+    complete(3, "urban", 100, [20, 80]),
+    counting(4, "urban", 100, [0, 0]),  // The swing takes it to 90% and 60%.
+  ]
+
+  expect gains(previous, precincts, Field { standing: 2, all: 3 }) == [[40, 60], [60, 40]]
 }
 
 test "on the second reading, a partial count evens out over the area's usual votes" {
@@ -179,8 +196,8 @@ test "a central count that's complete or has no ballots has nothing to come" {
 
 test "a central count's previous votes move as an area's do" {
   expect rest_of(100, [0, 0], [95, 5, 0]) == (:previous, [100, 0])
-  expect rest_of(100, [0, 0], [10, 40, 50]) == (:previous, [40, 60])
-  expect rest_of(100, [0, 0], [0, 0, 7]) == (:previous, [100, 0])
+  expect rest_of(100, [0, 0], [10, 40, 50]) == (:previous, [50, 50])
+  expect rest_of(100, [0, 0], [0, 0, 7]) == (:previous, [64, 36])
 }
 
 type SampleVotes = Int where 0 <= it <= 3333
