@@ -19,12 +19,21 @@ import ./swing { Field, PreviousPrecinct }
 // them.
 pub const whole_race = http.Options { cpu: 10s }
 
+const max_setup_size = 16 << 20
+
+// A setup is read whole before it's checked. An invalid one that's full of tiny items takes up to
+// 30 times its size, and still has to be refused.
+const setup_memory = 48 * max_setup_size
+
 pub fn add_routes(edit router: http.Router<Bearer>) {
   router.read("GET /races", list_races)
-  router.with(http.Options { ..whole_race, max_body: 16 << 20 }, group => {
-    group.change("POST /races", add_race)
-    group.change("PUT /races/:id/setup", replace_setup)
-  })
+  router.with(
+    http.Options { ..whole_race, max_body: max_setup_size, memory: setup_memory },
+    group => {
+      group.change("POST /races", add_race)
+      group.change("PUT /races/:id/setup", replace_setup)
+    },
+  )
 
   router.with(whole_race, group => group.query("GET /races/:id/setup", show_setup))
 }
@@ -158,7 +167,7 @@ fn is_already_saved(
 }
 
 // Both are sorted, since the database may order codes differently. That's done in place, as copies
-// of the largest race's rows wouldn't fit in a request's memory.
+// of the largest race's rows would take a lot of memory.
 fn are_same_rows<T: Equal>(take saved: List<T>, take sent: List<T>, code: fn(T) -> Text) -> Bool {
   saved.sort_by(code)
   sent.sort_by(code)
