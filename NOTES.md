@@ -5,6 +5,9 @@
   two lists, and keeps all other behavior, so leaving either of these out still empties it. Former parties
   can go that way only if the setup gives them no votes. A central count that loses its previous votes keeps
   all of its outstanding ballots.
+- **Should ground be merged into a complete precinct if its register doesn't rise?** Rule 15 goes by the
+  register alone. So a setup that merges an uncounted B into a complete A, and forgets to add B's voters, is
+  saved. They stop being outstanding, and the swing compares A's return with the old A and B.
 
 ## Rules that must always hold
 1. Swing compares the same ground in both elections. That includes a precinct's own swing.

@@ -4,6 +4,9 @@
 
 Figures such as 300/200 are Amber's and then Blue's. A third figure is the former party Green's.
 
+Bugs 1 and 2 have since been mended. The same ticket settled questions 1, 2, 5 and 10, and the redrawn precinct
+in question 4.
+
 ### Bugs
 
 **1. Where a former party had nearly all of the votes last time, a tiny swing gives one party all of
