@@ -95,7 +95,7 @@ pub fn assess(
   proof estimates_fit_precincts(kinds, areas, previous, precincts, field)
   proof estimates_fit_precincts(second_kinds, areas, previous, precincts, field)
 
-  // Central votes come in only now, so they have no part in any swing or turnout.
+  // Central counts join the estimates only now, so they have no part in any swing or turnout.
   estimates = kinds.map(by_kind => {
     projection.with_central(by_kind, matched(overall), precincts, central_counts, previous_central)
   })

@@ -317,9 +317,12 @@ fn save_ground(
     where race_id = {race_id} and code not in (select unnest({codes}::text[]))
     """)
 
+  // The database checks its rules at each update, so a row that hasn't changed is left alone.
   _ = tx.insert_all(precinct_table, precinct_rows(race_id, new, changed), """
     (race_id, code) do update
     set kind = excluded.kind, registered = excluded.registered, boundary_change = excluded.boundary_change
+    where (precinct.kind, precinct.registered, precinct.boundary_change)
+      is distinct from (excluded.kind, excluded.registered, excluded.boundary_change)
     """)
 
   previous_table = access.previous_results_to_load(researcher, lock)
