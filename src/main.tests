@@ -1,7 +1,6 @@
 // These tests run the real server beside an empty database, on a simulated network and clock.
 import error
 import json
-import keys { FakeKeys }
 import sql
 import tasks
 import server/access_test { Customer }
@@ -14,13 +13,14 @@ import ./count { Percent }
 
 with scenarios
 
-const admin_token: Str = "the admin's token for tests"
+pub const admin_token: Str = "the-admin-token-for-tests"
 
-// The test database accepts any client, so its password is empty.
-with Keys, KeyChecks =
-  FakeKeys.with_keys([("DATABASE_URL", "".bytes), ("ADMIN_TOKEN", admin_token.bytes)])
+pub fn with_server(scene: fn()) { with_server_on(database.Migrations.steps, [], scene) }
 
-fn with_server(scene: fn()) { test_db.run(main, database.Migrations.steps, scene) }
+// Starts the server on a database that has had these migrations, and then these inserts.
+pub fn with_server_on(migrations: [db.Step], inserts: [Sql], scene: fn()) {
+  test_db.run(main, migrations, settings: ["ADMIN_TOKEN={admin_token}"], inserts: inserts, scene)
+}
 
 fn with_token(name: Str, token: Str) -> TestClient {
   as_user(name).with_header("authorization", "Bearer {token}")
@@ -32,20 +32,6 @@ fn hire(role: Role) -> TestClient {
   body = json.object().text("name", role.name).text("role", role.name).finish()
   id = admin().post("/accounts", body).int_at("id")
   with_token("{role.name} {id}", admin().post("/accounts/{id}/token", "").text_at("token"))
-}
-
-// ## Accounts
-
-test "only the admin hands out tokens, and a new token ends the last one" {
-  with_server(() => {
-    editor = hire(:editor)
-    expect anonymous().post("/accounts/2/token", "").status() == 401
-    expect editor.post("/accounts/2/token", "").status() == 403
-    expect editor.post("/accounts", `{"name":"Mo","role":"admin"}`).status() == 403
-    expect admin().post("/accounts/2/token", "").status() == 201
-    expect editor.post("/accounts/2/token", "").status() == 401
-    expect admin().get("/accounts").json_at("items.1") == `{"id":2,"name":"editor","role":"editor"}`
-  })
 }
 
 // ## Loading a race
@@ -68,46 +54,6 @@ const lakeshire: Str = """
      \{"code": "U2", "votes": \{"Amber": 200, "Blue": 250, "Green": 50}}],
    "boundary_changes": [\{"from": ["U2"], "to": ["U2a", "U2b"]}]}
   """
-
-test "a researcher loads a race, and reads it back" {
-  with_server(() => {
-    (researcher, presenter) = (hire(:researcher), hire(:presenter))
-    expect presenter.post("/races", lakeshire).status() == 403
-    expect researcher.post("/races", lakeshire).int_at("id") == 1
-    expect presenter.get("/races").text_at("items.0.name") == "Lakeshire"
-
-    setup = researcher.get("/races/1/setup")
-    expect setup.json_at("precincts.2") == `{"code":"U1","type":"urban","registered":1000}`
-    expect setup.json_at("previous_results.3.votes") == `{"Amber":200,"Blue":250,"Green":50}`
-    expect setup.json_at("boundary_changes") == `[{"from":["U2"],"to":["U2a","U2b"]}]`
-    expect researcher.get("/races/2/setup").status() == 404
-  })
-}
-
-test "a setup that contradicts itself is refused, with the field at fault" {
-  with_server(() => {
-    researcher = hire(:researcher)
-    for (right, wrong, status, field) in [
-      (`["Amber", "Blue"]`, `["Amber"]`, 422, "parties"),
-      (`["Amber", "Blue"]`, `["Amber", "Blue", "Amber"]`, 422, "parties[2]"),
-      (`"R2", "type"`, `"R1", "type"`, 422, "precincts[1]"),
-      (`"R2", "type"`, `"R/2", "type"`, 400, "precincts[1].code"),
-      (`"registered": 1000`, `"registered": -1`, 400, "precincts[2].registered"),
-      (`["Green"]`, `["Green", "Blue"]`, 422, "former_parties[1]"),
-      (`["Green"]`, `[]`, 422, "previous_results[3].votes.Green"),
-      (`"R2", "votes"`, `"R1", "votes"`, 422, "previous_results[1]"),
-      (`"R2", "votes"`, `"R3", "votes"`, 422, "previous_results[1]"),
-      (`["U2a", "U2b"]`, `["U2a"]`, 422, "precincts[4]"),
-      (`["U2a", "U2b"]`, `["U2a", "U2c"]`, 422, "boundary_changes[0].to[1]"),
-      (`["U2"]`, `["U2", "U2"]`, 422, "boundary_changes[0].from[1]"),
-    ] {
-      reply = researcher.post("/races", lakeshire.replace(right, wrong))
-      expect reply.status() == status and reply.text_at("field") == field
-    }
-
-    expect researcher.get("/races").int_at("items.size") == 0
-  })
-}
 
 // ## Returns
 
@@ -531,7 +477,7 @@ test "a race that was stored without a revision has revision 1" {
     insert into precinct values (1, 'A', 'town', 500);
     insert into previous_result values (1, 'A', array[250, 100])
     """
-  test_db.run(main, database.Migrations.steps[..18], inserts: [old_race], () => {
+  with_server_on(database.Migrations.steps[..18], [old_race], () => {
     expect setup_revision(hire(:researcher)) == 1
   })
 }
@@ -984,42 +930,6 @@ fn is_invalid(reply: Reply, field: Str) -> Bool {
   reply.status() == 422 and reply.text_at("field") == field
 }
 
-test "central counts read back in order of code, and there are none by default" {
-  with_server(() => {
-    researcher = hire(:researcher)
-    expect researcher.post("/races", postshire).status() == 201
-    setup = researcher.get("/races/1/setup")
-    expect setup.json_at("central_counts.0")
-      == `{"code":"postal","ballots":600,"previous_votes":{"Amber":40,"Blue":360}}`
-    expect setup.json_at("central_counts.1")
-      == `{"code":"provisional","ballots":20,"previous_votes":{}}`
-
-    expect researcher.post("/races", lakeshire).status() == 201
-    expect researcher.get("/races/2/setup").json_at("central_counts") == "[]"
-  })
-}
-
-test "a central count that can't be right is refused, with the field at fault" {
-  with_server(() => {
-    researcher = hire(:researcher)
-    many = List.filled_by(200, at => provisional.replace("provisional", "C{at}"))
-    for (right, wrong, status, field) in [
-      ("provisional", "postal", 422, "central_counts[1]"),
-      (`"Amber": 40`, `"Green": 40`, 422, "central_counts[1].previous_votes.Green"),
-      ("provisional", "by/hand", 400, "central_counts[0].code"),
-      ("600", "-1", 400, "central_counts[1].ballots"),
-      ("600", "10000001", 400, "central_counts[1].ballots"),
-    ] {
-      reply = researcher.post("/races", postshire.replace(right, wrong))
-      expect reply.status() == status and reply.text_at("field") == field
-    }
-
-    too_many = postshire.replace(provisional, many.join(""))
-    expect is_invalid(researcher.post("/races", too_many), "central_counts")
-    expect researcher.post("/races", too_many.replace(many[0], "")).int_at("id") == 1
-  })
-}
-
 test "a setup's central counts have changed exactly if they'd read back differently" {
   with_server(() => {
     researcher = open_newsroom(postshire).researcher
@@ -1368,7 +1278,7 @@ test "a return that was stored before there were central counts takes up room" {
     with counted as (insert into current_return values (1, 'A', 1, array[450, 450], true))
     insert into return_log values (1, 'A', 1, array[450, 450], true, 1)
     """
-  test_db.run(main, database.Migrations.steps[..20], inserts: [old_race], () => {
+  with_server_on(database.Migrations.steps[..20], [old_race], () => {
     expect mend(hire(:researcher), crowded_postshire(b_voters: 0)).status() == 204
     clerk = hire(:clerk)
     expect is_invalid(enter_central(clerk, "postal", 1, 100), "votes")
