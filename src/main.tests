@@ -100,66 +100,6 @@ fn stored_votes() -> List<List<Text?>> {
   test_db.rows("select code, votes from current_return order by code")
 }
 
-test "a correction replaces the return, and the log keeps both" {
-  with_server(() => {
-    room = open_newsroom()
-    expect enter(room.clerk, "R1", 17, 30).int_at("revision") == 1
-    expect enter(room.clerk, "R1", 71, 30, replaces: 1).int_at("revision") == 2
-    expect stored_votes() == [["R1", `{71,30}`]]
-
-    log = room.editor.get("/races/1/precincts/R1/returns")
-    expect log.json_at("items.0.votes") == `{"Amber":71,"Blue":30}`
-    expect log.json_at("items.1.votes") == `{"Amber":17,"Blue":30}`
-    expect log.int_at("items.0.entered_by") == 3
-  })
-}
-
-test "a repeat changes nothing, and a late one can't undo a correction" {
-  with_server(() => {
-    clerk = open_newsroom().clerk
-    expect enter(clerk, "R1", 17, 30).int_at("revision") == 1
-    expect enter(clerk, "R1", 17, 30).int_at("revision") == 1
-    expect enter(clerk, "R1", 71, 30, replaces: 1).int_at("revision") == 2
-    expect enter(clerk, "R1", 17, 30).text_at("code") == "stale"
-    expect enter(clerk, "R1", 17, 30, replaces: 3).text_at("code") == "stale"
-    expect stored_votes() == [["R1", `{71,30}`]]
-  })
-}
-
-test "when clerks enter one precinct at once, only one of their returns is saved" {
-  with_server(() => {
-    clerks = [open_newsroom().clerk, hire(:clerk), hire(:clerk)]
-    for replaces in 0..2 {
-      statuses = tasks.map_index(
-        3,
-        at => enter(clerks[at], "R1", at, replaces, replaces, confirms: true).status(),
-      )
-      expect statuses.sorted() == [200, 409, 409]
-      expect stored_votes() == [["R1", "\{{statuses.find(200) else -1},{replaces}}"]]
-    }
-  })
-}
-
-test "a return that can't be right is refused" {
-  with_server(() => {
-    clerk = open_newsroom().clerk
-    expect enter(clerk, "R1", 101, 100).status() == 422
-    expect enter(clerk, "R1", -1, 100).status() == 400
-    expect enter(clerk, "R9", 1, 1).status() == 404
-    for (body, status) in [
-      (`{"votes": {"Amber": 1}, "is_complete": true}`, 422),
-      (`{"votes": {"Amber": 1, "Blue": 1, "Bleu": 1}, "is_complete": true}`, 422),
-      (`{"votes": {"Amber": 1, "Blue": 1, "Blue": 2}, "is_complete": true}`, 400),
-      (`{"votes": {"Amber": 1, "Blue": 1}}`, 400),
-    ] {
-      expect clerk.put("/races/1/precincts/R1/return", body).status() == status
-    }
-
-    expect stored_votes().is_empty()
-    expect enter(clerk, "R1", 100, 100).status() == 200
-  })
-}
-
 test "the database itself refuses more votes than voters" {
   with_server(() => {
     expect enter(open_newsroom().clerk, "R1", 100, 100, is_complete: false).status() == 200
@@ -249,26 +189,6 @@ test "one race's returns aren't counted in another" {
     _ = enter(room.clerk, "R1", 70, 30)
     expect room.presenter.get("/races/1/board").int_at("counted.0.votes") == 70
     expect room.presenter.get("/races/2/board").int_at("counted.0.votes") == 0
-  })
-}
-
-test "a return is counted once, even if its reply is lost and it's sent again" {
-  with_server(() => {
-    room = open_newsroom()
-    _ = simulate(only: [:lost_reply], () => enter(room.clerk, "R1", 70, 30))
-    expect enter(room.clerk, "R1", 70, 30).int_at("revision") == 1
-    expect room.presenter.get("/races/1/board").int_at("counted.0.votes") == 70
-  })
-}
-
-test "clerks see which precincts are still to come" {
-  with_server(() => {
-    clerk = open_newsroom().clerk
-    _ = enter(clerk, "R1", 70, 30)
-    first = clerk.get("/races/1/precincts?limit=2")
-    expect first.int_at("items.0.revision") == 1 and first.int_at("items.0.votes.Blue") == 30
-    expect first.int_at("items.1.revision") == 0 and first.json_at("items.1.votes") == "null"
-    expect clerk.get("/races/1/precincts?after={first.text_at("next")}").int_at("items.size") == 3
   })
 }
 
@@ -802,40 +722,6 @@ fn needs_confirming(reply: Reply) -> Bool {
     and reply.text_at("error").contains("confirms_no_votes")
 }
 
-test "an unfilled form can't close a precinct" {
-  with_server(() => {
-    room = open_newsroom(twoshire)
-    _ = correct_b_and_count_a(room)
-
-    reply = enter(room.clerk, "B", 0, 0)
-    expect_b_outstanding(room.editor)
-    expect needs_confirming(reply)
-    expect room.clerk.get("/races/1/precincts/B/returns").int_at("items.size") == 0
-  })
-}
-
-test "an empty correction is checked for being stale first, and is confirmed only once" {
-  with_server(() => {
-    room = open_newsroom(twoshire)
-    _ = correct_b_and_count_a(room)
-    expect enter(room.clerk, "B", 0, 0, is_complete: false).int_at("revision") == 1
-    expect needs_confirming(enter(room.clerk, "B", 0, 0, replaces: 1))
-
-    unfilled = `{"votes": {"Amber": 0, "Blue": 0}, "is_complete": true}`
-    expect is_stale(room.clerk.put("/races/1/precincts/B/return", unfilled))
-    expect is_stale(enter(room.clerk, "B", 0, 0, confirms: true))
-    expect_b_outstanding(room.editor)
-
-    expect enter(room.clerk, "B", 0, 0, replaces: 1, confirms: true).int_at("revision") == 2
-    desk = room.editor.get("/races/1/desk")
-    expect desk.int_at("max_outstanding") == 0
-    expect desk.json_at("lead") == `{"party":"Amber","margin":150,"is_unbeatable":true}`
-
-    again = room.clerk.put("/races/1/precincts/B/return", unfilled)
-    expect again.status() == 200 and again.int_at("revision") == 2
-  })
-}
-
 fn contradicts(reply: Reply, field: Str) -> Bool {
   reply.status() == 409
     and reply.text_at("code") == "contradicts_returns"
@@ -868,30 +754,6 @@ test "a precinct that was closed with no voters has to be reopened before it get
     expect room.clerk.put("/races/2/precincts/B/return", reopened).int_at("revision") == 2
     expect mend(room.researcher, smaller_a, 2).status() == 204
     expect room.editor.get("/races/2/desk").int_at("max_outstanding") == 100
-  })
-}
-
-test "a return needs confirming exactly if it's complete and empty, and the precinct has voters" {
-  (registered, amber, blue) = each((0, 0, 0), (1, 0, 0), (1000, 0, 0), (1000, 1, 0), (1000, 0, 1))
-  (is_complete, replaces) = (each(false, true), each(0, 1))
-  confirms: Bool? = each(none, some(false), some(true))
-  with_server(() => {
-    clerk = open_newsroom(twoshire.replace("500", "{registered}")).clerk
-    if replaces == 1 {
-      expect enter(clerk, "A", registered, 0, 0, not is_complete).status() == 200
-    }
-
-    is_refused = is_complete and amber + blue == 0 and registered > 0 and confirms != true
-    changed = tables_changed_by(() => {
-      reply = enter(clerk, "A", amber, blue, replaces, is_complete, confirms)
-      expect if is_refused {
-        needs_confirming(reply)
-      } else {
-        reply.int_at("revision") == replaces + 1
-      }
-    })
-
-    expect changed.is_empty() == is_refused
   })
 }
 
@@ -975,37 +837,6 @@ fn enter_central(
 
 // This adds more to Blue's lead than Lakeshire's other central count could take away.
 fn count_the_post(clerk: TestClient) { expect enter_central(clerk, "U1", 0, 200).status() == 200 }
-
-test "a central count's returns have a precinct's rules, with its ballots for the register" {
-  with_server(() => {
-    clerk = open_newsroom(postshire).clerk
-    expect enter_central(clerk, "A", 1, 1).status() == 404
-    expect clerk.get("/races/1/central_counts/A/returns").status() == 404
-    expect clerk.get("/races/2/central_counts").status() == 404
-    expect enter(clerk, "postal", 1, 1).status() == 404
-
-    expect enter_central(clerk, "postal", 12, 47, is_complete: false).int_at("revision") == 1
-    expect is_stale(enter_central(clerk, "postal", 12, 48, is_complete: false))
-    expect enter_central(clerk, "postal", 12, 48, 1, is_complete: false).int_at("revision") == 2
-    changed = tables_changed_by(() => {
-      expect enter_central(clerk, "postal", 12, 48, is_complete: false).int_at("revision") == 2
-      expect is_invalid(enter_central(clerk, "postal", 300, 301, replaces: 2), "votes")
-      expect needs_confirming(enter_central(clerk, "postal", 0, 0, replaces: 2))
-    })
-
-    expect changed.is_empty()
-    expect enter_central(clerk, "postal", 0, 0, replaces: 2, confirms: true).status() == 200
-    expect enter_central(clerk, "postal", 300, 300, replaces: 3).int_at("revision") == 4
-
-    log = clerk.get("/races/1/central_counts/postal/returns")
-    expect List.filled_by(4, at => log.int_at("items.{at}.votes.Blue")) == [300, 0, 48, 47]
-    first = clerk.get("/races/1/central_counts?limit=1")
-    expect first.json_at("items")
-      == `[{"code":"postal","ballots":600,"revision":4,"votes":{"Amber":300,"Blue":300},"is_complete":true}]`
-    expect clerk.get("/races/1/central_counts?after={first.text_at("next")}").json_at("items")
-      == `[{"code":"provisional","ballots":20,"revision":0,"votes":null,"is_complete":false}]`
-  })
-}
 
 test "a setup can't contradict a central count's return, or add ballots to one that's complete" {
   with_server(() => {

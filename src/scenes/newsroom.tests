@@ -1,9 +1,10 @@
 // The people who call the server in a scene, and what they expect of its replies.
 import json
 import server/scenarios { Reply, TestClient, as_user }
+import server/test_db
 import ../access { Role }
 import ../main { admin_token }
-import ./setups { Setup }
+import ./setups { Setup, lakeshire, votes }
 
 // Someone with an account, and a client that sends their token.
 pub data Person { id: Int, client: TestClient }
@@ -21,6 +22,15 @@ pub fn hire(role: Role) -> Person {
   signed_in("{role.name} {id}", id, admin().issue_token(id).text_at("token"))
 }
 
+pub data Newsroom { researcher: Person, clerk: Person, editor: Person, presenter: Person }
+
+// Hires one of each, and loads the setup as race 1.
+pub fn open_newsroom(setup: Setup = lakeshire()) -> Newsroom {
+  researcher = hire(:researcher)
+  expect researcher.load(setup).int_at("id") == 1
+  Newsroom { researcher, clerk: hire(:clerk), editor: hire(:editor), presenter: hire(:presenter) }
+}
+
 pub fn Person.get(self, path: Str) -> Reply { @client.get(path) }
 pub fn Person.post(self, path: Str, body: Str) -> Reply { @client.post(path, body) }
 pub fn Person.put(self, path: Str, body: Str) -> Reply { @client.put(path, body) }
@@ -33,8 +43,95 @@ pub fn Person.issue_token(self, account_id: Int) -> Reply {
 
 pub fn Person.load(self, setup: Setup) -> Reply { @post("/races", setup.json()) }
 
+// ## Returns
+
+// What a return is for. `list` is the name of its list, in a setup and in a path.
+pub data Place { race: Int, list: Text, code: Text }
+
+pub fn precinct(code: Str, race: Int = 1) -> Place { Place { race, list: "precincts", code } }
+pub fn central(code: Str, race: Int = 1) -> Place { Place { race, list: "central_counts", code } }
+
+pub fn Place.path(self) -> Text { "/races/{@race}/{@list}/{@code}" }
+
+// A return for Amber and Blue. Whatever is none is left out.
+pub fn return_form(
+  amber: Int,
+  blue: Int,
+  replaces: Int? = none,
+  is_complete: Bool = true,
+  confirms: Bool? = none,
+) -> Text {
+  var form = json.object().put("votes", votes(amber, blue)).put("is_complete", is_complete)
+  if replaces is some(revision) { form = form.put("replaces", revision) }
+  if confirms is some(given) { form = form.put("confirms_no_votes", given) }
+  form.finish()
+}
+
+pub fn Person.enter(
+  self,
+  place: Place,
+  amber: Int,
+  blue: Int,
+  replaces: Int? = none,
+  is_complete: Bool = true,
+  confirms: Bool? = none,
+) -> Reply {
+  @put("{place.path()}/return", return_form(amber, blue, replaces, is_complete, confirms))
+}
+
+pub fn Person.revisions(self, place: Place) -> Reply { @get("{place.path()}/returns") }
+
+// ## The board and the desk
+
+pub fn Person.board(self, race: Int = 1) -> Reply { @get("/races/{race}/board") }
+pub fn Person.desk(self, race: Int = 1) -> Reply { @get("/races/{race}/desk") }
+
+// Amber's votes and Blue's, from a list of parties in a reply.
+pub fn figures(reply: Reply, path: Str) -> (Int, Int) {
+  (reply.int_at("{path}.0.votes"), reply.int_at("{path}.1.votes"))
+}
+
+// ## Counts that several subjects start from
+
+// In Twoshire, Amber then leads by 150, with all of B still to come.
+pub fn count_a(clerk: Person) { expect clerk.enter(precinct("A"), 250, 100).status() == 200 }
+
+pub fn expect_b_outstanding(editor: Person) {
+  desk = editor.desk()
+  expect desk.json_at("lead") == `{"party":"Amber","margin":150,"is_unbeatable":false}`
+  expect desk.int_at("max_outstanding") == 1000
+
+  // Blue leads the projection, but not if B has only its usual 70 votes.
+  expect figures(desk, "projection.totals") == (350, 700)
+  expect desk.json_at("proposed_call") == "null"
+}
+
 // ## Refusals
 
 pub fn is_invalid(reply: Reply, field: Str) -> Bool {
   reply.status() == 422 and reply.text_at("field") == field
+}
+
+pub fn is_stale(reply: Reply) -> Bool { reply.status() == 409 and reply.text_at("code") == "stale" }
+
+pub fn needs_confirming(reply: Reply) -> Bool {
+  is_invalid(reply, "votes")
+    and reply.text_at("code") == "needs_confirming"
+    and reply.text_at("error").contains("confirms_no_votes")
+}
+
+// ## What's stored
+
+// The tables that `request` changes, by name.
+pub fn tables_changed_by(request: fn()) -> List<Text> {
+  before = Set.of(test_db.read_rows())
+  request()
+  after = Set.of(test_db.read_rows())
+  changed = before.difference(after).union(after.difference(before))
+  Set.of(changed.map(found => found.table)).keys().sorted()
+}
+
+// Each precinct that has a return, with its votes.
+pub fn stored_votes() -> List<List<Text?>> {
+  test_db.rows("select code, votes from current_return order by code")
 }

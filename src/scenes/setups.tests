@@ -165,3 +165,8 @@ pub fn postshire() -> Setup {
       Central { code: "postal", ballots: 600, previous_votes: votes(40, 360) },
     ])
 }
+
+// B is Blue's stronghold, where few voted last time.
+pub fn twoshire() -> Setup {
+  towns([("A", 500, votes(250, 100)), ("B", 1000, votes(10, 60))]).with_former_parties(none)
+}
