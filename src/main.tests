@@ -376,21 +376,6 @@ fn mend(researcher: TestClient, setup: Str, id: Int = 1) -> Reply {
   researcher.put("/races/{id}/setup", with_revision(setup, setup_revision(researcher, id)))
 }
 
-test "a setup's revision starts at 1, and only a change of that setup moves it" {
-  with_server(() => {
-    room = open_newsroom()
-    count_the_city(room.clerk)
-    call = approve(room.editor, "Blue", "count").int_at("id")
-    expect room.editor.delete("/races/1/calls/{call}").status() == 204
-    expect setup_revision(room.researcher) == 1
-
-    edited = room.researcher.get("/races/1/setup").body.replace("1000", "999")
-    expect room.researcher.put("/races/1/setup", edited).status() == 204
-    expect room.researcher.post("/races", with_revision(lakeshire, 7)).int_at("id") == 2
-    expect setup_revision(room.researcher, 1) == 2 and setup_revision(room.researcher, 2) == 1
-  })
-}
-
 test "a race that was stored without a revision has revision 1" {
   old_race: Sql = """
     insert into race (name, parties) values ('Oldshire', array['Amber', 'Blue']);
@@ -479,19 +464,6 @@ test "the database itself keeps a return's votes with their parties" {
   })
 }
 
-test "a return and a smaller register that race can't both be saved" {
-  with_server(() => {
-    (room, researcher_at) = (open_newsroom(), each(0, 1))
-    statuses = tasks.map_index(2, at => {
-      if at != researcher_at { return enter(room.clerk, "U1", 400, 500).status() }
-      room.researcher.put("/races/1/setup", with_revision(lakeshire.replace("1000", "800"), 1))
-        .status()
-    })
-
-    expect statuses.sorted() == [200, 409] or statuses.sorted() == [204, 422]
-  })
-}
-
 // The split precinct is now the second boundary change, so one setup's old precincts with the
 // other's new ones would compare the city with the country. Its parties and its past differ too.
 fn redrawn_lakeshire() -> Text {
@@ -499,43 +471,6 @@ fn redrawn_lakeshire() -> Text {
     .replace(`[{"from"`, `[{"from": ["R1", "R2"], "to": ["R1", "R2"]}, {"from"`)
     .replace(`["Green"]`, `["Gray", "Green"]`)
     .replace(`"Amber": 150`, `"Amber": 100`)
-}
-
-test "a read during a change of boundaries shows one setup or the other, and never a mix" {
-  with_server(() => {
-    room = open_newsroom()
-    count_the_city(room.clerk)
-    _ = enter(room.clerk, "R1", 70, 30)
-    (reader, path) = each(
-      (room.editor, "/races/1/desk"),
-      (room.researcher, "/races/1/setup"),
-      (room.clerk, "/races/1/precincts"),
-    )
-    expect mend(room.researcher, redrawn_lakeshire()).status() == 204
-
-    // It's revision 4 when it's saved again, below.
-    after = reader.get(path).body.replace(`"revision":2`, `"revision":4`)
-    redrawn = with_revision(redrawn_lakeshire(), 3)
-    expect mend(room.researcher, lakeshire).status() == 204
-    before = reader.get(path).body
-    expect before != after
-
-    // A statement that's held up lets the other request run between it and the one before. If it's
-    // held for too long, the database ends its transaction, and the reply is a 503.
-    simulate(only: [:slow], () => {
-      _ = tasks.map_index(2, at => {
-        if at == 0 {
-          expect room.researcher.put("/races/1/setup", redrawn).status() is 204 | 503
-        } else {
-          reply = reader.get(path)
-          expect reply.status() == 503 or reply.body == before or reply.body == after
-        }
-      })
-    })
-
-    expect room.researcher.put("/races/1/setup", redrawn).status() == 204
-    expect reader.get(path).body == after
-  })
 }
 
 // ## Old copies of a setup
@@ -560,158 +495,7 @@ fn correct_b_and_count_a(room: Newsroom) -> Text {
   corrected
 }
 
-fn expect_b_outstanding(editor: TestClient) {
-  desk = editor.get("/races/1/desk")
-  expect desk.json_at("lead") == `{"party":"Amber","margin":150,"is_unbeatable":false}`
-  expect desk.int_at("max_outstanding") == 1000
-
-  // Blue leads the projection, but not if B has only its usual 70 votes.
-  expect figures(desk, "projection.totals") == (350, 700)
-  expect desk.json_at("proposed_call") == "null"
-}
-
 fn is_stale(reply: Reply) -> Bool { reply.status() == 409 and reply.text_at("code") == "stale" }
-
-test "an old copy of a setup can't undo a corrected register" {
-  with_server(() => {
-    room = open_newsroom(twoshire)
-    first = room.researcher.get("/races/1/setup")
-    corrected = correct_b_and_count_a(room)
-    expect first.int_at("revision") == 1 and setup_revision(room.researcher) == 2
-    expect_b_outstanding(room.editor)
-
-    changed = tables_changed_by(() => {
-      for named in [`"revision":1,`, `"revision":3,`, `"revision":-1,`, `"revision":null,`, ""] {
-        reply = room.researcher.put("/races/1/setup", first.body.replace(`"revision":1,`, named))
-        expect_b_outstanding(room.editor)
-        expect is_stale(reply)
-      }
-
-      expect room.researcher.put("/races/1/setup", corrected).status() == 204
-    })
-
-    expect changed.is_empty()
-  })
-}
-
-test "a setup is refused for being invalid, then for being stale, and then for the returns" {
-  with_server(() => {
-    room = open_newsroom(twoshire)
-    stale = correct_b_and_count_a(room).replace(`"registered":500`, `"registered":300`)
-    changed = tables_changed_by(() => {
-      invalid = stale.replace(`["Amber","Blue"]`, `["Amber"]`)
-      expect room.researcher.put("/races/1/setup", invalid).status() == 422
-      for name in ["Twoshire", "Amber", "town"] {
-        expect room.researcher.put("/races/1/setup", stale.replace(name, `\u0000`)).status() == 400
-      }
-
-      expect is_stale(room.researcher.put("/races/1/setup", stale))
-
-      reply = room.researcher.put("/races/1/setup", stale.replace(`"revision":1`, `"revision":2`))
-      expect reply.status() == 409 and reply.text_at("code") == "contradicts_returns"
-    })
-
-    expect changed.is_empty()
-  })
-}
-
-test "when researchers change one revision at once, only one of their setups is saved" {
-  with_server(() => {
-    researchers = [open_newsroom(twoshire).researcher, hire(:researcher), hire(:researcher)]
-    for revision in 1..=2 {
-      original = researchers[0].get("/races/1/setup").body
-      replies = tasks.map_index(3, at => {
-        researchers[at].put("/races/1/setup", original.replace("Twoshire", "Twoshire {at}"))
-      })
-
-      expect replies.count(reply => is_stale(reply)) == 2
-      winner = replies.find_where(reply => reply.status() == 204) else panic("one is saved")
-      expect researchers[0].get("/races/1/setup").body
-        == original
-          .replace("Twoshire", "Twoshire {winner}")
-          .replace("\"revision\":{revision}", "\"revision\":{revision + 1}")
-    }
-  })
-}
-
-// A race that has been redrawn, and so is at revision 2.
-fn open_redrawn_newsroom() -> Newsroom {
-  room = open_newsroom()
-  expect mend(room.researcher, redrawn_lakeshire()).status() == 204
-  room
-}
-
-fn swap_texts(text: Str, one: Str, other: Str) -> Text {
-  text.replace(one, "\0").replace(other, one).replace("\0", other)
-}
-
-test "a setup that would read back the same changes nothing, whatever revision it names" {
-  with_server(() => {
-    researcher = open_redrawn_newsroom().researcher
-    current = redrawn_lakeshire()
-    reworded: List<Text> = [
-      swap_texts(current, `"R1", "type"`, `"R2", "type"`),
-      swap_texts(
-        current,
-        `"R1", "votes": {"Amber": 75, "Blue": 25}`,
-        `"R2", "votes": {"Amber": 65, "Blue": 35}`,
-      ),
-      current.replace(`"Amber": 75, "Blue": 25`, `"Blue": 25, "Amber": 75`),
-      current.replace(`"Amber": 75`, `"Gray": 0, "Amber": 75`),
-      current.replace(`"from": ["R1", "R2"]`, `"from": ["R2", "R1"]`),
-      current.replace(`["U2a", "U2b"]`, `["U2b", "U2a"]`),
-    ]
-
-    expect not reworded.has(current)
-    changed = tables_changed_by(
-      () => for same in reworded + [current] {
-        expect researcher.put("/races/1/setup", same).status() == 204
-        for revision in -1..=3 {
-          expect researcher.put("/races/1/setup", with_revision(same, revision)).status() == 204
-        }
-      }
-    )
-
-    expect changed.is_empty()
-  })
-}
-
-test "a change to any one part of a setup is saved, but only from the current revision" {
-  with_server(() => {
-    researcher = open_redrawn_newsroom().researcher
-    current = redrawn_lakeshire()
-    edited = each(
-      current.replace("Lakeshire", "lakeshire"),
-      current.replace(`["Amber", "Blue"]`, `["Blue", "Amber"]`),
-      current.replace("Amber", "Ochre"),
-      current.replace("Gray", "Grey"),
-      current.replace("U2b", "U2c"),
-      current.replace(`"U2"`, `"U9"`),
-      current.replace("rural", "Rural"),
-      current.replace("1000", "999"),
-      current.replace(`"Amber": 75`, `"Gray": 1, "Amber": 75`),
-      current.replace(`"to": ["R1", "R2"]`, `"to": ["R1"]`).replace(`["U2a"`, `["R2", "U2a"`),
-      current.replace(`"from": ["R1", "R2"]`, `"from": ["R1"]`).replace(`["U2"]`, `["R2", "U2"]`),
-      swap_texts(current, `["R1", "R2"], "to": ["R1", "R2"]`, `["U2"], "to": ["U2a", "U2b"]`),
-    )
-
-    expect is_stale(researcher.put("/races/1/setup", with_revision(edited, 1)))
-    expect researcher.put("/races/1/setup", with_revision(edited, 2)).status() == 204
-    expect researcher.post("/races", edited).int_at("id") == 2
-    expect researcher.get("/races/1/setup").body
-      == researcher.get("/races/2/setup").body.replace(`"revision":1`, `"revision":3`)
-  })
-}
-
-test "a replacement is saved once, even if its reply is lost and it's sent again" {
-  with_server(() => {
-    researcher = open_newsroom().researcher
-    redrawn = with_revision(redrawn_lakeshire(), 1)
-    _ = simulate(only: [:lost_reply], () => researcher.put("/races/1/setup", redrawn))
-    expect researcher.put("/races/1/setup", redrawn).status() == 204
-    expect setup_revision(researcher) == 2
-  })
-}
 
 // ## Returns with no votes
 
@@ -790,34 +574,6 @@ fn with_central_counts(setup: Str) -> Text {
 
 fn is_invalid(reply: Reply, field: Str) -> Bool {
   reply.status() == 422 and reply.text_at("field") == field
-}
-
-test "a setup's central counts have changed exactly if they'd read back differently" {
-  with_server(() => {
-    researcher = open_newsroom(postshire).researcher
-    with_zero = postshire.replace(`"ballots": 20`, `"ballots": 20, "previous_votes": {"Blue": 0}`)
-    changed = tables_changed_by(() => {
-      for same in [copy postshire, with_zero, researcher.get("/races/1/setup").body] {
-        expect researcher.put("/races/1/setup", same).status() == 204
-      }
-    })
-
-    expect changed.is_empty()
-
-    edited = each(
-      postshire.replace(provisional, ""),
-      postshire.replace("provisional", "overseas"),
-      postshire.replace("600", "0"),
-      postshire.replace("360", "361"),
-      postshire.replace(`["Amber", "Blue"]`, `["Blue", "Coral"], "former_parties": ["Amber"]`),
-    )
-
-    expect is_stale(researcher.put("/races/1/setup", edited))
-    expect mend(researcher, edited).status() == 204
-    expect researcher.post("/races", edited).int_at("id") == 2
-    expect researcher.get("/races/1/setup").body
-      == researcher.get("/races/2/setup").body.replace(`"revision":1`, `"revision":2`)
-  })
 }
 
 fn enter_central(

@@ -34,6 +34,7 @@ pub fn open_newsroom(setup: Setup = lakeshire()) -> Newsroom {
 pub fn Person.get(self, path: Str) -> Reply { @client.get(path) }
 pub fn Person.post(self, path: Str, body: Str) -> Reply { @client.post(path, body) }
 pub fn Person.put(self, path: Str, body: Str) -> Reply { @client.put(path, body) }
+pub fn Person.delete(self, path: Str) -> Reply { @client.delete(path) }
 
 pub fn Person.issue_token(self, account_id: Int) -> Reply {
   @post("/accounts/{account_id}/token", "")
@@ -42,6 +43,24 @@ pub fn Person.issue_token(self, account_id: Int) -> Reply {
 // ## Setups
 
 pub fn Person.load(self, setup: Setup) -> Reply { @post("/races", setup.json()) }
+
+pub fn Person.read_setup(self, race: Int = 1) -> Setup {
+  json.decode_strict<Setup>(@get("/races/{race}/setup").body)
+}
+
+pub fn Person.setup_revision(self, race: Int = 1) -> Int {
+  @get("/races/{race}/setup").int_at("revision")
+}
+
+// Sends a replacement with whatever revision it has.
+pub fn Person.send_setup(self, setup: Setup, race: Int = 1) -> Reply {
+  @put("/races/{race}/setup", setup.json())
+}
+
+// Sends a replacement with the current revision, as someone would who had just read the setup.
+pub fn Person.mend(self, setup: Setup, race: Int = 1) -> Reply {
+  @send_setup(setup.at_revision(@setup_revision(race)), race)
+}
 
 // ## Returns
 
@@ -91,7 +110,28 @@ pub fn figures(reply: Reply, path: Str) -> (Int, Int) {
   (reply.int_at("{path}.0.votes"), reply.int_at("{path}.1.votes"))
 }
 
+// ## Calls
+
+pub fn approval(party: Str, basis: Str) -> Text {
+  json.object().text("party", party).text("basis", basis).finish()
+}
+
+pub fn Person.approve(self, party: Str, basis: Str, race: Int = 1) -> Reply {
+  @post("/races/{race}/calls", approval(party, basis))
+}
+
+pub fn Person.retract(self, call: Int, race: Int = 1) -> Reply {
+  @delete("/races/{race}/calls/{call}")
+}
+
 // ## Counts that several subjects start from
+
+// In Lakeshire, Blue then leads by 401, and only the 400 rural voters are left.
+pub fn count_the_city(clerk: Person) {
+  expect clerk.enter(precinct("U1"), 100, 401).status() == 200
+  expect clerk.enter(precinct("U2a"), 100, 150).status() == 200
+  expect clerk.enter(precinct("U2b"), 100, 150).status() == 200
+}
 
 // In Twoshire, Amber then leads by 150, with all of B still to come.
 pub fn count_a(clerk: Person) { expect clerk.enter(precinct("A"), 250, 100).status() == 200 }
@@ -113,6 +153,12 @@ pub fn is_invalid(reply: Reply, field: Str) -> Bool {
 }
 
 pub fn is_stale(reply: Reply) -> Bool { reply.status() == 409 and reply.text_at("code") == "stale" }
+
+pub fn contradicts(reply: Reply, field: Str) -> Bool {
+  reply.status() == 409
+    and reply.text_at("code") == "contradicts_returns"
+    and reply.text_at("field") == field
+}
 
 pub fn needs_confirming(reply: Reply) -> Bool {
   is_invalid(reply, "votes")

@@ -64,6 +64,25 @@ pub fn Setup.with_former_parties(self, former_parties: List<Text>?) -> Setup {
   Setup { ..self, former_parties }
 }
 
+// Renames a standing or a former party, in the previous results too.
+pub fn Setup.with_party_name(self, party: Str, new_name: Text) -> Setup {
+  Setup {
+    ..self,
+    parties: @parties.map(name => renamed(name, party, new_name)),
+    former_parties: @former_parties.map(all => all.map(name => renamed(name, party, new_name))),
+    previous_results: @previous_results.map(found => Previous {
+      ..found,
+      votes: Map.of_pairs(
+        found.votes.map((name, total) => (renamed(name, party, new_name), total))
+      ),
+    }),
+  }
+}
+
+fn renamed(name: Text, from: Str, to: Text) -> Text {
+  if name == from { to } else { name }
+}
+
 pub fn Setup.with_changes(self, boundary_changes: List<Change>?) -> Setup {
   Setup { ..self, boundary_changes }
 }
@@ -115,6 +134,12 @@ pub fn Setup.with_central_previous(self, code: Str, previous_votes: Votes?) -> S
   @edit_central(code, found => found.previous_votes = previous_votes)
 }
 
+pub fn Setup.without_central(self, code: Str) -> Setup {
+  var counts: List<Central> = @central_counts else []
+  _ = counts.remove(position(counts, code, found => found.code))
+  @with_central_counts(counts)
+}
+
 pub fn Setup.with_central_code(self, code: Str, new_code: Text) -> Setup {
   @edit_central(code, found => found.code = new_code)
 }
@@ -155,6 +180,16 @@ pub fn lakeshire() -> Setup {
 }
 
 pub fn city_split() -> Change { change(["U2"], ["U2a", "U2b"]) }
+pub fn rural_redrawing() -> Change { change(["R1", "R2"], ["R1", "R2"]) }
+
+// The split precinct is now the second boundary change, so one setup's old precincts with the
+// other's new ones would compare the city with the country. Its parties and its past differ too.
+pub fn redrawn_lakeshire() -> Setup {
+  lakeshire()
+    .with_changes([rural_redrawing(), city_split()])
+    .with_former_parties(["Gray", "Green"])
+    .with_previous("U1", votes(100, 350))
+}
 
 // Blue does well by post. The central counts aren't in order of code.
 pub fn postshire() -> Setup {
