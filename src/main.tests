@@ -398,61 +398,6 @@ test "the database itself has each change of a race add 1 to its revision" {
   })
 }
 
-test "a corrected register keeps the returns, and can end an unbeatable lead" {
-  with_server(() => {
-    room = open_newsroom()
-    count_the_city(room.clerk)
-    larger = lakeshire.replace(`"registered": 200`, `"registered": 201`)
-    expect mend(room.researcher, larger).status() == 204
-
-    desk = room.editor.get("/races/1/desk")
-    expect desk.int_at("max_outstanding") == 402
-    expect desk.json_at("lead") == `{"party":"Blue","margin":401,"is_unbeatable":false}`
-  })
-}
-
-test "a boundary change that's found late takes its precincts out of the swing until all are in" {
-  with_server(() => {
-    room = open_newsroom()
-    _ = enter(room.clerk, "R1", 70, 30)
-    expect room.editor.get("/races/1/desk").int_at("swing.matched_precincts") == 1
-
-    // R2 is now R3, which has some of R1's ground.
-    redrawn = lakeshire
-      .replace(`"R2", "type"`, `"R3", "type"`)
-      .replace(`[{"from"`, `[{"from": ["R1", "R2"], "to": ["R1", "R3"]}, {"from"`)
-    expect mend(room.researcher, redrawn).status() == 204
-    expect room.editor.get("/races/1/desk").json_at("swing") == "null"
-    expect enter(room.clerk, "R2", 70, 30).status() == 404
-
-    _ = enter(room.clerk, "R3", 70, 30)
-    expect room.editor.get("/races/1/desk").json_at("swing.parties.0.points") == "0.00"
-  })
-}
-
-test "a setup can't contradict the returns" {
-  with_server(() => {
-    room = open_newsroom()
-    swapped = lakeshire.replace(`["Amber", "Blue"]`, `["Blue", "Amber"]`)
-    expect mend(room.researcher, swapped).status() == 204
-    _ = enter(room.clerk, "U1", 400, 500)
-    expect room.presenter.get("/races/1/board").int_at("counted.0.votes") == 500
-
-    before = room.researcher.get("/races/1/setup").body
-    for (wrong, field) in [
-      (copy lakeshire, "parties"),
-      (swapped.replace("1000", "899"), "precincts[2].registered"),
-      (swapped.replace("U1", "U9"), "precincts.U1"),
-    ] {
-      reply = mend(room.researcher, wrong)
-      expect reply.status() == 409 and reply.text_at("field") == field
-    }
-
-    expect room.researcher.get("/races/1/setup").body == before
-    expect mend(room.researcher, swapped.replace("1000", "900")).status() == 204
-  })
-}
-
 test "the database itself keeps a return's votes with their parties" {
   with_server(() => {
     clerk = open_newsroom().clerk
@@ -512,35 +457,6 @@ fn contradicts(reply: Reply, field: Str) -> Bool {
     and reply.text_at("field") == field
 }
 
-test "a precinct that was closed with no voters has to be reopened before it gets any" {
-  with_server(() => {
-    room = open_newsroom(twoshire)
-    _ = correct_b_and_count_a(room)
-    current = room.researcher.get("/races/1/setup").body
-    expect room.researcher.post("/races", current.replace("1000", "0")).status() == 201
-    expect setup_revision(room.researcher, 2) == 1
-
-    unfilled = `{"votes": {"Amber": 0, "Blue": 0}, "is_complete": true}`
-    one_vote = `{"votes": {"Amber": 1, "Blue": 0}, "is_complete": true}`
-    expect room.clerk.put("/races/2/precincts/B/return", unfilled).int_at("revision") == 1
-    expect room.clerk.put("/races/2/precincts/A/return", one_vote).int_at("revision") == 1
-
-    expect contradicts(mend(room.researcher, twoshire, 2), "precincts[1].registered")
-    expect room.clerk.put("/races/2/precincts/B/return", unfilled).int_at("revision") == 1
-    expect room.editor.get("/races/2/desk").int_at("max_outstanding") == 0
-
-    // B doesn't hold up a setup that leaves it empty.
-    smaller_a = twoshire.replace("500", "400")
-    still_empty = smaller_a.replace(`"registered": 100`, `"registered": 0`)
-    expect mend(room.researcher, still_empty, 2).status() == 204
-
-    reopened = `{"votes": {"Amber": 0, "Blue": 0}, "is_complete": false, "replaces": 1}`
-    expect room.clerk.put("/races/2/precincts/B/return", reopened).int_at("revision") == 2
-    expect mend(room.researcher, smaller_a, 2).status() == 204
-    expect room.editor.get("/races/2/desk").int_at("max_outstanding") == 100
-  })
-}
-
 // ## Central counts
 
 // Blue does well by post.
@@ -593,31 +509,6 @@ fn enter_central(
 
 // This adds more to Blue's lead than Lakeshire's other central count could take away.
 fn count_the_post(clerk: TestClient) { expect enter_central(clerk, "U1", 0, 200).status() == 200 }
-
-test "a setup can't contradict a central count's return, or add ballots to one that's complete" {
-  with_server(() => {
-    room = open_newsroom(postshire)
-    expect enter_central(room.clerk, "postal", 220, 341).status() == 200
-    changed = tables_changed_by(() => {
-      for (right, wrong, field) in [
-        (`"Blue"]`, `"Blue", "Coral"]`, "parties"),
-        ("postal", "overseas", "central_counts.postal"),
-        ("600", "560", "central_counts[1].ballots"),
-        ("600", "601", "central_counts[1].ballots"),
-      ] {
-        expect contradicts(mend(room.researcher, postshire.replace(right, wrong)), field)
-      }
-    })
-
-    expect changed.is_empty()
-    expect mend(room.researcher, postshire.replace(": 20}", ": 900}")).status() == 204
-    expect mend(room.researcher, postshire.replace("600", "561")).status() == 204
-    expect contradicts(mend(room.researcher, postshire), "central_counts[1].ballots")
-
-    expect enter_central(room.clerk, "postal", 220, 341, 1, is_complete: false).status() == 200
-    expect mend(room.researcher, postshire).status() == 204
-  })
-}
 
 // Amber's votes and Blue's, from a list of parties in a reply.
 fn figures(reply: Reply, path: Str) -> (Int, Int) {
@@ -1076,63 +967,6 @@ fn likely_party(editor: TestClient) -> Text? {
   desk.text_at("proposed_call.party")
 }
 
-test "uncounted ground can't be merged into a complete precinct until it's reopened" {
-  with_server(() => {
-    (a, b) = ([300, 200, 0], [100, 400, 0])
-    room = open_newsroom(small_race([("A", 1000, a), ("B", 1000, b)]))
-    expect enter(room.clerk, "A", 300, 200).status() == 200
-    expect likely_party(room.editor) == "Blue"
-
-    merger = `"boundary_changes": [{"from": ["A", "B"], "to": ["A"]}]`
-    merged = small_race([("A", 2000, a), ("B", 0, b)], [merger])
-      .replace(`,{"code":"B","type":"town","registered":0}`, "")
-    changed = tables_changed_by(() => {
-      for raised in [merged, small_race([("A", 1001, a), ("B", 1000, b)])] {
-        expect contradicts(mend(room.researcher, raised), "precincts[0].registered")
-      }
-    })
-
-    expect changed.is_empty()
-    expect mend(room.researcher, small_race([("A", 999, a), ("B", 1001, b)])).status() == 204
-
-    expect enter(room.clerk, "A", 300, 200, replaces: 1, is_complete: false).status() == 200
-    expect mend(room.researcher, merged).status() == 204
-    desk = room.editor.get("/races/1/desk")
-    expect desk.int_at("max_outstanding") == 1500
-    expect desk.json_at("swing") == "null" and desk.json_at("proposed_call") == "null"
-  })
-}
-
-test "a register or a count's ballots can change by any amount, but not rise while it's complete" {
-  (was, now) = each((0, 1), (1, 0), (1, 2), (1000, 999), (1000, 1001), (1000, 10_000_000))
-  is_central = each(false, true)
-
-  // Whether each revision of its return is complete.
-  revisions: List<Bool> = each([], [false], [true], [true, false], [false, true])
-  with_server(() => {
-    room = open_newsroom(race_with_limit(is_central, was))
-    place = if is_central { "central_counts" } else { "precincts" }
-    for replaces, is_complete in revisions {
-      form = return_form(0, 0, replaces, is_complete, confirms: true)
-      expect room.clerk.put("/races/1/{place}/A/return", form).status() == 200
-    }
-
-    reply = mend(room.researcher, race_with_limit(is_central, now))
-    if now > was and revisions.last() == true {
-      expect contradicts(reply, "{place}[0].{if is_central { "ballots" } else { "registered" }}")
-    } else {
-      expect reply.status() == 204
-    }
-  })
-}
-
-// A precinct and a central count are both called A. One has this limit, and the other has 50.
-fn race_with_limit(is_central: Bool, limit: Int) -> Text {
-  (voters, ballots) = if is_central { (50, limit) } else { (limit, 50) }
-  central = json.object().text("code", "A").put("ballots", ballots).finish()
-  small_race([("A", voters, [1, 1, 0])], ["\"central_counts\": [{central}]"])
-}
-
 test "the database itself refuses to add voters or ballots to a complete count" {
   with_server(() => {
     clerk = open_newsroom(postshire).clerk
@@ -1145,119 +979,6 @@ test "the database itself refuses to add voters or ballots to a complete count" 
     expect broken_rule(["update central_count set ballots = 601"])
       == "complete_count_gains_no_ballots"
     expect broken_rule(["update central_count set ballots = 600"]) is none
-  })
-}
-
-test "a setup that leaves out the central counts doesn't delete their ballots" {
-  with_server(() => {
-    ground = [("A", 1000, [300, 200, 0])]
-    postal = `"central_counts": [{"code": "postal", "ballots": 300}]`
-    room = open_newsroom(small_race(ground, [postal]))
-    expect enter(room.clerk, "A", 400, 200).status() == 200
-
-    expect is_invalid(mend(room.researcher, small_race(ground)), "central_counts")
-    expect is_stale(room.researcher.put("/races/1/setup", with_revision(small_race(ground), 9)))
-    expect room.editor.get("/races/1/desk").int_at("max_outstanding") == 300
-
-    expect mend(room.researcher, small_race(ground, [`"central_counts": []`])).status() == 204
-    expect room.editor.get("/races/1/desk").json_at("lead")
-      == `{"party":"Amber","margin":200,"is_unbeatable":true}`
-  })
-}
-
-test "a setup that leaves out the boundary changes doesn't have other ground compared" {
-  with_server(() => {
-    ground = [("A", 1000, [250, 250, 0]), ("B", 1000, [100, 400, 0])]
-    redrawn = `"boundary_changes": [{"from": ["A", "B"], "to": ["A", "B"]}]`
-    room = open_newsroom(small_race(ground, [redrawn]))
-    expect enter(room.clerk, "A", 300, 200).status() == 200
-
-    expect is_invalid(mend(room.researcher, small_race(ground)), "boundary_changes")
-    expect room.editor.get("/races/1/desk").json_at("swing") == "null"
-
-    expect mend(room.researcher, small_race(ground, [`"boundary_changes": []`])).status() == 204
-    expect room.editor.get("/races/1/desk").json_at("swing.parties.0.points") == "10.00"
-  })
-}
-
-// This tries each member that a setup reads back with, including any that's added later.
-test "no part of a setup is lost by being left out or null" {
-  with_server(() => {
-    ground = [("A", 1000, [250, 200, 50]), ("B", 1000, [100, 400, 0])]
-    redrawn = `"boundary_changes": [{"from": ["A", "B"], "to": ["A", "B"]}]`
-    researcher = open_newsroom(with_central_counts(small_race(ground, [redrawn]))).researcher
-    current = json.decode<Map<Text, json.RawJson>>(researcher.get("/races/1/setup").body)
-    changed = tables_changed_by(
-      () => for name, value in current {
-        if name == "revision" { continue }
-        var without = copy current
-        _ = without.swap_remove(name)
-        expect researcher.put("/races/1/setup", json.encode(without)).status() is 400 | 422
-
-        with_null = json.encode(current).replace("\"{name}\":{value.text()}", "\"{name}\":null")
-        expect researcher.put("/races/1/setup", with_null).status() == 400
-      }
-    )
-
-    expect changed.is_empty()
-  })
-}
-
-type ListForm = left_out | empty | filled
-
-fn race_with_lists(changes: ListForm, central: ListForm, voters: Int) -> Text {
-  lists: List<(ListForm, Str, Str)> = [
-    (changes, `"boundary_changes": []`, `"boundary_changes": [{"from": ["A"], "to": ["A"]}]`),
-    (central, `"central_counts": []`, `"central_counts": [{"code": "postal", "ballots": 9}]`),
-  ]
-
-  var members = List<Str>()
-  for (form, empty, filled) in lists {
-    if form is not :left_out {
-      members.push(if form is :empty { empty } else { filled })
-    }
-  }
-
-  small_race([("A", voters, [1, 1, 0])], members)
-}
-
-test "a list is needed exactly if it has entries, which is checked after `stale` and before the returns" {
-  (had_changes, had_central) = (each(ListForm.empty, :filled), each(ListForm.empty, :filled))
-  (changes, central) = (each(ListForm.all), each(ListForm.all))
-  with_server(() => {
-    room = open_newsroom(race_with_lists(had_changes, had_central, 100))
-    expect enter(room.clerk, "A", 30, 20).status() == 200
-    (fitting, too_small) =
-      (race_with_lists(changes, central, 99), race_with_lists(changes, central, 49))
-    expect is_invalid(mend(room.researcher, too_small.replace(`"Blue"]`, `"Amber"]`)), "parties[1]")
-    expect is_stale(room.researcher.put("/races/1/setup", too_small))
-
-    drops_changes = had_changes is :filled and changes is :left_out
-    if drops_changes or (had_central is :filled and central is :left_out) {
-      field = if drops_changes { "boundary_changes" } else { "central_counts" }
-      for sent in [too_small, fitting] { expect is_invalid(mend(room.researcher, sent), field) }
-    } else {
-      expect contradicts(mend(room.researcher, too_small), "precincts[0].registered")
-      expect mend(room.researcher, fitting).status() == 204
-      expect room.researcher.put("/races/1/setup", fitting).status() == 204
-    }
-  })
-}
-
-test "a boundary change with one empty side can't be left out either" {
-  (change, missing) = each(
-    (`"boundary_changes": [{"from": ["B"], "to": []}]`, `"type":"town","registered":9`),
-    (`"boundary_changes": [{"from": [], "to": ["B"]}]`, `"votes":{"Amber":1,"Blue":1,"Green":0}`),
-  )
-
-  with_server(() => {
-    ground = [("A", 9, [1, 1, 0]), ("B", 9, [1, 1, 0])]
-    room = open_newsroom(small_race(ground, [change]).replace(",\{\"code\":\"B\",{missing}}", ""))
-    expect is_invalid(mend(room.researcher, small_race(ground)), "boundary_changes")
-
-    // Another race has none to lose.
-    expect room.researcher.post("/races", small_race(ground[..1])).int_at("id") == 2
-    expect mend(room.researcher, small_race(ground), 2).status() == 204
   })
 }
 

@@ -110,6 +110,14 @@ pub fn figures(reply: Reply, path: Str) -> (Int, Int) {
   (reply.int_at("{path}.0.votes"), reply.int_at("{path}.1.votes"))
 }
 
+// The party that the desk proposes on the projection, or none if it proposes nothing.
+pub fn likely_party(editor: Person) -> Text? {
+  desk = editor.desk()
+  if desk.json_at("proposed_call") == "null" { return none }
+  expect desk.text_at("proposed_call.basis") == "projection"
+  desk.text_at("proposed_call.party")
+}
+
 // ## Calls
 
 pub fn approval(party: Str, basis: Str) -> Text {

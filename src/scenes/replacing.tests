@@ -4,12 +4,12 @@ import tasks
 import server/scenarios
 import ../main { with_server }
 import ./newsroom {
-  Person, contradicts, count_a, count_the_city, expect_b_outstanding, hire, is_stale, open_newsroom,
-  precinct, tables_changed_by,
+  Person, central, is_invalid, likely_party, contradicts, count_a, count_the_city,
+  expect_b_outstanding, hire, is_stale, open_newsroom, precinct, tables_changed_by,
 }
 import ./setups {
-  Setup, Votes, change, city_split, lakeshire, postshire, redrawn_lakeshire, rural_redrawing,
-  twoshire, votes,
+  Central, Setup, towns, change, city_split, lakeshire, postshire, redrawn_lakeshire,
+  rural_redrawing, twoshire, votes,
 }
 
 with scenarios
@@ -187,6 +187,295 @@ test "a setup's central counts have changed exactly if they'd read back differen
     expect is_stale(researcher.send_setup(edited))
     expect researcher.mend(edited).status() == 204
     expect_saved(researcher, edited, revision: 2)
+  })
+}
+
+// ## During the count
+
+test "a corrected register keeps the returns, and can end an unbeatable lead" {
+  with_server(() => {
+    staff = open_newsroom()
+    count_the_city(staff.clerk)
+    larger = lakeshire().with_voters("R1", 201).with_voters("R2", 201)
+    expect staff.researcher.mend(larger).status() == 204
+
+    desk = staff.editor.desk()
+    expect desk.int_at("max_outstanding") == 402
+    expect desk.json_at("lead") == `{"party":"Blue","margin":401,"is_unbeatable":false}`
+  })
+}
+
+test "a boundary change that's found late takes its precincts out of the swing until all are in" {
+  with_server(() => {
+    staff = open_newsroom()
+    _ = staff.clerk.enter(precinct("R1"), 70, 30)
+    expect staff.editor.desk().int_at("swing.matched_precincts") == 1
+
+    // R2 is now R3, which has some of R1's ground.
+    redrawn = lakeshire()
+      .with_precinct_code("R2", "R3")
+      .with_changes([change(["R1", "R2"], ["R1", "R3"]), city_split()])
+    expect staff.researcher.mend(redrawn).status() == 204
+    expect staff.editor.desk().json_at("swing") == "null"
+    expect staff.clerk.enter(precinct("R2"), 70, 30).status() == 404
+
+    _ = staff.clerk.enter(precinct("R3"), 70, 30)
+    expect staff.editor.desk().json_at("swing.parties.0.points") == "0.00"
+  })
+}
+
+// ## Contradicting the returns
+
+test "a setup can't contradict the returns" {
+  with_server(() => {
+    staff = open_newsroom()
+    swapped = lakeshire().with_parties(["Blue", "Amber"])
+    expect staff.researcher.mend(swapped).status() == 204
+    _ = staff.clerk.enter(precinct("U1"), 400, 500)
+    expect staff.presenter.board().int_at("counted.0.votes") == 500
+
+    before = staff.researcher.get("/races/1/setup").body
+    for (wrong, field) in [
+      (lakeshire(), "parties"),
+      (swapped.with_voters("U1", 899), "precincts[2].registered"),
+      (swapped.with_precinct_code("U1", "U9").with_previous_code("U1", "U9"), "precincts.U1"),
+    ] {
+      expect contradicts(staff.researcher.mend(wrong), field)
+    }
+
+    expect staff.researcher.get("/races/1/setup").body == before
+    expect staff.researcher.mend(swapped.with_voters("U1", 900)).status() == 204
+  })
+}
+
+test "a setup can't contradict a central count's return, or add ballots to one that's complete" {
+  with_server(() => {
+    (staff, loaded) = (open_newsroom(postshire()), postshire())
+    (researcher, postal) = (staff.researcher, central("postal"))
+    expect staff.clerk.enter(postal, 220, 341).status() == 200
+    changed = tables_changed_by(() => {
+      for (wrong, field) in [
+        (loaded.with_parties(["Amber", "Blue", "Coral"]), "parties"),
+        (loaded.with_central_code("postal", "overseas"), "central_counts.postal"),
+        (loaded.with_ballots("postal", 560), "central_counts[1].ballots"),
+        (loaded.with_ballots("postal", 601), "central_counts[1].ballots"),
+      ] {
+        expect contradicts(researcher.mend(wrong), field)
+      }
+    })
+
+    expect changed.is_empty()
+    expect researcher.mend(loaded.with_ballots("provisional", 900)).status() == 204
+    expect researcher.mend(loaded.with_ballots("postal", 561)).status() == 204
+    expect contradicts(researcher.mend(loaded), "central_counts[1].ballots")
+
+    expect staff.clerk.enter(postal, 220, 341, replaces: 1, is_complete: false).status() == 200
+    expect researcher.mend(loaded).status() == 204
+  })
+}
+
+test "a precinct that was closed with no voters has to be reopened before it gets any" {
+  with_server(() => {
+    // Race 1 has the same codes, and its B does have voters.
+    staff = open_newsroom(twoshire())
+    count_a(staff.clerk)
+    (researcher, clerk) = (staff.researcher, staff.clerk)
+    expect researcher.load(twoshire().with_voters("B", 0).at_revision(2)).status() == 201
+    expect researcher.setup_revision(race: 2) == 1
+
+    b = precinct("B", race: 2)
+    expect clerk.enter(b, 0, 0).int_at("revision") == 1
+    expect clerk.enter(precinct("A", race: 2), 1, 0).int_at("revision") == 1
+
+    with_b_voters = twoshire().with_voters("B", 100)
+    expect contradicts(researcher.mend(with_b_voters, race: 2), "precincts[1].registered")
+    expect clerk.enter(b, 0, 0).int_at("revision") == 1
+    expect staff.editor.desk(race: 2).int_at("max_outstanding") == 0
+
+    // B doesn't hold up a setup that leaves it empty.
+    smaller_a = with_b_voters.with_voters("A", 400)
+    expect researcher.mend(smaller_a.with_voters("B", 0), race: 2).status() == 204
+
+    expect clerk.enter(b, 0, 0, replaces: 1, is_complete: false).int_at("revision") == 2
+    expect researcher.mend(smaller_a, race: 2).status() == 204
+    expect staff.editor.desk(race: 2).int_at("max_outstanding") == 100
+  })
+}
+
+// Amber won A, and Blue won B by more.
+fn two_towns() -> Setup {
+  towns([("A", 1000, votes(300, 200)), ("B", 1000, votes(100, 400))])
+}
+
+fn with_b_merged_into_a() -> Setup {
+  two_towns().without_precinct("B").with_changes([change(["A", "B"], ["A"])])
+}
+
+test "uncounted ground can't be merged into a complete precinct until it's reopened" {
+  with_server(() => {
+    staff = open_newsroom(two_towns())
+    expect staff.clerk.enter(precinct("A"), 300, 200).status() == 200
+    expect likely_party(staff.editor) == "Blue"
+
+    merged = with_b_merged_into_a().with_voters("A", 2000)
+    changed = tables_changed_by(() => {
+      for raised in [merged, two_towns().with_voters("A", 1001)] {
+        expect contradicts(staff.researcher.mend(raised), "precincts[0].registered")
+      }
+    })
+
+    expect changed.is_empty()
+    one_voter_moved = two_towns().with_voters("A", 999).with_voters("B", 1001)
+    expect staff.researcher.mend(one_voter_moved).status() == 204
+
+    expect staff.clerk.enter(precinct("A"), 300, 200, replaces: 1, is_complete: false).status()
+      == 200
+    expect staff.researcher.mend(merged).status() == 204
+    desk = staff.editor.desk()
+    expect desk.int_at("max_outstanding") == 1500
+    expect desk.json_at("swing") == "null" and desk.json_at("proposed_call") == "null"
+  })
+}
+
+// A precinct and a central count are both called A. One has this limit, and the other has 50.
+fn race_with_limit(is_central: Bool, limit: Int) -> Setup {
+  (voters, ballots) = if is_central { (50, limit) } else { (limit, 50) }
+  towns([("A", voters, votes(1, 1))]).with_central_counts([Central { code: "A", ballots }])
+}
+
+test "a register or a count's ballots can change by any amount, but not rise while it's complete" {
+  (was, now) = each((0, 1), (1, 0), (1, 2), (1000, 999), (1000, 1001), (1000, 10_000_000))
+  is_central = each(false, true)
+
+  // Whether each revision of its return is complete.
+  revisions: List<Bool> = each([], [false], [true], [true, false], [false, true])
+  with_server(() => {
+    staff = open_newsroom(race_with_limit(is_central, was))
+    place = if is_central { central("A") } else { precinct("A") }
+    for replaces, is_complete in revisions {
+      expect staff.clerk.enter(place, 0, 0, replaces, is_complete, confirms: true).status() == 200
+    }
+
+    reply = staff.researcher.mend(race_with_limit(is_central, now))
+    if now > was and revisions.last() == true {
+      limit = if is_central { "ballots" } else { "registered" }
+      expect contradicts(reply, "{place.list}[0].{limit}")
+    } else {
+      expect reply.status() == 204
+    }
+  })
+}
+
+// ## Lists that are left out
+
+test "a setup that leaves out the central counts doesn't delete their ballots" {
+  with_server(() => {
+    bare = towns([("A", 1000, votes(300, 200))])
+    staff = open_newsroom(bare.with_central_counts([Central { code: "postal", ballots: 300 }]))
+    expect staff.clerk.enter(precinct("A"), 400, 200).status() == 200
+
+    expect is_invalid(staff.researcher.mend(bare), "central_counts")
+    expect is_stale(staff.researcher.send_setup(bare.at_revision(9)))
+    expect staff.editor.desk().int_at("max_outstanding") == 300
+
+    expect staff.researcher.mend(bare.with_central_counts([])).status() == 204
+    expect staff.editor.desk().json_at("lead")
+      == `{"party":"Amber","margin":200,"is_unbeatable":true}`
+  })
+}
+
+test "a setup that leaves out the boundary changes doesn't have other ground compared" {
+  with_server(() => {
+    bare = two_towns().with_previous("A", votes(250, 250))
+    staff = open_newsroom(bare.with_changes([change(["A", "B"], ["A", "B"])]))
+    expect staff.clerk.enter(precinct("A"), 300, 200).status() == 200
+
+    expect is_invalid(staff.researcher.mend(bare), "boundary_changes")
+    expect staff.editor.desk().json_at("swing") == "null"
+
+    expect staff.researcher.mend(bare.with_changes([])).status() == 204
+    expect staff.editor.desk().json_at("swing.parties.0.points") == "10.00"
+  })
+}
+
+test "a boundary change with one empty side can't be left out either" {
+  loaded = each(
+    two_towns().without_precinct("B").with_changes([change(["B"], [])]),
+    two_towns().without_previous("B").with_changes([change([], ["B"])]),
+  )
+
+  with_server(() => {
+    researcher = open_newsroom(loaded).researcher
+    expect is_invalid(researcher.mend(two_towns()), "boundary_changes")
+
+    // Another race has none to lose.
+    expect researcher.load(two_towns().without_precinct("B").without_previous("B")).int_at("id")
+      == 2
+    expect researcher.mend(two_towns(), race: 2).status() == 204
+  })
+}
+
+// This tries each member that a setup reads back with, including any that's added later.
+test "no part of a setup is lost by being left out or null" {
+  with_server(() => {
+    loaded = two_towns()
+      .with_previous("A", votes(250, 200, green: 50))
+      .with_changes([change(["A", "B"], ["A", "B"])])
+      .with_two_central_counts()
+    researcher = open_newsroom(loaded).researcher
+    current = researcher.read_setup()
+    members = json.decode<Map<Text, RawJson>>(researcher.get("/races/1/setup").body)
+    changed = tables_changed_by(
+      () => for name, _ in members {
+        if name == "revision" { continue }
+        var without = copy members
+        _ = without.swap_remove(name)
+        expect researcher.put("/races/1/setup", json.encode(without)).status() is 400 | 422
+        expect researcher.put("/races/1/setup", with_null(current, name)).status() == 400
+      }
+    )
+
+    expect changed.is_empty()
+  })
+}
+
+type ListForm = left_out | empty | filled
+
+fn list_of<T: Copy>(form: ListForm, take item: T) -> List<T>? {
+  match form {
+    :left_out => none
+    :empty => List<T>()
+    :filled => List.filled(1, item)
+  }
+}
+
+fn race_with_lists(changes: ListForm, counts: ListForm) -> Setup {
+  towns([("A", 100, votes(1, 1))])
+    .with_changes(list_of(changes, change(["A"], ["A"])))
+    .with_central_counts(list_of(counts, Central { code: "postal", ballots: 9 }))
+}
+
+test "a list is needed exactly if it has entries, which is checked after `stale` and before the returns" {
+  (had_changes, had_counts) = (each(ListForm.empty, :filled), each(ListForm.empty, :filled))
+  (changes, counts) = (each(ListForm.all), each(ListForm.all))
+  with_server(() => {
+    staff = open_newsroom(race_with_lists(had_changes, had_counts))
+    expect staff.clerk.enter(precinct("A"), 30, 20).status() == 200
+
+    (researcher, sent) = (staff.researcher, race_with_lists(changes, counts))
+    (fitting, too_small) = (sent.with_voters("A", 99), sent.with_voters("A", 49))
+    expect is_invalid(researcher.mend(too_small.with_parties(["Amber", "Amber"])), "parties[1]")
+    expect is_stale(researcher.send_setup(too_small))
+
+    drops_changes = had_changes is :filled and changes is :left_out
+    if drops_changes or (had_counts is :filled and counts is :left_out) {
+      field = if drops_changes { "boundary_changes" } else { "central_counts" }
+      for setup in [too_small, fitting] { expect is_invalid(researcher.mend(setup), field) }
+    } else {
+      expect contradicts(researcher.mend(too_small), "precincts[0].registered")
+      expect researcher.mend(fitting).status() == 204
+      expect researcher.send_setup(fitting).status() == 204
+    }
   })
 }
 

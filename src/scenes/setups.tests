@@ -191,6 +191,14 @@ pub fn redrawn_lakeshire() -> Setup {
     .with_previous("U1", votes(100, 350))
 }
 
+// Adds two central counts to one of Lakeshire's setups. The first shares its code with a precinct.
+pub fn Setup.with_two_central_counts(self) -> Setup {
+  @with_central_counts([
+    Central { code: "U1", ballots: 1500, previous_votes: votes(10, 30) },
+    Central { code: "late", ballots: 150 },
+  ])
+}
+
 // Blue does well by post. The central counts aren't in order of code.
 pub fn postshire() -> Setup {
   towns([("A", 1000, votes(250, 250)), ("B", 1000, votes(250, 250))])
