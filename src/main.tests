@@ -165,23 +165,6 @@ test "the database itself keeps the current return the last one in the log" {
 
 // ## The count
 
-test "the board counts each precinct's latest return, once" {
-  with_server(() => {
-    room = open_newsroom()
-    expect room.presenter.get("/races/1/board").json_at("counted.0")
-      == `{"party":"Amber","votes":0,"share":null}`
-
-    _ = enter(room.clerk, "R1", 17, 30)
-    _ = enter(room.clerk, "R1", 70, 30, replaces: 1)
-    _ = enter(room.clerk, "U1", 10, 20, is_complete: false)
-    _ = enter(room.clerk, "U1", 30, 70, replaces: 1, is_complete: false)
-    board = room.presenter.get("/races/1/board")
-    expect board.json_at("counted")
-      == `[{"party":"Amber","votes":100,"share":50.00},{"party":"Blue","votes":100,"share":50.00}]`
-    expect board.int_at("precincts") == 5 and board.int_at("precincts_complete") == 1
-  })
-}
-
 test "one race's returns aren't counted in another" {
   with_server(() => {
     room = open_newsroom()
@@ -194,75 +177,11 @@ test "one race's returns aren't counted in another" {
 
 // ## The desk
 
-test "the desk's swing waits for both halves of a split precinct" {
-  with_server(() => {
-    room = open_newsroom()
-    _ = enter(room.clerk, "U2a", 50, 200)
-    expect room.editor.get("/races/1/desk").json_at("swing") == "null"
-
-    _ = enter(room.clerk, "U2b", 175, 75)
-    desk = room.editor.get("/races/1/desk")
-    expect desk.int_at("swing.matched_precincts") == 2
-    expect desk.json_at("swing.parties.0")
-      == `{"party":"Amber","previous_share":40.00,"share":45.00,"points":5.00}`
-    expect desk.json_at("swing.parties.2")
-      == `{"party":"Green","previous_share":10.00,"share":0.00,"points":-10.00}`
-  })
-}
-
 // Blue leads by 401, and only the 400 rural voters are left.
 fn count_the_city(clerk: TestClient) {
   expect enter(clerk, "U1", 100, 401).status() == 200
   expect enter(clerk, "U2a", 100, 150).status() == 200
   expect enter(clerk, "U2b", 100, 150).status() == 200
-}
-
-test "a lead is unbeatable by one vote, until a correction takes that away" {
-  with_server(() => {
-    room = open_newsroom()
-    expect room.editor.get("/races/1/desk").json_at("lead") == "null"
-
-    count_the_city(room.clerk)
-    desk = room.editor.get("/races/1/desk")
-    expect desk.int_at("max_outstanding") == 400
-    expect desk.json_at("lead") == `{"party":"Blue","margin":401,"is_unbeatable":true}`
-
-    _ = enter(room.clerk, "U1", 100, 400, replaces: 1)
-    expect room.editor.get("/races/1/desk").json_at("lead")
-      == `{"party":"Blue","margin":400,"is_unbeatable":false}`
-  })
-}
-
-test "a precinct that's reopened is outstanding again" {
-  with_server(() => {
-    room = open_newsroom()
-    count_the_city(room.clerk)
-    _ = enter(room.clerk, "U2a", 100, 150, replaces: 1, is_complete: false)
-    desk = room.editor.get("/races/1/desk")
-    expect desk.int_at("max_outstanding") == 650 and desk.json_at("lead.is_unbeatable") == "false"
-    expect desk.int_at("swing.matched_precincts") == 1
-  })
-}
-
-test "the projection sees past an early rural lead" {
-  with_server(() => {
-    room = open_newsroom()
-    expect room.editor.get("/races/1/desk").json_at("projection") == "null"
-
-    _ = enter(room.clerk, "R1", 70, 30)
-    early = room.editor.get("/races/1/desk")
-    expect early.text_at("lead.party") == "Amber" and early.json_at("proposed_call") == "null"
-    expect early.int_at("projection.totals.0.votes") == 465
-    expect early.int_at("projection.totals.1.votes") == 735
-    expect early.json_at("projection.by_type.1.swing") == "null"
-
-    _ = enter(room.clerk, "U1", 160, 340)
-    later = room.editor.get("/races/1/desk")
-    expect later.json_at("projection.by_type.0.swing.parties.0.points") == "-5.00"
-    expect later.json_at("projection.by_type.1.swing.parties.0.points") == "2.00"
-    expect later.json_at("lead.is_unbeatable") == "false"
-    expect later.json_at("proposed_call") == `{"party":"Blue","basis":"projection"}`
-  })
 }
 
 // ## Calls
@@ -420,26 +339,6 @@ fn redrawn_lakeshire() -> Text {
 
 // ## Old copies of a setup
 
-// B is Blue's stronghold, and really has 1,000 voters.
-const twoshire: Str = """
-  \{"name": "Twoshire", "parties": ["Amber", "Blue"],
-   "precincts": [
-     \{"code": "A", "type": "town", "registered": 500},
-     \{"code": "B", "type": "town", "registered": 100}],
-   "previous_results": [
-     \{"code": "A", "votes": \{"Amber": 250, "Blue": 100}},
-     \{"code": "B", "votes": \{"Amber": 10, "Blue": 60}}]}
-  """
-
-// Corrects B's register in a copy of the setup, and returns what was sent. Then A reports.
-fn correct_b_and_count_a(room: Newsroom) -> Text {
-  first = room.researcher.get("/races/1/setup").body
-  corrected = first.replace(`"registered":100`, `"registered":1000`)
-  expect room.researcher.put("/races/1/setup", corrected).status() == 204
-  expect enter(room.clerk, "A", 250, 100).status() == 200
-  corrected
-}
-
 fn is_stale(reply: Reply) -> Bool { reply.status() == 409 and reply.text_at("code") == "stale" }
 
 // ## Returns with no votes
@@ -513,93 +412,6 @@ fn count_the_post(clerk: TestClient) { expect enter_central(clerk, "U1", 0, 200)
 // Amber's votes and Blue's, from a list of parties in a reply.
 fn figures(reply: Reply, path: Str) -> (Int, Int) {
   (reply.int_at("{path}.0.votes"), reply.int_at("{path}.1.votes"))
-}
-
-// Amber leads by 100 in Postshire's precincts, on a swing of 5 points.
-fn count_the_town(clerk: TestClient) {
-  for code in ["A", "B"] { expect enter(clerk, code, 275, 225).status() == 200 }
-}
-
-test "a lead isn't unbeatable while central ballots could overturn it" {
-  with_server(() => {
-    room = open_newsroom(postshire)
-    var board = room.presenter.get("/races/1/board"), desk = room.editor.get("/races/1/desk")
-    expect desk.int_at("max_outstanding") == 2000 and desk.json_at("projection") == "null"
-    expect board.int_at("precincts") == 2 and board.int_at("central_counts") == 2
-    expect board.int_at("central_counts_complete") == 0
-
-    count_the_town(room.clerk)
-    desk = room.editor.get("/races/1/desk")
-    expect desk.json_at("lead") == `{"party":"Amber","margin":100,"is_unbeatable":false}`
-    expect desk.int_at("max_outstanding") == 620
-
-    _ = enter_central(room.clerk, "postal", 12, 48, is_complete: false)
-    expect figures(room.presenter.get("/races/1/board"), "counted") == (562, 498)
-    expect room.editor.get("/races/1/desk").int_at("max_outstanding") == 560
-
-    _ = enter_central(room.clerk, "postal", 220, 341, replaces: 1)
-    (board, desk) = (room.presenter.get("/races/1/board"), room.editor.get("/races/1/desk"))
-    expect desk.json_at("lead") == `{"party":"Blue","margin":21,"is_unbeatable":true}`
-    for reply in [board, desk] {
-      expect reply.int_at("central_counts") == 2 and reply.int_at("central_counts_complete") == 1
-    }
-
-    // Another 100 ballots turn up.
-    larger = postshire.replace("600", "700")
-    expect contradicts(mend(room.researcher, larger), "central_counts[1].ballots")
-    _ = enter_central(room.clerk, "postal", 220, 341, replaces: 2, is_complete: false)
-    expect mend(room.researcher, larger).status() == 204 and setup_revision(room.researcher) == 2
-    desk = room.editor.get("/races/1/desk")
-    expect desk.int_at("max_outstanding") == 159 and desk.json_at("lead.is_unbeatable") == "false"
-  })
-}
-
-test "the projection expects the postal votes to overturn the precincts' lead" {
-  with_server(() => {
-    room = open_newsroom(postshire)
-    (postal, other) = ("projection.by_central_count.0", "projection.by_central_count.1")
-    count_the_town(room.clerk)
-    first = room.editor.get("/races/1/desk")
-    expect first.json_at("swing.parties.0.points") == "5.00"
-    expect first.text_at("{postal}.code") == "postal"
-      and first.int_at("{postal}.max_outstanding") == 600
-    expect first.text_at("{postal}.goes_by") == "previous"
-    expect first.text_at("{other}.goes_by") == "precincts"
-    expect figures(first, "{postal}.to_come") == (90, 510)
-    expect figures(first, "{other}.to_come") == (11, 9)
-    expect figures(first, "projection.totals") == (651, 969)
-    expect first.json_at("proposed_call") == "null"
-
-    _ = enter_central(room.clerk, "postal", 12, 47, is_complete: false)
-    expect room.editor.get("/races/1/desk").text_at("{postal}.goes_by") == "previous"
-
-    _ = enter_central(room.clerk, "postal", 12, 48, replaces: 1, is_complete: false)
-    sampled = room.editor.get("/races/1/desk")
-    expect sampled.text_at("{postal}.goes_by") == "counted"
-    expect figures(sampled, "{postal}.to_come") == (108, 432)
-    expect figures(sampled, "projection.totals") == (681, 939)
-    expect sampled.json_at("proposed_call") == `{"party":"Blue","basis":"projection"}`
-    for same in ["swing", "projection.by_type"] {
-      expect sampled.json_at(same) == first.json_at(same)
-    }
-
-    expect approve(room.editor, "Blue", "projection").status() == 201
-
-    _ = enter_central(room.clerk, "postal", 220, 340, replaces: 2)
-    close = room.editor.get("/races/1/desk")
-    expect figures(close, "counted") == (770, 790) and close.int_at("max_outstanding") == 20
-    expect close.json_at("proposed_call") == "null" and close.json_at("call.needs_review") == "true"
-  })
-}
-
-test "a race with no central counts projects none" {
-  with_server(() => {
-    room = open_newsroom(twoshire)
-    _ = correct_b_and_count_a(room)
-    desk = room.editor.get("/races/1/desk")
-    expect desk.int_at("central_counts") == 0 and desk.int_at("max_outstanding") == 1000
-    expect desk.json_at("projection.by_central_count") == "[]"
-  })
 }
 
 fn log_central_revision(code: Text, revision: Int) -> sql.Statement {
@@ -940,33 +752,6 @@ test "a code that now means other ground has no swing, even if the rest is on an
 
 // ## Setups that would hide uncounted votes
 
-// Each precinct has its code and voters, and then Amber's, Blue's and Green's previous votes.
-// `more` is any other members of the setup.
-fn small_race(ground: [(Str, Int, [Int; 3])], more: [Str] = []) -> Text {
-  precincts = ground.map(((code, voters, _)) => {
-    json.object().text("code", code).text("type", "town").put("registered", voters).finish()
-  })
-
-  previous = ground.map(((code, _, votes)) => {
-    named = json.object().put("Amber", votes[0]).put("Blue", votes[1]).put("Green", votes[2])
-    json.object().text("code", code).object("votes", named).finish()
-  })
-
-  """
-    \{"name": "Smallshire", "parties": ["Amber", "Blue"], "former_parties": ["Green"],
-     "precincts": [{precincts.join(",")}], "previous_results": [{previous.join(",")}]
-     {more.map(member => ", {member}").join("")}}
-    """
-}
-
-// The party that the desk proposes on the projection, or none if it proposes nothing.
-fn likely_party(editor: TestClient) -> Text? {
-  desk = editor.get("/races/1/desk")
-  if desk.json_at("proposed_call") == "null" { return none }
-  expect desk.text_at("proposed_call.basis") == "projection"
-  desk.text_at("proposed_call.party")
-}
-
 test "the database itself refuses to add voters or ballots to a complete count" {
   with_server(() => {
     clerk = open_newsroom(postshire).clerk
@@ -979,84 +764,6 @@ test "the database itself refuses to add voters or ballots to a complete count" 
     expect broken_rule(["update central_count set ballots = 601"])
       == "complete_count_gains_no_ballots"
     expect broken_rule(["update central_count set ballots = 600"]) is none
-  })
-}
-
-// ## Precincts that turn out unlike their type
-
-fn to_come(editor: TestClient) -> (Int, Int) {
-  figures(editor.get("/races/1/desk"), "projection.by_type.0.to_come")
-}
-
-test "a busy precinct's partial count isn't taken for all of its votes" {
-  with_server(() => {
-    room = open_newsroom(small_race([("A", 2000, [500, 500, 0]), ("B", 10_000, [3600, 4400, 0])]))
-    _ = enter(room.clerk, "A", 500, 500)
-    _ = enter(room.clerk, "B", 2800, 2200, is_complete: false)
-    expect to_come(room.editor) == (0, 0)
-    expect likely_party(room.editor) is none
-    refusal = approve(room.editor, "Amber", "projection")
-    expect refusal.status() == 409 and refusal.text_at("code") == "not_proposed"
-
-    _ = enter(room.clerk, "B", 4600, 3400, replaces: 1, is_complete: false)
-    expect likely_party(room.editor) == "Amber"
-    expect approve(room.editor, "Amber", "projection").status() == 201
-    expect room.editor.get("/races/1/desk").json_at("call.needs_review") == "false"
-
-    _ = enter(room.clerk, "B", 2800, 2200, replaces: 2, is_complete: false)
-    expect room.editor.get("/races/1/desk").json_at("call.needs_review") == "true"
-  })
-}
-
-test "a quiet precinct's favorite isn't proposed on votes that it never had" {
-  with_server(() => {
-    room = open_newsroom(small_race([("A", 1000, [300, 500, 0]), ("B", 1000, [210, 90, 0])]))
-    _ = enter(room.clerk, "A", 300, 500)
-    expect to_come(room.editor) == (560, 240)
-    expect likely_party(room.editor) is none
-
-    // One reading now makes Amber likely, and the other Blue.
-    expect enter(room.clerk, "B", 210, 90, is_complete: false).status() == 200
-    expect likely_party(room.editor) is none
-  })
-}
-
-test "a precinct's usual votes grow as its type's have" {
-  with_server(() => {
-    room = open_newsroom(small_race([("A", 1000, [150, 250, 0]), ("B", 1000, [280, 120, 0])]))
-    _ = enter(room.clerk, "A", 300, 500)
-    expect to_come(room.editor) == (560, 240)
-    expect likely_party(room.editor) == "Amber"
-  })
-}
-
-// ## A former party's ground
-
-test "a former party's votes are expected to go as the matched areas' have" {
-  (previous, amber, expected) = each(
-    ([0, 0, 10_000], 3001, (3002, 6998)),
-    ([100, 400, 9500], 3000, (2950, 7050)),
-    ([100, 400, 9500], 3400, (3730, 6270)),
-  )
-
-  with_server(() => {
-    room = open_newsroom(small_race([("A", 20_000, [3000, 7000, 0]), ("B", 20_000, previous)]))
-    _ = enter(room.clerk, "A", amber, 10_000 - amber)
-    expect to_come(room.editor) == expected
-    expect likely_party(room.editor) == "Blue"
-  })
-}
-
-test "a former party's central votes don't all go to the party that has gained" {
-  with_server(() => {
-    postal =
-      `"central_counts": [{"code": "postal", "ballots": 1000, "previous_votes": {"Green": 900}}]`
-    room = open_newsroom(small_race([("A", 3000, [500, 500, 0]), ("B", 1000, [0, 0, 0])], [postal]))
-    _ = enter(room.clerk, "A", 600, 400)
-    _ = enter(room.clerk, "B", 100, 400)
-    desk = room.editor.get("/races/1/desk")
-    expect figures(desk, "projection.by_central_count.0.to_come") == (640, 360)
-    expect likely_party(room.editor) is none
   })
 }
 

@@ -4,12 +4,12 @@ import tasks
 import server/scenarios
 import ../main { with_server }
 import ./newsroom {
-  Person, central, is_invalid, likely_party, contradicts, count_a, count_the_city,
-  expect_b_outstanding, hire, is_stale, open_newsroom, precinct, tables_changed_by,
+  Person, central, contradicts, count_a, count_the_city, expect_b_outstanding, hire, is_invalid,
+  is_stale, likely_party, open_newsroom, precinct, tables_changed_by,
 }
 import ./setups {
-  Central, Setup, towns, change, city_split, lakeshire, postshire, redrawn_lakeshire,
-  rural_redrawing, twoshire, votes,
+  Central, Setup, change, city_split, lakeshire, postshire, redrawn_lakeshire, rural_redrawing,
+  towns, twoshire, votes,
 }
 
 with scenarios
