@@ -9,7 +9,6 @@ import server/request_search { Seed }
 import server/scenarios { Reply, TestClient, anonymous, as_user, kill, served_routes, start, wait }
 import server/test_db
 import server/two_worlds
-import ./count { Percent }
 
 with scenarios
 
@@ -350,12 +349,6 @@ fn needs_confirming(reply: Reply) -> Bool {
     and reply.text_at("error").contains("confirms_no_votes")
 }
 
-fn contradicts(reply: Reply, field: Str) -> Bool {
-  reply.status() == 409
-    and reply.text_at("code") == "contradicts_returns"
-    and reply.text_at("field") == field
-}
-
 // ## Central counts
 
 // Blue does well by post.
@@ -468,96 +461,11 @@ fn crowded_postshire(b_voters: Int = 1000) -> Text {
   postshire.replace(provisional, "").replace("600", "700").replace("1000}]", "{b_voters}}]")
 }
 
-test "estimates that exceed the room shrink to fit it, but the cushion doesn't" {
-  with_server(() => {
-    room = open_crowded_newsroom()
-    (town, postal) = ("projection.by_type.0", "projection.by_central_count.0")
-    var desk = room.editor.get("/races/1/desk")
-    expect desk.int_at("max_outstanding") == 1000
-    expect desk.int_at("{town}.max_outstanding") == 1000
-    expect desk.int_at("{postal}.max_outstanding") == 600
-    expect figures(desk, "{town}.to_come") == (300, 300)
-    expect figures(desk, "{postal}.to_come") == (80, 320)
-    expect figures(desk, "projection.totals") == (850, 1150)
-    expect desk.json_at("proposed_call") == `{"party":"Blue","basis":"projection"}`
-
-    // Blue's lead now only equals the cushion of 250. It would be 350 if nothing shrank.
-    _ = enter_central(room.clerk, "postal", 25, 75, replaces: 1, is_complete: false)
-    desk = room.editor.get("/races/1/desk")
-    expect figures(desk, "projection.totals") == (875, 1125)
-    expect desk.json_at("proposed_call") == "null"
-
-    // Each figure is rounded down, here from 299.8 twice, 99.9 and 300.5.
-    _ = mend(room.researcher, crowded_postshire().replace("700", "701"))
-    desk = room.editor.get("/races/1/desk")
-    expect figures(desk, "{town}.to_come") == (299, 299)
-    expect figures(desk, "{postal}.to_come") == (99, 300)
-  })
-}
-
 // This leaves room for 79 more votes.
 fn nearly_fill(clerk: TestClient) {
   expect enter(clerk, "B", 450, 450, is_complete: false).status() == 200
   expect is_invalid(enter_central(clerk, "postal", 40, 161, 1, is_complete: false), "votes")
   expect enter_central(clerk, "postal", 20, 101, 1, is_complete: false).status() == 200
-}
-
-test "no return or setup gives a race more votes than voters" {
-  with_server(() => {
-    room = open_crowded_newsroom()
-    expect room.researcher.post("/races", postshire).int_at("id") == 2
-    for place in ["precincts/A", "central_counts/postal"] {
-      expect room.clerk.put("/races/2/{place}/return", return_form(1, 1, 0, true, none)).status()
-        == 200
-    }
-
-    nearly_fill(room.clerk)
-    desk = room.editor.get("/races/1/desk")
-    expect figures(desk, "counted") == (920, 1001) and desk.int_at("max_outstanding") == 79
-    expect desk.json_at("lead") == `{"party":"Blue","margin":81,"is_unbeatable":true}`
-
-    changed = tables_changed_by(() => {
-      // As with a return's own register, this comes before `stale`.
-      for replaces in 0..=2 {
-        expect is_invalid(enter(room.clerk, "B", 450, 530, replaces), "votes")
-        expect is_invalid(enter_central(room.clerk, "postal", 20, 181, replaces), "votes")
-      }
-
-      expect contradicts(mend(room.researcher, crowded_postshire(b_voters: 920)), "precincts")
-    })
-
-    expect changed.is_empty()
-    expect mend(room.researcher, crowded_postshire(b_voters: 921)).status() == 204
-
-    // The race is full, but a return can still be repeated, or corrected to make room for another.
-    expect enter(room.clerk, "A", 450, 450).int_at("revision") == 1
-    expect enter(room.clerk, "A", 500, 400, replaces: 1).status() == 200
-    expect enter_central(room.clerk, "postal", 20, 100, replaces: 2).status() == 200
-    expect enter(room.clerk, "B", 450, 451, replaces: 1).status() == 200
-  })
-}
-
-test "when clerks and a researcher each take most of the room at once, only one of them does" {
-  with_server(() => {
-    (room, other_clerk, first) = (open_crowded_newsroom(), hire(:clerk), each(0..3))
-    nearly_fill(room.clerk)
-    smaller = with_revision(crowded_postshire(b_voters: 950), 1)
-    are_saved = tasks.map_index(each(2, 3), at => {
-      turn = (first + at) % 3
-      reply = match turn {
-        0 => enter(room.clerk, "B", 450, 500, replaces: 1, is_complete: false)
-        1 => enter_central(other_clerk, "postal", 20, 151, replaces: 2, is_complete: false)
-        else => room.researcher.put("/races/1/setup", smaller)
-      }
-
-      if reply.status() == if turn == 2 { 204 } else { 200 } { return true }
-      expect if turn == 2 { contradicts(reply, "precincts") } else { is_invalid(reply, "votes") }
-      false
-    })
-
-    expect are_saved.count(is_saved => is_saved) == 1
-    expect room.editor.get("/races/1/desk").int_at("max_outstanding") == 29
-  })
 }
 
 test "a return that was stored before there were central counts takes up room" {
@@ -590,163 +498,6 @@ test "the database itself refuses more votes in a race than voters" {
     ]) == rule
     expect broken_rule(["update precinct set registered = 920 where code = 'B'"]) == rule
     expect broken_rule(["update precinct set registered = 921 where code = 'B'"]) is none
-  })
-}
-
-// ## A precinct's own swing
-
-// D had no votes last time, and E is new ground. The central count shares its code with a precinct.
-const slipshire: Str = """
-  \{"name": "Slipshire", "parties": ["Amber", "Blue"], "former_parties": ["Green"],
-   "precincts": [
-     \{"code": "A", "type": "town", "registered": 1000},
-     \{"code": "B", "type": "town", "registered": 1000},
-     \{"code": "C", "type": "town", "registered": 1000},
-     \{"code": "D", "type": "town", "registered": 1000},
-     \{"code": "E", "type": "town", "registered": 1000}],
-   "previous_results": [
-     \{"code": "A", "votes": \{"Amber": 300, "Blue": 200}},
-     \{"code": "B", "votes": \{"Amber": 100, "Blue": 350, "Green": 50}},
-     \{"code": "C", "votes": \{"Amber": 100, "Blue": 200}},
-     \{"code": "D", "votes": \{}}],
-   "boundary_changes": [\{"from": [], "to": ["E"]}],
-   "central_counts": [\{"code": "A", "ballots": 300, "previous_votes": \{"Amber": 10, "Blue": 90}}]}
-  """
-
-// The JSON of a swing, from the previous share, share and points of Amber, Blue and any Green.
-fn swing_json(parties: [(Percent, Percent, Percent)]) -> Text {
-  lines = List.filled_by(parties.size, at => {
-    (previous_share, share, points) = parties[at]
-    json.object()
-      .text("party", ["Amber", "Blue", "Green"][at])
-      .put("previous_share", previous_share)
-      .put("share", share)
-      .put("points", points)
-      .finish()
-  })
-
-  "[{lines.join(",")}]"
-}
-
-fn swings_on(page: Reply) -> List<Text> {
-  List.filled_by(page.int_at("items.size"), at => page.json_at("items.{at}.swing"))
-}
-
-// Each precinct's swing, which is the same for all who may see it.
-fn own_swings(room: Newsroom) -> List<Text> {
-  page = room.clerk.get("/races/1/precincts")
-  for reader in [room.researcher, room.editor] {
-    expect reader.get("/races/1/precincts").body == page.body
-  }
-
-  swings_on(page)
-}
-
-test "a precinct's swing follows its own return and the setup, and no other return" {
-  with_server(() => {
-    room = open_newsroom(slipshire)
-    expect own_swings(room) == ["null", "null", "null", "null", "null"]
-    expect room.presenter.get("/races/1/precincts").status() == 403
-
-    expect enter(room.clerk, "A", 150, 100, is_complete: false).status() == 200
-    expect own_swings(room)[0] == "null"
-    expect enter(room.clerk, "A", 220, 330, replaces: 1).status() == 200
-    expect own_swings(room)[0] == swing_json([(60, 40, -20), (40, 60, 20), (0, 0, 0)])
-    expect own_swings(room)[0] == room.editor.get("/races/1/desk").json_at("swing.parties")
-
-    expect enter(room.clerk, "A", 330, 220, replaces: 2).status() == 200
-    a = swing_json([(60, 60, 0), (40, 40, 0), (0, 0, 0)])
-    expect own_swings(room)[0] == a
-
-    expect enter(room.clerk, "B", 150, 350).status() == 200
-    expect enter(room.clerk, "C", 400, 200).status() == 200
-    b = swing_json([(20, 30, 10), (70, 70, 0), (10, 0, -10)])
-    c = swing_json([(33.33, 66.67, 33.34), (66.67, 33.33, -33.34), (0, 0, 0)])
-    expect own_swings(room) == [a, b, c, "null", "null"]
-    expect room.editor.get("/races/1/desk").json_at("swing.parties.0")
-      == `{"party":"Amber","previous_share":38.46,"share":53.33,"points":14.87}`
-
-    for code in ["D", "E"] { expect enter(room.clerk, code, 100, 100).status() == 200 }
-    expect enter(room.clerk, "C", 0, 0, replaces: 1, confirms: true).status() == 200
-    expect enter_central(room.clerk, "A", 20, 80).status() == 200
-    expect own_swings(room) == [a, b, "null", "null", "null"]
-    expect not room.clerk.get("/races/1/central_counts").body.contains("swing")
-
-    mended = slipshire.replace(`"Amber": 300, "Blue": 200`, `"Amber": 250, "Blue": 250`)
-    expect mend(room.researcher, mended).status() == 204
-    expect enter(room.clerk, "B", 150, 350, replaces: 1, is_complete: false).status() == 200
-    expect own_swings(room)
-      == [swing_json([(50, 60, 10), (50, 40, -10), (0, 0, 0)]), "null", "null", "null", "null"]
-  })
-}
-
-test "a precinct has its swing on the last page of a long list" {
-  with_server(() => {
-    room = open_newsroom(slipshire)
-    codes = List.filled_by(1001, at => "P{(at + 1).zero_pad(4)}")
-    precincts = codes.map(code => "\{\"code\":\"{code}\",\"type\":\"town\",\"registered\":1000}")
-    previous = codes.map(code => {
-      votes = if code == "P1001" { `"Amber":200,"Blue":300` } else { `"Amber":250,"Blue":250` }
-      "\{\"code\":\"{code}\",\"votes\":\{{votes}}}"
-    })
-
-    longshire = """
-      \{"name": "Longshire", "parties": ["Amber", "Blue"],
-       "precincts": [{precincts.join(",")}], "previous_results": [{previous.join(",")}]}
-      """
-    expect room.researcher.post("/races", longshire).int_at("id") == 2
-    form = return_form(275, 225, 0, true, none)
-    expect room.clerk.put("/races/2/precincts/P1001/return", form).status() == 200
-
-    first = room.clerk.get("/races/2/precincts")
-    expect first.int_at("items.size") == 1000 and first.body.count(`"swing":null`) == 1000
-    last = room.clerk.get("/races/2/precincts?after={first.text_at("next")}")
-    expect swings_on(last) == [swing_json([(40, 55, 15), (60, 45, -15)])]
-    expect not last.body.contains(`"next"`)
-  })
-}
-
-test "a code that now means other ground has no swing, even if the rest is on another page" {
-  with_server(() => {
-    room = open_newsroom(slipshire)
-    for code in ["A", "B", "C", "D", "E"] {
-      expect enter(room.clerk, code, 330, 220).status() == 200
-    }
-
-    // The same positions mean other changes in this race.
-    other = slipshire.replace(
-      `[{"from": []`,
-      `[{"from": ["A"], "to": ["A"]}, {"from": ["B", "C"], "to": ["B", "C"]}, {"from": []`,
-    )
-    expect room.researcher.post("/races", other).int_at("id") == 2
-
-    unchanged = own_swings(room)
-    expect unchanged[..3].all(found => found != "null")
-    for (changes, kept) in [
-      // A street moved between A and B.
-      (`{"from": ["A", "B"], "to": ["A", "B"]}, {"from": [], "to": ["E"]}`, "C"),
-      // A was split.
-      (`{"from": ["A"], "to": ["A", "E"]}`, "BC"),
-      // A took in B, whose code went to new ground.
-      (`{"from": ["A", "B"], "to": ["A"]}, {"from": [], "to": ["B", "E"]}`, "C"),
-      // A left the race or was renamed, and its code went to new ground.
-      (`{"from": ["A"], "to": []}, {"from": [], "to": ["A", "E"]}`, "BC"),
-      (`{"from": ["A"], "to": ["E"]}, {"from": [], "to": ["A"]}`, "BC"),
-      // A and B swapped codes.
-      (
-        `{"from": ["A"], "to": ["B"]}, {"from": ["B"], "to": ["A"]}, {"from": [], "to": ["E"]}`,
-        "C",
-      ),
-      // A change lists A, but leaves its ground as it was.
-      (`{"from": [], "to": ["E"]}, {"from": ["A"], "to": ["A"]}`, "ABC"),
-    ] {
-      redrawn = slipshire.replace(`{"from": [], "to": ["E"]}`, changes)
-      expect mend(room.researcher, redrawn).status() == 204
-      expected =
-        List<Text>.filled_by(5, at => if kept.has("ABCDE"[at]) { unchanged[at] } else { "null" })
-      expect own_swings(room) == expected
-      expect swings_on(room.clerk.get("/races/1/precincts?limit=1")) == expected[..1]
-    }
   })
 }
 

@@ -4,7 +4,7 @@ import server/scenarios { Reply, TestClient, as_user }
 import server/test_db
 import ../access { Role }
 import ../main { admin_token }
-import ./setups { Setup, lakeshire, votes }
+import ./setups { Setup, crowded_postshire, lakeshire, votes }
 
 // Someone with an account, and a client that sends their token.
 pub data Person { id: Int, client: TestClient }
@@ -152,6 +152,22 @@ pub fn expect_b_outstanding(editor: Person) {
   // Blue leads the projection, but not if B has only its usual 70 votes.
   expect figures(desk, "projection.totals") == (350, 700)
   expect desk.json_at("proposed_call") == "null"
+}
+
+// A is complete, and 100 of the postal ballots are counted. That leaves room for 1,000 more votes.
+pub fn open_crowded_newsroom() -> Newsroom {
+  staff = open_newsroom(crowded_postshire())
+  expect staff.clerk.enter(central("postal"), 20, 80, is_complete: false).status() == 200
+  expect staff.clerk.enter(precinct("A"), 450, 450).status() == 200
+  staff
+}
+
+// This leaves the crowded race room for 79 more votes.
+pub fn nearly_fill(clerk: Person) {
+  postal = central("postal")
+  expect clerk.enter(precinct("B"), 450, 450, is_complete: false).status() == 200
+  expect is_invalid(clerk.enter(postal, 40, 161, replaces: 1, is_complete: false), "votes")
+  expect clerk.enter(postal, 20, 101, replaces: 1, is_complete: false).status() == 200
 }
 
 // ## Refusals

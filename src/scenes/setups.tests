@@ -213,3 +213,8 @@ pub fn postshire() -> Setup {
 pub fn twoshire() -> Setup {
   towns([("A", 500, votes(250, 100)), ("B", 1000, votes(10, 60))]).with_former_parties(none)
 }
+
+// Postshire with one central count, which has 700 ballots.
+pub fn crowded_postshire() -> Setup {
+  postshire().without_central("provisional").with_ballots("postal", 700)
+}
