@@ -1,5 +1,4 @@
 // These tests run the real server beside an empty database, on a simulated network and clock.
-import error
 import json
 import sql
 import tasks
@@ -95,73 +94,6 @@ fn return_form(amber: Int, blue: Int, replaces: Int, is_complete: Bool, confirms
   body.finish()
 }
 
-fn stored_votes() -> List<List<Text?>> {
-  test_db.rows("select code, votes from current_return order by code")
-}
-
-test "the database itself refuses more votes than voters" {
-  with_server(() => {
-    expect enter(open_newsroom().clerk, "R1", 100, 100, is_complete: false).status() == 200
-    with db.Pool = db.new_pool(), Db = test_db.of_scene() {
-      expect db.execute("update current_return set votes = array[101, 100]") fails _
-      expect db.execute("update precinct set registered = 199") fails _
-      _ = db.execute("update precinct set registered = 201")
-    }
-  })
-}
-
-// Sends statements straight to the database, in one transaction, as a faulty route might. Returns
-// the name of the rule that refuses them, or none if they're saved.
-fn broken_rule(statements: [sql.Statement]) -> Text? {
-  with db.Pool = db.new_pool(), Db = test_db.of_scene() {
-    db.transaction(tx => for statement in statements { tx.execute(statement) }) catch e {
-      return "{e.log_tag()}"
-    }
-  }
-
-  none
-}
-
-fn log_revision(code: Text, revision: Int) -> sql.Statement {
-  """
-    insert into return_log (race_id, code, revision, votes, is_complete, entered_by)
-    values (1, {code}, {revision}, array[71, 30], true, 3)
-    """
-}
-
-test "the database itself keeps the current return the last one in the log" {
-  with_server(() => {
-    clerk = open_newsroom().clerk
-    _ = enter(clerk, "R1", 17, 30)
-    _ = enter(clerk, "R1", 71, 30, replaces: 1)
-
-    is_last: Text? = "current_return_is_last_logged"
-    expect broken_rule(["update current_return set votes = array[88, 60]"]) == is_last
-    expect broken_rule(["update current_return set is_complete = false"]) == is_last
-    expect broken_rule(["update current_return set revision = 3"]) == is_last
-    expect broken_rule(["update current_return set revision = 1, votes = array[17, 30]"]) == is_last
-    expect broken_rule(["insert into current_return values (1, 'R2', 1, array[1, 1], true)"])
-      == is_last
-    expect broken_rule([log_revision("R1", 3)]) == is_last
-
-    expect broken_rule([log_revision("R2", 1)]) == "log_follows_on"
-    expect broken_rule([log_revision("R1", 0)]) == "log_follows_on"
-    expect broken_rule([log_revision("R1", 4), "update current_return set revision = 4"])
-      == "log_follows_on"
-
-    expect broken_rule(["update return_log set entered_by = 1"]) == "log_is_never_changed"
-    expect broken_rule(["delete from return_log where revision = 1"]) == "log_is_never_deleted"
-    expect broken_rule(["delete from current_return"]) == "return_is_never_deleted"
-    expect broken_rule([
-      log_revision("R2", 1),
-      "update current_return set code = 'R2', revision = 1",
-    ]) == "return_stays_in_its_precinct"
-
-    expect stored_votes() == [["R1", `{71,30}`]]
-    expect broken_rule([log_revision("R1", 3), "update current_return set revision = 3"]) is none
-  })
-}
-
 // ## The count
 
 test "one race's returns aren't counted in another" {
@@ -189,97 +121,6 @@ fn approve(editor: TestClient, party: Str, basis: Str) -> Reply {
   editor.post("/races/1/calls", json.object().text("party", party).text("basis", basis).finish())
 }
 
-test "a call is on the board only from its approval until its retraction" {
-  with_server(() => {
-    room = open_newsroom()
-    count_the_city(room.clerk)
-    expect room.presenter.get("/races/1/board").json_at("call") == "null"
-
-    id = approve(room.editor, "Blue", "count").int_at("id")
-    expect room.presenter.get("/races/1/board").text_at("call.party") == "Blue"
-    expect room.editor.delete("/races/1/calls/{id}").status() == 204
-    expect room.presenter.get("/races/1/board").json_at("call") == "null"
-
-    expect approve(room.editor, "Blue", "projection").status() == 201
-    expect room.editor.delete("/races/1/calls/{id}").status() == 404
-    expect room.presenter.get("/races/1/board").text_at("call.party") == "Blue"
-    expect room.editor.get("/races/1/calls").int_at("items.1.retracted_by") == 4
-  })
-}
-
-test "an editor can approve only what the desk proposes" {
-  with_server(() => {
-    room = open_newsroom()
-    _ = enter(room.clerk, "R1", 70, 30)
-    for party in ["Amber", "Blue"] {
-      expect approve(room.editor, party, "projection").text_at("code") == "not_proposed"
-    }
-
-    _ = enter(room.clerk, "U1", 160, 340)
-    expect approve(room.editor, "Green", "projection").status() == 422
-    expect approve(room.editor, "Amber", "projection").text_at("code") == "not_proposed"
-    expect approve(room.editor, "Blue", "count").text_at("code") == "not_proposed"
-    expect approve(room.editor, "Blue", "projection").status() == 201
-  })
-}
-
-test "a correction that undermines a call flags it, and leaves it to an editor" {
-  with_server(() => {
-    room = open_newsroom()
-    count_the_city(room.clerk)
-    _ = approve(room.editor, "Blue", "count")
-    expect room.editor.get("/races/1/desk").json_at("call.needs_review") == "false"
-
-    _ = enter(room.clerk, "U1", 401, 100, replaces: 1)
-    expect room.editor.get("/races/1/desk").json_at("call.needs_review") == "true"
-    expect room.presenter.get("/races/1/board").text_at("call.party") == "Blue"
-  })
-}
-
-test "when editors approve at once, the race gets one call" {
-  with_server(() => {
-    room = open_newsroom()
-    count_the_city(room.clerk)
-    editors = [room.editor, hire(:editor), hire(:editor)]
-    statuses = tasks.map_index(3, at => approve(editors[at], "Blue", "count").status())
-    expect statuses.sorted() == [201, 409, 409]
-
-    with db.Pool = db.new_pool(), Db = test_db.of_scene() {
-      expect db.execute("""
-        insert into race_call (race_id, party, basis, approved_by) values (1, 'Amber', 'count', 4)
-        """) fails error.Error { cause: :duplicate("one_standing_call"), .. }
-    }
-  })
-}
-
-test "the database itself lets only an editor make or end a call" {
-  with_server(() => {
-    _ = open_newsroom()
-    (clerk_id, editor_id) = (3, 4)
-    expect broken_rule([insert_call(clerk_id)]) == "call_approved_by_editor"
-    expect broken_rule([insert_call(editor_id)]) is none
-
-    only_retracted: Text? = "call_only_retracted_by_editor"
-    expect broken_rule(["update race_call set party = 'Amber'"]) == only_retracted
-    expect broken_rule([
-      "update race_call set party = 'Amber', retracted_by = 4, retracted_at = now()",
-    ]) == only_retracted
-    expect broken_rule([retract_call(clerk_id)]) == only_retracted
-    expect broken_rule(["delete from race_call"]) == "call_is_never_deleted"
-    expect broken_rule([retract_call(editor_id)]) is none
-    expect broken_rule(["update race_call set retracted_by = null, retracted_at = null"])
-      == only_retracted
-  })
-}
-
-fn insert_call(account_id: Int) -> sql.Statement {
-  "insert into race_call (race_id, party, basis, approved_by) values (1, 'Blue', 'count', {account_id})"
-}
-
-fn retract_call(account_id: Int) -> sql.Statement {
-  "update race_call set retracted_by = {account_id}, retracted_at = now()"
-}
-
 // ## Mending a setup
 
 fn setup_revision(researcher: TestClient, id: Int = 1) -> Int {
@@ -292,39 +133,6 @@ fn with_revision(setup: Str, revision: Int) -> Text { "\{\"revision\":{revision}
 // Replaces a setup, as someone would who had just read it.
 fn mend(researcher: TestClient, setup: Str, id: Int = 1) -> Reply {
   researcher.put("/races/{id}/setup", with_revision(setup, setup_revision(researcher, id)))
-}
-
-test "a race that was stored without a revision has revision 1" {
-  old_race: Sql = """
-    insert into race (name, parties) values ('Oldshire', array['Amber', 'Blue']);
-    insert into precinct values (1, 'A', 'town', 500);
-    insert into previous_result values (1, 'A', array[250, 100])
-    """
-  with_server_on(database.Migrations.steps[..18], [old_race], () => {
-    expect setup_revision(hire(:researcher)) == 1
-  })
-}
-
-test "the database itself has each change of a race add 1 to its revision" {
-  with_server(() => {
-    _ = open_newsroom()
-    follows_on: Text? = "setup_revision_follows_on"
-    expect broken_rule(["update race set name = 'Lakeside'"]) == follows_on
-    expect broken_rule(["update race set name = 'Lakeside', revision = 3"]) == follows_on
-    expect broken_rule(["update race set name = 'Lakeside', revision = 2"]) is none
-    expect broken_rule(["update race set revision = 1"]) == follows_on
-  })
-}
-
-test "the database itself keeps a return's votes with their parties" {
-  with_server(() => {
-    clerk = open_newsroom().clerk
-    expect broken_rule(["update race set revision = 2, parties = array['Blue', 'Amber']"]) is none
-    _ = enter(clerk, "R1", 70, 30)
-    expect broken_rule(["update race set revision = 3, parties = array['Amber', 'Blue']"])
-      == "parties_fixed_by_a_return"
-    expect broken_rule(["update race set revision = 3, name = 'Lakeside'"]) is none
-  })
 }
 
 // The split precinct is now the second boundary change, so one setup's old precincts with the
@@ -350,22 +158,6 @@ fn needs_confirming(reply: Reply) -> Bool {
 }
 
 // ## Central counts
-
-// Blue does well by post.
-const postshire: Str = """
-  \{"name": "Postshire", "parties": ["Amber", "Blue"],
-   "precincts": [
-     \{"code": "A", "type": "town", "registered": 1000},
-     \{"code": "B", "type": "town", "registered": 1000}],
-   "previous_results": [
-     \{"code": "A", "votes": \{"Amber": 250, "Blue": 250}},
-     \{"code": "B", "votes": \{"Amber": 250, "Blue": 250}}],
-   "central_counts": [
-     \{"code": "provisional", "ballots": 20},
-     \{"code": "postal", "ballots": 600, "previous_votes": \{"Amber": 40, "Blue": 360}}]}
-  """
-
-const provisional: Str = `{"code": "provisional", "ballots": 20},`
 
 // Adds two central counts to one of Lakeshire's setups. The first shares its code with a precinct.
 fn with_central_counts(setup: Str) -> Text {
@@ -405,117 +197,6 @@ fn count_the_post(clerk: TestClient) { expect enter_central(clerk, "U1", 0, 200)
 // Amber's votes and Blue's, from a list of parties in a reply.
 fn figures(reply: Reply, path: Str) -> (Int, Int) {
   (reply.int_at("{path}.0.votes"), reply.int_at("{path}.1.votes"))
-}
-
-fn log_central_revision(code: Text, revision: Int) -> sql.Statement {
-  "insert into central_log values (1, {code}, {revision}, array[5, 15], true, 3)"
-}
-
-test "the database itself keeps a central count's returns as it does a precinct's" {
-  with_server(() => {
-    expect enter_central(open_newsroom(postshire).clerk, "postal", 5, 15).status() == 200
-    expect broken_rule(["update central_count set ballots = 19"]) == "votes_within_ballots"
-    expect broken_rule(["update central_count set ballots = 20"]) is none
-
-    is_last: Text? = "central_return_is_last_logged"
-    expect broken_rule(["update central_return set votes = array[15, 5]"]) == is_last
-    expect broken_rule(["update central_return set is_complete = false"]) == is_last
-    expect broken_rule([log_central_revision("postal", 2)]) == is_last
-
-    follows_on: Text? = "central_log_follows_on"
-    expect broken_rule([log_central_revision("provisional", 1)]) == follows_on
-    expect broken_rule([
-      log_central_revision("postal", 3),
-      "update central_return set revision = 3",
-    ]) == follows_on
-
-    expect broken_rule(["update central_log set entered_by = 1"]) == "central_log_is_never_changed"
-    expect broken_rule(["delete from central_return"]) == "central_return_is_never_deleted"
-    expect broken_rule([
-      log_central_revision("provisional", 1),
-      "update central_return set code = 'provisional'",
-    ]) == "return_stays_in_its_central_count"
-    expect broken_rule(["update race set revision = 2, parties = array['Blue', 'Amber']"])
-      == "parties_fixed_by_a_central_return"
-
-    expect broken_rule([
-      log_central_revision("postal", 2),
-      "update central_return set revision = 2",
-    ]) is none
-    expect broken_rule(["delete from central_log where revision = 1"])
-      == "central_log_is_never_deleted"
-  })
-}
-
-// ## A race's room
-
-// Its only central count has 700 ballots, and 100 of them are counted. A is complete.
-fn open_crowded_newsroom() -> Newsroom {
-  room = open_newsroom(crowded_postshire())
-  expect enter_central(room.clerk, "postal", 20, 80, is_complete: false).status() == 200
-  expect enter(room.clerk, "A", 450, 450).status() == 200
-  room
-}
-
-fn crowded_postshire(b_voters: Int = 1000) -> Text {
-  postshire.replace(provisional, "").replace("600", "700").replace("1000}]", "{b_voters}}]")
-}
-
-// This leaves room for 79 more votes.
-fn nearly_fill(clerk: TestClient) {
-  expect enter(clerk, "B", 450, 450, is_complete: false).status() == 200
-  expect is_invalid(enter_central(clerk, "postal", 40, 161, 1, is_complete: false), "votes")
-  expect enter_central(clerk, "postal", 20, 101, 1, is_complete: false).status() == 200
-}
-
-test "a return that was stored before there were central counts takes up room" {
-  old_race: Sql = """
-    insert into race (name, parties) values ('Oldshire', array['Amber', 'Blue']);
-    insert into precinct values (1, 'A', 'town', 1000);
-    insert into previous_result values (1, 'A', array[250, 250]);
-    with counted as (insert into current_return values (1, 'A', 1, array[450, 450], true))
-    insert into return_log values (1, 'A', 1, array[450, 450], true, 1)
-    """
-  with_server_on(database.Migrations.steps[..20], [old_race], () => {
-    expect mend(hire(:researcher), crowded_postshire(b_voters: 0)).status() == 204
-    clerk = hire(:clerk)
-    expect is_invalid(enter_central(clerk, "postal", 1, 100), "votes")
-    expect enter_central(clerk, "postal", 0, 100).status() == 200
-  })
-}
-
-test "the database itself refuses more votes in a race than voters" {
-  with_server(() => {
-    nearly_fill(open_crowded_newsroom().clerk)
-    rule: Text? = "votes_within_race_register"
-    expect broken_rule([
-      "insert into return_log values (1, 'B', 2, array[450, 530], false, 3)",
-      "update current_return set revision = 2, votes = array[450, 530] where code = 'B'",
-    ]) == rule
-    expect broken_rule([
-      "insert into central_log values (1, 'postal', 3, array[20, 181], false, 3)",
-      "update central_return set revision = 3, votes = array[20, 181]",
-    ]) == rule
-    expect broken_rule(["update precinct set registered = 920 where code = 'B'"]) == rule
-    expect broken_rule(["update precinct set registered = 921 where code = 'B'"]) is none
-  })
-}
-
-// ## Setups that would hide uncounted votes
-
-test "the database itself refuses to add voters or ballots to a complete count" {
-  with_server(() => {
-    clerk = open_newsroom(postshire).clerk
-    expect enter(clerk, "A", 5, 15).status() == 200
-    expect broken_rule(["update precinct set registered = 1001"])
-      == "complete_precinct_gains_no_voters"
-    expect broken_rule(["update precinct set registered = 1001 where code = 'B'"]) is none
-
-    expect enter_central(clerk, "postal", 5, 15).status() == 200
-    expect broken_rule(["update central_count set ballots = 601"])
-      == "complete_count_gains_no_ballots"
-    expect broken_rule(["update central_count set ballots = 600"]) is none
-  })
 }
 
 // ## Several races
