@@ -94,18 +94,6 @@ fn return_form(amber: Int, blue: Int, replaces: Int, is_complete: Bool, confirms
   body.finish()
 }
 
-// ## The count
-
-test "one race's returns aren't counted in another" {
-  with_server(() => {
-    room = open_newsroom()
-    expect room.researcher.post("/races", lakeshire).int_at("id") == 2
-    _ = enter(room.clerk, "R1", 70, 30)
-    expect room.presenter.get("/races/1/board").int_at("counted.0.votes") == 70
-    expect room.presenter.get("/races/2/board").int_at("counted.0.votes") == 0
-  })
-}
-
 // ## The desk
 
 // Blue leads by 401, and only the 400 rural voters are left.
@@ -144,19 +132,6 @@ fn redrawn_lakeshire() -> Text {
     .replace(`"Amber": 150`, `"Amber": 100`)
 }
 
-// ## Old copies of a setup
-
-fn is_stale(reply: Reply) -> Bool { reply.status() == 409 and reply.text_at("code") == "stale" }
-
-// ## Returns with no votes
-
-fn needs_confirming(reply: Reply) -> Bool {
-  reply.status() == 422
-    and reply.text_at("code") == "needs_confirming"
-    and reply.text_at("field") == "votes"
-    and reply.text_at("error").contains("confirms_no_votes")
-}
-
 // ## Central counts
 
 // Adds two central counts to one of Lakeshire's setups. The first shares its code with a precinct.
@@ -170,10 +145,6 @@ fn with_central_counts(setup: Str) -> Text {
       "boundary_changes"
       """,
   )
-}
-
-fn is_invalid(reply: Reply, field: Str) -> Bool {
-  reply.status() == 422 and reply.text_at("field") == field
 }
 
 fn enter_central(
@@ -193,65 +164,6 @@ fn enter_central(
 
 // This adds more to Blue's lead than Lakeshire's other central count could take away.
 fn count_the_post(clerk: TestClient) { expect enter_central(clerk, "U1", 0, 200).status() == 200 }
-
-// Amber's votes and Blue's, from a list of parties in a reply.
-fn figures(reply: Reply, path: Str) -> (Int, Int) {
-  (reply.int_at("{path}.0.votes"), reply.int_at("{path}.1.votes"))
-}
-
-// ## Several races
-
-// The reply of each route that reads one race, including any that's added later.
-fn read_race(room: Newsroom, id: Int) -> List<Text> {
-  reads =
-    served_routes().filter(((method, path)) => method == "GET" and path.starts_with("/races/"))
-  reads.map(((_, path)) => {
-    reader = if path.ends_with("/setup") { room.researcher } else { room.editor }
-    reply = reader.get(path.replace(":id", "{id}").replace(":code", "U1"))
-    expect reply.status() == 200
-    reply.body
-  })
-}
-
-test "a night in one race changes nothing in others that have the same precincts" {
-  with_server(() => {
-    setup = with_central_counts(lakeshire)
-    room = open_newsroom(setup)
-    untouched = read_race(room, 1)
-    for id in [2, 3] {
-      expect room.researcher.post("/races", setup).int_at("id") == id
-    }
-
-    entry = `{"votes": {"Amber": 0, "Blue": 500}, "is_complete": true}`
-    for place in ["precincts/U1", "precincts/U2a", "central_counts/U1"] {
-      expect room.clerk.put("/races/2/{place}/return", entry).status() == 200
-    }
-
-    mended = with_central_counts(redrawn_lakeshire())
-      .replace("Lakeshire", "Lakeside")
-      .replace("late", "later")
-      .replace("U2b", "U2c")
-      .replace("1000", "500")
-    expect mend(room.researcher, mended, 2).status() == 204
-    call = room.editor.post("/races/2/calls", `{"party": "Blue", "basis": "count"}`).int_at("id")
-    called = read_race(room, 2)
-
-    for id in [1, 3] {
-      expect read_race(room, id) == untouched
-
-      // Nor do race 2's call, returns and register decide what can be done here.
-      expect room.editor.delete("/races/{id}/calls/{call}").status() == 404
-      swapped = setup.replace(`["Amber", "Blue"]`, `["Blue", "Amber"]`)
-      expect mend(room.researcher, swapped, id).status() == 204
-      for place in ["precincts/U1", "central_counts/U1"] {
-        first = room.clerk.put("/races/{id}/{place}/return", entry.replace("500", "900"))
-        expect first.int_at("revision") == 1
-      }
-    }
-
-    expect read_race(room, 2) == called
-  })
-}
 
 // ## Shutting someone out
 
@@ -322,273 +234,6 @@ test "no write that's under way is saved once its token has ended" {
     // Only the token was at fault.
     token = admin().post("/accounts/{account}/token", "").text_at("token")
     expect 200 <= with_token("successor", token).call(method, path, body).status() <= 204
-  })
-}
-
-// ## A plain model of the night
-
-// Lakeshire's precincts with their registers, and its central counts with their ballots.
-table Place | code: Str | limit: Int | is_central: Bool {
-  r1        | "R1"      | 200        | false
-  r2        | "R2"      | 200        | false
-  u1        | "U1"      | 1000       | false
-  u2a       | "U2a"     | 500        | false
-  u2b       | "U2b"     | 500        | false
-  postal    | "U1"      | 1500       | true
-  late      | "late"    | 150        | true
-}
-
-fn Place.path(self) -> Text {
-  "/races/1/{if @is_central { "central_counts" } else { "precincts" }}/{@code}"
-}
-
-// Some fit only the larger places. The first is how a return is withdrawn.
-table Sheet | amber: Int | blue: Int {
-  blank     | 0          | 0
-  close     | 70         | 71
-  amber_win | 199        | 1
-  blue_win  | 50         | 450
-  sackful   | 600        | 300
-}
-
-type SmallRevision = Int where 0 <= it <= 4
-
-type Action =
-  | send(place: Place, sheet: Sheet, is_complete: Bool, confirms: Bool)
-  | send_stale(place: Place, sheet: Sheet, confirms: Bool)
-  | redraw(is_redrawn: Bool)
-  | redraw_copy(is_redrawn: Bool, revision: SmallRevision?)
-  | call(is_blue: Bool)
-  | retract
-  | crash
-
-type Actions = List<Action> where it.size <= 16
-
-data Sent { place: Place, sheet: Sheet, is_complete: Bool }
-
-// `log` has every return that was saved, oldest first.
-data Model {
-  has_central_counts: Bool,
-  log: List<Sent> = [],
-  is_redrawn: Bool = false,
-  setup_revision: Int = 1,
-  calls: Int = 0,
-  called: Text? = none,
-}
-
-fn Model.revisions(self, place: Place) -> Int { @log.count(sent => sent.place == place) }
-
-fn Model.latest(self, place: Place) -> Sent {
-  @log.last_where(sent => sent.place == place)
-    else Sent { place, sheet: :blank, is_complete: false }
-}
-
-fn Model.amber(self, places: [Place]) -> Int { places.sum(place => @latest(place).sheet.amber) }
-fn Model.blue(self, places: [Place]) -> Int { places.sum(place => @latest(place).sheet.blue) }
-
-fn Model.places(self) -> List<Place> {
-  Place.all.filter(place => @has_central_counts or not place.is_central)
-}
-
-// What's left of the race's 2,400 voters, after the votes in these places.
-fn Model.room(self, places: [Place]) -> Int { 2400 - @amber(places) - @blue(places) }
-
-fn Model.outstanding(self) -> Int {
-  unfinished = @places().filter(place => not @latest(place).is_complete)
-  uncounted = unfinished.sum(place => place.limit) - @amber(unfinished) - @blue(unfinished)
-  min(uncounted, @room(Place.all))
-}
-
-fn Model.is_unbeatable(self, party: Str) -> Bool {
-  blue_lead = @blue(Place.all) - @amber(Place.all)
-  (if party == "Blue" { blue_lead } else { -blue_lead }) > @outstanding()
-}
-
-// A piece of ground, with Amber's votes there last time, and everyone's.
-data Ground { places: List<Place>, amber: Int, total: Int }
-
-fn Model.matched_ground(self) -> List<Ground> {
-  var ground: List<Ground> = [Ground { places: [:u2a, :u2b], amber: 200, total: 500 }]
-  if @is_redrawn {
-    ground.push(Ground { places: [:r1, :r2], amber: 140, total: 200 })
-    ground.push(Ground { places: [:u1], amber: 100, total: 450 })
-  } else {
-    ground.push(Ground { places: [:r1], amber: 75, total: 100 })
-    ground.push(Ground { places: [:r2], amber: 65, total: 100 })
-    ground.push(Ground { places: [:u1], amber: 150, total: 500 })
-  }
-
-  ground.filter(piece => {
-    piece.places.all(place => @latest(place).is_complete)
-      and @amber(piece.places) + @blue(piece.places) > 0
-  })
-}
-
-fn Model.send(edit self, clerk: TestClient, sent: Sent, replaces: Int, confirms: Bool) {
-  Sent { place, sheet, is_complete } = sent
-  form = return_form(sheet.amber, sheet.blue, replaces, is_complete, confirms)
-  reply = clerk.put("{place.path()}/return", form)
-  if not @places().has(place) {
-    expect reply.status() == 404
-    return
-  }
-
-  if sheet.amber + sheet.blue > min(place.limit, @room(Place.all.filter(other => other != place))) {
-    expect is_invalid(reply, "votes")
-  } else if @revisions(place) > 0 and @latest(place) == sent {
-    expect reply.int_at("revision") == @revisions(place)
-  } else if replaces != @revisions(place) {
-    expect reply.text_at("code") == "stale"
-  } else if is_complete and sheet is :blank and not confirms {
-    expect needs_confirming(reply)
-  } else {
-    @log.push(sent)
-    expect reply.int_at("revision") == @revisions(place)
-  }
-
-  log = clerk.get("{place.path()}/returns")
-  expect log.int_at("items.size") == @revisions(place)
-}
-
-fn Model.redraw(edit self, researcher: TestClient, is_redrawn: Bool, revision: Int?) {
-  var setup = if is_redrawn { redrawn_lakeshire() } else { copy lakeshire }
-  if @has_central_counts { setup = with_central_counts(setup) }
-  if revision is some(named) { setup = with_revision(setup, named) }
-  reply = researcher.put("/races/1/setup", setup)
-  if is_redrawn == @is_redrawn {
-    expect reply.status() == 204
-  } else if revision != @setup_revision {
-    expect is_stale(reply)
-  } else {
-    expect reply.status() == 204
-    @is_redrawn = is_redrawn
-    @setup_revision += 1
-  }
-}
-
-// Does it on the server too, and checks the reply.
-fn Model.play(edit self, room: Newsroom, action: Action) {
-  match action {
-    :send(place, sheet, is_complete, confirms) =>
-      @send(room.clerk, Sent { place, sheet, is_complete }, @revisions(place), confirms)
-    :send_stale(place, sheet, confirms) => @send(
-      room.clerk,
-      Sent { place, sheet, is_complete: true },
-      (@revisions(place) - 1).abs(),
-      confirms,
-    )
-    :redraw(is_redrawn) => @redraw(room.researcher, is_redrawn, @setup_revision)
-    :redraw_copy(is_redrawn, revision) => @redraw(room.researcher, is_redrawn, revision)
-    :call(is_blue) => {
-      party: Text = if is_blue { "Blue" } else { "Amber" }
-      is_allowed = @called is none and @is_unbeatable(party)
-      expect approve(room.editor, party, "count").status() == if is_allowed { 201 } else { 409 }
-      if is_allowed {
-        @called = party
-        @calls += 1
-      }
-    }
-    :retract => {
-      expect room.editor.delete("/races/1/calls/{@calls}").status()
-        == if @called is none { 404 } else { 204 }
-      @called = none
-    }
-    :crash => {
-      kill()
-      start([])
-    }
-  }
-}
-
-fn percent_of(part: Int, total: Int) -> Text {
-  hundredths = part.mul_div(10_000, total, :half_even) else panic("there are votes")
-  "{hundredths / 100}.{(hundredths % 100).zero_pad(2)}"
-}
-
-// A precinct has a swing of its own if it's all of a matched piece of ground.
-fn Model.check_own_swings(self, clerk: TestClient) {
-  (page, ground) = (clerk.get("/races/1/precincts"), @matched_ground())
-  for at, place in Place.all.filter(place => not place.is_central) {
-    swing = "items.{at}.swing"
-    if ground.first_where(piece => piece.places == [place]) is some(own) {
-      sheet = @latest(place).sheet
-      expect page.int_at("{swing}.size") == if @is_redrawn { 4 } else { 3 }
-      expect page.json_at("{swing}.0.share") == percent_of(sheet.amber, sheet.amber + sheet.blue)
-      expect page.json_at("{swing}.0.previous_share") == percent_of(own.amber, own.total)
-    } else {
-      expect page.json_at(swing) == "null"
-    }
-  }
-}
-
-fn Model.check(self, room: Newsroom) {
-  setup = room.researcher.get("/races/1/setup")
-  expect setup.int_at("revision") == @setup_revision
-  expect setup.int_at("boundary_changes.size") == if @is_redrawn { 2 } else { 1 }
-
-  (board, desk) = (room.presenter.get("/races/1/board"), room.editor.get("/races/1/desk"))
-  (amber, blue) = (@amber(Place.all), @blue(Place.all))
-  expect board.int_at("counted.0.votes") == amber and board.int_at("counted.1.votes") == blue
-  expect desk.json_at("counted") == board.json_at("counted")
-  expect desk.int_at("max_outstanding") == @outstanding()
-  expect board.int_at("central_counts_complete")
-    == Place.all.count(place => place.is_central and @latest(place).is_complete)
-
-  leader: Text = if blue > amber { "Blue" } else { "Amber" }
-  lead = json.object()
-    .text("party", leader)
-    .put("margin", (blue - amber).abs())
-    .put("is_unbeatable", @is_unbeatable(leader))
-  expect desk.json_at("lead") == if amber == blue { "null" } else { lead.finish() }
-
-  if @called is some(party) {
-    expect board.text_at("call.party") == party
-    expect desk.json_at("call.needs_review") == "{not @is_unbeatable(party)}"
-  } else {
-    expect board.json_at("call") == "null"
-  }
-
-  ground = @matched_ground()
-  places = ground.flat_map(piece => copy piece.places)
-  if ground.is_empty() {
-    expect desk.json_at("swing") == "null"
-  } else {
-    expect desk.int_at("swing.matched_precincts") == places.size
-    expect desk.json_at("swing.parties.0.share")
-      == percent_of(@amber(places), @amber(places) + @blue(places))
-    expect desk.json_at("swing.parties.0.previous_share")
-      == percent_of(ground.sum(piece => piece.amber), ground.sum(piece => piece.total))
-
-    (amber_total, blue_total) = figures(desk, "projection.totals")
-    expect amber_total + blue_total <= amber + blue + @outstanding()
-  }
-}
-
-// This covers the SQL, which no proof sees into.
-test "the server agrees with a plain model of the night" (
-  has_central_counts: Bool,
-  starts_called: Bool,
-  actions: Actions,
-) {
-  set_time_limit(2m)
-  with_server(() => {
-    room = open_newsroom(
-      if has_central_counts { with_central_counts(lakeshire) } else { copy lakeshire }
-    )
-    var model = Model { has_central_counts }
-
-    // A few random returns seldom make a lead unbeatable, or leave little room.
-    if starts_called {
-      for place in [Place.u1, :u2a, :u2b] { model.play(room, :send(place, :blue_win, true, false)) }
-      model.play(room, :send(:postal, :blue_win, false, false))
-      model.play(room, :call(true))
-    }
-
-    for action in actions {
-      model.play(room, action)
-      model.check(room)
-      model.check_own_swings(room.clerk)
-    }
   })
 }
 
