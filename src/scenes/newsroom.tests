@@ -141,6 +141,9 @@ pub fn count_the_city(clerk: Person) {
   expect clerk.enter(precinct("U2b"), 100, 150).status() == 200
 }
 
+// This adds more to Blue's lead than the other of `with_two_central_counts` could take away.
+pub fn count_the_post(clerk: Person) { expect clerk.enter(central("U1"), 0, 200).status() == 200 }
+
 // In Twoshire, Amber then leads by 150, with all of B still to come.
 pub fn count_a(clerk: Person) { expect clerk.enter(precinct("A"), 250, 100).status() == 200 }
 
