@@ -2,7 +2,8 @@
 import tasks
 import server/scenarios
 import ../main { with_server }
-import ./newsroom { count_the_city, hire, open_newsroom, precinct }
+import ./newsroom { Person, count_the_city, hire, open_newsroom, precinct }
+import ./setups { two_towns }
 
 with scenarios
 
@@ -49,6 +50,29 @@ test "a correction that undermines a call flags it, and leaves it to an editor" 
 
     _ = staff.clerk.enter(precinct("U1"), 401, 100, replaces: 1)
     expect staff.editor.desk().json_at("call.needs_review") == "true"
+    expect staff.presenter.board().text_at("call.party") == "Blue"
+  })
+}
+
+// This is one of README.md's limits.
+test "a late retry of an approval puts a retracted call back, unless it has the same idempotency key" {
+  with_server(() => {
+    staff = open_newsroom(two_towns())
+    _ = staff.clerk.enter(precinct("A"), 300, 200)
+    with_key = Person {
+      ..staff.editor,
+      client: staff.editor.client.with_header("Idempotency-Key", "k1"),
+    }
+
+    id = with_key.approve("Blue", "projection").int_at("id")
+    expect staff.editor.retract(id).status() == 204
+
+    retry = with_key.approve("Blue", "projection")
+    expect retry.status() == 201 and retry.int_at("id") == id
+    expect staff.presenter.board().json_at("call") == "null"
+
+    bare_retry = staff.editor.approve("Blue", "projection")
+    expect bare_retry.status() == 201 and bare_retry.int_at("id") != id
     expect staff.presenter.board().text_at("call.party") == "Blue"
   })
 }

@@ -5,7 +5,7 @@ import ./newsroom {
   Person, central, contradicts, count_a, count_the_city, figures, likely_party, open_newsroom,
   precinct,
 }
-import ./setups { Central, postshire, towns, twoshire, votes }
+import ./setups { Central, Votes, change, postshire, towns, twoshire, votes }
 
 with scenarios
 
@@ -98,6 +98,20 @@ test "the desk's swing waits for both halves of a split precinct" {
   })
 }
 
+// This is one of README.md's limits.
+test "a merged area is matched even if one of its old precincts has no votes" {
+  with_server(() => {
+    merged = towns([("A", 2000, votes(100, 400)), ("B", 0, Votes())])
+      .without_precinct("B")
+      .with_precinct_code("A", "AB")
+      .with_changes([change(["A", "B"], ["AB"])])
+    staff = open_newsroom(merged)
+    _ = staff.clerk.enter(precinct("AB"), 500, 500)
+    expect staff.editor.desk().json_at("swing.parties.0.points") == "30.00"
+    expect staff.editor.get("/races/1/precincts").json_at("items.0.swing") == "null"
+  })
+}
+
 // ## The projection
 
 test "the projection sees past an early rural lead" {
@@ -165,6 +179,16 @@ test "a race with no central counts projects none" {
     desk = staff.editor.desk()
     expect desk.int_at("central_counts") == 0 and desk.int_at("max_outstanding") == 1000
     expect desk.json_at("projection.by_central_count") == "[]"
+  })
+}
+
+// This is one of README.md's limits.
+test "a handful of previous votes is trusted" {
+  with_server(() => {
+    staff = open_newsroom(towns([("A", 10_000, votes(1500, 3500)), ("B", 10_000, votes(1, 0))]))
+    _ = staff.clerk.enter(precinct("A"), 1500, 3500)
+    expect to_come(staff.editor) == (5000, 0)
+    expect likely_party(staff.editor) is none
   })
 }
 

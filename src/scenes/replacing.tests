@@ -4,12 +4,12 @@ import tasks
 import server/scenarios
 import ../main { with_server }
 import ./newsroom {
-  Person, central, contradicts, count_a, count_the_city, expect_b_outstanding, hire, is_invalid,
-  is_stale, likely_party, open_newsroom, precinct, tables_changed_by,
+  Person, central, contradicts, count_a, count_the_city, expect_b_outstanding, figures, hire,
+  is_invalid, is_stale, likely_party, open_newsroom, precinct, tables_changed_by,
 }
 import ./setups {
   Central, Setup, change, city_split, lakeshire, postshire, redrawn_lakeshire, rural_redrawing,
-  towns, twoshire, votes,
+  towns, two_towns, twoshire, votes,
 }
 
 with scenarios
@@ -274,6 +274,61 @@ test "a setup can't contradict a central count's return, or add ballots to one t
   })
 }
 
+test "of several contradictions, listed precincts come first, then missing ones, then central counts" {
+  with_server(() => {
+    staff = open_newsroom(two_towns().with_postal())
+    _ = staff.clerk.enter(precinct("A"), 300, 200)
+    _ = staff.clerk.enter(precinct("B"), 100, 400)
+    _ = staff.clerk.enter(central("postal"), 50, 50)
+
+    raised = two_towns().with_postal().with_ballots("postal", 301)
+    b_first = Setup { ..raised, precincts: raised.precincts.reversed() }
+    only_b = raised.without_precinct("A").without_previous("A")
+    for (wrong, field, reason) in [
+      (
+        b_first.with_voters("B", 1001).with_voters("A", 499),
+        "precincts[0].registered",
+        "can't rise until a clerk reopens it",
+      ),
+      (
+        only_b.with_voters("B", 499),
+        "precincts[0].registered",
+        "is less than the 500 votes counted there",
+      ),
+      (only_b, "precincts.A", "has a return, so it can't be left out"),
+      (raised, "central_counts[0].ballots", "can't rise until a clerk reopens the count"),
+    ] {
+      reply = staff.researcher.mend(wrong)
+      expect contradicts(reply, field) and reply.text_at("error") == "{field}: {reason}"
+    }
+  })
+}
+
+// The setup lists `provisional` first, but `postal` comes first by both its code and its return.
+test "central counts are checked in the order of their returns, whether or not they're listed" {
+  with_server(() => {
+    staff = open_newsroom(postshire())
+    for code in ["postal", "provisional"] { _ = staff.clerk.enter(central(code), 5, 5) }
+
+    too_few = postshire().with_ballots("provisional", 9)
+    for (wrong, field, reason) in [
+      (
+        too_few.with_ballots("postal", 9),
+        "central_counts[1].ballots",
+        "is less than the 10 votes counted there",
+      ),
+      (
+        too_few.without_central("postal"),
+        "central_counts.postal",
+        "has a return, so it can't be left out",
+      ),
+    ] {
+      reply = staff.researcher.mend(wrong)
+      expect contradicts(reply, field) and reply.text_at("error") == "{field}: {reason}"
+    }
+  })
+}
+
 test "a precinct that was closed with no voters has to be reopened before it gets any" {
   with_server(() => {
     // Race 1 has the same codes, and its B does have voters.
@@ -300,11 +355,6 @@ test "a precinct that was closed with no voters has to be reopened before it get
     expect researcher.mend(smaller_a, race: 2).status() == 204
     expect staff.editor.desk(race: 2).int_at("max_outstanding") == 100
   })
-}
-
-// Amber won A, and Blue won B by more.
-fn two_towns() -> Setup {
-  towns([("A", 1000, votes(300, 200)), ("B", 1000, votes(100, 400))])
 }
 
 fn with_b_merged_into_a() -> Setup {
@@ -334,6 +384,19 @@ test "uncounted ground can't be merged into a complete precinct until it's reope
     desk = staff.editor.desk()
     expect desk.int_at("max_outstanding") == 1500
     expect desk.json_at("swing") == "null" and desk.json_at("proposed_call") == "null"
+  })
+}
+
+// This is one of README.md's limits.
+test "uncounted ground can be merged into a complete precinct whose register doesn't rise" {
+  with_server(() => {
+    staff = open_newsroom(two_towns())
+    _ = staff.clerk.enter(precinct("A"), 300, 200)
+    expect staff.researcher.mend(with_b_merged_into_a()).status() == 204
+
+    desk = staff.editor.desk()
+    expect desk.int_at("max_outstanding") == 0 and desk.json_at("swing.parties.0.points") == "20.00"
+    expect desk.json_at("proposed_call") == `{"party":"Amber","basis":"count"}`
   })
 }
 
@@ -371,7 +434,7 @@ test "a register or a count's ballots can change by any amount, but not rise whi
 test "a setup that leaves out the central counts doesn't delete their ballots" {
   with_server(() => {
     bare = towns([("A", 1000, votes(300, 200))])
-    staff = open_newsroom(bare.with_central_counts([Central { code: "postal", ballots: 300 }]))
+    staff = open_newsroom(bare.with_postal())
     expect staff.clerk.enter(precinct("A"), 400, 200).status() == 200
 
     expect is_invalid(staff.researcher.mend(bare), "central_counts")
@@ -436,6 +499,30 @@ test "no part of a setup is lost by being left out or null" {
     )
 
     expect changed.is_empty()
+  })
+}
+
+// This is one of README.md's limits.
+test "former parties that had no votes, and a central count's previous votes, are emptied if left out" {
+  with_server(() => {
+    staff = open_newsroom(two_towns().with_postal().with_central_previous("postal", votes(10, 90)))
+    _ = staff.clerk.enter(precinct("A"), 300, 200)
+    postal = "projection.by_central_count.0"
+    before = staff.editor.desk()
+    expect before.text_at("{postal}.goes_by") == "previous"
+    expect figures(before, "{postal}.to_come") == (30, 270)
+
+    sent =
+      staff.researcher.read_setup().with_former_parties(none).with_central_previous("postal", none)
+    expect staff.researcher.send_setup(sent).status() == 204
+    saved = staff.researcher.get("/races/1/setup")
+    expect saved.json_at("former_parties") == "[]"
+    expect saved.json_at("central_counts.0.previous_votes") == `{}`
+
+    after = staff.editor.desk()
+    expect after.text_at("{postal}.goes_by") == "precincts"
+    expect figures(after, "{postal}.to_come") == (180, 120)
+    for desk in [before, after] { expect desk.int_at("max_outstanding") == 1300 }
   })
 }
 

@@ -6,7 +6,7 @@ import ./newsroom {
   central, count_a, expect_b_outstanding, hire, is_invalid, is_stale, needs_confirming,
   open_newsroom, precinct, stored_votes, tables_changed_by,
 }
-import ./setups { postshire, twoshire }
+import ./setups { postshire, two_towns, twoshire }
 
 with scenarios
 
@@ -81,6 +81,23 @@ test "a return that can't be right is refused" {
 
     expect stored_votes().is_empty()
     expect clerk.enter(precinct("R1"), 100, 100).status() == 200
+  })
+}
+
+test "a refusal speaks of a precinct's voters or a central count's ballots" {
+  with_server(() => {
+    clerk = open_newsroom(two_towns().with_postal()).clerk
+    (a, postal) = (precinct("A"), central("postal"))
+    _ = clerk.enter(a, 300, 200)
+    _ = clerk.enter(postal, 50, 50)
+    for (place, amber, reason) in [
+      (a, 1000, "votes: add up to more than the 1000 registered voters"),
+      (postal, 300, "votes: add up to more than the 300 ballots"),
+      (a, 1, "to correct this precinct, `replaces` must be 1"),
+      (postal, 1, "to correct this central count, `replaces` must be 1"),
+    ] {
+      expect clerk.enter(place, amber, 1).text_at("error") == reason
+    }
   })
 }
 

@@ -209,6 +209,16 @@ pub fn postshire() -> Setup {
     ])
 }
 
+// Amber won A, and Blue won B by more.
+pub fn two_towns() -> Setup {
+  towns([("A", 1000, votes(300, 200)), ("B", 1000, votes(100, 400))])
+}
+
+// A central count of 300 ballots, with no previous votes.
+pub fn Setup.with_postal(self) -> Setup {
+  @with_central_counts([Central { code: "postal", ballots: 300 }])
+}
+
 // B is Blue's stronghold, where few voted last time.
 pub fn twoshire() -> Setup {
   towns([("A", 500, votes(250, 100)), ("B", 1000, votes(10, 60))]).with_former_parties(none)
