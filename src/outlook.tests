@@ -1,8 +1,7 @@
 import random
 import ./count { Votes }
-import ./samples { complete, counting, earlier }
+import ./samples { complete, counting, earlier, two_parties }
 
-const two_parties = Field { standing: 2, all: 2 }
 const no_estimates = Estimates { by_kind: [], central: [] }
 
 // Every area was split evenly last time.

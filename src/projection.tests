@@ -1,7 +1,5 @@
-import ./samples { complete, counting, earlier }
+import ./samples { complete, counting, earlier, two_parties }
 import ./swing { PreviousPrecinct }
-
-const two_parties = Field { standing: 2, all: 2 }
 
 // Each type's estimate, in the order of their names.
 fn gains(

@@ -1,6 +1,9 @@
-// Precincts for tests. Those with the same number are in the same area.
+// What the tests of the count, the swing and the projection share. Precincts with the same number
+// are in the same area.
 import ./count { Precinct, Votes }
-import ./swing { PreviousPrecinct }
+import ./swing { Field, PreviousPrecinct }
+
+pub const two_parties = Field { standing: 2, all: 2 }
 
 pub fn complete(area: Int, kind: Text, registered: Votes, votes: List<Votes>) -> Precinct {
   Precinct { area: :changed(area), kind, registered, votes, is_complete: true }

@@ -1,6 +1,4 @@
-import ./samples { complete, counting, earlier }
-
-const two_parties = Field { standing: 2, all: 2 }
+import ./samples { complete, counting, earlier, two_parties }
 
 fn overall(previous: [PreviousPrecinct], precincts: [Precinct]) -> Comparison? {
   compare(areas(previous, precincts), two_parties)
