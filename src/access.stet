@@ -104,6 +104,16 @@ pub OffAir is verbs.Caller<Bearer> {
   }
 }
 
+pub fn Researcher.as_off_air(self) -> OffAir { OffAir {} }
+pub fn Editor.as_off_air(self) -> OffAir { OffAir {} }
+
+// An editor or a researcher. They work with all of the last election, while a clerk needs only the
+// precincts' results.
+pub check Analyst {}
+
+pub fn Researcher.as_analyst(self) -> Analyst { Analyst {} }
+pub fn Editor.as_analyst(self) -> Analyst { Analyst {} }
+
 // ## Tables
 
 pub type Accounts {}
@@ -158,15 +168,7 @@ pub type PreviousResults {}
 PreviousResults is tables.Shared { name = "previous_result" }
 
 // Swing and projections need these, so a presenter's route can't work either out.
-pub fn previous_results(_: Editor) -> sql.Rows<PreviousResults> {
-  PreviousResults.rows().read_only()
-}
-
-pub fn previous_results_to_compare(_: OffAir) -> sql.Rows<PreviousResults> {
-  PreviousResults.rows().read_only()
-}
-
-pub fn previous_results_to_check(_: Researcher) -> sql.Rows<PreviousResults> {
+pub fn previous_results(_: OffAir) -> sql.Rows<PreviousResults> {
   PreviousResults.rows().read_only()
 }
 
@@ -183,19 +185,13 @@ CentralCounts is tables.Shared { name = "central_count" }
 pub data Ballots { code: Text, ballots: Votes }
 pub Ballots is Row
 
-// This leaves out their previous votes, which are kept from a presenter's route as previous results
-// are.
-pub fn central_counts(race_id: Int) -> sql.Rows<Ballots> {
+// Any route may read the ballots. This leaves out the previous votes, which only an analyst may
+// read.
+pub fn central_ballots(race_id: Int) -> sql.Rows<Ballots> {
   "select code, ballots from {CentralCounts.rows()} where race_id = {race_id}"
 }
 
-pub fn previous_central_counts(_: Editor) -> sql.Rows<CentralCounts> {
-  CentralCounts.rows().read_only()
-}
-
-pub fn central_counts_to_check(_: Researcher) -> sql.Rows<CentralCounts> {
-  CentralCounts.rows().read_only()
-}
+pub fn central_counts(_: Analyst) -> sql.Rows<CentralCounts> { CentralCounts.rows().read_only() }
 
 pub fn central_counts_to_load(
   _: Researcher,

@@ -194,7 +194,7 @@ fn has_boundary_changes(researcher: Researcher, edit tx: Tx, id: Int) -> Bool {
   tx.one<Int>("""
     select race_id from {access.precincts()} where race_id = {id} and boundary_change is not null
     union all
-    select race_id from {access.previous_results_to_check(researcher)}
+    select race_id from {access.previous_results(researcher.as_off_air())}
     where race_id = {id} and boundary_change is not null
     limit 1
     """)
@@ -231,7 +231,7 @@ fn check_against_returns(edit tx: Tx, race: Race, new: Setup) {
   }
 
   check_precincts(new.precincts, returned, saved_precincts(edit tx, race.id))
-  saved = tx.all<Ballots>("select * from {access.central_counts(race.id)} listed")
+  saved = tx.all<Ballots>("select * from {access.central_ballots(race.id)} listed")
   check_central_counts(new.listed_counts(), central, saved)
 
   counted = returned.sum(found => found.votes.sum()) + central.sum(found => found.votes.sum())
@@ -401,8 +401,8 @@ pub fn previous_precincts(editor: Editor, edit tx: Tx, race: Race) -> List<Previ
     }
   }
 
-  rows =
-    tx.all<PreviousRow>("select * from {access.previous_results(editor)} where race_id = {race.id}")
+  previous = access.previous_results(editor.as_off_air())
+  rows = tx.all<PreviousRow>("select * from {previous} where race_id = {race.id}")
   rows.map(found => PreviousPrecinct {
     area: boundaries.area_id(found.code, found.boundary_change),
     votes: found.votes,
@@ -420,7 +420,7 @@ pub fn find_past(viewer: OffAir, edit tx: Tx, id: Int, codes: [Text]) -> Past {
       and every code, found in result.results { found.code == code and saved.has(found) }
   }
 
-  previous = access.previous_results_to_compare(viewer)
+  previous = access.previous_results(viewer)
   rows = tx.all<PreviousRow>(
     "select * from {previous} where race_id = {id} and code = any({codes}::text[])"
   )
@@ -459,7 +459,7 @@ pub fn Past.votes_for(self, code: Text, boundary_change: Int?) -> List<Votes>? {
 
 pub fn previous_central(editor: Editor, edit tx: Tx, race: Race) -> PreviousCentral {
   rows = tx.all<CentralRow>(
-    "select * from {access.previous_central_counts(editor)} where race_id = {race.id}"
+    "select * from {access.central_counts(editor.as_analyst())} where race_id = {race.id}"
   )
   Map.of(rows, found => (found.code, found.previous_votes))
 }
@@ -470,13 +470,13 @@ fn saved_precincts(edit tx: Tx, id: Int) -> List<PrecinctRow> {
 
 fn saved_previous(researcher: Researcher, edit tx: Tx, id: Int) -> List<PreviousRow> {
   tx.all<PreviousRow>(
-    "select * from {access.previous_results_to_check(researcher)} where race_id = {id} order by code"
+    "select * from {access.previous_results(researcher.as_off_air())} where race_id = {id} order by code"
   )
 }
 
 fn saved_central_counts(researcher: Researcher, edit tx: Tx, id: Int) -> List<CentralRow> {
   tx.all<CentralRow>(
-    "select * from {access.central_counts_to_check(researcher)} where race_id = {id} order by code"
+    "select * from {access.central_counts(researcher.as_analyst())} where race_id = {id} order by code"
   )
 }
 

@@ -145,7 +145,7 @@ pub fn counted_centrally(edit tx: Tx, race: Race) -> List<CentralCount> {
       and result == as_counted_centrally(listed, entered, race.parties.size)
   }
 
-  listed = tx.all<Ballots>("select * from {access.central_counts(race.id)} listed order by code")
+  listed = tx.all<Ballots>("select * from {access.central_ballots(race.id)} listed order by code")
   entered = tx.all<Current>("select * from {access.central_returns()} where race_id = {race.id}")
   as_counted_centrally(listed, entered, race.parties.size)
 }
@@ -285,7 +285,7 @@ fn list_central_counts(
   paging: owned.Wanted<1000>,
 ) -> Page<CentralView> {
   race = races.find(edit tx, id)
-  page = tx.page<Ballots>(access.central_counts(id), "code", paging.page())
+  page = tx.page<Ballots>(access.central_ballots(id), "code", paging.page())
   entered = tx.all<Current>("select * from {access.central_returns()} where race_id = {id}")
   items = page.items.map(listed => {
     current = entered.first_where(found => found.code == listed.code)
@@ -464,7 +464,7 @@ fn find_limit(edit tx: Tx, id: Int, source: Source, code: Str) -> Votes {
       "select registered from {access.precincts()} where race_id = {id} and code = {code}"
     )
     :central_count =>
-      tx.one<Votes>("select ballots from {access.central_counts(id)} listed where code = {code}")
+      tx.one<Votes>("select ballots from {access.central_ballots(id)} listed where code = {code}")
   })
 }
 
