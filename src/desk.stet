@@ -40,11 +40,11 @@ data SwingView { matched_precincts: Int, parties: List<PartySwing> }
 
 data Projection {
   totals: List<PartyVotes>,
-  by_type: List<KindView>,
-  by_central_count: List<CentralView>,
+  by_type: List<KindEstimateView>,
+  by_central_count: List<CentralEstimateView>,
 }
 
-data KindView {
+data KindEstimateView {
   kind: Text,
   max_outstanding: Int,
   is_well_sampled: Bool,
@@ -52,12 +52,17 @@ data KindView {
   to_come: List<PartyVotes>,
 }
 
-KindView is Json {
+KindEstimateView is Json {
   kind as "type"
   writes_null = true
 }
 
-data CentralView { code: Text, max_outstanding: Int, goes_by: GoesBy, to_come: List<PartyVotes> }
+data CentralEstimateView {
+  code: Text,
+  max_outstanding: Int,
+  goes_by: GoesBy,
+  to_come: List<PartyVotes>,
+}
 
 data ProposedCall { party: Text, basis: Basis }
 
@@ -221,14 +226,14 @@ fn swing_view(race: Race, compared: Comparison) -> SwingView {
 fn projection_view(race: Race, tally: Tally, estimates: Estimates) -> Projection {
   Projection {
     totals: board.party_votes(race.parties, projection.projected_votes(tally.votes, estimates)),
-    by_type: estimates.by_kind.map(estimate => KindView {
+    by_type: estimates.by_kind.map(estimate => KindEstimateView {
       kind: estimate.kind,
       max_outstanding: estimate.outstanding,
       is_well_sampled: outlook.is_well_sampled(estimate),
       swing: estimate.matched.map(compared => swing_view(race, compared)),
       to_come: board.party_votes(race.parties, estimate.votes),
     }),
-    by_central_count: estimates.central.map(estimate => CentralView {
+    by_central_count: estimates.central.map(estimate => CentralEstimateView {
       code: estimate.code,
       max_outstanding: estimate.outstanding,
       goes_by: estimate.goes_by,

@@ -162,7 +162,7 @@ test "if nobody changes their vote there's no swing, whichever precincts report"
   })
 
   compared = assess(previous, precincts, [], Map(), Field { standing: 3, all: 3 }).swing else return
-  for party in 0..3 { expect compared.swing(party).points == 0 }
+  for line in compared.by_party(["Amber", "Blue", "Coral"]) { expect line.points == 0 }
 }
 
 // Everyone votes as they did last time, when party 1 won by 650 to 550. Party 0's best streets are

@@ -68,10 +68,10 @@ pub fn by_party(parties: [Name], votes: [Votes]) -> Map<Name, Votes> {
   named
 }
 
-data Listed is Json, Row { id: Int, name: Text, parties: List<Text> }
+data RaceSummary is Json, Row { id: Int, name: Text, parties: List<Text> }
 
-fn list_races(_: SignedIn<Bearer>, paging: owned.Wanted<100>) -> Page<Listed> {
-  db.page<Listed>(access.races(), "id", paging.page())
+fn list_races(_: SignedIn<Bearer>, paging: owned.Wanted<100>) -> Page<RaceSummary> {
+  db.page<RaceSummary>(access.races(), "id", paging.page())
 }
 
 data Added is Json, Row { id: Int }

@@ -268,7 +268,7 @@ spec fn shows_own_swing(lines: [PartySwing], race: Race, now: [Votes], before: [
     }
 }
 
-data CentralView {
+data CentralCountView {
   code: Text,
   ballots: Int,
   revision: Int,
@@ -276,20 +276,20 @@ data CentralView {
   is_complete: Bool,
 }
 
-CentralView is Json { writes_null = true }
+CentralCountView is Json { writes_null = true }
 
 fn list_central_counts(
   _: OffAir,
   edit tx: Tx,
   id: Int,
   paging: owned.Wanted<1000>,
-) -> Page<CentralView> {
+) -> Page<CentralCountView> {
   race = races.find(edit tx, id)
   page = tx.page<Ballots>(access.central_ballots(id), "code", paging.page())
   entered = tx.all<Current>("select * from {access.central_returns()} where race_id = {id}")
   items = page.items.map(listed => {
     current = entered.first_where(found => found.code == listed.code)
-    CentralView {
+    CentralCountView {
       code: listed.code,
       ballots: listed.ballots,
       revision: current?.revision else 0,

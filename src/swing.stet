@@ -239,9 +239,10 @@ spec fn is_compared(
   )
 }
 
-pub data Swing { previous_share: Percent, share: Percent, points: Percent }
+pub data PartySwing { party: Text, previous_share: Percent, share: Percent, points: Percent }
+pub PartySwing is Json
 
-pub spec fn is_swing_of(found: Swing, compared: Comparison, party: Int) -> Bool {
+pub spec fn is_swing_of(found: PartySwing, compared: Comparison, party: Int) -> Bool {
   count.is_share(found.share, compared.votes.get(party) else 0, compared.votes.sum())
     and count.is_share(
       found.previous_share,
@@ -252,35 +253,24 @@ pub spec fn is_swing_of(found: Swing, compared: Comparison, party: Int) -> Bool 
 }
 
 // The shares are rounded first, so that the figures add up when they're read out.
-pub fn Comparison.swing(self, party: Size) -> Swing {
-  claim is_swing_of(result, self, party)
+pub fn Comparison.swing(self, party: Size, name: Text) -> PartySwing {
+  claim result.party == name, is_swing_of(result, self, party)
 
   votes = if party < @votes.size { @votes[party] } else { 0 }  // A former party has none.
   share = count.share(votes, @votes.sum()) else panic("a matched area has votes")
   previous_share = count.share(@previous_votes[party], @previous_votes.sum())
     else panic("a matched area had votes")
-  Swing { previous_share, share, points: share - previous_share }
+  PartySwing { party: name, previous_share, share, points: share - previous_share }
 }
 
-pub data PartySwing { party: Text, previous_share: Percent, share: Percent, points: Percent }
-pub PartySwing is Json
-
 pub spec fn shows_parties(lines: [PartySwing], names: [Text], compared: Comparison) -> Bool {
-  lines.map(line => line.party) == names and every party, line in lines {
-    is_swing_of(
-      Swing { previous_share: line.previous_share, share: line.share, points: line.points },
-      compared,
-      party,
-    )
-  }
+  lines.map(line => line.party) == names
+    and every party, line in lines { is_swing_of(line, compared, party) }
 }
 
 // `names` has the standing parties, and then the former ones.
 pub fn Comparison.by_party(self, names: [Text]) -> List<PartySwing> {
   claim shows_parties(result, names, self)
 
-  List.filled_by(names.size, party => {
-    Swing { previous_share, share, points } = @swing(party)
-    PartySwing { party: names[party], previous_share, share, points }
-  })
+  List.filled_by(names.size, party => @swing(party, names[party]))
 }
