@@ -5,14 +5,16 @@ import server/http
 import server/verbs { Verbs }
 import ./access { Bearer, Editor }
 import ./board { PartyVotes }
+import ./boundaries
 import ./calls { StandingCall }
 import ./count { Tally }
 import ./outlook { Basis, Outlook }
-import ./projection { Estimates, GoesBy }
+import ./projection { Estimates, GoesBy, PreviousCentral }
 import ./races { Race }
 import ./returns { counted_centrally, counted_precincts }
 import ./setup { Name }
-import ./swing { Comparison, PartySwing }
+import ./setup_rows { CentralRow, PreviousRow }
+import ./swing { Comparison, PartySwing, PreviousPrecinct }
 
 pub fn add_routes(edit router: http.Router<Bearer>) {
   router.with(races.whole_race, group => group.query("GET /races/:id/desk", show_desk))
@@ -156,19 +158,44 @@ fn desk_view(race: Race, found: Outlook, call: StandingCall?) -> Desk {
 
 pub fn assess(editor: Editor, edit tx: Tx, race: Race) -> Outlook {
   claim if succeeds {
-    last races.previous_precincts(_, _, race) returned previous
+    last previous_precincts(_, _, race) returned previous
       and last counted_precincts(_, race) returned precincts
       and last counted_centrally(_, race) returned central_counts
-      and last races.previous_central(_, _, race) returned previous_central
+      and last previous_central_votes(_, _, race) returned previous_central
       and result
         == outlook.assess(previous, precincts, central_counts, previous_central, race.field())
   }
 
-  previous = races.previous_precincts(editor, edit tx, race)
+  previous = previous_precincts(editor, edit tx, race)
   precincts = counted_precincts(edit tx, race)
   central_counts = counted_centrally(edit tx, race)
-  previous_central = races.previous_central(editor, edit tx, race)
+  previous_central = previous_central_votes(editor, edit tx, race)
   outlook.assess(previous, precincts, central_counts, previous_central, race.field())
+}
+
+fn previous_precincts(editor: Editor, edit tx: Tx, race: Race) -> List<PreviousPrecinct> {
+  claim if succeeds {
+    any Tx.all<PreviousRow>(_, _) returned saved {
+      result.size == saved.size and every at, found in saved {
+        result[at].area == boundaries.area_id(found.code, found.boundary_change)
+          and result[at].votes == found.votes
+      }
+    }
+  }
+
+  previous = access.previous_results(editor.as_off_air())
+  rows = tx.all<PreviousRow>("select * from {previous} where race_id = {race.id}")
+  rows.map(found => PreviousPrecinct {
+    area: boundaries.area_id(found.code, found.boundary_change),
+    votes: found.votes,
+  })
+}
+
+fn previous_central_votes(editor: Editor, edit tx: Tx, race: Race) -> PreviousCentral {
+  rows = tx.all<CentralRow>(
+    "select * from {access.central_counts(editor.as_analyst())} where race_id = {race.id}"
+  )
+  Map.of(rows, found => (found.code, found.previous_votes))
 }
 
 // Whether `found` is the party in first place with its exact margin over the next, or none for a
