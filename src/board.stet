@@ -6,8 +6,8 @@ import server/verbs { Verbs }
 import ./access { Bearer }
 import ./calls { StandingCall }
 import ./count { CentralCount, Percent, Precinct }
+import ./current_returns { counted_centrally, counted_precincts }
 import ./races { Race }
-import ./returns { counted_centrally, counted_precincts }
 
 pub fn add_routes(edit router: http.Router<Bearer>) {
   router.with(races.whole_race, group => group.query("GET /races/:id/board", show_board))

@@ -8,10 +8,10 @@ import ./board { PartyVotes }
 import ./boundaries
 import ./calls { StandingCall }
 import ./count { Tally }
+import ./current_returns { counted_centrally, counted_precincts }
 import ./outlook { Basis, Outlook }
 import ./projection { Estimates, GoesBy, PreviousCentral }
 import ./races { Race }
-import ./returns { counted_centrally, counted_precincts }
 import ./setup { Name }
 import ./setup_rows { CentralRow, PreviousRow }
 import ./swing { Comparison, PartySwing, PreviousPrecinct }

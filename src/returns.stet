@@ -1,5 +1,5 @@
-// Clerks enter the return of each precinct and central count, and correct it. Each has one current
-// return, which is all that's ever counted. Every revision is also kept in a log.
+// Clerks enter the return of each precinct and central count, and correct it. A correction replaces
+// the current return, and every revision is also kept in a log.
 import error
 import json { Json }
 import sql { Row }
@@ -8,10 +8,12 @@ import server/http
 import server/owned
 import server/verbs { Verbs }
 import ./access { Ballots, Bearer, Clerk, OffAir, RaceLock }
-import ./boundaries
-import ./count { CentralCount, Precinct, Votes }
+import ./count { Votes }
+import ./current_returns {
+  PlacedPrecinct, Return, Source, WithReturn, all_current, find_current, with_returns,
+}
 import ./races { Past, Race }
-import ./setup { ListedPrecinct, Name }
+import ./setup { Name }
 import ./swing { PartySwing }
 
 pub fn add_routes(edit router: http.Router<Bearer>) {
@@ -21,168 +23,6 @@ pub fn add_routes(edit router: http.Router<Bearer>) {
   router.query("GET /races/:id/central_counts", list_central_counts)
   router.change("PUT /races/:id/central_counts/:code/return", enter_central_count)
   router.query("GET /races/:id/central_counts/:code/returns", list_central_revisions)
-}
-
-// What a return is for, and what limits its votes.
-table Source    | title: Literal  | limit: Literal {
-  precinct      | "precinct"      | "registered voters"
-  central_count | "central count" | "ballots"
-}
-
-data Loaded is Row { listed: ListedPrecinct, boundary_change: Int? }
-data Current is Row { code: Text, revision: Int, votes: List<Votes>, is_complete: Bool }
-
-// A precinct with its current return. The revision is 0 if it has none.
-data Reported {
-  listed: ListedPrecinct,
-  boundary_change: Int?,
-  revision: Int,
-  votes: List<Votes>?,
-  is_complete: Bool,
-}
-
-// This isn't a join in SQL, since Postgres compares every pair for a race that's newer than its
-// statistics.
-fn with_returns(precincts: [Loaded], entered: [Current]) -> List<Reported> {
-  claim result.size == precincts.size and every at, precinct in precincts {
-    result[at].listed == precinct.listed
-      and result[at].boundary_change == precinct.boundary_change
-      and has_own_return(result[at], entered)
-  }
-
-  by_code = Map.of(entered, current => (current.code, current))
-  precincts.map(precinct => {
-    current = by_code.get(precinct.listed.code)
-    Reported {
-      listed: precinct.listed,
-      boundary_change: precinct.boundary_change,
-      revision: current?.revision else 0,
-      votes: current?.votes,
-      is_complete: current?.is_complete else false,
-    }
-  })
-}
-
-spec fn has_own_return(row: Reported, entered: [Current]) -> Bool {
-  if row.votes is some(votes) {
-    any current in entered {
-      current.code == row.listed.code
-        and current.revision == row.revision
-        and current.votes == votes
-        and current.is_complete == row.is_complete
-    }
-  } else {
-    row.revision == 0
-      and not row.is_complete
-      and every current in entered { current.code != row.listed.code }
-  }
-}
-
-// Every precinct of the race, once each, as its count now stands. It reads twice, so call it in a
-// snapshot or under the race's lock.
-pub fn counted_precincts(edit tx: Tx, race: Race) -> List<Precinct> {
-  // Presenters get its refusals, so it adds none that could tell of the registers or boundaries.
-  claim if fails {
-    Tx.all<Loaded> failed _ or Tx.all<Current> failed _ or as_counted failed _
-  }
-
-  claim if succeeds {
-    last Tx.all<Loaded>(_, _) returned precincts
-      and last Tx.all<Current>(_, _) returned entered
-      and result == as_counted(with_returns(precincts, entered), race.parties.size)
-  }
-
-  precincts = tx.all<Loaded>("select * from {access.precincts()} where race_id = {race.id}")
-  entered = tx.all<Current>("select * from {access.returns()} where race_id = {race.id}")
-  as_counted(with_returns(precincts, entered), race.parties.size)
-}
-
-fn as_counted(rows: [Reported], party_count: Size) -> List<Precinct> {
-  // A proof can't see into the query, so this checks that it hasn't repeated a precinct.
-  claim succeeds == every at in 0..rows.size {
-    every other in 0..at { rows[other].listed.code != rows[at].listed.code }
-  }
-
-  // Each party has the votes in the current returns, and no others.
-  claim if succeeds {
-    every party in 0..party_count {
-      result.sum(precinct => precinct.votes.get(party) else 0)
-        == rows.sum(row => if row.votes is some(votes) { votes.get(party) else 0 } else { 0 })
-    }
-  }
-
-  claim if succeeds {
-    result.size == rows.size and every at, row in rows { is_counted_as(row, result[at]) }
-  }
-
-  if setup.find_repeat(rows.map(row => row.listed.code)) is not none {
-    fail error.new(500, "a precinct was read twice")
-  }
-
-  rows.map(row => Precinct {
-    area: boundaries.area_id(row.listed.code, row.boundary_change),
-    kind: row.listed.kind,
-    registered: row.listed.registered,
-    votes: row.votes else List.filled(party_count, 0),
-    is_complete: row.is_complete,
-  })
-}
-
-spec fn is_counted_as(row: Reported, precinct: Precinct) -> Bool {
-  precinct.area == boundaries.area_id(row.listed.code, row.boundary_change)
-    and precinct.kind == row.listed.kind
-    and precinct.registered == row.listed.registered
-    and precinct.is_complete == row.is_complete
-    and if row.votes is some(votes) { precinct.votes == votes } else { precinct.votes.sum() == 0 }
-}
-
-// Like `counted_precincts`, for the race's central counts. They're in order of code.
-pub fn counted_centrally(edit tx: Tx, race: Race) -> List<CentralCount> {
-  claim if fails { Tx.all<Ballots> failed _ or Tx.all<Current> failed _ }
-  claim if succeeds {
-    last Tx.all<Ballots>(_, _) returned listed
-      and last Tx.all<Current>(_, _) returned entered
-      and result == as_counted_centrally(listed, entered, race.parties.size)
-  }
-
-  listed = tx.all<Ballots>("select * from {access.central_ballots(race.id)} listed order by code")
-  entered = tx.all<Current>("select * from {access.central_returns()} where race_id = {race.id}")
-  as_counted_centrally(listed, entered, race.parties.size)
-}
-
-fn as_counted_centrally(
-  listed: [Ballots],
-  entered: [Current],
-  party_count: Size,
-) -> List<CentralCount> {
-  require setup.find_repeat(listed.map(row => row.code)) is none
-  claim result.size == listed.size and every at, row in listed {
-    result[at].code == row.code
-      and result[at].ballots == row.ballots
-      and has_own_central_return(result[at], entered)
-  }
-
-  listed.map(row => {
-    current = entered.first_where(found => found.code == row.code)
-    CentralCount {
-      code: row.code,
-      ballots: row.ballots,
-      votes: current?.votes else List.filled(party_count, 0),
-      is_complete: current?.is_complete else false,
-    }
-  })
-}
-
-spec fn has_own_central_return(central: CentralCount, entered: [Current]) -> Bool {
-  if every current in entered { current.code != central.code } {
-    central.votes.sum() == 0 and not central.is_complete
-  } else {
-    any current in entered {
-      current.code == central.code
-        and current.votes == central.votes
-        and current.is_complete == central.is_complete
-    }
-  }
 }
 
 data PrecinctView {
@@ -208,26 +48,26 @@ fn list_precincts(
 ) -> Page<PrecinctView> {
   claim if succeeds {
     last races.find(_, id) returned race
-      and last Tx.page<Loaded>(_, _, _, _) returned page
-      and last Tx.all<Current>(_, _) returned entered
+      and last Tx.page<PlacedPrecinct>(_, _, _, _) returned page
+      and last Tx.all<Return>(_, _) returned entered
       and last races.find_past(_, _, id, _) returned past
       and result.items.size == page.items.size
-      and every at, found in with_returns(page.items, entered) {
+      and every at, found in with_returns(page.items, entered, row => row.code) {
         result.items[at].code == found.listed.code
           and result.items[at].swing == own_swing(race, found, past)
       }
   }
 
   race = races.find(edit tx, id)
-  page = tx.page<Loaded>(access.precincts().where("race_id = {id}"), "code", paging.page())
-  codes = page.items.map(precinct => precinct.listed.code)
-  entered = tx.all<Current>(
+  page = tx.page<PlacedPrecinct>(access.precincts().where("race_id = {id}"), "code", paging.page())
+  codes = page.items.map(precinct => precinct.code)
+  entered = tx.all<Return>(
     "select * from {access.returns()} where race_id = {id} and code = any({codes}::text[])"
   )
 
   complete = entered.filter(current => current.is_complete).map(current => current.code)
   past = races.find_past(viewer, edit tx, id, complete)
-  items = with_returns(page.items, entered).map(found => PrecinctView {
+  items = with_returns(page.items, entered, row => row.code).map(found => PrecinctView {
     code: found.listed.code,
     kind: found.listed.kind,
     registered: found.listed.registered,
@@ -241,10 +81,10 @@ fn list_precincts(
 }
 
 // Returns none if there's nothing to compare.
-fn own_swing(race: Race, precinct: Reported, past: Past) -> List<PartySwing>? {
+fn own_swing(race: Race, precinct: WithReturn<PlacedPrecinct>, past: Past) -> List<PartySwing>? {
   claim if precinct.is_complete
       and precinct.votes is some(now)
-      and past.votes_for(precinct.listed.code, precinct.boundary_change) is some(before)
+      and past.votes_for(precinct.listed.code, precinct.listed.boundary_change) is some(before)
       and now.sum() > 0
       and before.sum() > 0 {
     result is some(lines) and shows_own_swing(lines, race, now, before)
@@ -254,7 +94,7 @@ fn own_swing(race: Race, precinct: Reported, past: Past) -> List<PartySwing>? {
 
   if not precinct.is_complete { return none }
   votes = try precinct.votes
-  previous_votes = try past.votes_for(precinct.listed.code, precinct.boundary_change)
+  previous_votes = try past.votes_for(precinct.listed.code, precinct.listed.boundary_change)
   compared = try swing.compare_one(precinct.listed.registered, votes, previous_votes)
   compared.by_party(race.all_parties())
 }
@@ -286,16 +126,13 @@ fn list_central_counts(
 ) -> Page<CentralCountView> {
   race = races.find(edit tx, id)
   page = tx.page<Ballots>(access.central_ballots(id), "code", paging.page())
-  entered = tx.all<Current>("select * from {access.central_returns()} where race_id = {id}")
-  items = page.items.map(listed => {
-    current = entered.first_where(found => found.code == listed.code)
-    CentralCountView {
-      code: listed.code,
-      ballots: listed.ballots,
-      revision: current?.revision else 0,
-      votes: current.map(found => races.by_party(race.parties, found.votes)),
-      is_complete: current?.is_complete else false,
-    }
+  entered = all_current(edit tx, id, :central_count)
+  items = with_returns(page.items, entered, row => row.code).map(found => CentralCountView {
+    code: found.listed.code,
+    ballots: found.listed.ballots,
+    revision: found.revision,
+    votes: found.votes.map(votes => races.by_party(race.parties, votes)),
+    is_complete: found.is_complete,
   })
 
   Page { items, next: page.next }
@@ -322,7 +159,7 @@ fn enter(clerk: Clerk, edit tx: Tx, id: Int, source: Source, code: Str, entry: E
   // What a return is checked against is read under this race's lock.
   claim before races.find(_, _) { access.lock_race(_, _, id) returned _ }
   claim before find_limit(_, _, _, _) { access.lock_race(_, _, id) returned _ }
-  claim before Tx.one<Current>(_, _) { access.lock_race(_, _, id) returned _ }
+  claim before Tx.one<Return>(_, _) { access.lock_race(_, _, id) returned _ }
   claim before has_central_return(_, _) { access.lock_race(_, _, id) returned _ }
   claim before find_room(_, _) { access.lock_race(_, _, id) returned _ }
 
@@ -392,7 +229,7 @@ fn enter(clerk: Clerk, edit tx: Tx, id: Int, source: Source, code: Str, entry: E
   }
 
   revision = latest + 1
-  new = Current { code, revision, votes, is_complete: entry.is_complete }
+  new = Return { code, revision, votes, is_complete: entry.is_complete }
   save_return(clerk, lock, edit tx, id, source, new)
   Entered { revision }
 }
@@ -403,7 +240,7 @@ fn save_return(
   edit tx: Tx,
   race_id: Int,
   source: Source,
-  new: Current,
+  new: Return,
 ) {
   match source {
     :precinct => {
@@ -423,9 +260,9 @@ fn save_into<R: sql.Named, L: sql.Named>(
   clerk: Clerk,
   edit tx: Tx,
   race_id: Int,
-  new: Current,
+  new: Return,
 ) {
-  Current { code, revision, votes, is_complete } = new
+  Return { code, revision, votes, is_complete } = new
   tx.execute("""
     insert into {returns} (race_id, code, revision, votes, is_complete)
     values ({race_id}, {code}, {revision}, {votes}::bigint[], {is_complete})
@@ -466,16 +303,6 @@ fn find_limit(edit tx: Tx, id: Int, source: Source, code: Str) -> Votes {
     :central_count =>
       tx.one<Votes>("select ballots from {access.central_ballots(id)} listed where code = {code}")
   })
-}
-
-fn find_current(edit tx: Tx, id: Int, source: Source, code: Str) -> Current? {
-  match source {
-    :precinct =>
-      tx.one<Current>("select * from {access.returns()} where race_id = {id} and code = {code}")
-    :central_count => tx.one<Current>(
-      "select * from {access.central_returns()} where race_id = {id} and code = {code}"
-    )
-  }
 }
 
 fn has_central_return(edit tx: Tx, id: Int) -> Bool {

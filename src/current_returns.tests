@@ -1,7 +1,6 @@
-fn saved(code: setup.Code, votes: List<Votes>?) -> Reported {
-  Reported {
-    listed: ListedPrecinct { code, kind: "rural", registered: 100 },
-    boundary_change: none,
+fn saved(code: Code, votes: List<Votes>?) -> WithReturn<PlacedPrecinct> {
+  WithReturn {
+    listed: PlacedPrecinct { code, kind: "rural", registered: 100, boundary_change: none },
     revision: if votes is none { 0 } else { 1 },
     votes,
     is_complete: votes is not none,
