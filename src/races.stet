@@ -8,13 +8,13 @@ import server/http { Created, SignedIn }
 import server/owned
 import server/row
 import server/verbs { Verbs }
-import ./access { Ballots, Bearer, Editor, OffAir, RaceLock, Researcher }
+import ./access { Ballots, Bearer, RaceLock, Researcher }
 import ./boundaries { Change, Changed }
 import ./count { Votes }
 import ./setup { Code, ListedCentralCount, ListedPrecinct, Name, PreviousResult, Setup }
 import ./setup_rows {
-  PrecinctRow, PreviousRow, has_boundary_changes, is_already_saved, save_ground,
-  saved_central_counts, saved_precincts,
+  PrecinctRow, has_boundary_changes, is_already_saved, save_ground, saved_central_counts,
+  saved_precincts,
 }
 import ./swing { Field }
 
@@ -247,52 +247,4 @@ fn check_central_counts(new: [ListedCentralCount], returned: [Returned], saved: 
 
 fn conflict(field: Str, reason: error.Sentence) -> error.Error {
   error.with_field(error.conflict(reason, code: "contradicts_returns"), field)
-}
-
-// Some of a race's previous results, by code. If a boundary change lists any of them, `one_to_one`
-// has the race's changes that have a single precinct on each side.
-pub type Past { results: Map<Text, PreviousRow>, one_to_one: Set<Int> }
-
-pub fn find_past(viewer: OffAir, edit tx: Tx, id: Int, codes: [Text]) -> Past {
-  claim if succeeds {
-    last Tx.all<PreviousRow>(_, _) returned saved
-      and (every found in saved { result.results.has(found.code) })
-      and every code, found in result.results { found.code == code and saved.has(found) }
-  }
-
-  previous = access.previous_results(viewer)
-  rows = tx.all<PreviousRow>(
-    "select * from {previous} where race_id = {id} and code = any({codes}::text[])"
-  )
-
-  // This reads the whole race, since a change can list precincts that aren't among `codes`.
-  var one_to_one = Set<Int>()
-  if rows.any(found => found.boundary_change is not none) {
-    one_to_one = Set.of(tx.all<Int>("""
-      select boundary_change from {previous}
-      where race_id = {id} and boundary_change is not null group by 1 having count(*) = 1
-      intersect
-      select boundary_change from {access.precincts()}
-      where race_id = {id} and boundary_change is not null group by 1 having count(*) = 1
-      """))
-  }
-
-  Past { results: Map.of(rows, found => (found.code, found)), one_to_one }
-}
-
-// Returns the previous votes that have a precinct's code, unless they were cast on other ground.
-pub fn Past.votes_for(self, code: Text, boundary_change: Int?) -> List<Votes>? {
-  claim if @results.get(code) is some(found)
-      and boundaries.keeps_its_ground(found.boundary_change, boundary_change, @one_to_one) {
-    result == found.votes
-  } else {
-    result is none
-  }
-
-  found = try @results.get(code)
-  if not boundaries.keeps_its_ground(found.boundary_change, boundary_change, @one_to_one) {
-    return none
-  }
-
-  found.votes
 }

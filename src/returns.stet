@@ -9,10 +9,9 @@ import server/owned
 import server/verbs { Verbs }
 import ./access { Ballots, Bearer, Clerk, OffAir, RaceLock }
 import ./count { Votes }
-import ./current_returns {
-  PlacedPrecinct, Return, Source, WithReturn, all_current, find_current, with_returns,
-}
-import ./races { Past, Race }
+import ./current_returns { PlacedPrecinct, Return, Source, all_current, find_current, with_returns }
+import ./own_swing
+import ./races
 import ./setup { Name }
 import ./swing { PartySwing }
 
@@ -50,11 +49,11 @@ fn list_precincts(
     last races.find(_, id) returned race
       and last Tx.page<PlacedPrecinct>(_, _, _, _) returned page
       and last Tx.all<Return>(_, _) returned entered
-      and last races.find_past(_, _, id, _) returned past
+      and last own_swing.find_past(_, _, id, _) returned past
       and result.items.size == page.items.size
       and every at, found in with_returns(page.items, entered, row => row.code) {
         result.items[at].code == found.listed.code
-          and result.items[at].swing == own_swing(race, found, past)
+          and result.items[at].swing == own_swing.swing_of(race, found, past)
       }
   }
 
@@ -66,7 +65,7 @@ fn list_precincts(
   )
 
   complete = entered.filter(current => current.is_complete).map(current => current.code)
-  past = races.find_past(viewer, edit tx, id, complete)
+  past = own_swing.find_past(viewer, edit tx, id, complete)
   items = with_returns(page.items, entered, row => row.code).map(found => PrecinctView {
     code: found.listed.code,
     kind: found.listed.kind,
@@ -74,38 +73,10 @@ fn list_precincts(
     revision: found.revision,
     votes: found.votes.map(votes => races.by_party(race.parties, votes)),
     is_complete: found.is_complete,
-    swing: own_swing(race, found, past),
+    swing: own_swing.swing_of(race, found, past),
   })
 
   Page { items, next: page.next }
-}
-
-// Returns none if there's nothing to compare.
-fn own_swing(race: Race, precinct: WithReturn<PlacedPrecinct>, past: Past) -> List<PartySwing>? {
-  claim if precinct.is_complete
-      and precinct.votes is some(now)
-      and past.votes_for(precinct.listed.code, precinct.listed.boundary_change) is some(before)
-      and now.sum() > 0
-      and before.sum() > 0 {
-    result is some(lines) and shows_own_swing(lines, race, now, before)
-  } else {
-    result is none
-  }
-
-  if not precinct.is_complete { return none }
-  votes = try precinct.votes
-  previous_votes = try past.votes_for(precinct.listed.code, precinct.listed.boundary_change)
-  compared = try swing.compare_one(precinct.listed.registered, votes, previous_votes)
-  compared.by_party(race.all_parties())
-}
-
-spec fn shows_own_swing(lines: [PartySwing], race: Race, now: [Votes], before: [Votes]) -> Bool {
-  lines.map(line => line.party) == race.parties + race.former_parties
-    and every party, line in lines {
-      count.is_share(line.share, now.get(party) else 0, now.sum())
-        and count.is_share(line.previous_share, before.get(party) else 0, before.sum())
-        and line.points.units == line.share.units - line.previous_share.units
-    }
 }
 
 data CentralCountView {
