@@ -17,6 +17,7 @@ import ./desk
 import ./board
 import ./returns
 import ./races
+import ./loading
 import ./setup_rows
 
 // These are the only ways to change a call, so a new route can't skip the checks in `approve`.
@@ -24,11 +25,11 @@ claim never uses access.calls_to_decide except [calls.save_call, calls.retract]
 claim never uses calls.save_call except [calls.approve]
 
 // Nor can one change a setup without the checks in `replace_setup`.
-claim never uses access.races_to_load except [races.add_race, races.replace_setup]
+claim never uses access.races_to_load except [loading.add_race, loading.replace_setup]
 claim never uses access.precincts_to_load except [setup_rows.save_ground]
 claim never uses access.previous_results_to_load except [setup_rows.save_ground]
 claim never uses access.central_counts_to_load except [setup_rows.save_ground]
-claim never uses setup_rows.save_ground except [races.add_race, races.replace_setup]
+claim never uses setup_rows.save_ground except [loading.add_race, loading.replace_setup]
 
 // Nor can one save a return without those in `enter`.
 claim never uses access.returns_to_enter except [returns.save_return]
@@ -40,6 +41,7 @@ claim never uses returns.save_return except [returns.enter]
 fn add_routes(edit router: http.Router<Bearer>) {
   accounts.add_routes(edit router)
   races.add_routes(edit router)
+  loading.add_routes(edit router)
   returns.add_routes(edit router)
   board.add_routes(edit router)
   desk.add_routes(edit router)
