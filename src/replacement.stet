@@ -2,11 +2,12 @@
 import error
 import sql { Row }
 import server/db { Tx }
-import ./access { Ballots, Researcher }
+import ./access { Researcher }
 import ./count { Votes }
+import ./current_returns { Return, Source, all_current }
 import ./races { Race }
-import ./setup { ListedCentralCount, ListedPrecinct, Setup }
-import ./setup_rows { PrecinctRow, has_boundary_changes, saved_central_counts, saved_precincts }
+import ./setup { Setup }
+import ./setup_rows { has_boundary_changes, saved_central_counts }
 
 // Losing either list could hide uncounted ballots, or have the swing compare other ground.
 pub fn check_lists_left_out(researcher: Researcher, edit tx: Tx, id: Int, new: Setup) {
@@ -23,40 +24,43 @@ fn left_out(list: Str) -> error.Error {
   setup.invalid(list, "has entries in the current setup, so send those, or [] to delete them")
 }
 
-data Returned is Row { code: Text, votes: List<Votes>, is_complete: Bool }
-
-fn precinct_returns(edit tx: Tx, id: Int) -> List<Returned> {
-  tx.all<Returned>("select * from {access.returns()} where race_id = {id}")
-}
-
-fn central_returns(edit tx: Tx, id: Int) -> List<Returned> {
-  tx.all<Returned>("select * from {access.central_returns()} where race_id = {id}")
-}
+// The most votes that a precinct or a central count may have: its registered voters or its ballots.
+data Limit is Row { code: Text, most: Votes }
 
 pub fn check_against_returns(edit tx: Tx, race: Race, new: Setup) {
   // The race is left with a registered voter for each vote, from its precincts or its central
   // counts.
+  spec new_ballots =
+    new.listed_counts().map(listed => Limit { code: listed.code, most: listed.ballots })
   claim if succeeds {
-    last precinct_returns(_, race.id) returned local
-      and last central_returns(_, race.id) returned central
-      and check_central_counts(new.listed_counts(), central, _) returned _
+    last all_current(_, race.id, :precinct) returned local
+      and last all_current(_, race.id, :central_count) returned central
+      and check_limits(:central_count, central, _, new_ballots) returned _
       and local.sum(found => found.votes.sum()) + central.sum(found => found.votes.sum())
         <= new.precincts.sum(precinct => precinct.registered)
   }
 
-  returned = precinct_returns(edit tx, race.id)
-  central = central_returns(edit tx, race.id)
+  local = all_current(edit tx, race.id, :precinct)
+  central = all_current(edit tx, race.id, :central_count)
+  counted = local.sum(found => found.votes.sum()) + central.sum(found => found.votes.sum())
 
   // A return's votes are stored in the order of the parties.
-  if returned.size + central.size > 0 and new.parties != race.parties {
+  if local.size + central.size > 0 and new.parties != race.parties {
     fail conflict("parties", "can't change once there's a return")
   }
 
-  check_precincts(new.precincts, returned, saved_precincts(edit tx, race.id))
-  saved = tx.all<Ballots>("select * from {access.central_ballots(race.id)} listed")
-  check_central_counts(new.listed_counts(), central, saved)
+  // Both kinds have the same rules. They differ only in which of several faults is named: precincts
+  // go in the order of the setup, and central counts in that of their returns.
+  registers = new.precincts.map(listed => Limit { code: listed.code, most: listed.registered })
+  ballots = new.listed_counts().map(listed => Limit { code: listed.code, most: listed.ballots })
+  check_limits(
+    :precinct,
+    in_order_of(registers, local),
+    saved_limits(edit tx, race.id, :precinct),
+    registers,
+  )
+  check_limits(:central_count, central, saved_limits(edit tx, race.id, :central_count), ballots)
 
-  counted = returned.sum(found => found.votes.sum()) + central.sum(found => found.votes.sum())
   if counted > new.precincts.sum(precinct => precinct.registered) {
     fail conflict(
       "precincts",
@@ -65,50 +69,85 @@ pub fn check_against_returns(edit tx: Tx, race: Race, new: Setup) {
   }
 }
 
-fn check_precincts(new: [ListedPrecinct], returned: [Returned], saved: [PrecinctRow]) {
-  registers = Map.of(saved, was => (was.listed.code, was.listed.registered))
-  var unlisted = Map.of(returned, found => (found.code, (found.votes.sum(), found.is_complete)))
-  for at, precinct in new {
-    (votes, is_complete) = unlisted.swap_remove(precinct.code) else continue
-    if votes > precinct.registered {
-      fail conflict("precincts[{at}].registered", "is less than the {votes} votes counted there")
-    }
-
-    // The added voters wouldn't be outstanding.
-    if is_complete and precinct.registered > registers[precinct.code] {
-      fail conflict("precincts[{at}].registered", "can't rise until a clerk reopens it")
-    }
-  }
-
-  if unlisted.keys().first() is some(code) {
-    fail conflict("precincts.{code}", "has a return, so it can't be left out")
-  }
-}
-
-fn check_central_counts(new: [ListedCentralCount], returned: [Returned], saved: [Ballots]) {
+// Whatever has a return stays in the setup, with a limit that holds its votes. If the return is
+// complete, the limit can't rise, since the added voters or ballots wouldn't be outstanding.
+fn check_limits(source: Source, returned: [Return], saved: Map<Text, Votes>, new: [Limit]) {
   claim if succeeds {
     every found in returned {
       any listed in new {
-        listed.code == found.code and found.votes.sum() <= listed.ballots and every was in saved {
-          if found.is_complete and was.code == found.code { listed.ballots <= was.ballots }
-        }
+        listed.code == found.code
+          and found.votes.sum() <= listed.most
+          and if found.is_complete and saved.get(found.code) is some(was) { listed.most <= was }
       }
     }
   }
 
-  for found in returned {
-    at = new.find_where(listed => listed.code == found.code)
-      else fail conflict("central_counts.{found.code}", "has a return, so it can't be left out")
-    (ballots, votes) = (new[at].ballots, found.votes.sum())
-    if votes > ballots {
-      fail conflict("central_counts[{at}].ballots", "is less than the {votes} votes counted there")
+  var positions = Map<Text, Int>()
+  for at, listed in new {
+    invariant every code, position in positions {
+      0 <= position < at and new[position].code == code
     }
 
-    // The added ballots wouldn't be outstanding.
-    if found.is_complete and saved.any(was => was.code == found.code and was.ballots < ballots) {
-      fail conflict("central_counts[{at}].ballots", "can't rise until a clerk reopens the count")
+    positions[listed.code] = at
+  }
+
+  for found in returned {
+    at = positions.get(found.code) else fail conflict(
+      "{list_field(source)}.{found.code}",
+      "has a return, so it can't be left out",
+    )
+    (most, votes) = (new[at].most, found.votes.sum())
+    if votes > most {
+      fail conflict(limit_field(source, at), "is less than the {votes} votes counted there")
+    }
+
+    if found.is_complete and most > saved[found.code] {
+      fail conflict(
+        limit_field(source, at),
+        "can't rise until a clerk reopens {what_to_reopen(source)}",
+      )
     }
   }
+}
+
+table list_field(source: Source) -> Str {
+  :precinct      => "precincts"
+  :central_count => "central_counts"
+}
+
+table limit_field(source: Source, at: Int) -> Text {
+  :precinct      | _ => "precincts[{at}].registered"
+  :central_count | _ => "central_counts[{at}].ballots"
+}
+
+table what_to_reopen(source: Source) -> Literal {
+  :precinct      => "it"
+  :central_count => "the count"
+}
+
+// Puts the returns in the order of `listed`. Any that aren't listed come last.
+fn in_order_of(listed: [Limit], take returned: List<Return>) -> List<Return> {
+  var rest = Map<Text, Return>()
+  for found in take returned { rest[copy found.code] = found }
+
+  var ordered = List<Return>()
+  for limit in listed {
+    if rest.swap_remove(limit.code) is some(found) { ordered.push(found) }
+  }
+
+  ordered + rest.values()
+}
+
+fn saved_limits(edit tx: Tx, id: Int, source: Source) -> Map<Text, Votes> {
+  saved = match source {
+    :precinct => tx.all<Limit>(
+      "select code, registered as most from {access.precincts()} where race_id = {id}"
+    )
+    :central_count =>
+      tx.all<Limit>("select code, ballots as most from {access.central_ballots(id)} listed")
+  }
+
+  Map.of(saved, limit => (limit.code, limit.most))
 }
 
 fn conflict(field: Str, reason: error.Sentence) -> error.Error {

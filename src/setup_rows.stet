@@ -113,7 +113,7 @@ fn central_rows(race_id: Int, new: Setup) -> List<CentralRow> {
 
 // ## Reading
 
-pub fn saved_precincts(edit tx: Tx, id: Int) -> List<PrecinctRow> {
+fn saved_precincts(edit tx: Tx, id: Int) -> List<PrecinctRow> {
   tx.all<PrecinctRow>("select * from {access.precincts()} where race_id = {id} order by code")
 }
 
