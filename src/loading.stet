@@ -10,7 +10,7 @@ import server/verbs { Verbs }
 import ./access { Bearer, Researcher }
 import ./races { whole_race }
 import ./replacement
-import ./setup { Setup }
+import ./setup { SetupForm }
 import ./setup_rows { is_already_saved, save_ground }
 
 const max_setup_size = 16 << 20
@@ -33,7 +33,8 @@ pub fn add_routes(edit router: http.Router<Bearer>) {
 
 data Added is Json, Row { id: Int }
 
-fn add_race(researcher: Researcher, edit tx: Tx, new: Setup) -> Created<Added> {
+fn add_race(researcher: Researcher, edit tx: Tx, take form: SetupForm) -> Created<Added> {
+  new = form.unpack().setup
   changed = new.validate()
   added = row.required(tx.execute_one<Added>("""
     insert into {access.races_to_load(researcher)} (name, parties, former_parties)
@@ -45,30 +46,38 @@ fn add_race(researcher: Researcher, edit tx: Tx, new: Setup) -> Created<Added> {
   Created(added)
 }
 
-fn show_setup(researcher: Researcher, edit tx: Tx, id: Int) -> Setup {
+fn show_setup(researcher: Researcher, edit tx: Tx, id: Int) -> SetupForm {
   setup_rows.read_back(researcher, edit tx, races.find(edit tx, id))
 }
 
 // Mends a setup, even during the count. The returns are kept, so it has to agree with them.
-fn replace_setup(researcher: Researcher, edit tx: Tx, id: Int, new: Setup) {
+fn replace_setup(researcher: Researcher, edit tx: Tx, id: Int, take form: SetupForm) {
   // No return can come in between the check and the save.
   claim before races.find(_, _) { access.lock_race(_, _, id) returned _ }
   claim before save_ground(_, _, _, race_id, saved, _) {
     race_id == id
       and last races.find(_, id) returned race
-      and replacement.check_lists_left_out(_, _, id, saved) returned _
+      and last SetupForm.unpack(form) returned sent
+      and saved == sent.setup
+      and replacement.check_lists_left_out(_, _, id, sent) returned _
       and replacement.check_against_returns(_, race, saved) returned _
   }
 
   // Only a copy of the current setup changes the race or its ground.
   claim before access.races_to_load(_) {
-    last races.find(_, id) returned race and new.revision == some(some(race.revision))
+    last races.find(_, id) returned race
+      and last SetupForm.unpack(form) returned sent
+      and sent.revision == race.revision
   }
 
-  claim before save_ground(_, _, _, _, saved, _) {
-    last races.find(_, id) returned race and saved.revision == some(some(race.revision))
+  claim before save_ground(_, _, _, _, _, _) {
+    last races.find(_, id) returned race
+      and last SetupForm.unpack(form) returned sent
+      and sent.revision == race.revision
   }
 
+  sent = form.unpack()
+  new = sent.setup
   changed = new.validate()
   lock = access.lock_race(researcher.by, edit tx, id)
   current = races.find(edit tx, id)
@@ -77,14 +86,14 @@ fn replace_setup(researcher: Researcher, edit tx: Tx, id: Int, new: Setup) {
   if is_already_saved(researcher, edit tx, current, new, changed) { return }
 
   // Otherwise an old copy could undo a correction.
-  if new.revision != some(some(current.revision)) {
+  if sent.revision != current.revision {
     fail error.conflict(
       "read the current setup, edit that, and send it with its `revision`",
       code: "stale",
     )
   }
 
-  replacement.check_lists_left_out(researcher, edit tx, id, new)
+  replacement.check_lists_left_out(researcher, edit tx, id, sent)
   replacement.check_against_returns(edit tx, current, new)
   tx.must_change("""
     update {access.races_to_load(researcher)}

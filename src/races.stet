@@ -27,8 +27,7 @@ pub data Race {
 
 pub Race is Row
 
-// The parties of both elections. Those that are standing now come first.
-pub fn Race.all_parties(self) -> List<Name> { @parties + @former_parties }
+pub fn Race.all_parties(self) -> List<Name> { setup.all_parties(@parties, @former_parties) }
 
 pub fn Race.field(self) -> Field {
   claim result.standing == @parties.size, result.all == (@parties + @former_parties).size

@@ -6,16 +6,16 @@ import ./access { Researcher }
 import ./count { Votes }
 import ./current_returns { Return, Source, all_current }
 import ./races { Race }
-import ./setup { Setup }
+import ./setup { Setup, Submission }
 import ./setup_rows { has_boundary_changes, saved_central_counts }
 
 // Losing either list could hide uncounted ballots, or have the swing compare other ground.
-pub fn check_lists_left_out(researcher: Researcher, edit tx: Tx, id: Int, new: Setup) {
-  if new.boundary_changes is none and has_boundary_changes(researcher, edit tx, id) {
+pub fn check_lists_left_out(researcher: Researcher, edit tx: Tx, id: Int, sent: Submission) {
+  if sent.omits_boundary_changes and has_boundary_changes(researcher, edit tx, id) {
     fail left_out("boundary_changes")
   }
 
-  if new.central_counts is none and not saved_central_counts(researcher, edit tx, id).is_empty() {
+  if sent.omits_central_counts and not saved_central_counts(researcher, edit tx, id).is_empty() {
     fail left_out("central_counts")
   }
 }
@@ -31,7 +31,7 @@ pub fn check_against_returns(edit tx: Tx, race: Race, new: Setup) {
   // The race is left with a registered voter for each vote, from its precincts or its central
   // counts.
   spec new_ballots =
-    new.listed_counts().map(listed => Limit { code: listed.code, most: listed.ballots })
+    new.central_counts.map(listed => Limit { code: listed.code, most: listed.ballots })
   claim if succeeds {
     last all_current(_, race.id, :precinct) returned local
       and last all_current(_, race.id, :central_count) returned central
@@ -52,7 +52,7 @@ pub fn check_against_returns(edit tx: Tx, race: Race, new: Setup) {
   // Both kinds have the same rules. They differ only in which of several faults is named: precincts
   // go in the order of the setup, and central counts in that of their returns.
   registers = new.precincts.map(listed => Limit { code: listed.code, most: listed.registered })
-  ballots = new.listed_counts().map(listed => Limit { code: listed.code, most: listed.ballots })
+  ballots = new.central_counts.map(listed => Limit { code: listed.code, most: listed.ballots })
   check_limits(
     :precinct,
     in_order_of(registers, local),

@@ -31,23 +31,76 @@ pub data ListedCentralCount { code: Code, ballots: Votes, previous_votes: Map<Na
 pub ListedCentralCount is Json
 
 pub data Setup {
-  // The revision that this copy was read at, which may be null. A new race ignores it.
-  revision: Int?? = none,
   name: Name,
   parties: List<Name>,
-  former_parties: List<Name> = [],  // These stood last time, and aren't standing now.
+  former_parties: List<Name>,  // These stood last time, and aren't standing now.
   precincts: List<ListedPrecinct>,
   previous_results: List<PreviousResult>,
+  boundary_changes: List<Change>,
+  central_counts: List<ListedCentralCount>,
+}
 
-  // These are none if they're left out, which doesn't ask for a saved list to be emptied.
+// The parties of both elections, in the order that previous votes are stored in.
+pub fn all_parties(standing: [Name], former: [Name]) -> List<Name> { standing + former }
+
+pub fn Setup.all_parties(self) -> List<Name> { all_parties(@parties, @former_parties) }
+
+// A setup as it's sent and read back, in JSON. Only `unpack` has to know what may be left out.
+pub data SetupForm {
+  revision: Int?? = none,  // Unlike a list, this may be null.
+  name: Name,
+  parties: List<Name>,
+  former_parties: List<Name> = [],
+  precincts: List<ListedPrecinct>,
+  previous_results: List<PreviousResult>,
   boundary_changes: List<Change>? = none,
   central_counts: List<ListedCentralCount>? = none,
 }
 
-pub Setup is Json { null_is_none = false }
+pub SetupForm is Json { null_is_none = false }
 
-pub fn Setup.listed_changes(self) -> [Change] { @boundary_changes else [] }
-pub fn Setup.listed_counts(self) -> [ListedCentralCount] { @central_counts else [] }
+// A setup, with what else its form said. That matters only if it's to replace another.
+pub data Submission {
+  setup: Setup,
+  revision: Int?,  // The revision that this copy was read at.
+
+  // A list that's left out is empty in `setup`, but that doesn't ask for a saved one to be emptied.
+  omits_boundary_changes: Bool,
+  omits_central_counts: Bool,
+}
+
+// This moves the lists, since a copy of the largest would take a lot of memory.
+pub fn SetupForm.unpack(take self) -> Submission {
+  claim every named: Int {
+    (result.revision == named) == (@revision == some(some(named)))
+  }
+
+  SetupForm {
+    revision,
+    name,
+    parties,
+    former_parties,
+    precincts,
+    previous_results,
+    boundary_changes,
+    central_counts,
+  } = take self
+
+  Submission {
+    revision: revision else none,
+    omits_boundary_changes: boundary_changes is none,
+    omits_central_counts: central_counts is none,
+    setup: Setup {
+      name,
+      parties,
+      former_parties,
+      precincts,
+      previous_results,
+      boundary_changes: boundary_changes else List(),
+      central_counts: central_counts else List(),
+    },
+  }
+}
 
 // The error for a field that's well formed, but doesn't agree with the rest of the race.
 pub fn invalid(field: Str, reason: error.Sentence) -> error.Error {
@@ -63,7 +116,7 @@ pub fn Setup.validate(self) -> Changed {
     has_no_repeats(@parties + @former_parties)
       and has_no_repeats(@precincts.map(precinct => precinct.code))
       and has_no_repeats(@previous_results.map(found => found.code))
-      and has_no_repeats(@listed_counts().map(central => central.code))
+      and has_no_repeats(@central_counts.map(central => central.code))
   }
 
   @check_sizes()
@@ -73,8 +126,8 @@ pub fn Setup.validate(self) -> Changed {
   current = @precincts.map(precinct => precinct.code)
   refuse_repeats("previous_results", previous)
   refuse_repeats("precincts", current)
-  refuse_repeats("central_counts", @listed_counts().map(central => central.code))
-  boundaries.place(previous, current, @listed_changes()) catch problem { fail explain(problem) }
+  refuse_repeats("central_counts", @central_counts.map(central => central.code))
+  boundaries.place(previous, current, @boundary_changes) catch problem { fail explain(problem) }
 }
 
 pub spec fn is_placed(changed: Changed, setup: Setup) -> Bool {
@@ -82,7 +135,7 @@ pub spec fn is_placed(changed: Changed, setup: Setup) -> Bool {
     changed,
     setup.previous_results.map(found => found.code),
     setup.precincts.map(precinct => precinct.code),
-    setup.listed_changes(),
+    setup.boundary_changes,
   )
 }
 
@@ -111,7 +164,7 @@ fn Setup.check_sizes(self) {
     fail invalid("previous_results", "must list at most {max_precincts} precincts")
   }
 
-  if @listed_counts().size > max_central_counts {
+  if @central_counts.size > max_central_counts {
     fail invalid("central_counts", "must list at most {max_central_counts} central counts")
   }
 }
@@ -123,12 +176,12 @@ fn Setup.check_parties(self) {
     fail invalid("former_parties[{at}]", "is still standing")
   }
 
-  known = Set.of(@parties + @former_parties)
+  known = Set.of(@all_parties())
   for at, previous in @previous_results {
     refuse_unknown("previous_results[{at}].votes", previous.votes, known)
   }
 
-  for at, central in @listed_counts() {
+  for at, central in @central_counts {
     refuse_unknown("central_counts[{at}].previous_votes", central.previous_votes, known)
   }
 }
@@ -143,7 +196,7 @@ fn refuse_unknown(field: Str, votes: Map<Name, Votes>, known: Set<Name>) {
 
 // Postgres would refuse these too, but not until the setup had passed every other check.
 fn Setup.check_characters(self) {
-  names = @parties + @former_parties + @precincts.map(precinct => precinct.kind)
+  names = @all_parties() + @precincts.map(precinct => precinct.kind)
   if @name.has('\0') or names.any(name => name.has('\0')) {
     fail error.bad_request("a name or a type can't have a NUL character")
   }

@@ -5,12 +5,12 @@ import ./access { RaceLock, Researcher }
 import ./boundaries { Change, Changed }
 import ./count { Votes }
 import ./races { Race }
-import ./setup { Code, ListedCentralCount, ListedPrecinct, Name, PreviousResult, Setup }
+import ./setup { Code, ListedCentralCount, ListedPrecinct, Name, PreviousResult, Setup, SetupForm }
 
 pub data PrecinctRow { race_id: Int, listed: ListedPrecinct, boundary_change: Int? }
 pub PrecinctRow is Row
 
-// In both of these, the votes are in the order of `Race.all_parties`.
+// In both of these, the votes are in the order of `setup.all_parties`.
 pub data PreviousRow { race_id: Int, code: Code, votes: List<Votes>, boundary_change: Int? }
 pub PreviousRow is Row
 pub data CentralRow { race_id: Int, code: Code, ballots: Votes, previous_votes: List<Votes> }
@@ -50,7 +50,7 @@ pub fn save_ground(
   _ = tx.insert_all(previous_table, previous_rows(race_id, new, changed))
 
   central_table = access.central_counts_to_load(researcher, lock)
-  central_codes = new.listed_counts().map(listed => listed.code)
+  central_codes = new.central_counts.map(listed => listed.code)
   tx.execute(
     "delete from {central_table} where race_id = {race_id} and code <> all({central_codes}::text[])"
   )
@@ -68,7 +68,7 @@ fn precinct_rows(race_id: Int, new: Setup, changed: Changed) -> List<PrecinctRow
       and boundaries.is_listed_at(
         saved.boundary_change,
         saved.listed.code,
-        new.listed_changes().map(change => change.to),
+        new.boundary_changes.map(change => change.to),
       )
   }
 
@@ -88,11 +88,11 @@ fn previous_rows(race_id: Int, new: Setup, changed: Changed) -> List<PreviousRow
       and boundaries.is_listed_at(
         saved.boundary_change,
         saved.code,
-        new.listed_changes().map(change => change.from),
+        new.boundary_changes.map(change => change.from),
       )
   }
 
-  all_parties = new.parties + new.former_parties
+  all_parties = new.all_parties()
   new.previous_results.map(found => PreviousRow {
     race_id,
     code: found.code,
@@ -102,8 +102,8 @@ fn previous_rows(race_id: Int, new: Setup, changed: Changed) -> List<PreviousRow
 }
 
 fn central_rows(race_id: Int, new: Setup) -> List<CentralRow> {
-  all_parties = new.parties + new.former_parties
-  new.listed_counts().map(listed => CentralRow {
+  all_parties = new.all_parties()
+  new.central_counts.map(listed => CentralRow {
     race_id,
     code: listed.code,
     ballots: listed.ballots,
@@ -180,7 +180,7 @@ fn are_same_rows<T: Equal>(take saved: List<T>, take sent: List<T>, code: fn(T) 
   saved == sent
 }
 
-pub fn read_back(researcher: Researcher, edit tx: Tx, race: Race) -> Setup {
+pub fn read_back(researcher: Researcher, edit tx: Tx, race: Race) -> SetupForm {
   precincts = saved_precincts(edit tx, race.id)
   previous = saved_previous(researcher, edit tx, race.id)
 
@@ -196,7 +196,7 @@ pub fn read_back(researcher: Researcher, edit tx: Tx, race: Race) -> Setup {
       previous_votes: by_party_without_zeros(all_parties, found.previous_votes),
     })
 
-  Setup {
+  SetupForm {
     revision: race.revision,
     name: race.name,
     parties: race.parties,
