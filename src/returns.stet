@@ -24,6 +24,8 @@ pub fn add_routes(edit router: http.Router<Bearer>) {
   router.query("GET /races/:id/central_counts/:code/returns", list_central_revisions)
 }
 
+// ## Listing the current returns
+
 data PrecinctView {
   code: Text,
   kind: Text,
@@ -109,6 +111,8 @@ fn list_central_counts(
   Page { items, next: page.next }
 }
 
+// ## Entering a return
+
 data Entry is Json {
   votes: Map<Name, Votes>,  // The totals so far, and not what's been added to them.
   is_complete: Bool,
@@ -161,34 +165,53 @@ fn enter(clerk: Clerk, edit tx: Tx, id: Int, source: Source, code: Str, entry: E
   lock = access.lock_race(clerk.by, edit tx, id)
   limit = find_limit(edit tx, id, source, code)
   votes = in_party_order(entry.votes, races.find(edit tx, id).parties)
-  if votes.sum() > limit {
-    fail setup.invalid("votes", "add up to more than the {limit} {source.limit}")
-  }
-
+  check_limit(source, votes, limit)
   current = find_current(edit tx, id, source, code)
-  added = votes.sum() - (current.map(replaced => replaced.votes.sum()) else 0)
-
-  // Without central votes, each precinct's own register keeps the race within its room.
-  is_room_shared = source == :central_count or has_central_return(edit tx, id)
-  if is_room_shared and added > find_room(edit tx, id) {
-    fail setup.invalid("votes", "would give the race more votes than registered voters")
-  }
+  check_room(edit tx, id, source, votes, current)
 
   // A retry, or a second clerk with the same sheet, has nothing to correct.
   if current is some(same) and same.votes == votes and same.is_complete == entry.is_complete {
     return Entered { revision: same.revision }
   }
 
-  // Otherwise a request that was delayed could undo a correction.
   latest = current?.revision else 0
+  check_not_stale(source, entry, latest)
+  check_confirmed(entry, votes, limit)
+
+  new = Return { code, revision: latest + 1, votes, is_complete: entry.is_complete }
+  save_return(clerk, lock, edit tx, id, source, new)
+  Entered { revision: new.revision }
+}
+
+fn check_limit(source: Source, votes: [Votes], limit: Votes) {
+  if votes.sum() > limit {
+    fail setup.invalid("votes", "add up to more than the {limit} {source.limit}")
+  }
+}
+
+// What a return adds to the one that it replaces has to fit the race's room, which is its
+// registered voters less its counted votes.
+fn check_room(edit tx: Tx, id: Int, source: Source, votes: [Votes], replaced: Return?) {
+  // Without central votes, each precinct's own register keeps the race within its room.
+  is_room_shared = source == :central_count or has_central_return(edit tx, id)
+  added = votes.sum() - (replaced.map(was => was.votes.sum()) else 0)
+  if is_room_shared and added > find_room(edit tx, id) {
+    fail setup.invalid("votes", "would give the race more votes than registered voters")
+  }
+}
+
+// Without this, a request that was delayed could undo a correction.
+fn check_not_stale(source: Source, entry: Entry, latest: Int) {
   if entry.replaces != latest {
     fail error.conflict(
       "to correct this {source.title}, `replaces` must be {latest}",
       code: "stale",
     )
   }
+}
 
-  // Otherwise an unfilled form would take all of its voters or ballots out of what's outstanding.
+// Without this, an unfilled form would take all of its voters or ballots out of what's outstanding.
+fn check_confirmed(entry: Entry, votes: [Votes], limit: Votes) {
   is_closed_empty = entry.is_complete and votes.all(total => total == 0)
   if is_closed_empty and limit > 0 and not entry.confirms_no_votes {
     refusal = error.new(
@@ -198,11 +221,6 @@ fn enter(clerk: Clerk, edit tx: Tx, id: Int, source: Source, code: Str, entry: E
     )
     fail error.with_field(refusal, "votes")
   }
-
-  revision = latest + 1
-  new = Return { code, revision, votes, is_complete: entry.is_complete }
-  save_return(clerk, lock, edit tx, id, source, new)
-  Entered { revision }
 }
 
 fn save_return(
@@ -265,7 +283,8 @@ fn in_party_order(votes: Map<Name, Votes>, parties: [Name]) -> List<Votes> {
   parties.map(name => votes.get(name) else fail setup.invalid("votes.{name}", "is missing"))
 }
 
-// Returns a precinct's registered voters, or a central count's ballots.
+// Returns a precinct's registered voters, or a central count's ballots. It fails with 404 if the
+// race has no such code.
 fn find_limit(edit tx: Tx, id: Int, source: Source, code: Str) -> Votes {
   error.found(match source {
     :precinct => tx.one<Votes>(
@@ -292,6 +311,8 @@ fn find_room(edit tx: Tx, id: Int) -> Int {
     """)
     else panic("a select with no table has one row")
 }
+
+// ## Listing revisions
 
 data Logged is Row {
   revision: Int,
@@ -338,7 +359,7 @@ fn list_revisions(
   wanted: db.PageRequest,
 ) -> Page<Revision> {
   race = races.find(edit tx, id)
-  _ = find_limit(edit tx, id, source, code)
+  check_exists(edit tx, id, source, code)
   page = match source {
     :precinct => tx.page<Logged>(
       access.return_log().where("race_id = {id} and code = {code}"),
@@ -361,4 +382,9 @@ fn list_revisions(
   })
 
   Page { items, next: page.next }
+}
+
+// An unknown code has an empty log, just as a code with no return does, but it has to get 404.
+fn check_exists(edit tx: Tx, id: Int, source: Source, code: Str) {
+  _ = find_limit(edit tx, id, source, code)
 }
