@@ -47,7 +47,7 @@ pub fn Setup.all_parties(self) -> List<Name> { all_parties(@parties, @former_par
 
 // A setup as it's sent and read back, in JSON. Only `unpack` has to know what may be left out.
 pub data SetupForm {
-  revision: Int?? = none,  // Unlike a list, this may be null.
+  revision: Int?? = none,  // Unlike a list, this may be null, which is as if it were left out.
   name: Name,
   parties: List<Name>,
   former_parties: List<Name> = [],
@@ -74,6 +74,11 @@ pub fn SetupForm.unpack(take self) -> Submission {
   claim every named: Int {
     (result.revision == named) == (@revision == some(some(named)))
   }
+
+  claim result.omits_boundary_changes == (@boundary_changes is none)
+  claim result.omits_central_counts == (@central_counts is none)
+  claim result.setup.precincts == @precincts
+  claim result.setup.central_counts == (@central_counts else [])
 
   SetupForm {
     revision,
