@@ -61,7 +61,7 @@ pub fn estimate(areas: [Area], field: Field, reading: Reading) -> List<KindEstim
   overall = try swing.compare(areas, field)
   var by_kind = swing.compare_by_kind(areas, field)
   var estimates = List<KindEstimate>()
-  all = with_history(areas, by_kind, overall, field, reading)
+  all = members_of(areas, by_kind, overall, field, reading)
   groups = all.group_by(member => member.precinct.kind)
   for kind, members in groups {
     invariant every later: Text {
@@ -252,7 +252,7 @@ pub fn projected_votes(counted: [Int], estimates: Estimates) -> List<Int> {
 type Member { precinct: Precinct, to_come: Int, previous_shares: List<Int>?, offset: List<Int>? }
   claim 0 <= @to_come <= left_to_count(@precinct)
 
-fn with_history(
+fn members_of(
   areas: [Area],
   by_kind: Map<Text, Comparison>,
   overall: Comparison,
@@ -264,20 +264,66 @@ fn with_history(
   areas.flat_map(area => {
     previous_votes = List.filled_by(field.all, party => area.previous_votes(party))
     previous_shares = shares(previous_votes).map(all => copy all[..field.standing])
-    to_come = if reading is :usual_votes and previous_shares is not none {
-      sample = if area.kind() is some(kind) { by_kind.get(kind) else overall } else { overall }
-      usual_votes_to_come(area.precincts, previous_votes.sum(), sample)
-    } else {
-      area.precincts.map(
-        precinct => votes_to_come(precinct, by_kind.get(precinct.kind) else overall)
-      )
-    }
-
+    to_come = votes_to_come(reading, area, previous_votes.sum(), by_kind, overall)
     offset = offset_for_count(area.precincts, to_come.sum(), previous_shares, by_kind, overall)
     List.filled_by(area.precincts.size, at => {
       Member { precinct: area.precincts[at], to_come: to_come[at], previous_shares, offset }
     })
   })
+}
+
+// How many more votes each of an area's precincts is expected to have. This is all that differs
+// between the readings. An area that had no votes last time has no usual ones, so it goes by its
+// types' turnout on both.
+fn votes_to_come(
+  reading: Reading,
+  area: Area,
+  previous_total: Int,
+  by_kind: Map<Text, Comparison>,
+  overall: Comparison,
+) -> List<Int> {
+  claim result.size == area.precincts.size
+  claim every at, precinct in area.precincts { 0 <= result[at] <= left_to_count(precinct) }
+
+  if reading is :usual_votes and previous_total > 0 {
+    sample = if area.kind() is some(kind) { by_kind.get(kind) else overall } else { overall }
+    return to_come_by_usual_votes(area.precincts, previous_total, sample)
+  }
+
+  area.precincts.map(precinct => {
+    to_come_by_type_turnout(precinct, by_kind.get(precinct.kind) else overall)
+  })
+}
+
+// How many more votes the precinct has if its turnout is that of the sample.
+fn to_come_by_type_turnout(precinct: Precinct, sample: Comparison) -> Int {
+  require 0 < sample.votes.sum() <= sample.registered
+  claim 0 <= result <= precinct.outstanding()
+
+  if precinct.is_complete { return 0 }
+  expected = precinct.registered.mul_div(sample.votes.sum(), sample.registered, :half_even)
+    else panic("turnout is at most 100%")
+  max(expected - precinct.counted(), 0)
+}
+
+// How many more votes each of an area's precincts has, if the area's `previous_total` grows as the
+// sample's has.
+fn to_come_by_usual_votes(
+  precincts: [Precinct],
+  previous_total: Int,
+  sample: Comparison,
+) -> List<Int> {
+  require sample.previous_votes.sum() > 0
+  claim result.size == precincts.size
+  claim every at, precinct in precincts { 0 <= result[at] <= left_to_count(precinct) }
+
+  counted = precincts.sum(precinct => precinct.counted())
+  outstanding = precincts.map(precinct => precinct.outstanding())
+
+  // A total that's too large for an Int is more than any area's voters.
+  expected = previous_total.mul_div(sample.votes.sum(), sample.previous_votes.sum(), :half_even)
+    else return outstanding
+  split((expected - counted).clamp(0, outstanding.sum()), outstanding)
 }
 
 // An old result is for the whole of its area. So if a party's best part of it has been counted, the
@@ -353,37 +399,6 @@ fn split(total: Int, weights: [Int]) -> List<Int> {
   if total == 0 { return List.filled(weights.size, 0) }
   gains = WholeVotes.units(total).split_by_weights(weights) else panic("some party has a share")
   gains.map(gain => gain.units)
-}
-
-// How many more votes the precinct has if its turnout is that of the sample.
-fn votes_to_come(precinct: Precinct, sample: Comparison) -> Int {
-  require 0 < sample.votes.sum() <= sample.registered
-  claim 0 <= result <= precinct.outstanding()
-
-  if precinct.is_complete { return 0 }
-  expected = precinct.registered.mul_div(sample.votes.sum(), sample.registered, :half_even)
-    else panic("turnout is at most 100%")
-  max(expected - precinct.counted(), 0)
-}
-
-// How many more votes each of an area's precincts has, if the area's `previous_total` grows as the
-// sample's has.
-fn usual_votes_to_come(
-  precincts: [Precinct],
-  previous_total: Int,
-  sample: Comparison,
-) -> List<Int> {
-  require sample.previous_votes.sum() > 0
-  claim result.size == precincts.size
-  claim every at, precinct in precincts { 0 <= result[at] <= left_to_count(precinct) }
-
-  counted = precincts.sum(precinct => precinct.counted())
-  outstanding = precincts.map(precinct => precinct.outstanding())
-
-  // A total that's too large for an Int is more than any area's voters.
-  expected = previous_total.mul_div(sample.votes.sum(), sample.previous_votes.sum(), :half_even)
-    else return outstanding
-  split((expected - counted).clamp(0, outstanding.sum()), outstanding)
 }
 
 // Moves an area's old shares by the sample's swing. Any gap that former parties leave is split as
