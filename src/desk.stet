@@ -92,7 +92,7 @@ fn desk_view(race: Race, found: Outlook, call: StandingCall?) -> Desk {
   claim result.max_outstanding == found.tally.outstanding
   claim is_lead_of(result.lead, race.parties, found.tally)
   claim shows_swing(result.swing, race, found.swing)
-  claim if found.estimates is some(estimates) {
+  claim if found.readings?.type_turnout is some(estimates) {
     result.projection is some(shown)
       and board.shows_votes(
         shown.totals,
@@ -148,7 +148,7 @@ fn desk_view(race: Race, found: Outlook, call: StandingCall?) -> Desk {
     max_outstanding: found.tally.outstanding,
     lead: lead(race, found.tally),
     swing: found.swing.map(compared => swing_view(race, compared)),
-    projection: found.estimates.map(estimates => projection_view(race, found.tally, estimates)),
+    projection: found.readings.map(both => projection_view(race, found.tally, both.type_turnout)),
     proposed_call: found.proposal.map(proposal => {
       ProposedCall { party: race.parties[proposal.party], basis: proposal.basis }
     }),

@@ -3,7 +3,7 @@
 import json { Json }
 import sql { Row }
 import ./count { CentralCount, Precinct, Tally }
-import ./projection { CentralEstimate, Estimates, KindEstimate, PreviousCentral }
+import ./projection { CentralEstimate, Estimates, KindEstimate, PreviousCentral, Reading }
 import ./swing { Area, Comparison, Field, PreviousPrecinct }
 
 // A call on the count is for a lead that's unbeatable. One on the projection could still be wrong.
@@ -13,6 +13,14 @@ pub Basis is Row
 
 pub data Proposal { party: Int, basis: Basis }
 
+// The estimates on each reading of turnout. The desk shows only the first, but a likely lead has to
+// hold on both.
+pub data Readings { type_turnout: Estimates, usual_votes: Estimates }
+
+fn on_each_reading(estimate: fn(Reading) -> Estimates) -> Readings {
+  Readings { type_turnout: estimate(:type_turnout), usual_votes: estimate(:usual_votes) }
+}
+
 pub data Outlook {
   precincts: Int,
   precincts_complete: Int,
@@ -20,8 +28,7 @@ pub data Outlook {
   central_counts_complete: Int,
   tally: Tally,
   swing: Comparison?,
-  estimates: Estimates?,
-  second_reading: Estimates?,  // These aren't shown, but a likely lead has to hold on them too.
+  readings: Readings?,  // There's nothing to go by until there's a swing.
   proposal: Proposal?,
 }
 
@@ -51,8 +58,7 @@ pub fn assess(
   claim every party in 0..field.standing {
     result.supports(party, :projection)
       == (count.leads_by_more_than(result.tally.votes, party, result.tally.outstanding)
-        or (is_likely(result.tally.votes, result.estimates, party)
-          and is_likely(result.tally.votes, result.second_reading, party)))
+        or is_likely_on_both(result.tally.votes, result.readings, party))
   }
 
   // Nobody can call a race for a party that can no longer win it.
@@ -60,27 +66,20 @@ pub fn assess(
     if result.supports(party, :projection) { can_still_win(result.tally, party) }
   }
 
-  claim if result.estimates is some(estimates) {
-    projection.are_all_estimates_for(estimates, precincts, central_counts, previous_central)
+  // On either reading, each type and central count has its own estimate, and the race never has
+  // more votes, counted or projected, than registered voters.
+  claim (result.readings is none) == (result.swing is none)
+  claim if result.readings is some(readings) {
+    every estimates in [readings.type_turnout, readings.usual_votes] {
+      projection.are_all_estimates_for(estimates, precincts, central_counts, previous_central)
+        and projection.total_to_come(estimates) <= count.voters_left(precincts, central_counts)
+    }
   }
-
-  // The race never has more votes, counted or projected, than registered voters.
-  claim if result.estimates is some(estimates) {
-    projection.total_to_come(estimates) <= count.voters_left(precincts, central_counts)
-  }
-
-  claim if result.second_reading is some(estimates) {
-    projection.are_all_estimates_for(estimates, precincts, central_counts, previous_central)
-      and projection.total_to_come(estimates) <= count.voters_left(precincts, central_counts)
-  }
-
-  claim (result.estimates is none) == (result.swing is none)
-  claim (result.second_reading is none) == (result.swing is none)
 
   // The overall swing, and each type's, compare the same ground in both elections.
   claim swing.compares_same_ground(result.swing, previous, precincts, none, field)
-  claim if result.estimates is some(estimates) {
-    every estimate in estimates.by_kind {
+  claim if result.readings is some(readings) {
+    every estimate in readings.type_turnout.by_kind {
       swing.compares_same_ground(estimate.matched, previous, precincts, estimate.kind, field)
     }
   }
@@ -90,21 +89,15 @@ pub fn assess(
   overall = swing.compare(areas, field)
   proof swing.areas_are_same_ground(overall, areas, previous, precincts, none, field)
 
-  kinds = projection.estimate(areas, field, :type_turnout)
-  second_kinds = projection.estimate(areas, field, :usual_votes)
-  proof estimates_fit_precincts(kinds, areas, previous, precincts, field)
-  proof estimates_fit_precincts(second_kinds, areas, previous, precincts, field)
+  readings = overall.map(matched => on_each_reading(reading => {
+    by_kind = projection.estimate(areas, matched, field, reading)
+    proof estimates_fit_precincts(by_kind, areas, previous, precincts, field)
 
-  // Central counts join the estimates only now, so they have no part in any swing or turnout.
-  estimates = kinds.map(by_kind => {
-    projection.with_central(by_kind, matched(overall), precincts, central_counts, previous_central)
-  })
+    // Central counts join the estimates only now, so they have no part in any swing or turnout.
+    projection.with_central(by_kind, matched, precincts, central_counts, previous_central)
+  }))
 
-  second_reading = second_kinds.map(by_kind => {
-    projection.with_central(by_kind, matched(overall), precincts, central_counts, previous_central)
-  })
-
-  proposal = propose(tally, estimates, second_reading)
+  proposal = propose(tally, readings)
   Outlook {
     precincts: precincts.size,
     precincts_complete: precincts.count(precinct => precinct.is_complete),
@@ -112,39 +105,27 @@ pub fn assess(
     central_counts_complete: central_counts.count(central => central.is_complete),
     tally,
     swing: overall,
-    estimates,
-    second_reading,
+    readings,
     proposal,
   }
 }
 
-fn matched(overall: Comparison?) -> Comparison {
-  overall else panic("there are estimates only once an area is matched")
-}
-
 // What `projection.estimate` claims of the areas holds of the precincts that they're made from.
 proof fn estimates_fit_precincts(
-  estimates: List<KindEstimate>?,
+  estimates: [KindEstimate],
   areas: [Area],
   previous: [PreviousPrecinct],
   precincts: [Precinct],
   field: Field,
 ) {
   require swing.are_areas_of(areas, previous, precincts)
-  require if estimates is some(found) {
-    projection.are_estimates_for(found, areas.flat_map(area => area.precincts))
-      and every estimate in found {
-        swing.adds_up(estimate.matched, swing.compared_areas(areas, estimate.kind), field)
-      }
+  require projection.are_estimates_for(estimates, areas.flat_map(area => area.precincts))
+  require every estimate in estimates {
+    swing.adds_up(estimate.matched, swing.compared_areas(areas, estimate.kind), field)
   }
 
-  claim if estimates is some(found) {
-    projection.are_estimates_for(found, precincts) and every estimate in found {
-      swing.compares_same_ground(estimate.matched, previous, precincts, estimate.kind, field)
-    }
-  }
-
-  prove every estimate in (estimates else []) {
+  claim projection.are_estimates_for(estimates, precincts)
+  claim every estimate in estimates {
     swing.compares_same_ground(estimate.matched, previous, precincts, estimate.kind, field)
   } by {
     swing.areas_are_same_ground(estimate.matched, areas, previous, precincts, estimate.kind, field)
@@ -156,9 +137,7 @@ proof fn estimates_fit_precincts(
     precincts,
     precinct => count.left_to_count(precinct),
   )
-  prove every estimate in (estimates else []) {
-    projection.is_estimate_for(estimate, precincts)
-  } by {
+  prove every estimate in estimates { projection.is_estimate_for(estimate, precincts) } by {
     swing.areas_have_each_of_a_kind(
       areas,
       previous,
@@ -190,13 +169,12 @@ spec fn can_still_win(tally: Tally, party: Int) -> Bool {
   count.leads_by_more_than(tally.votes, party, -tally.outstanding)
 }
 
-fn propose(tally: Tally, estimates: Estimates?, second_reading: Estimates?) -> Proposal? {
-  proved require if estimates is some(found) {
-    projection.total_to_come(found) <= tally.outstanding
-      and projection.are_within_outstanding(found)
+fn propose(tally: Tally, readings: Readings?) -> Proposal? {
+  proved require if readings is some(both) {
+    projection.total_to_come(both.type_turnout) <= tally.outstanding
+      and projection.are_within_outstanding(both.type_turnout)
+      and projection.are_within_outstanding(both.usual_votes)
   }
-
-  proved require if second_reading is some(found) { projection.are_within_outstanding(found) }
 
   claim if result is some(proposal) and proposal.basis == :count {
     count.leads_by_more_than(tally.votes, proposal.party, tally.outstanding)
@@ -209,27 +187,25 @@ fn propose(tally: Tally, estimates: Estimates?, second_reading: Estimates?) -> P
   }
 
   claim if result is some(proposal) and proposal.basis == :projection {
-    is_likely(tally.votes, estimates, proposal.party)
-      and is_likely(tally.votes, second_reading, proposal.party)
+    is_likely_on_both(tally.votes, readings, proposal.party)
   }
 
   claim every party in 0..tally.votes.size {
-    if is_likely(tally.votes, estimates, party) and is_likely(tally.votes, second_reading, party) {
-      result?.party == party
-    }
+    if is_likely_on_both(tally.votes, readings, party) { result?.party == party }
   }
 
   claim if result is some(proposal) { can_still_win(tally, proposal.party) }
 
   prove every party in 0..tally.votes.size {
-    if is_likely(tally.votes, estimates, party) { can_still_win(tally, party) }
+    if is_likely_on_both(tally.votes, readings, party) { can_still_win(tally, party) }
   } by {
-    if estimates is some(found) { trusted_gains_are_bounded(found) }
+    if readings is some(both) { trusted_gains_are_bounded(both.type_turnout) }
   }
 
   if tally.unbeatable_party() is some(party) { return Proposal { party, basis: :count } }
-  party = try likely_winner(tally.votes, try estimates)
-  if likely_winner(tally.votes, try second_reading) != party { return none }
+  both = try readings
+  party = try likely_winner(tally.votes, both.type_turnout)
+  if likely_winner(tally.votes, both.usual_votes) != party { return none }
   Proposal { party, basis: :projection }
 }
 
@@ -238,9 +214,14 @@ pub fn is_well_sampled(estimate: KindEstimate) -> Bool {
   estimate.matched is some(sample) and sample.registered * 10 >= estimate.registered
 }
 
+spec fn is_likely_on_both(counted: [Int], readings: Readings?, party: Int) -> Bool {
+  readings is some(both)
+    and is_likely(counted, both.type_turnout, party)
+    and is_likely(counted, both.usual_votes, party)
+}
+
 // README.md's rule for a lead that's likely on one reading.
-spec fn is_likely(counted: [Int], estimates: Estimates?, party: Int) -> Bool {
-  found = estimates else return false
+spec fn is_likely(counted: [Int], found: Estimates, party: Int) -> Bool {
   0 <= party < counted.size and every rival in 0..counted.size {
     rival == party
       or counted[party] + trusted_gain(found, party) - (counted[rival] + trusted_gain(found, rival))

@@ -4,6 +4,9 @@ import ./samples { complete, counting, earlier, two_parties }
 
 const no_estimates = Estimates { by_kind: [], central: [] }
 
+// The estimates that the desk shows.
+fn Outlook.shown(self) -> Estimates? { @readings?.type_turnout }
+
 // Every area was split evenly last time.
 fn proposed(precincts: [Precinct]) -> Proposal? {
   assess(
@@ -13,6 +16,11 @@ fn proposed(precincts: [Precinct]) -> Proposal? {
     Map(),
     two_parties,
   ).proposal
+}
+
+test "nothing is projected until some ground can be compared" {
+  precincts = [counting(1, "rural", 200, [60, 10])]
+  expect assess([earlier(1, [50, 50])], precincts, [], Map(), two_parties).readings is none
 }
 
 test "a rural landslide isn't called while a city that could reverse it is unheard from" {
@@ -112,7 +120,7 @@ test "a projection only adds votes that could still come" (
   drawn: List<Drawn>,
 ) {
   found = assess_drawn(history, drawn, [])
-  projected = projection.projected_votes(found.tally.votes, found.estimates else return)
+  projected = projection.projected_votes(found.tally.votes, found.shown() else return)
   for party in 0..3 {
     expect projected[party] >= drawn.sum(one => one.votes[party])
   }
@@ -129,9 +137,9 @@ test "central counts change only a type's votes to come, and never overfill the 
   (found, without) = (assess_drawn(history, drawn, centrally), assess_drawn(history, drawn, []))
   expect found.swing == without.swing
 
-  estimates = found.estimates else no_estimates
+  estimates = found.shown() else no_estimates
   expect estimates.by_kind.map(kind => KindEstimate { ..kind, votes: [] })
-    == (without.estimates else no_estimates).by_kind.map(kind => KindEstimate { ..kind, votes: [] })
+    == (without.shown() else no_estimates).by_kind.map(kind => KindEstimate { ..kind, votes: [] })
   expect projection.projected_votes(found.tally.votes, estimates).sum()
     <= drawn.sum(one => one.precinct().registered)
 }
@@ -144,7 +152,7 @@ test "a proposed party can still win, and leads the projection" (
   found = assess_drawn(history, drawn, centrally)
   party = found.proposal?.party else return
   counted = found.tally.votes
-  projected = projection.projected_votes(counted, found.estimates else no_estimates)
+  projected = projection.projected_votes(counted, found.shown() else no_estimates)
   for rival in 0..3 {
     if rival == party { continue }
     expect counted[party] + found.tally.outstanding > counted[rival]
@@ -180,7 +188,7 @@ test "a party's best part of an area doesn't get it a call" {
 
   found = assess(previous, precincts, [], Map(), two_parties)
   expect found.proposal is none
-  expect projection.projected_votes(found.tally.votes, found.estimates else no_estimates)
+  expect projection.projected_votes(found.tally.votes, found.shown() else no_estimates)
     == [550, 650]
 }
 
@@ -192,7 +200,7 @@ test "a call doesn't rest on a partial count being reversed" {
   expect found.proposal is none
 
   // The 150 votes to come split 0 to 150 if the area evens out, and otherwise 60 to 90.
-  expect found.estimates.map(all => all.by_kind[0].doubt) == 120
+  expect found.shown().map(all => all.by_kind[0].doubt) == 120
 }
 
 test "a partial count that goes as expected doesn't hold up a call" {
@@ -233,7 +241,7 @@ test "an even swing and turnout are projected rightly, in whatever order the vot
   final = List.filled_by(3, party => night.sum(one => one.result(switchers, favorite: 1)[party]))
 
   found = assess(previous, precincts, [], Map(), Field { standing: 3, all: 3 })
-  estimates = found.estimates else return
+  estimates = found.shown() else return
   for party, projected in projection.projected_votes(found.tally.votes, estimates) {
     // Each type's estimate is rounded to whole votes.
     expect (projected - final[party]).abs() <= estimates.by_kind.size

@@ -47,18 +47,19 @@ pub spec fn is_within_outstanding(found: KindEstimate) -> Bool {
   (every gain in found.votes { gain >= 0 }) and found.votes.sum() <= found.outstanding
 }
 
-// Returns an estimate for each type, by name, or none until an area can be compared.
-pub fn estimate(areas: [Area], field: Field, reading: Reading) -> List<KindEstimate>? {
+// Returns an estimate for each type, by name. `overall` is the comparison of all the matched areas.
+pub fn estimate(
+  areas: [Area],
+  overall: Comparison,
+  field: Field,
+  reading: Reading,
+) -> List<KindEstimate> {
   spec precincts = areas.flat_map(area => area.precincts)
-  claim (result is none) == (swing.compared_areas(areas, none).size == 0)
-  claim if result is some(estimates) { are_estimates_for(estimates, precincts) }
-  claim if result is some(estimates) {
-    every found in estimates {
-      swing.adds_up(found.matched, swing.compared_areas(areas, found.kind), field)
-    }
+  claim are_estimates_for(result, precincts)
+  claim every found in result {
+    swing.adds_up(found.matched, swing.compared_areas(areas, found.kind), field)
   }
 
-  overall = try swing.compare(areas, field)
   var by_kind = swing.compare_by_kind(areas, field)
   var estimates = List<KindEstimate>()
   all = members_of(areas, by_kind, overall, field, reading)

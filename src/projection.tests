@@ -7,13 +7,10 @@ fn gains(
   precincts: [Precinct],
   field: Field = two_parties,
   reading: Reading = :type_turnout,
-) -> List<List<Int>>? {
-  estimate(swing.areas(previous, precincts), field, reading)
-    .map(found => found.map(kind => kind.votes))
-}
-
-test "nothing is projected until some ground can be compared" {
-  expect gains([earlier(1, [50, 50])], [counting(1, "rural", 200, [60, 10])]) is none
+) -> List<List<Int>> {
+  areas = swing.areas(previous, precincts)
+  overall = swing.compare(areas, field) else panic("some area is matched")
+  estimate(areas, overall, field, reading).map(kind => kind.votes)
 }
 
 test "each type moves by its own swing, and turns out at its own rate" {
@@ -62,7 +59,7 @@ test "the last voter of a huge area is still given to a party" {
   thirds: List<count.Votes> = [3_000_000, 3_000_000, 3_000_000]
   precincts = [complete(1, "urban", 9_000_000, thirds), counting(2, "urban", 9_000_001, thirds)]
   found = gains([earlier(1, thirds), earlier(2, thirds)], precincts, Field { standing: 3, all: 3 })
-  expect found.map(kinds => kinds[0].sum()) == 1
+  expect found[0].sum() == 1
 }
 
 test "new ground is expected to vote as its type has" {
@@ -135,7 +132,7 @@ test "an area's usual votes grow as its type's have, or as all have if it's mixe
 
   for (area, totals) in cases {
     found = gains(previous, samples + area, reading: :usual_votes)
-    expect found.map(kinds => kinds.map(kind => kind.sum())) == totals
+    expect found.map(kind => kind.sum()) == totals
   }
 }
 
@@ -207,7 +204,7 @@ fn after_sample(before: List<Votes>, now: List<Votes>, past: List<Votes>) -> Lis
   precincts = [complete(1, "town", 10_000, now), counting(2, "town", 10_000, [0, 0, 0])]
   areas = swing.areas([earlier(1, before), earlier(2, past)], precincts)
   overall = swing.compare(areas, field) else panic("the sample is matched")
-  by_kind = estimate(areas, field, :type_turnout) else panic("the sample is matched")
+  by_kind = estimate(areas, overall, field, :type_turnout)
 
   var previous = PreviousCentral()
   previous["postal"] = past
